@@ -1,0 +1,8 @@
+// The bytes from `start` up to, but not including, `end`.
+pub data Span { start: Size, end: Size } where start <= end
+
+pub fn Span.sized(start: Size, size: Size) -> Span { Span { start, end: start + size } }
+
+pub fn Span.size(self) -> Size { @end - @start }
+
+pub fn Span.has(self, byte: Int) -> Bool { @start <= byte < @end }
