@@ -1,0 +1,72 @@
+// Reads the names, numbers and punctuation of a source file.
+import scan { ParseError, Scanner }
+import ./span { Span }
+
+const word_bytes = ascii_set_where(c => c is 'a'..='z' | 'A'..='Z' | '0'..='9' | '_')
+
+const comments = scan.Comments { line: "//", open: "/*", close: "*/" }
+
+pub type Tokens { scanner: Scanner }
+
+pub data Name { text: Str, at: Size }
+
+pub fn Tokens.new(text: Str) -> Tokens {
+  var scanner = scan.new(text, comments)
+  _ = scanner.eat("\u{feff}")
+  Tokens { scanner }
+}
+
+// Returns the first byte of the next token, or none at the end of the text.
+pub fn Tokens.peek(edit self) -> u8? { @scanner.skip_to_token() }
+
+// Returns the offset of the next token.
+pub fn Tokens.start(edit self) -> Size {
+  _ = @peek()
+  @scanner.offset()
+}
+
+// Returns the text from `start` to the end of the token that was just read.
+pub fn Tokens.span_since(self, start: Size) -> Span { Span { start, end: @scanner.offset() } }
+
+pub fn Tokens.eat(edit self, punctuation: Str) -> Bool { @scanner.eat_token(punctuation) }
+
+pub fn Tokens.eat_keyword(edit self, keyword: Str) -> Bool {
+  @scanner.eat_keyword(keyword, word_bytes)
+}
+
+pub fn Tokens.need(edit self, punctuation: Str) {
+  if not @eat(punctuation) { fail @expected("`{punctuation}`") }
+}
+
+// `what` describes the name, for the error if there isn't one.
+pub fn Tokens.name(edit self, what: Str) -> Name {
+  if not (@peek() is some('a'..='z' | 'A'..='Z' | '_')) { fail @expected(what) }
+  at = @scanner.offset()
+  Name { text: @scanner.eat_word(word_bytes), at }
+}
+
+// Reads a size, an offset or an index.
+pub fn Tokens.count(edit self) -> Size {
+  at = @start()
+  word = @scanner.eat_word(word_bytes)
+
+  // C would read this as octal, so the record would have another size there.
+  if word.size > 1 and word[0] == '0' and word[1].is_digit() {
+    fail @error_at(at, "a number can't begin with 0")
+  }
+
+  number = if word.strip_prefix("0x") is some(hex) {
+    hex.parse_digits(16)
+  } else {
+    word.parse_digits(10)
+  }
+
+  if number is some(found) and Size.of(found) is some(size) { return size }
+  fail @error_at(at, "expected a whole number, of at most 2^56")
+}
+
+pub fn Tokens.expected(self, what: Str) -> ParseError { @scanner.error("expected {what}") }
+
+pub fn Tokens.error_at(self, at: Size, message: Str) -> ParseError {
+  @scanner.error_at(at, message)
+}
