@@ -65,6 +65,16 @@ pub fn of_array(item: Layout, count: Size) -> Layout {
   })
 }
 
+pub fn of_bytes(size: Size) -> Layout {
+  Frozen.of(Shape {
+    size,
+    alignment: 1,
+    nesting: 1,
+    slack: :nothing,
+    kind: :array(of_scalar(:u8, 1)),
+  })
+}
+
 pub fn of_struct(members: [Member], is_packed: Bool) -> Layout {
   list = place_in_order(members, is_packed)
   alignment = record_alignment(members, is_packed)

@@ -3,6 +3,7 @@ import scan { ParseError, Scanner }
 import ./span { Span }
 
 const word_bytes = ascii_set_where(c => c is 'a'..='z' | 'A'..='Z' | '0'..='9' | '_')
+const literal_bytes = ascii_set_where(c => word_bytes.has(c) or c == '.')
 
 const comments = scan.Comments { line: "//", open: "/*", close: "*/" }
 
@@ -43,6 +44,26 @@ pub fn Tokens.name(edit self, what: Str) -> Name {
   if not (@peek() is some('a'..='z' | 'A'..='Z' | '_')) { fail @expected(what) }
   at = @scanner.offset()
   Name { text: @scanner.eat_word(word_bytes), at }
+}
+
+// Reads a number whose value doesn't matter, if one comes next, and returns whether it did.
+pub fn Tokens.eat_literal(edit self) -> Bool {
+  if not (@peek() is some('0'..='9')) { return false }
+  at = @scanner.offset()
+  word = @scanner.eat_while(literal_bytes)
+  if not is_literal(word) { fail @error_at(at, "`{word}` isn't a number") }
+  true
+}
+
+fn is_literal(word: Str) -> Bool {
+  if word.strip_prefix("0x") is some(hex) { return is_digits(hex, 16) }
+  if word.strip_prefix("0b") is some(binary) { return is_digits(binary, 2) }
+  (whole, fraction) = word.cut('.')
+  is_digits(whole, 10) and is_digits(fraction else "0", 10)
+}
+
+fn is_digits(text: Str, radix: Int) -> Bool {
+  not text.is_empty() and text.bytes.all(byte => byte.to_digit(radix) is not none)
 }
 
 // Reads a size, an offset or an index.

@@ -1,0 +1,158 @@
+// Reads places and expressions. Nothing is evaluated: all that matters is which bytes are read.
+import ./layout { Layout }
+import ./program { Place, Variable }
+import ./span { Span }
+import ./tokens { Name, Tokens }
+
+// All of a routine's variables so far, and the indexes of those that can be named here.
+pub data Scope { variables: List<Variable> = [], visible: Map<Text, Size> = Map() }
+
+pub data TypedPlace { place: Place, layout: Layout }
+
+// An expression is either a place by itself, or a number that's computed from some places.
+pub type Value = stored(TypedPlace) | computed(List<Place>)
+
+// An operator comes before any that it begins with.
+const arithmetic: List<Text> = ["<<", ">>", "+", "-", "*", "/", "%", "&", "|", "^"]
+const operators: List<Text> = ["&&", "||", "==", "!=", "<=", ">="] + arithmetic + ["<", ">"]
+
+// Reads an operator such as `|=`, if one comes next, and returns whether it did.
+pub fn eat_update(edit input: Tokens) -> Bool {
+  for operator in arithmetic {
+    if input.eat("{operator}=") { return true }
+  }
+
+  false
+}
+
+// Reads an expression that has to be a number, and returns the places that it reads.
+pub fn Scope.read_number(self, edit input: Tokens) -> List<Place> {
+  at = input.start()
+  value = @read_value(edit input)
+  value.operands(input, at)
+}
+
+pub fn Scope.read_value(self, edit input: Tokens) -> Value {
+  max_depth 256
+
+  at = input.start()
+  first = @read_term(edit input)
+  if not eat_operator(edit input) { return first }
+
+  var operands = first.operands(input, at)
+  loop {
+    term_at = input.start()
+    term = @read_term(edit input)
+    operands.append(term.operands(input, term_at))
+    if not eat_operator(edit input) { return :computed(operands) }
+  }
+}
+
+// Fails, with an error at `at`, if the value isn't a number.
+pub fn Value.operands(self, input: Tokens, at: Size) -> List<Place> {
+  match self {
+    :computed(places) => places
+    :stored(stored) if stored.layout.kind is :scalar(_) => [stored.place]
+    :stored(_) => fail input.error_at(at, "a record or an array can't be used as a number")
+  }
+}
+
+fn eat_operator(edit input: Tokens) -> Bool {
+  if input.peek() is some(';' | ')' | ',') { return false }
+  for operator in operators {
+    if input.eat(operator) { return true }
+  }
+
+  false
+}
+
+fn Scope.read_term(self, edit input: Tokens) -> Value {
+  var has_prefix = false
+  while input.eat("!") or input.eat("-") or input.eat("~") { has_prefix = true }
+
+  at = input.start()
+  value = @read_primary(edit input)
+  if has_prefix { :computed(value.operands(input, at)) } else { value }
+}
+
+fn Scope.read_primary(self, edit input: Tokens) -> Value {
+  if input.eat_literal() { return :computed([]) }
+  if input.eat("(") {
+    inner = @read_value(edit input)
+    input.need(")")
+    return inner
+  }
+
+  name = input.name("a value")
+  if name.text == "true" or name.text == "false" { return :computed([]) }
+  if name.text == "bytes" or not input.eat("(") { return :stored(@read_place(edit input, name)) }
+
+  // This is a function from outside, such as one that reads a sensor.
+  var arguments = List<Place>()
+  if input.eat(")") { return :computed(arguments) }
+  loop {
+    arguments.append(@read_number(edit input))
+    if not input.eat(",") { break }
+  }
+
+  input.need(")")
+  :computed(arguments)
+}
+
+// Reads the rest of a place such as `log.entries[2].code` or `bytes(frame, 4, 12)`.
+pub fn Scope.read_place(self, edit input: Tokens, name: Name) -> TypedPlace {
+  if name.text != "bytes" or not input.eat("(") { return @read_selectors(edit input, name) }
+
+  whole_name = input.name("a variable")
+  whole = @read_selectors(edit input, whole_name)
+  input.need(",")
+  offset = input.count()
+  input.need(",")
+  size = input.count()
+  input.need(")")
+  if size == 0 {
+    fail input.error_at(name.at, "a range of bytes can't be empty")
+  }
+
+  if offset + size > whole.layout.size {
+    fail input.error_at(name.at, "these bytes go past the end, at {whole.layout.size}")
+  }
+
+  whole.part(offset, layout.of_bytes(size))
+}
+
+fn Scope.read_selectors(self, edit input: Tokens, name: Name) -> TypedPlace {
+  index = @visible.get(name.text)
+    else fail input.error_at(name.at, "no variable `{name.text}` is declared here")
+  var found = @whole(index)
+  loop {
+    at = input.start()
+    if input.eat(".") {
+      field_name = input.name("a field").text
+      (:struct(fields) | :union(fields)) =
+        found.layout.kind else fail input.error_at(at, "only a struct or a union has fields")
+      field =
+        fields.named(field_name) else fail input.error_at(at, "there's no field `{field_name}`")
+      found = found.part(field.span.start, field.layout)
+    } else if input.eat("[") {
+      :array(item) = found.layout.kind else fail input.error_at(at, "only an array has items")
+      position = input.count()
+      count = found.layout.size / item.size
+      if position >= count { fail input.error_at(at, "the last item is [{count - 1}]") }
+      input.need("]")
+      found = found.part(position * item.size, item)
+    } else {
+      return found
+    }
+  }
+}
+
+pub fn Scope.whole(self, index: Size) -> TypedPlace {
+  variable = @variables[index]
+  TypedPlace { place: Place { variable: index, span: variable.span }, layout: variable.layout }
+}
+
+fn TypedPlace.part(self, offset: Size, take shape: Layout) -> TypedPlace {
+  span = Span.sized(@place.span.start + offset, shape.size)
+  TypedPlace { place: Place { variable: @place.variable, span }, layout: shape }
+}

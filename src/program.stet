@@ -1,0 +1,26 @@
+// A routine, as the analysis sees it.
+//
+// Each variable has its own span of one frame of bytes, so a statement only names spans. There are
+// no loops and no calls, so a variable is declared at most once in any run.
+import ./layout { Layout }
+import ./span { Span }
+
+pub data Routine { name: Text, variables: List<Variable>, body: Block }
+
+pub data Variable { name: Text, layout: Layout, span: Span, is_parameter: Bool }
+
+// Some bytes of the variable with this index. The span is in the frame.
+pub data Place { variable: Size, span: Span }
+
+// A block has only the statements that can be reached. `returns` is true if no path leaves by its
+// end.
+pub data Block { statements: List<Statement> = [], returns: Bool = false }
+
+// `source` is where the statement is in the file.
+pub data Statement { source: Span, action: Action }
+
+pub type Action =
+  | declare(variable: Size)
+  | assign(to: Span, operands: List<Place>)  // Stores a number that's computed from the operands.
+  | transfer(to: Span, from: Place)          // Copies each byte as it is, as memmove does.
+  | send(Place)
