@@ -16,6 +16,10 @@ pub data Place { variable: Size, span: Span }
 // end.
 pub data Block { statements: List<Statement> = [], returns: Bool = false }
 
+pub fn Block.add(edit self, source: Span, take action: Action) {
+  if not @returns { @statements.push(Statement { source, action }) }
+}
+
 // `source` is where the statement is in the file.
 pub data Statement { source: Span, action: Action }
 
@@ -24,3 +28,9 @@ pub type Action =
   | assign(to: Span, operands: List<Place>)  // Stores a number that's computed from the operands.
   | transfer(to: Span, from: Place)          // Copies each byte as it is, as memmove does.
   | send(Place)
+  | branch(List<Arm>)  // Exactly one arm runs. An `if` with no `else` ends with an empty one.
+
+// `header` is the arm's source up to its brace, or the first arm's if it's `:skipped`.
+pub data Arm { choice: Choice, header: Span, body: Block }
+
+pub type Choice = taken | skipped

@@ -2,8 +2,9 @@
 import ./layout { Alignment, Layout, Member, Scalar }
 import ./tokens { Name, Tokens }
 
-const keywords: Set<Text> =
-  Set.of(["struct", "union", "packed", "routine", "if", "else", "return", "send", "clear"])
+const keywords: Set<Text> = Set.of([
+  "struct", "union", "packed", "routine", "if", "else", "return", "send", "clear", "true", "false",
+])
 
 pub type Types { by_name: Map<Text, Layout> }
 
@@ -71,6 +72,8 @@ fn Types.read_members(self, edit input: Tokens) -> List<Member> {
 
 // Reads what follows the name of a type.
 pub fn Types.read_declaration(self, edit input: Tokens, type_name: Name) -> Declaration {
+  from input
+
   var shape: Layout = @named(type_name.text)
     else fail input.error_at(type_name.at, "no type `{type_name.text}` is declared above")
   name = read_new_name(edit input)

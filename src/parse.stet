@@ -1,0 +1,210 @@
+// Reads a source file: declarations of records, and the routines that use them.
+import ./expressions { Scope, TypedPlace }
+import ./layout { Alignment, Layout }
+import ./program { Action, Arm, Block, Routine, Statement, Variable }
+import ./records { Declaration, Types }
+import ./span { Span }
+import ./tokens { Name, Tokens }
+
+type Parser { input: Tokens, types: Types, scope: Scope = Scope {} }
+
+// Fails with a `scan.ParseError` at the first mistake.
+pub fn read_routines(text: Str, max_alignment: Alignment) -> List<Routine> {
+  var parser = Parser { input: Tokens.new(text), types: Types.new(max_alignment) }
+  parser.read_file() catch TooDeep(_) {
+    at = parser.input.start()
+    fail parser.input.error_at(at, "this is nested too deeply")
+  }
+}
+
+fn Parser.read_file(edit self) -> List<Routine> {
+  var routines = List<Routine>(), names = Set<Text>()
+  while @input.peek() is not none {
+    if @types.read_record(edit @input) { continue }
+    if not @input.eat_keyword("routine") { fail @input.expected("`struct`, `union` or `routine`") }
+
+    name = records.read_new_name(edit @input)
+    if not names.add(name.text) {
+      fail @input.error_at(name.at, "`{name.text}` is already a routine")
+    }
+
+    routines.push(@read_routine(name.text))
+  }
+
+  routines
+}
+
+fn Parser.read_routine(edit self, name: Str) -> Routine {
+  var statements = @read_parameters()
+  Block { statements: written, returns } = @read_block()
+  statements.append(written)
+  scope = replace(edit @scope, Scope {})
+  Routine { name, variables: scope.variables, body: Block { statements, returns } }
+}
+
+fn Parser.read_parameters(edit self) -> List<Statement> {
+  var statements = List<Statement>()
+  @input.need("(")
+  if @input.eat(")") { return statements }
+  loop {
+    type_name = @input.name("a parameter's type")
+    declaration = @types.read_declaration(edit @input, type_name)
+    if declaration.layout.slack is :depends_on_member {
+      fail @input.error_at(
+        type_name.at,
+        "a parameter can't hold a union that some member doesn't fill, since clearing its tail might wipe a value. Pass the member instead",
+      )
+    }
+
+    index = @declare(declaration, is_parameter: true)
+    statements.push(Statement { source: @input.span_since(type_name.at), action: :declare(index) })
+    if not @input.eat(",") { break }
+  }
+
+  @input.need(")")
+  statements
+}
+
+// Gives a new variable its span of the frame, and returns its index.
+fn Parser.declare(edit self, declaration: Declaration, is_parameter: Bool) -> Size {
+  Declaration { name, layout: shape } = declaration
+  if @scope.visible.has(name.text) or @types.named(name.text) is not none {
+    fail @input.error_at(name.at, "`{name.text}` is already declared")
+  }
+
+  start = @scope.variables.last()?.span.end else 0
+  end = Size.of(start + shape.size)
+    else fail @input.error_at(name.at, "the routine's variables take more than 2^56 bytes")
+  index = @scope.variables.size
+  span = Span { start, end }
+  @scope.variables.push(Variable { name: name.text, layout: shape, span, is_parameter })
+  @scope.visible[name.text] = index
+  index
+}
+
+fn Parser.read_block(edit self) -> Block {
+  max_depth 256
+
+  var block = Block {}, declared = List<Size>()
+  @input.need("\{")
+  while not @input.eat("}") {
+    first = @input.name("a statement or `}`")
+    if first.text == "return" {
+      @input.need(";")
+      block.returns = true
+    } else if first.text == "if" {
+      arms = @read_arms(first.at)
+      returns = arms.all(arm => arm.body.returns)
+      block.add(arms[0].header, :branch(arms))
+      if returns { block.returns = true }
+    } else if @types.named(first.text) is not none {
+      declared.push(@read_variable(edit block, first))
+    } else {
+      action = @read_action(first)
+      @input.need(";")
+      block.add(@input.span_since(first.at), action)
+    }
+  }
+
+  for index in declared { _ = @scope.visible.swap_remove(@scope.variables[index].name) }
+  block
+}
+
+// Reads a whole chain of `else if`, after its first `if`, so that a long one isn't a deep one.
+fn Parser.read_arms(edit self, start: Size) -> List<Arm> {
+  var arms = List<Arm>(), header_start = start
+  loop {
+    @input.need("(")
+    _ = @scope.read_number(edit @input)
+    @input.need(")")
+    header = @input.span_since(header_start)
+    arms.push(Arm { choice: :taken, header, body: @read_block() })
+
+    header_start = @input.start()
+    if not @input.eat_keyword("else") {
+      arms.push(Arm { choice: :skipped, header: arms[0].header, body: Block {} })
+      return arms
+    }
+
+    else_header = @input.span_since(header_start)
+    if not @input.eat_keyword("if") {
+      arms.push(Arm { choice: :taken, header: else_header, body: @read_block() })
+      return arms
+    }
+  }
+}
+
+// Reads a declaration and its initial value, if it has one, and returns the variable's index.
+fn Parser.read_variable(edit self, edit block: Block, type_name: Name) -> Size {
+  declaration = @types.read_declaration(edit @input, type_name)
+  index = @declare(declaration, is_parameter: false)
+  initializer = if @input.eat("=") { some(@read_assigned(@scope.whole(index))) } else { none }
+  @input.need(";")
+
+  source = @input.span_since(type_name.at)
+  block.add(source, :declare(index))
+  if initializer is some(action) { block.add(source, action) }
+  index
+}
+
+fn Parser.read_action(edit self, first: Name) -> Action {
+  if first.text == "send" { return :send(@read_argument().place) }
+  if first.text == "clear" { return :assign(@read_argument().place.span, []) }
+  if first.text is "while" | "for" | "do" | "switch" | "goto"
+      and not @scope.visible.has(first.text) {
+    fail @input.error_at(first.at, "`{first.text}` isn't supported")
+  }
+
+  if not @scope.visible.has(first.text) and @input.peek() is some('a'..='z' | 'A'..='Z' | '_') {
+    fail @input.error_at(first.at, "no type `{first.text}` is declared above")
+  }
+
+  if first.text != "bytes" and @input.peek() == '(' {
+    fail @input.error_at(first.at, "only `send` and `clear` can be called as statements")
+  }
+
+  target = @scope.read_place(edit @input, first)
+  if @input.eat("=") { return @read_assigned(target) }
+  if not expressions.eat_update(edit @input) { fail @input.expected("`=`") }
+
+  var operands = expressions.Value.stored(target).operands(@input, first.at)
+  operands.append(@scope.read_number(edit @input))
+  :assign(target.place.span, operands)
+}
+
+fn Parser.read_argument(edit self) -> TypedPlace {
+  @input.need("(")
+  name = @input.name("a variable")
+  place = @scope.read_place(edit @input, name)
+  @input.need(")")
+  place
+}
+
+// Reads the right side of an `=`.
+fn Parser.read_assigned(edit self, target: TypedPlace) -> Action {
+  at = @input.start()
+  value = @scope.read_value(edit @input)
+  if value is :stored(source) and not is_conversion(source.layout, target.layout) {
+    if source.layout.size != target.layout.size {
+      fail @input.error_at(
+        at,
+        "this has {source.layout.size.with_noun("byte", "bytes")}, and its target has {target.layout.size}",
+      )
+    }
+
+    return :transfer(target.place.span, source.place)
+  }
+
+  if target.layout.kind is not :scalar(_) {
+    fail @input.error_at(at, "a number can't be stored in a record or an array")
+  }
+
+  :assign(target.place.span, value.operands(@input, at))
+}
+
+// Whether assigning one to the other computes a new number, and doesn't just copy bytes.
+fn is_conversion(from: Layout, to: Layout) -> Bool {
+  :scalar(source) = from.kind else return false
+  :scalar(target) = to.kind else return false
+  source != target and not (source.is_integer and target.is_integer and source.size == target.size)
+}

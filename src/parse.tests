@@ -1,0 +1,77 @@
+fn bytes_text(span: Span) -> Text { "{span.start}+{span.size()}" }
+
+fn block_text(block: Block) -> Text {
+  var parts = block.statements.map(statement => match statement.action {
+    :declare(variable) => "declare {variable}"
+    :assign(to, operands) => "{bytes_text(to)} = f{operands.map(place => place.span.start)}"
+    :transfer(to, from) => "{bytes_text(to)} = {bytes_text(from.span)}"
+    :send(place) => "send {bytes_text(place.span)}"
+    :branch(arms) => "({arms.map(arm => block_text(arm.body)).join(" | ")})"
+  })
+
+  if block.returns { parts.push("return") }
+  parts.join("; ")
+}
+
+// Returns what a file's routines were read as, or else the error.
+fn outcome(text: Str) -> Text {
+  routines = read_routines(text, 8) catch e { return "{e.line}:{e.column}: {e.message}" }
+  routines.map(routine => block_text(routine.body)).join("\n")
+}
+
+fn body(text: Str) -> Text {
+  outcome("struct R \{ u8 a; u32 b; } routine f() \{\n{text} }")
+}
+
+test "each kind of statement is read" {
+  expect body("R r; r.a = 1; r.b |= r.a; clear(bytes(r, 1, 3)); R s = r; send(s);")
+    == "declare 0; 0+1 = f[]; 4+4 = f[4, 0]; 1+3 = f[]; declare 1; 8+8 = 0+8; send 8+8"
+  expect outcome("routine f(u8 a, u16 b[2]) \{ send(b); } routine g() \{}")
+    == "declare 0; declare 1; send 1+4\n"
+}
+
+test "a conversion computes, and other assignments copy" {
+  expect body("u32 a; i32 b = a;") == "declare 0; declare 1; 4+4 = 0+4"
+  expect body("u32 a; u8 b[4] = a;") == "declare 0; declare 1; 4+4 = 0+4"
+  expect body("u32 a; f32 b = a;") == "declare 0; declare 1; 4+4 = f[0]"
+  expect body("u32 a; u8 b = a;") == "declare 0; declare 1; 4+1 = f[0]"
+}
+
+test "a chain of conditions is one branch" {
+  expect body("u8 a; if (a) \{ a = 1; } else if (a > 1) \{ send(a); }")
+    == "declare 0; (0+1 = f[] | send 0+1 | )"
+  expect body("if (1) \{ u8 a; } else \{ u8 a; send(a); }") == "(declare 0 | declare 1; send 1+1)"
+}
+
+test "what can't be reached is left out" {
+  expect body("u8 a; return; send(a);") == "declare 0; return"
+  expect body("u8 a; if (a) \{ return; } else \{ return; } send(a);")
+    == "declare 0; (return | return); return"
+  expect body("u8 a; if (a) \{ return; } send(a);") == "declare 0; (return | ); send 0+1"
+}
+
+test "a mistake in a routine is located" {
+  expect body("if (1) \{ u8 a; } send(a);") == "2:23: no variable `a` is declared here"
+  expect body("u8 a; if (1) \{ u8 a; }") == "2:19: `a` is already declared"
+  expect body("u8 R;") == "2:4: `R` is already declared"
+  expect body("int a;") == "2:1: no type `int` is declared above"
+  expect body("R r; u8 a = r;") == "2:13: this has 8 bytes, and its target has 1"
+  expect body("R r = 0;") == "2:7: a number can't be stored in a record or an array"
+  expect body("R r; r += 1;") == "2:6: a record or an array can't be used as a number"
+  expect body("R r; r.a;") == "2:9: expected `=`"
+  expect body("R r; transmit(r);") == "2:6: only `send` and `clear` can be called as statements"
+  expect body("while (1) \{}") == "2:1: `while` isn't supported"
+  expect body("if (1) return;") == "2:8: expected `\{`"
+  expect body("u8 a[0x100000000000000]; u8 b;")
+    == "2:29: the routine's variables take more than 2^56 bytes"
+  expect body("if (1) \{".repeat(300)) == "2:2048: this is nested too deeply"
+  expect outcome("routine f() \{") == "1:14: expected a statement or `}`"
+  expect outcome("routine f() \{} routine f() \{}") == "1:24: `f` is already a routine"
+  expect outcome("u8 a;") == "1:1: expected `struct`, `union` or `routine`"
+}
+
+test "a parameter can only hold a union that every member fills" {
+  expect outcome("union U \{ u8 a[4]; u32 b; } routine f(U u) \{}") == "declare 0"
+  expect outcome("union U \{ u8 a; u32 b; } struct S \{ U u[2]; } routine f(S s) \{}")
+    .starts_with("1:57: a parameter can't hold a union")
+}
