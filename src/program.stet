@@ -3,11 +3,17 @@
 // Each variable has its own span of one frame of bytes, so a statement only names spans. There are
 // no loops and no calls, so a variable is declared at most once in any run.
 import ./layout { Layout }
+import ./mask { Mask }
 import ./span { Span }
 
 pub data Routine { name: Text, variables: List<Variable>, body: Block }
 
 pub data Variable { name: Text, layout: Layout, span: Span, is_parameter: Bool }
+
+// A parameter's fields were set by the caller, but not its padding.
+pub fn Variable.initially_unset(self) -> Mask {
+  if @is_parameter { layout.padding(@layout, @span.start) } else { Mask.of(@span) }
+}
 
 // Some bytes of the variable with this index. The span is in the frame.
 pub data Place { variable: Size, span: Span }
