@@ -6,3 +6,5 @@ pub fn Span.sized(start: Size, size: Size) -> Span { Span { start, end: start + 
 pub fn Span.size(self) -> Size { @end - @start }
 
 pub fn Span.has(self, byte: Int) -> Bool { @start <= byte < @end }
+
+pub fn Span.counted_from(self, origin: Size) -> Span { Span.sized(@start - origin, @size()) }

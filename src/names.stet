@@ -1,0 +1,101 @@
+// Says what some bytes of a variable are: a field, padding or a union's tail.
+import ./layout { Field, Layout }
+import ./mask { Mask }
+import ./program { Variable }
+import ./span { Span }
+
+// The span counts from the start of the variable.
+pub data Label { span: Span, text: Text }
+
+// A name for the first `size` bytes of those that were asked about.
+data Prefix { size: Size, text: Text }
+
+// Names each of the bytes once, in order. They have to be in the variable's span of the frame.
+pub fn labels(variable: Variable, bytes: Mask) -> List<Label> {
+  var found = List<Label>()
+  for run in bytes.runs() {
+    var rest = run.counted_from(variable.span.start)
+    while rest.size() > 0 {
+      Prefix { size, text } = name_prefix(variable.layout, variable.name, rest)
+      found.push(Label { span: Span.sized(rest.start, size), text })
+      rest = Span { start: rest.start + size, end: rest.end }
+    }
+  }
+
+  found
+}
+
+// `path` is what the source calls the value, and `span` is a part of it that isn't empty.
+fn name_prefix(shape: Layout, path: Str, span: Span) -> Prefix {
+  is_whole = span.size() == shape.size
+  match shape.kind {
+    :scalar(_) => Prefix { size: span.size(), text: if is_whole { path } else { "part of {path}" } }
+    _ if is_whole => Prefix { size: span.size(), text: "all of {path}" }
+    :array(item) => name_in_array(item, path, span)
+    :struct(fields) => name_in_struct(fields.list, shape.size, path, span)
+    :union(fields) => name_in_union(fields.list, shape.size, path, span)
+  }
+}
+
+fn name_in_array(item: Layout, path: Str, span: Span) -> Prefix {
+  index = span.start / item.size
+  count = span.size() / item.size
+  if span.start % item.size == 0 and count > 1 {
+    return Prefix {
+      size: count * item.size,
+      text: "{path}[{index}] to {path}[{index + count - 1}]",
+    }
+  }
+
+  name_prefix(item, "{path}[{index}]", part_in(span, Span.sized(index * item.size, item.size)))
+}
+
+fn name_in_struct(fields: [Field], size: Size, path: Str, span: Span) -> Prefix {
+  index = field_at_or_before(fields, span.start)
+  field = fields[index]
+  if field.span.has(span.start) { return name_in_field(field, path, span) }
+
+  next_start = fields.get(index + 1)?.span.start else size
+  Prefix { size: min(span.end, next_start) - span.start, text: "padding after {path}.{field.name}" }
+}
+
+// A union's byte has a name in each member. This picks the likeliest reason for it to be unset.
+fn name_in_union(members: [Field], size: Size, path: Str, span: Span) -> Prefix {
+  if span.end == size
+      and members.first_where(member => member.span.end == span.start) is some(short) {
+    return Prefix { size: span.size(), text: "union tail after {path}.{short.name}" }
+  }
+
+  holder = members.first_where(member => is_padding(member.layout, span.start))
+    else members.first_where(member => member.span.has(span.start))
+  match holder {
+    some(member) => name_in_field(member, path, span)
+    none => Prefix { size: span.size(), text: "padding at the end of {path}" }
+  }
+}
+
+fn name_in_field(field: Field, path: Str, span: Span) -> Prefix {
+  name_prefix(field.layout, "{path}.{field.name}", part_in(span, field.span))
+}
+
+// Whether the offset is in a struct's padding, and not inside a union.
+fn is_padding(shape: Layout, offset: Size) -> Bool {
+  if offset >= shape.size { return false }
+  match shape.kind {
+    :scalar(_) | :union(_) => false
+    :array(item) => is_padding(item, offset % item.size)
+    :struct(fields) => {
+      field = fields.list[field_at_or_before(fields.list, offset)]
+      not field.span.has(offset) or is_padding(field.layout, offset - field.span.start)
+    }
+  }
+}
+
+fn field_at_or_before(fields: [Field], offset: Size) -> Size {
+  fields.partition_point(field => field.span.start <= offset) - 1
+}
+
+// Cuts `span` off at the end of `outer`, where it starts, and counts it from the start of `outer`.
+fn part_in(span: Span, outer: Span) -> Span {
+  Span { start: span.start, end: min(span.end, outer.end) }.counted_from(outer.start)
+}
