@@ -91,3 +91,15 @@ pub fn Tokens.expected(self, what: Str) -> ParseError { @scanner.error("expected
 pub fn Tokens.error_at(self, at: Size, message: Str) -> ParseError {
   @scanner.error_at(at, message)
 }
+
+// Replaces each stretch of whitespace and comments in some code with one space.
+pub fn on_one_line(code: Str) -> Text {
+  var scanner = scan.new(code, comments), line = "", end = 0
+  while scanner.skip_to_token() is not none {
+    if scanner.offset() > end { line.push(' ') }
+    line.push_char(scanner.next() else panic("a token was just seen"))
+    end = scanner.offset()
+  }
+
+  line
+}
