@@ -4,14 +4,21 @@
 // bytes only through "or", so joining masks loses nothing: a byte is in the mask exactly when some
 // path leaves it unset. Conditions aren't evaluated, so every path counts.
 import ./flow { Flow }
+import ./history { ArmEnd, Cause, Event, EventId, EventKind, History }
 import ./mask { Mask }
 import ./program { Arm, Block, Place, Routine, Variable }
 import ./span { Span }
 
-// A send, at `source`, and the bytes of it that may be unset.
-pub data Leak { source: Span, sent: Place, bytes: Mask }
+// A send, at `source`, and the bytes of it that may be unset. Each of them is in one of the causes.
+pub data Leak { source: Span, sent: Place, bytes: Mask, causes: List<Cause> }
 
-type Analysis { variables: [Variable], leaks: List<Leak> = [] }
+type Analysis {
+  variables: [Variable],
+  history: History = History.new(),
+  last_event: EventId? = none,
+  arm_event: EventId? = none,
+  leaks: List<Leak> = [],
+}
 
 // Returns the leaks in the order of their sends.
 pub fn find_leaks(routine: Routine) -> List<Leak> {
@@ -22,41 +29,74 @@ pub fn find_leaks(routine: Routine) -> List<Leak> {
 
 fn Analysis.run(edit self, block: Block, edit unset: Flow) {
   for statement in block.statements {
+    source = statement.source
     match statement.action {
-      :declare(index) => unset.add(@variables[index].initially_unset())
-      :assign(to, operands) => assign(edit unset, to, operands)
-      :transfer(to, from) => transfer(edit unset, to, from.span)
-      :send(sent) => {
-        bytes = unset.bytes.within(sent.span)
-        if not bytes.is_empty() { @leaks.push(Leak { source: statement.source, sent, bytes }) }
+      :declare(index) => {
+        bytes = @variables[index].initially_unset()
+        unset.add(bytes)
+        if not bytes.is_empty() { @record(source, :declared(index)) }
       }
-      :branch(arms) => @branch(arms, edit unset)
+      :assign(to, operands) => if assign(edit unset, to, operands) is some(unset_byte) {
+        @record(source, :computed(to, unset_byte))
+      }
+      :transfer(to, from) => if transfer(edit unset, to, from.span) {
+        @record(source, :copied(to, from))
+      }
+      :send(sent) => @send(source, sent, unset)
+      :branch(arms) => @branch(source, arms, edit unset)
     }
   }
 }
 
-fn Analysis.branch(edit self, arms: [Arm], edit unset: Flow) {
-  var ends = List<Flow>()
+fn Analysis.record(edit self, source: Span, take kind: EventKind) {
+  @last_event = @history.add(Event { previous: @last_event, arm: @arm_event, source, kind })
+}
+
+fn Analysis.send(edit self, source: Span, sent: Place, unset: Flow) {
+  bytes = unset.bytes.within(sent.span)
+  if bytes.is_empty() { return }
+  @leaks.push(Leak { source, sent, bytes, causes: @history.explain(@last_event, sent, bytes) })
+}
+
+fn Analysis.branch(edit self, source: Span, arms: [Arm], edit unset: Flow) {
+  (before, outer_arm) = (@last_event, @arm_event)
+  var flows = List<Flow>(), ends = List<ArmEnd>(), written = Mask.empty()
   for arm in arms {
     var inside = unset.fork()
+    @record(arm.header, :entered(arm.choice))
+    @arm_event = @last_event
     @run(arm.body, edit inside)
-    if not arm.body.returns { ends.push(inside) }
+    @arm_event = outer_arm
+    last = replace(edit @last_event, before) else panic("entering the arm was recorded")
+    if arm.body.returns { continue }
+
+    ends.push(ArmEnd { last, unset: inside.bytes })
+    written = written.union(inside.touched)
+    flows.push(inside)
   }
 
-  if not ends.is_empty() { unset.join(ends) }
+  if flows.is_empty() { return }
+  unset.join(flows)
+  if not unset.bytes.intersection(written).is_empty() { @record(source, :joined(written, ends)) }
 }
 
-// One unset byte in an operand spoils the whole result.
-fn assign(edit unset: Flow, to: Span, operands: [Place]) {
-  if operands.all(operand => unset.bytes.within(operand.span).is_empty()) {
-    unset.remove(to)
-  } else {
+// One unset byte in an operand spoils the whole result. Returns such a byte, if there is one.
+fn assign(edit unset: Flow, to: Span, operands: [Place]) -> Place? {
+  for operand in operands {
+    bytes = unset.bytes.within(operand.span)
+    if bytes.is_empty() { continue }
     unset.add(Mask.of(to))
+    return Place { variable: operand.variable, span: Span.sized(bytes.runs()[0].start, 1) }
   }
+
+  unset.remove(to)
+  none
 }
 
-fn transfer(edit unset: Flow, to: Span, from: Span) {
+// Returns whether any unset byte was copied.
+fn transfer(edit unset: Flow, to: Span, from: Span) -> Bool {
   copied = unset.bytes.moved(from, to)
   unset.remove(to)
   unset.add(copied)
+  not copied.is_empty()
 }

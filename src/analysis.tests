@@ -7,21 +7,22 @@ fn only_routine(text: Str) -> Routine {
   routine
 }
 
+fn line_of(text: Str, source: Span) -> Int { scan.position(text, source.start).line }
+
+fn bytes_of(variable: Variable, bytes: Mask) -> List<Byte> {
+  bytes.runs().flat_map(run => List.filled_by(run.size(), i => Byte {
+    variable: variable.name,
+    offset: run.start + i - variable.span.start,
+  }))
+}
+
 // Returns each leaked byte, with the line of its send.
 fn leaked_bytes(text: Str) -> List<(Int, Byte)> {
   routine = only_routine(text)
-  var found = List<(Int, Byte)>()
-  for leak in find_leaks(routine) {
-    variable = routine.variables[leak.sent.variable]
-    line = scan.position(text, leak.source.start).line
-    for run in leak.bytes.runs() {
-      for at in run.start..run.end {
-        found.push((line, Byte { variable: variable.name, offset: at - variable.span.start }))
-      }
-    }
-  }
-
-  found
+  find_leaks(routine).flat_map(leak => {
+    bytes = bytes_of(routine.variables[leak.sent.variable], leak.bytes)
+    bytes.map(byte => (line_of(text, leak.source), byte))
+  })
 }
 
 fn leaked_offsets(body: Str) -> List<Int> {
@@ -60,4 +61,52 @@ test "the bytes that are found are those that some path sends unset" (seed: Int)
   }
 
   expect Set.of(leaked_bytes(sample.text)) == expected
+}
+
+// The arms that a path lists, as the model numbers them.
+fn listed_ways(text: Str, cause: Cause) -> List<Int> {
+  cause.steps.filter_map(step => match step.kind {
+    :entered(:taken) => some(line_of(text, step.source))
+    :entered(_) => some(-line_of(text, step.source))
+    else => none
+  })
+}
+
+test "every run that follows a path sends its bytes unset, and there is such a run" (seed: Int) {
+  sample = Sample.new(seed)
+  routine = only_routine(sample.text)
+  all_sent = sample.run()
+  for leak in find_leaks(routine) {
+    variable = routine.variables[leak.sent.variable]
+    explained = leak.causes.flat_map(cause => bytes_of(variable, cause.sent_bytes))
+    expect explained.sorted_by(byte => byte.offset) == bytes_of(variable, leak.bytes)
+
+    line = line_of(sample.text, leak.source)
+    for cause in leak.causes {
+      ways = listed_ways(sample.text, cause)
+      origins = bytes_of(routine.variables[cause.origin], cause.origin_bytes)
+      blamed = bytes_of(variable, cause.sent_bytes)
+      runs = all_sent.filter(sent => sent.line == line and ways.all(way => sent.ways.has(way)))
+      expect not runs.is_empty()
+      for sent in runs {
+        for (byte, cell) in sent.bytes {
+          if blamed.has(byte) {
+            expect cell is :unset(from) and from.any(one => origins.has(one))
+          }
+        }
+      }
+    }
+  }
+}
+
+test "a path enters the arms around the declaration that its bytes come from" {
+  text = """
+    routine f(u8 out) \{
+      if (a()) \{
+        if (b()) \{ u8 inner; out = inner; }
+      }
+      send(out);
+    }
+    """
+  expect listed_ways(text, find_leaks(only_routine(text))[0].causes[0]) == [2, 3]
 }

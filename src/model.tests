@@ -164,11 +164,10 @@ fn part(variable: Str, offset: Int, size: Int) -> Range {
   Range { text: "bytes({variable}, {offset}, {size})", variable, offset, size }
 }
 
-// One run of one send. `ways` are the lines of the arms that led to it, and `passed` are those of
-// the arms that were passed over.
-pub data Sent { line: Int, bytes: List<(Byte, Cell)>, ways: List<Int>, passed: List<Int> }
+// One run of one send. `ways` are the lines of the arms that led to it.
+pub data Sent { line: Int, bytes: List<(Byte, Cell)>, ways: List<Int> }
 
-data Run { memory: Map<Text, List<Cell>>, ways: List<Int> = [], passed: List<Int> = [] }
+data Run { memory: Map<Text, List<Cell>>, ways: List<Int> = [] }
 
 // Returns what every path sends.
 pub fn Sample.run(self) -> List<Sent> {
@@ -206,13 +205,12 @@ fn run_line(line: Line, take before: Run, edit sent: List<Sent>) -> List<Run> {
         range.size,
         i => (Byte { variable: range.variable, offset: range.offset + i }, cells[i]),
       )
-      sent.push(Sent { line: line.number, bytes, ways: run.ways, passed: run.passed })
+      sent.push(Sent { line: line.number, bytes, ways: run.ways })
     }
     :branch(ways) => {
       var ends = List<Run>()
       for way in ways {
-        others = ways.map(other => other.line).filter(other => other != way.line)
-        entering = Run { ..run, ways: run.ways + [way.line], passed: run.passed + others }
+        entering = Run { ..run, ways: run.ways + [way.line] }
         ends.append(run_block(way.body, [entering], edit sent))
       }
 

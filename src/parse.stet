@@ -1,7 +1,7 @@
 // Reads a source file: declarations of records, and the routines that use them.
 import ./expressions { Scope, TypedPlace }
 import ./layout { Alignment, Layout }
-import ./program { Action, Arm, Block, Routine, Statement, Variable }
+import ./program { Action, Arm, Block, Choice, Routine, Statement, Variable }
 import ./records { Declaration, Types }
 import ./span { Span }
 import ./tokens { Name, Tokens }
@@ -122,7 +122,8 @@ fn Parser.read_arms(edit self, start: Size) -> List<Arm> {
 
     header_start = @input.start()
     if not @input.eat_keyword("else") {
-      arms.push(Arm { choice: :skipped, header: arms[0].header, body: Block {} })
+      choice: Choice = if arms.size == 1 { :skipped } else { :all_skipped }
+      arms.push(Arm { choice, header: arms[0].header, body: Block {} })
       return arms
     }
 

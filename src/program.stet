@@ -36,7 +36,8 @@ pub type Action =
   | send(Place)
   | branch(List<Arm>)  // Exactly one arm runs. An `if` with no `else` ends with an empty one.
 
-// `header` is the arm's source up to its brace, or the first arm's if it's `:skipped`.
+// `header` is the arm's source up to its brace, or the first arm's if it isn't `:taken`.
 pub data Arm { choice: Choice, header: Span, body: Block }
 
-pub type Choice = taken | skipped
+// The empty arm is `:skipped` after a lone `if`, and `:all_skipped` after an `else if`.
+pub type Choice = taken | skipped | all_skipped

@@ -8,3 +8,5 @@ pub fn Span.size(self) -> Size { @end - @start }
 pub fn Span.has(self, byte: Int) -> Bool { @start <= byte < @end }
 
 pub fn Span.counted_from(self, origin: Size) -> Span { Span.sized(@start - origin, @size()) }
+
+pub fn Span.overlaps(self, other: Span) -> Bool { max(@start, other.start) < min(@end, other.end) }

@@ -1,0 +1,149 @@
+// What the analysis saw happen to unset bytes, so that it can say how they reached a send.
+//
+// Each event links to the one before it on its path. Statements that only set bytes leave no event,
+// since an unset byte can't have come through one.
+import ./mask { Mask }
+import ./program { Choice, Place }
+import ./span { Span }
+
+pub type EventId = index of History.events
+pub type History { events: List<Event> = [] }
+
+// `arm` is the event that entered the innermost arm around this one.
+pub data Event { previous: EventId?, arm: EventId?, source: Span, kind: EventKind }
+
+pub type EventKind =
+  | declared(variable: Size)
+  | copied(to: Span, from: Place)
+  | computed(to: Span, unset_byte: Place)
+  | entered(Choice)
+  | joined(written: Mask, ends: List<ArmEnd>)  // `previous` is the last event before the branch.
+
+pub data ArmEnd { last: EventId, unset: Mask }
+
+// Some bytes of a send, and a path that leaves all of them unset. They come from `origin_bytes`
+// of the variable `origin`. A branch that isn't among the steps may go any way that reaches the
+// send.
+pub data Cause { sent_bytes: Mask, origin: Size, origin_bytes: Mask, steps: List<Step> }
+
+pub data Step { source: Span, kind: StepKind }
+pub type StepKind = declared | copied | computed | entered(Choice)
+
+// Unset bytes that are being followed back from a send. They're all in `place`.
+data Trace { next: EventId?, place: Place, bytes: Mask, fate: Fate, steps: List<Step> }
+
+// Either the trace's place is sent byte for byte, starting at this offset, or these sent bytes are
+// computed from it.
+type Fate = sent_at(Size) | spoils(Mask)
+
+pub fn History.new() -> History { History {} }
+
+pub fn History.add(edit self, take event: Event) -> EventId {
+  @events.push(event)
+  EventId.at(@events, @events.size - 1)
+}
+
+// Divides the unset `bytes` of a send among paths. `last` is the last event before the send.
+pub fn History.explain(self, last: EventId?, sent: Place, bytes: Mask) -> List<Cause> {
+  first = Trace { next: last, place: sent, bytes, fate: :sent_at(sent.span.start), steps: [] }
+  var pending: List<Trace> = [first], causes = List<Cause>()
+  while pending.pop() is some(trace) {
+    if @follow(trace, edit pending) is some(cause) { causes.push(cause) }
+  }
+
+  causes.sort_by_int(cause => cause.sent_bytes.runs()[0].start)
+  causes
+}
+
+// Follows bytes back to their declaration. Those that go another way are left in `pending`.
+fn History.follow(self, take start: Trace, edit pending: List<Trace>) -> Cause? {
+  var trace = start
+  while not trace.bytes.is_empty() {
+    event = @events[trace.next else panic("an unset byte was declared")]
+    trace.next = event.previous
+    match event.kind {
+      :declared(variable) => if variable == trace.place.variable { return @finish(trace, event) }
+      :entered(choice) => trace.steps.push(Step { source: event.source, kind: :entered(choice) })
+      :copied(to, from) => if trace.split_off(to) is some(part) {
+        pending.push(part.before_copy(event.source, to, from))
+      }
+      :computed(to, unset_byte) => if trace.split_off(to) is some(part) {
+        pending.push(part.before_computation(event.source, unset_byte))
+      }
+      :joined(written, ends) => trace.split_among(written, ends, edit pending)
+    }
+  }
+
+  none
+}
+
+// The path also has to enter each arm that the declaration is in.
+fn History.finish(self, take trace: Trace, declaration: Event) -> Cause {
+  sent_bytes = trace.sent_bytes()
+  var steps = take trace.steps, arm = declaration.arm
+  steps.push(Step { source: declaration.source, kind: :declared })
+  while arm is some(id) {
+    event = @events[id]
+    :entered(choice) = event.kind else panic("an arm begins by being entered")
+    steps.push(Step { source: event.source, kind: :entered(choice) })
+    arm = event.arm
+  }
+
+  steps.reverse()
+  Cause { sent_bytes, origin: trace.place.variable, origin_bytes: trace.bytes, steps }
+}
+
+// Takes out the bytes that are in `span`, if there are any, as a trace of their own.
+fn Trace.split_off(edit self, span: Span) -> Trace? {
+  if not @place.span.overlaps(span) { return none }
+  bytes = @bytes.within(span)
+  if bytes.is_empty() { return none }
+  @take_part(bytes)
+}
+
+// Sends each byte that a branch writes back into the first arm that leaves it unset.
+fn Trace.split_among(edit self, written: Mask, ends: [ArmEnd], edit pending: List<Trace>) {
+  var undecided = @bytes.intersection(written)
+  for end in ends {
+    if undecided.is_empty() { return }
+    bytes = undecided.intersection(end.unset)
+    if bytes.is_empty() { continue }
+    undecided = undecided.difference(bytes)
+    var part = @take_part(bytes)
+    part.next = end.last
+    pending.push(part)
+  }
+}
+
+fn Trace.take_part(edit self, take bytes: Mask) -> Trace {
+  @bytes = @bytes.difference(bytes)
+
+  // When nothing is left, moving the steps keeps a long path from being copied at each of them.
+  steps = if @bytes.is_empty() { replace(edit @steps, []) } else { copy @steps }
+  Trace { next: @next, place: @place, bytes, fate: @fate, steps }
+}
+
+fn Trace.before_copy(take self, source: Span, to: Span, from: Place) -> Trace {
+  after = Span { start: max(@place.span.start, to.start), end: min(@place.span.end, to.end) }
+  before = Span.sized(from.span.start + (after.start - to.start), after.size())
+  if @fate is :sent_at(start) { @fate = :sent_at(start + (after.start - @place.span.start)) }
+  @place = Place { variable: from.variable, span: before }
+  @bytes = @bytes.moved(after, before)
+  @steps.push(Step { source, kind: :copied })
+  self
+}
+
+fn Trace.before_computation(take self, source: Span, unset_byte: Place) -> Trace {
+  @fate = :spoils(@sent_bytes())
+  @place = unset_byte
+  @bytes = Mask.of(unset_byte.span)
+  @steps.push(Step { source, kind: :computed })
+  self
+}
+
+fn Trace.sent_bytes(self) -> Mask {
+  match @fate {
+    :sent_at(start) => @bytes.moved(@place.span, Span.sized(start, @place.span.size()))
+    :spoils(bytes) => bytes
+  }
+}
