@@ -7,6 +7,7 @@ import io
 import printf
 import system
 import ./analysis
+import ./clearing { StoreLimit }
 import ./layout { Alignment }
 import ./parse
 import ./report { Report }
@@ -14,11 +15,14 @@ import ./source { Source }
 
 // Finds bytes that are sent without ever being set, and proposes stores to clear them.
 data Options {
-  file: cli.FileOrDash,      // the records and routines to check, or - for standard input
-  max_align: Alignment = 8,  // the most that the target aligns a field to: 1, 2, 4 or 8
+  file: cli.FileOrDash,        // the records and routines to check, or - for standard input
+  max_align: Alignment = 8,    // the most that the target aligns a field to: 1, 2, 4 or 8
+  max_stores: StoreLimit = 3,  // merge each local variable's stores into at most N
 }
 
-Options is cli.Cli { file as "FILE", max_align as "--max-align N" }
+Options is cli.Cli {
+  file as "FILE", max_align as "--max-align N", max_stores as "--max-stores N"
+}
 
 data Outcome { output: Text, exit_code: u8 }
 
@@ -28,6 +32,10 @@ fn check(source: Source, options: Options) -> Outcome {
     for leak in analysis.find_leaks(routine) {
       findings.add_leak(routine, leak)
       exit_code = 1
+    }
+
+    for proposed in clearing.propose(routine, options.max_stores) {
+      findings.add_clearing(routine, proposed)
     }
   }
 

@@ -28,7 +28,10 @@ test "a leak is reported" with scenarios {
         line 5: skips `if (floor > 0)`
         line 7: sent
 
-    1 send may leak.
+    in:3: in report, add just after `Status s`:
+      clear(bytes(s, 1, 7));
+
+    1 send may leak, and 1 store would stop that.
 
     """
   with_tool(() => {
@@ -103,5 +106,6 @@ test "input that can't be used exits with 2" with scenarios {
     expect run_command("binary")
       == CommandResult { exit_code: 2, stderr: "binary: the file isn't UTF-8\n" }
     expect run_command("in --max-align 3").exit_code == 2
+    expect run_command("in --max-stores 0").exit_code == 2
   })
 }

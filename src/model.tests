@@ -167,14 +167,21 @@ fn part(variable: Str, offset: Int, size: Int) -> Range {
 // One run of one send. `ways` are the lines of the arms that led to it.
 pub data Sent { line: Int, bytes: List<(Byte, Cell)>, ways: List<Int> }
 
-data Run { memory: Map<Text, List<Cell>>, ways: List<Int> = [] }
+data Run { memory: Map<Text, List<Cell>>, cleared: read Set<Byte>, ways: List<Int> = [] }
 
-// Returns what every path sends.
-pub fn Sample.run(self) -> List<Sent> {
-  given: List<Cell> = [:set(1), :unset([Byte { variable: "given", offset: 1 }]), :set(2), :set(3)]
-  var sent = List<Sent>()
-  _ = run_block(@body, [Run { memory: Map.of_pairs([("given", given)]) }], edit sent)
+// Returns what every path sends, if the `cleared` bytes get a zero as soon as they're declared.
+pub fn Sample.run(self, cleared: Set<Byte> = Set()) -> List<Sent> {
+  var start = Run { memory: Map(), cleared }, sent = List<Sent>()
+  padding = Byte { variable: "given", offset: 1 }
+  start.declare("given", [:set(1), :unset([padding]), :set(2), :set(3)])
+  _ = run_block(@body, [start], edit sent)
   sent
+}
+
+fn Run.declare(edit self, variable: Str, cells: [Cell]) {
+  @memory[variable] = List.filled_by(cells.size, offset => {
+    if @cleared.has(Byte { variable, offset }) { :set(0) } else { cells[offset] }
+  })
 }
 
 // Returns the runs that reach the block's end.
@@ -192,8 +199,9 @@ fn run_block(body: [Line], take runs: List<Run>, edit sent: List<Sent>) -> List<
 fn run_line(line: Line, take before: Run, edit sent: List<Sent>) -> List<Run> {
   var run = before
   match line.step {
-    :declare(variable, kind) => run.memory[variable] =
-      List.filled_by(kind.size, offset => :unset([Byte { variable, offset }]))
+    :declare(variable, kind) => run.declare(variable, List.filled_by(kind.size, offset => :unset([
+      Byte { variable, offset },
+    ])))
     :assign(to, operands) => {
       cell = computed(line.number, operands.flat_map(operand => run.load(operand)))
       run.store(to, List.filled(to.size, cell))

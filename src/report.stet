@@ -1,12 +1,13 @@
 // Writes the findings for a person to read.
 import ./analysis { Leak }
+import ./clearing { Clearing }
 import ./history { Cause }
 import ./mask { Mask }
 import ./names
 import ./program { Routine, Variable }
 import ./source { Source }
 
-pub type Report { source: read Source, text: Text = "", sends: Int = 0 }
+pub type Report { source: read Source, text: Text = "", sends: Int = 0, stores: Int = 0 }
 
 pub fn Report.new(source: Source) -> Report { Report { source } }
 
@@ -55,7 +56,23 @@ fn Report.add_labels(edit self, indent: Str, variable: Variable, bytes: Mask) {
   }
 }
 
+pub fn Report.add_clearing(edit self, routine: Routine, proposed: Clearing) {
+  variable = routine.variables[proposed.variable]
+  line = @source.line_at(proposed.source.start)
+  @stores += proposed.stores.size
+  @text.add("{@source.name}:{line}: in {routine.name}, ")
+  if variable.is_parameter {
+    @text.add("add at the top of the routine:\n")
+  } else {
+    @text.add("add just after `{@source.quote(proposed.source)}`:\n")
+  }
+
+  for store in proposed.stores { @text.add("  {clearing.store_text(variable, store)}\n") }
+  @text.add("\n")
+}
+
 pub fn Report.finish(take self) -> Text {
   if @sends == 0 { return "Every byte that's sent is set.\n" }
-  @text + "{@sends.with_noun("send", "sends")} may leak.\n"
+  sends = @sends.with_noun("send", "sends")
+  @text + "{sends} may leak, and {@stores.with_noun("store", "stores")} would stop that.\n"
 }

@@ -1,0 +1,117 @@
+// Proposes the stores that clear every unset byte that could be sent.
+//
+// A store goes just after its variable's declaration, where the routine hasn't set anything that it
+// could wipe. Clearing at the send wouldn't do, since a doubtful byte may hold a value on another
+// path. So one backward pass carries a mask of the bytes that some later send needs, through every
+// copy, to the declarations that they come from.
+import ./flow { Flow }
+import ./mask { Mask }
+import ./program { Arm, Block, Place, Routine, Variable }
+import ./span { Span }
+
+pub type StoreLimit = Int where it >= 1
+
+// The stores for one variable, which is declared at `source`. They're in order, and their spans are
+// in the frame.
+pub data Clearing { variable: Size, source: Span, stores: List<Span> }
+
+type Planner { variables: [Variable], max_stores: StoreLimit, clearings: List<Clearing> = [] }
+
+// Returns the clearings in the order of their declarations.
+pub fn propose(routine: Routine, max_stores: StoreLimit) -> List<Clearing> {
+  var planner = Planner { variables: routine.variables, max_stores }, needed = Flow.new()
+  planner.run_backward(routine.body, edit needed)
+  planner.clearings.sort_by_int(clearing => clearing.variable)
+  take planner.clearings
+}
+
+fn Planner.run_backward(edit self, block: Block, edit needed: Flow) {
+  for statement in reverse block.statements {
+    match statement.action {
+      :declare(index) => @declare(statement.source, index, edit needed)
+      :assign(to, operands) => undo_assign(edit needed, to, operands)
+      :transfer(to, from) => undo_transfer(edit needed, to, from.span)
+      :send(sent) => needed.add(Mask.of(sent.span))
+      :branch(arms) => @branch(arms, edit needed)
+    }
+  }
+}
+
+fn Planner.declare(edit self, source: Span, index: Size, edit needed: Flow) {
+  variable = @variables[index]
+  wanted = needed.bytes.within(variable.span)
+  if wanted.is_empty() { return }
+  needed.remove(variable.span)
+
+  stores = stores_for(variable, wanted, @max_stores)
+  if not stores.is_empty() {
+    @clearings.push(Clearing { variable: index, source, stores })
+  }
+}
+
+fn Planner.branch(edit self, arms: [Arm], edit needed: Flow) {
+  var flows = List<Flow>(), needed_before_return = Mask.empty()
+  for arm in arms {
+    var inside = if arm.body.returns { Flow.new() } else { needed.fork() }
+    @run_backward(arm.body, edit inside)
+    if arm.body.returns {
+      needed_before_return = needed_before_return.union(inside.bytes)
+    } else {
+      flows.push(inside)
+    }
+  }
+
+  if not flows.is_empty() { needed.join(flows) }
+  needed.add(needed_before_return)
+}
+
+fn undo_assign(edit needed: Flow, to: Span, operands: [Place]) {
+  if needed.bytes.within(to).is_empty() { return }
+  needed.remove(to)
+  for operand in operands { needed.add(Mask.of(operand.span)) }
+}
+
+fn undo_transfer(edit needed: Flow, to: Span, from: Span) {
+  sources = needed.bytes.moved(to, from)
+  needed.remove(to)
+  needed.add(sources)
+}
+
+// A parameter's stores can't be merged across its fields, which already hold the caller's values.
+fn stores_for(variable: Variable, wanted: Mask, max_stores: StoreLimit) -> List<Span> {
+  runs = wanted.intersection(variable.initially_unset()).runs()
+  if variable.is_parameter { runs } else { merge(runs, max_stores) }
+}
+
+// Covers ordered runs with at most `max_stores` spans, and as few other bytes as that allows. So
+// the gaps that stay open are the widest ones.
+fn merge(runs: [Span], max_stores: StoreLimit) -> List<Span> {
+  is_open = widest_gaps(runs, max_stores - 1)
+  var stores = List<Span>()
+  for index, run in runs {
+    if stores.is_empty() or is_open[index] {
+      stores.push(run)
+    } else {
+      stores[stores.size - 1] = stores[stores.size - 1].hull(run)
+    }
+  }
+
+  stores
+}
+
+// Says, for each run, whether the gap before it is one of the `count` widest.
+fn widest_gaps(runs: [Span], count: Int) -> List<Bool> {
+  var indexes = List<Size>()
+  for index in 1..runs.size { indexes.push(index) }
+  indexes.sort_by_int(index => runs[index - 1].end - runs[index].start)
+
+  var is_widest = List.filled(runs.size, false)
+  for index in indexes[..min(count, indexes.size)] { is_widest[index] = true }
+  is_widest
+}
+
+// Returns the statement that makes a store.
+pub fn store_text(variable: Variable, store: Span) -> Text {
+  if store == variable.span { return "clear({variable.name});" }
+  "clear(bytes({variable.name}, {store.start - variable.span.start}, {store.size()}));"
+}

@@ -1,0 +1,96 @@
+import ./model { Byte, Sample }
+import ./parse
+
+fn proposed(body: Str, max_stores: StoreLimit = 3) -> Text {
+  types = "struct R \{ u8 a; u16 b; u8 c; u64 d; u8 e; }"
+  routine = parse.read_routines("{types} routine f(R given) \{ {body} }", 8)[0]
+  propose(routine, max_stores)
+    .flat_map(clearing => {
+      clearing.stores.map(store => store_text(routine.variables[clearing.variable], store))
+    })
+    .join(" ")
+}
+
+test "the bytes are cleared where they come from" {
+  expect proposed("u32 a; u32 b; u32 unused; b = a; send(b);") == "clear(a);"
+  expect proposed("u8 a; u8 b; u32 c = a + b; send(bytes(c, 3, 1));") == "clear(a); clear(b);"
+  expect proposed("R r = given; send(bytes(r, 0, 4));") == "clear(bytes(given, 1, 1));"
+  expect proposed("u8 a; if (f()) \{ send(a); return; } a = 1; send(a);") == "clear(a);"
+  expect proposed("u8 a; if (f()) \{ return; } else \{ a = 1; } send(a);") == ""
+}
+
+test "neighbors are merged, and then the closest stores" {
+  body = "R r; r.a = 1; r.c = 1; r.d = 1; r.e = 1; send(r);"
+  expect proposed(body, 3)
+    == "clear(bytes(r, 1, 3)); clear(bytes(r, 5, 3)); clear(bytes(r, 17, 7));"
+  expect proposed(body, 2) == "clear(bytes(r, 1, 7)); clear(bytes(r, 17, 7));"
+  expect proposed(body, 1) == "clear(bytes(r, 1, 23));"
+}
+
+test "a parameter's stores aren't merged across its fields" {
+  expect proposed("send(given);", 1)
+    == "clear(bytes(given, 1, 1)); clear(bytes(given, 5, 3)); clear(bytes(given, 17, 7));"
+}
+
+test "no other merge clears fewer bytes" (max_stores: StoreLimit, sizes: [u8; 12]) {
+  var runs = List<Span>(), end = 0
+  for i in 0..6 {
+    runs.push(Span.sized(end + 1 + sizes[2 * i], 1 + Int(sizes[2 * i + 1])))
+    end = runs[i].end
+  }
+
+  // Each bit of `open` says whether a gap stays open.
+  var fewest = end
+  for open in u32(0)..32 {
+    if open.count_ones() >= max_stores { continue }
+    var cleared = end - runs[0].start
+    for i in 0..5 {
+      if (open >> i) & 1 == 1 { cleared -= runs[i + 1].start - runs[i].end }
+    }
+
+    fewest = min(fewest, cleared)
+  }
+
+  stores = merge(runs, max_stores)
+  expect stores.size <= max_stores and stores.sum(store => store.size()) == fewest
+}
+
+fn cleared_bytes(sample: Sample, max_stores: StoreLimit) -> Set<Byte> {
+  routine = parse.read_routines(sample.text, 8)[0]
+  var bytes = Set<Byte>()
+  for clearing in propose(routine, max_stores) {
+    variable = routine.variables[clearing.variable]
+    for store in clearing.stores {
+      for at in store.start..store.end {
+        bytes.add(Byte { variable: variable.name, offset: at - variable.span.start })
+      }
+    }
+  }
+
+  bytes
+}
+
+test "with no merging, just the bytes that can leak are cleared" (seed: Int) {
+  sample = Sample.new(seed)
+  var leaked = Set<Byte>()
+  for sent in sample.run() {
+    for (_, cell) in sent.bytes {
+      if cell is :unset(origins) { leaked.extend(origins) }
+    }
+  }
+
+  expect cleared_bytes(sample, 1000) == leaked
+}
+
+test "with the stores, no path sends an unset byte or loses a value" (seed: Int, extra: Bool) {
+  sample = Sample.new(seed)
+  before = sample.run()
+  after = sample.run(cleared_bytes(sample, 1 + Int(extra)))
+  expect after.size == before.size
+  for index, sent in after {
+    for at, (_, cell) in sent.bytes {
+      expect cell is :set(_)
+      if before[index].bytes[at].1 is :set(value) { expect cell == :set(value) }
+    }
+  }
+}
