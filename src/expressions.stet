@@ -147,6 +147,10 @@ fn Scope.read_selectors(self, edit input: Tokens, name: Name) -> TypedPlace {
   }
 }
 
+pub fn Scope.show(edit self, index: Size) { @visible[@variables[index].name] = index }
+
+pub fn Scope.hide(edit self, index: Size) { _ = @visible.swap_remove(@variables[index].name) }
+
 pub fn Scope.whole(self, index: Size) -> TypedPlace {
   variable = @variables[index]
   TypedPlace { place: Place { variable: index, span: variable.span }, layout: variable.layout }

@@ -1,5 +1,6 @@
 // These tests run the real main on a simulated machine.
 import server/scenarios { CommandResult, run_command, write_file }
+import ./model { Sample }
 
 const leaky = """
   struct Status \{ u8 floor; u32 load; }
@@ -37,6 +38,29 @@ test "a leak is reported" with scenarios {
   with_tool(() => {
     expect run_command("in") == CommandResult { exit_code: 1, stdout: expected }
   })
+}
+
+test "--fix prints a source that has no leak" with scenarios {
+  fixed = leaky.replace("  Status s;\n", "  Status s;\n  clear(bytes(s, 1, 7));\n")
+  with_tool(() => {
+    expect run_command("--fix in") == CommandResult { stdout: fixed }
+    expect run_command("-", input: fixed)
+      == CommandResult { stdout: "Every byte that's sent is set.\n" }
+    expect run_command("--fix -", input: fixed) == CommandResult { stdout: fixed }
+  })
+}
+
+// Changes one byte of a valid input, or cuts it off there.
+test "damaged input is refused or analyzed, and doesn't crash" (seed: Int, at: u16, byte: Ascii?) {
+  var bytes = copy Sample.new(seed).text.bytes
+  index = Int(at) % bytes.size
+  if byte is some(replacement) { bytes[index] = replacement } else { bytes.truncate(index) }
+  text = bytes.utf8() else panic("the sample is ASCII")
+  settings = finder.Settings { max_alignment: 8, max_stores: 3 }
+  _ = finder.check(Source.new("in", text), settings) catch e {
+    expect e.offset <= text.size
+    return
+  }
 }
 
 test "a path follows bytes through copies, computations and arms" with scenarios {

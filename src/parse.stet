@@ -36,10 +36,11 @@ fn Parser.read_file(edit self) -> List<Routine> {
 
 fn Parser.read_routine(edit self, name: Str) -> Routine {
   var statements = @read_parameters()
+  body_start = @input.start() + 1
   Block { statements: written, returns } = @read_block()
   statements.append(written)
   scope = replace(edit @scope, Scope {})
-  Routine { name, variables: scope.variables, body: Block { statements, returns } }
+  Routine { name, variables: scope.variables, body: Block { statements, returns }, body_start }
 }
 
 fn Parser.read_parameters(edit self) -> List<Statement> {
@@ -57,6 +58,7 @@ fn Parser.read_parameters(edit self) -> List<Statement> {
     }
 
     index = @declare(declaration, is_parameter: true)
+    @scope.show(index)
     statements.push(Statement { source: @input.span_since(type_name.at), action: :declare(index) })
     if not @input.eat(",") { break }
   }
@@ -65,7 +67,7 @@ fn Parser.read_parameters(edit self) -> List<Statement> {
   statements
 }
 
-// Gives a new variable its span of the frame, and returns its index.
+// Gives a new variable its span of the frame, and returns its index. It isn't visible yet.
 fn Parser.declare(edit self, declaration: Declaration, is_parameter: Bool) -> Size {
   Declaration { name, layout: shape } = declaration
   if @scope.visible.has(name.text) or @types.named(name.text) is not none {
@@ -78,7 +80,6 @@ fn Parser.declare(edit self, declaration: Declaration, is_parameter: Bool) -> Si
   index = @scope.variables.size
   span = Span { start, end }
   @scope.variables.push(Variable { name: name.text, layout: shape, span, is_parameter })
-  @scope.visible[name.text] = index
   index
 }
 
@@ -106,7 +107,7 @@ fn Parser.read_block(edit self) -> Block {
     }
   }
 
-  for index in declared { _ = @scope.visible.swap_remove(@scope.variables[index].name) }
+  for index in declared { @scope.hide(index) }
   block
 }
 
@@ -141,6 +142,9 @@ fn Parser.read_variable(edit self, edit block: Block, type_name: Name) -> Size {
   index = @declare(declaration, is_parameter: false)
   initializer = if @input.eat("=") { some(@read_assigned(@scope.whole(index))) } else { none }
   @input.need(";")
+
+  // A variable can't be used in its own initial value, since no store could come before that.
+  @scope.show(index)
 
   source = @input.span_since(type_name.at)
   block.add(source, :declare(index))

@@ -53,6 +53,7 @@ test "what can't be reached is left out" {
 test "a mistake in a routine is located" {
   expect body("if (1) \{ u8 a; } send(a);") == "2:23: no variable `a` is declared here"
   expect body("u8 a; if (1) \{ u8 a; }") == "2:19: `a` is already declared"
+  expect body("u8 a = a + 1;") == "2:8: no variable `a` is declared here"
   expect body("u8 R;") == "2:4: `R` is already declared"
   expect body("int a;") == "2:1: no type `int` is declared above"
   expect body("R r; u8 a = r;") == "2:13: this has 8 bytes, and its target has 1"

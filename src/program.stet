@@ -6,7 +6,8 @@ import ./layout { Layout }
 import ./mask { Mask }
 import ./span { Span }
 
-pub data Routine { name: Text, variables: List<Variable>, body: Block }
+// `body_start` is the offset in the file that's just past the routine's opening brace.
+pub data Routine { name: Text, variables: List<Variable>, body: Block, body_start: Size }
 
 pub data Variable { name: Text, layout: Layout, span: Span, is_parameter: Bool }
 
