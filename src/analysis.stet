@@ -34,7 +34,9 @@ fn Analysis.run(edit self, block: Block, edit unset: Flow) {
       :declare(index) => {
         bytes = @variables[index].initially_unset()
         unset.add(bytes)
-        if not bytes.is_empty() { @record(source, :declared(index)) }
+        if not bytes.is_empty() {
+          @record(source, :declared(Place { variable: index, span: @variables[index].span }))
+        }
       }
       :assign(to, operands) => if assign(edit unset, to, operands) is some(unset_byte) {
         @record(source, :computed(to, unset_byte))
@@ -77,7 +79,7 @@ fn Analysis.branch(edit self, source: Span, arms: [Arm], edit unset: Flow) {
 
   if flows.is_empty() { return }
   unset.join(flows)
-  if not unset.bytes.intersection(written).is_empty() { @record(source, :joined(written, ends)) }
+  if unset.bytes.overlaps(written) { @record(source, :joined(written, ends)) }
 }
 
 // One unset byte in an operand spoils the whole result. Returns such a byte, if there is one.

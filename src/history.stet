@@ -6,14 +6,21 @@ import ./mask { Mask }
 import ./program { Choice, Place }
 import ./span { Span }
 
-pub type EventId = index of History.events
-pub type History { events: List<Event> = [] }
+pub type EventId = index of History.entries
+pub type History { entries: List<Entry> = [] }
+
+data Entry { event: Event, leap: Leap }
+
+// A shortcut back over `length` events, starting with its own, which only concern `bytes`. The
+// lengths are those of a skew-binary list, so a trace passes n events of no interest in log n
+// leaps.
+data Leap { to: EventId?, length: Int, bytes: Mask }
 
 // `arm` is the event that entered the innermost arm around this one.
 pub data Event { previous: EventId?, arm: EventId?, source: Span, kind: EventKind }
 
 pub type EventKind =
-  | declared(variable: Size)
+  | declared(Place)
   | copied(to: Span, from: Place)
   | computed(to: Span, unset_byte: Place)
   | entered(Choice)
@@ -39,8 +46,31 @@ type Fate = sent_at(Size) | spoils(Mask)
 pub fn History.new() -> History { History {} }
 
 pub fn History.add(edit self, take event: Event) -> EventId {
-  @events.push(event)
-  EventId.at(@events, @events.size - 1)
+  leap = @leap_from(event)
+  @entries.push(Entry { event, leap })
+  EventId.at(@entries, @entries.size - 1)
+}
+
+fn History.leap_from(self, event: Event) -> Leap {
+  single = Leap { to: event.previous, length: 1, bytes: event.kind.concerns() }
+  first = @entries[event.previous else return single].leap
+  second = @entries[first.to else return single].leap
+  if first.length != second.length { return single }
+  Leap {
+    to: second.to,
+    length: 1 + 2 * first.length,
+    bytes: single.bytes.union(first.bytes).union(second.bytes),
+  }
+}
+
+// A trace that has none of these bytes is unchanged by the event.
+fn EventKind.concerns(self) -> Mask {
+  match self {
+    :declared(place) => Mask.of(place.span)
+    :copied(to, _) | :computed(to, _) => Mask.of(to)
+    :entered(_) => Mask.full()
+    :joined(written, _) => written
+  }
 }
 
 // Divides the unset `bytes` of a send among paths. `last` is the last event before the send.
@@ -59,10 +89,15 @@ pub fn History.explain(self, last: EventId?, sent: Place, bytes: Mask) -> List<C
 fn History.follow(self, take start: Trace, edit pending: List<Trace>) -> Cause? {
   var trace = start
   while not trace.bytes.is_empty() {
-    event = @events[trace.next else panic("an unset byte was declared")]
+    Entry { event, leap } = @entries[trace.next else panic("an unset byte was declared")]
+    if not trace.bytes.overlaps(leap.bytes) {
+      trace.next = leap.to
+      continue
+    }
+
     trace.next = event.previous
     match event.kind {
-      :declared(variable) => if variable == trace.place.variable { return @finish(trace, event) }
+      :declared(place) => if place.variable == trace.place.variable { return @finish(trace, event) }
       :entered(choice) => trace.steps.push(Step { source: event.source, kind: :entered(choice) })
       :copied(to, from) => if trace.split_off(to) is some(part) {
         pending.push(part.before_copy(event.source, to, from))
@@ -83,7 +118,7 @@ fn History.finish(self, take trace: Trace, declaration: Event) -> Cause {
   var steps = take trace.steps, arm = declaration.arm
   steps.push(Step { source: declaration.source, kind: :declared })
   while arm is some(id) {
-    event = @events[id]
+    event = @entries[id].event
     :entered(choice) = event.kind else panic("an arm begins by being entered")
     steps.push(Step { source: event.source, kind: :entered(choice) })
     arm = event.arm

@@ -22,6 +22,8 @@ type Operation = union | intersection | difference
 
 pub fn Mask.empty() -> Mask { Mask { root: :same(0) } }
 
+pub fn Mask.full() -> Mask { Mask { root: :same(all_ones) } }
+
 pub fn Mask.of(span: Span) -> Mask { Mask { root: span_node(span, 0, word_count) } }
 
 pub fn Mask.is_empty(self) -> Bool { @root is :same(0) }
@@ -38,6 +40,8 @@ pub fn Mask.difference(self, other: Mask) -> Mask {
 }
 
 pub fn Mask.within(self, span: Span) -> Mask { @intersection(Mask.of(span)) }
+
+pub fn Mask.overlaps(self, other: Mask) -> Bool { share_a_bit(@root, other.root) }
 
 // Returns the part of the mask that's in `from`, moved so that it's in `to`.
 pub fn Mask.moved(self, from: Span, to: Span) -> Mask {
@@ -122,6 +126,17 @@ fn combine(operation: Operation, a: Node, b: Node) -> Node {
     }
     (:split(x), :split(y)) =>
       join(combine(operation, x.left, y.left), combine(operation, x.right, y.right))
+  }
+}
+
+fn share_a_bit(a: Node, b: Node) -> Bool {
+  match (a, b) {
+    (:same(x), :same(y)) => x & y != 0
+    (:same(x), :split(halves)) =>
+      x != 0 and (share_a_bit(a, halves.left) or share_a_bit(a, halves.right))
+    (:split(halves), :same(y)) =>
+      y != 0 and (share_a_bit(halves.left, b) or share_a_bit(halves.right, b))
+    (:split(x), :split(y)) => share_a_bit(x.left, y.left) or share_a_bit(x.right, y.right)
   }
 }
 

@@ -45,6 +45,7 @@ test "a mask agrees with a list of Bools" (steps: List<Step>) {
 
     expect mask.runs() == plain_runs(model)
     expect mask.is_empty() == not model.has(true)
+    expect mask.overlaps(Mask.of(Span.sized(600, 200))) == model[600..800].has(true)
     expect mask.within(Span.sized(0, 700)).runs() == plain_runs(model[..700])
   }
 }
