@@ -1,0 +1,92 @@
+#!/bin/sh
+# Runs the built program, $PROGRAM, on small and large inputs. It starts in an empty folder.
+set -eu
+
+# Runs the program, saves what it prints in the files out and err, and checks its exit code.
+expect_exit() {
+  expected_code=$1
+  shift
+  code=0
+  "$PROGRAM" "$@" > out 2> err || code=$?
+  if [ "$code" != "$expected_code" ]; then
+    echo "$*: expected exit code $expected_code, but got $code: $(cat err)"
+    exit 1
+  fi
+}
+
+# Checks a leaky file's summary, and that the file has no leak once it's fixed.
+expect_summary() {
+  expect_exit 1 "$1"
+  [ "$(tail -n 1 out)" = "$2 would stop that." ] || { echo "$1: $(tail -n 1 out)"; exit 1; }
+  expect_exit 0 --fix "$1"
+  mv out fixed.pad
+  expect_exit 0 - < fixed.pad
+}
+
+# Prints a line some number of times, with each # replaced by the line's index.
+repeat() {
+  awk -v count="$1" -v line="$2" 'BEGIN {
+    parts = split(line, part, "#")
+    for (i = 0; i < count; i++) {
+      for (p = 1; p < parts; p++) printf "%s%d", part[p], i
+      print part[parts]
+    }
+  }'
+}
+
+pair='struct Pair { u8 tag; u16 value; }'
+
+echo "$pair routine f(Pair p) { send(p); }" > small.pad
+expect_summary small.pad "1 send may leak, and 1 store"
+expect_exit 2 missing.pad
+expect_exit 0 --help
+
+if [ -w /dev/full ]; then
+  code=0
+  "$PROGRAM" small.pad > /dev/full 2> err || code=$?
+  [ "$code" = 3 ] || { echo "lost output gave exit code $code"; exit 1; }
+fi
+
+{
+  echo "$pair"
+  repeat 100000 'routine r#() { Pair p; p.tag = 1; if (g()) { p.value = 2; } send(p); }'
+} > routines.pad
+expect_summary routines.pad "100,000 sends may leak, and 100,000 stores"
+
+# This has 2^20,000 paths, and each send's bytes go back to the top.
+{
+  echo "$pair routine f(Pair given) {"
+  repeat 20000 'Pair p#; if (g()) { p# = given; } else { clear(p#); } send(p#);'
+  echo "}"
+} > branches.pad
+expect_summary branches.pad "20,000 sends may leak, and 1 store"
+
+{
+  echo "$pair routine f() { Pair p[20000]; if (g()) {}"
+  repeat 20000 'else if (g()) { p[#].tag = 1; send(p[#]); }'
+  echo "}"
+} > chain.pad
+expect_summary chain.pad "20,000 sends may leak, and 3 stores"
+
+# The variables are as large as they may be.
+cat > huge.pad <<'END'
+routine f() {
+  u8 a[0x80000000000000];
+  u8 b[0x80000000000000];
+  a[5] = 1;
+  bytes(b, 1, 0x7fffffffffffff) = bytes(a, 0, 0x7fffffffffffff);
+  send(b);
+}
+END
+expect_summary huge.pad "1 send may leak, and 3 stores"
+
+# Types, blocks and parentheses are all nested as deeply as they may be.
+{
+  echo "struct T0 { u8 a; u16 b; }"
+  awk 'BEGIN { for (i = 1; i < 256; i++) print "struct T" i " { T" i - 1 " inner; }" }'
+  echo "routine f(T255 deep, u8 n) {"
+  repeat 255 'if (g()) {'
+  echo "n = $(repeat 255 '(') n $(repeat 255 ')'); send(deep);"
+  repeat 256 '}'
+} > deep.pad
+expect_summary deep.pad "1 send may leak, and 1 store"
