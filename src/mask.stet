@@ -3,13 +3,14 @@
 // The bits are packed into 64-bit words at the leaves of a tree. A stretch of equal words is one
 // leaf, so a mask of a huge buffer is small. A mask never changes: a new one shares all that it can
 // with those that it's made from, so it's cheap to keep one for every branch of a routine.
-import ./span { Span }
+import ./span { Span, covers }
 
 const all_ones: u64 = 0xffff_ffff_ffff_ffff
 
 // There are enough words for every offset that a Size can hold.
 const word_count = 1 << 50
 
+pub type Byte = Int where 0 <= it < 64 * word_count
 type WordIndex = Int where 0 <= it <= word_count
 
 // A node stands for the words from some `low` up to some `high`, which its callers keep track of.
@@ -20,32 +21,72 @@ pub type Mask { root: Node }
 
 type Operation = union | intersection | difference
 
-pub fn Mask.empty() -> Mask { Mask { root: :same(0) } }
+// What a mask means. Each operation's claim is in terms of this.
+pub spec fn Mask.has(self, byte: Int) -> Bool {
+  has_bit(word_of(@root, 0, word_count, byte / 64), byte % 64)
+}
+
+pub fn Mask.empty() -> Mask {
+  claim every byte: Byte { not result.has(byte) }
+
+  Mask { root: :same(0) }
+}
 
 pub fn Mask.full() -> Mask { Mask { root: :same(all_ones) } }
 
-pub fn Mask.of(span: Span) -> Mask { Mask { root: span_node(span, 0, word_count) } }
+pub fn Mask.of(span: Span) -> Mask {
+  claim every byte: Byte { result.has(byte) == span.has(byte) }
 
-pub fn Mask.is_empty(self) -> Bool { @root is :same(0) }
+  Mask { root: span_node(span, 0, word_count) }
+}
+
+pub fn Mask.is_empty(self) -> Bool {
+  claim if result {
+    every byte: Byte { not @has(byte) }
+  }
+
+  @root is :same(0)
+}
 
 // These three don't look inside a part of one mask where the other is empty or full.
-pub fn Mask.union(self, other: Mask) -> Mask { Mask { root: combine(:union, @root, other.root) } }
+pub fn Mask.union(self, other: Mask) -> Mask {
+  claim every byte: Byte { result.has(byte) == (@has(byte) or other.has(byte)) }
+
+  Mask { root: combine(:union, @root, other.root) }
+}
 
 pub fn Mask.intersection(self, other: Mask) -> Mask {
+  claim every byte: Byte { result.has(byte) == (@has(byte) and other.has(byte)) }
+
   Mask { root: combine(:intersection, @root, other.root) }
 }
 
 pub fn Mask.difference(self, other: Mask) -> Mask {
+  claim every byte: Byte { result.has(byte) == (@has(byte) and not other.has(byte)) }
+
   Mask { root: combine(:difference, @root, other.root) }
 }
 
-pub fn Mask.within(self, span: Span) -> Mask { @intersection(Mask.of(span)) }
+pub fn Mask.within(self, span: Span) -> Mask {
+  claim every byte: Byte { result.has(byte) == (@has(byte) and span.has(byte)) }
 
-pub fn Mask.overlaps(self, other: Mask) -> Bool { share_a_bit(@root, other.root) }
+  @intersection(Mask.of(span))
+}
+
+pub fn Mask.overlaps(self, other: Mask) -> Bool {
+  claim if not result {
+    every byte: Byte { not (@has(byte) and other.has(byte)) }
+  }
+
+  share_a_bit(@root, other.root)
+}
 
 // Returns the part of the mask that's in `from`, moved so that it's in `to`.
 pub fn Mask.moved(self, from: Span, to: Span) -> Mask {
   require from.size() == to.size()
+  claim every byte: Byte {
+    result.has(byte) == (to.has(byte) and @has(byte - to.start + from.start))
+  }
 
   distance = from.start - to.start
   shift = Shift { words: distance.floor_div(64), bits: distance.floor_mod(64) }
@@ -54,6 +95,8 @@ pub fn Mask.moved(self, from: Span, to: Span) -> Mask {
 
 // Returns the longest spans that the mask fills, in order.
 pub fn Mask.runs(self) -> List<Span> {
+  claim every byte: Byte { covers(result, byte) == @has(byte) }
+
   var runs = List<Span>()
   add_runs(edit runs, @root, 0, word_count)
   runs
@@ -69,7 +112,18 @@ fn join(take left: Node, take right: Node) -> Node {
   :split(Frozen.of(Halves { left, right }))
 }
 
+spec fn word_of(node: Node, low: WordIndex, high: WordIndex, index: Int) -> u64 {
+  mid = middle(low, high)
+  match node {
+    :same(word) => word
+    :split(halves) if index < mid => word_of(halves.left, low, mid, index)
+    :split(halves) => word_of(halves.right, mid, high, index)
+  }
+}
+
 fn word_at(node: Node, low: WordIndex, high: WordIndex, index: Int) -> u64 {
+  claim result == word_of(node, low, high, index)
+
   match node {
     :same(word) => word
     :split(halves) => {
@@ -93,6 +147,8 @@ fn span_word(span: Span, index: WordIndex) -> u64 {
 }
 
 fn span_node(span: Span, low: WordIndex, high: WordIndex) -> Node {
+  claim every index in low..high { word_of(result, low, high, index) == span_word(span, index) }
+
   if span.end <= 64 * low or 64 * high <= span.start { return :same(0) }
   if span.start <= 64 * low and 64 * high <= span.end { return :same(all_ones) }
   if high - low <= 1 { return :same(span_word(span, low)) }
@@ -110,26 +166,43 @@ fn Operation.apply(self, a: u64, b: u64) -> u64 {
 }
 
 fn combine(operation: Operation, a: Node, b: Node) -> Node {
-  match (a, b) {
-    (:same(x), :same(y)) => :same(operation.apply(x, y))
-    (:same(x), :split(halves)) => {
-      (on_zeros, on_ones) = (operation.apply(x, 0), operation.apply(x, all_ones))
-      if on_zeros == on_ones { return :same(on_zeros) }
-      if on_zeros == 0 and on_ones == all_ones { return b }
-      join(combine(operation, a, halves.left), combine(operation, a, halves.right))
+  claim every low: WordIndex {
+    every high: WordIndex {
+      every index: Int {
+        word_of(result, low, high, index)
+          == operation.apply(word_of(a, low, high, index), word_of(b, low, high, index))
+      }
     }
-    (:split(halves), :same(y)) => {
-      (on_zeros, on_ones) = (operation.apply(0, y), operation.apply(all_ones, y))
-      if on_zeros == on_ones { return :same(on_zeros) }
-      if on_zeros == 0 and on_ones == all_ones { return a }
-      join(combine(operation, halves.left, b), combine(operation, halves.right, b))
-    }
-    (:split(x), :split(y)) =>
+  }
+
+  prove every word: u64 { word & all_ones == word and all_ones & word == word } by bits
+  prove every word: u64 { word | all_ones == all_ones and all_ones | word == all_ones } by bits
+  prove every word: u64 { word & ~all_ones == 0 and word & ~u64(0) == word } by bits
+  match (operation, a, b) {
+    (_, :same(x), :same(y)) => :same(operation.apply(x, y))
+    (:union, :same(0), _) | (:intersection, _, :same(0)) => b
+    (:union | :difference, _, :same(0)) | (:intersection | :difference, :same(0), _) => a
+    (:union, _, :same(word)) | (:intersection, :same(word), _) if word == all_ones => b
+    (:union, :same(word), _) | (:intersection, _, :same(word)) if word == all_ones => a
+    (:difference, _, :same(word)) if word == all_ones => :same(0)
+    (_, :same(_), :split(y)) => join(combine(operation, a, y.left), combine(operation, a, y.right))
+    (_, :split(x), :same(_)) => join(combine(operation, x.left, b), combine(operation, x.right, b))
+    (_, :split(x), :split(y)) =>
       join(combine(operation, x.left, y.left), combine(operation, x.right, y.right))
   }
 }
 
 fn share_a_bit(a: Node, b: Node) -> Bool {
+  claim if not result {
+    every low: WordIndex {
+      every high: WordIndex {
+        every index: Int {
+          word_of(a, low, high, index) & word_of(b, low, high, index) == 0
+        }
+      }
+    }
+  }
+
   match (a, b) {
     (:same(x), :same(y)) => x & y != 0
     (:same(x), :split(halves)) =>
@@ -152,6 +225,10 @@ fn funnel(lower: u64, upper: u64, bits: Int) -> u64 {
 
 // Whether the words from `first` to `last`, inclusive, all equal `word`.
 fn is_all(node: Node, low: WordIndex, high: WordIndex, first: Int, last: Int, word: u64) -> Bool {
+  claim if result {
+    every index in first..=last { word_of(node, low, high, index) == word }
+  }
+
   match node {
     :same(found) => found == word
     :split(halves) => {
@@ -162,7 +239,20 @@ fn is_all(node: Node, low: WordIndex, high: WordIndex, first: Int, last: Int, wo
   }
 }
 
+spec fn shifted_word(source: Node, shift: Shift, index: Int) -> u64 {
+  first = index + shift.words
+  funnel(
+    word_of(source, 0, word_count, first),
+    word_of(source, 0, word_count, first + 1),
+    shift.bits,
+  )
+}
+
 fn shifted_node(source: Node, shift: Shift, to: Span, low: WordIndex, high: WordIndex) -> Node {
+  claim every index in low..high {
+    word_of(result, low, high, index) == shifted_word(source, shift, index) & span_word(to, index)
+  }
+
   if to.end <= 64 * low or 64 * high <= to.start { return :same(0) }
 
   first = low + shift.words
@@ -184,10 +274,24 @@ fn shifted_node(source: Node, shift: Shift, to: Span, low: WordIndex, high: Word
 }
 
 fn add_runs(edit runs: List<Span>, node: Node, low: WordIndex, high: WordIndex) {
+  require low <= high
+  claim every byte: Byte {
+    covers(runs, byte)
+      == (covers(old runs, byte)
+        or (low <= byte / 64 < high and has_bit(word_of(node, low, high, byte / 64), byte % 64)))
+  }
+
   match node {
     :same(0) => {}
     :same(word) if word == all_ones => add_run(edit runs, Span { start: 64 * low, end: 64 * high })
-    :same(word) => for index in low..high { add_word_runs(edit runs, word, 64 * index) }
+    :same(word) => for index in low..high {
+      invariant every byte: Byte {
+        covers(runs, byte)
+          == (covers(old runs, byte) or (low <= byte / 64 < index and has_bit(word, byte % 64)))
+      }
+
+      add_word_runs(edit runs, word, 64 * index)
+    }
     :split(halves) => {
       mid = middle(low, high)
       add_runs(edit runs, halves.left, low, mid)
@@ -197,8 +301,17 @@ fn add_runs(edit runs: List<Span>, node: Node, low: WordIndex, high: WordIndex) 
 }
 
 fn add_word_runs(edit runs: List<Span>, word: u64, base: Size) {
+  claim every byte: Byte {
+    covers(runs, byte) == (covers(old runs, byte) or has_bit(word, byte - base))
+  }
+
   var rest = word
   while rest != 0 {
+    invariant every byte: Byte {
+      (covers(runs, byte) or has_bit(rest, byte - base))
+        == (covers(old runs, byte) or has_bit(word, byte - base))
+    }
+
     start = rest.trailing_zeros()
     end = (~(rest | low_bits(start))).trailing_zeros()
     add_run(edit runs, Span { start: base + start, end: base + end })
@@ -207,6 +320,10 @@ fn add_word_runs(edit runs: List<Span>, word: u64, base: Size) {
 }
 
 fn add_run(edit runs: List<Span>, run: Span) {
+  claim every byte: Byte {
+    covers(runs, byte) == (covers(old runs, byte) or run.has(byte))
+  }
+
   if runs.last() is some(last) and last.end == run.start {
     runs[runs.size - 1] = Span { start: last.start, end: run.end }
   } else {

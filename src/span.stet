@@ -15,3 +15,7 @@ pub fn Span.overlaps(self, other: Span) -> Bool { max(@start, other.start) < min
 pub fn Span.hull(self, other: Span) -> Span {
   Span { start: min(@start, other.start), end: max(@end, other.end) }
 }
+
+pub spec fn covers(spans: [Span], byte: Int) -> Bool {
+  any span in spans { span.has(byte) }
+}
