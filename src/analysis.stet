@@ -5,7 +5,7 @@
 // path leaves it unset. Conditions aren't evaluated, so every path counts.
 import ./flow { Flow }
 import ./history { ArmEnd, Cause, Event, EventId, EventKind, History }
-import ./mask { Mask }
+import ./mask { FrameByte, Mask }
 import ./program { Arm, Block, Place, Routine, Variable }
 import ./span { Span }
 
@@ -84,6 +84,24 @@ fn Analysis.branch(edit self, source: Span, arms: [Arm], edit unset: Flow) {
 
 // One unset byte in an operand spoils the whole result. Returns such a byte, if there is one.
 fn assign(edit unset: Flow, to: Span, operands: [Place]) -> Place? {
+  claim every byte: FrameByte {
+    to.has(byte) or unset.bytes.has(byte) == (old unset).bytes.has(byte)
+  }
+
+  claim every operand in operands {
+    every input: FrameByte {
+      if operand.span.has(input) and (old unset).bytes.has(input) {
+        every byte: FrameByte {
+          if to.has(byte) { unset.bytes.has(byte) }
+        }
+      }
+    }
+  }
+
+  claim if operands.is_empty() {
+    every byte: FrameByte { not (to.has(byte) and unset.bytes.has(byte)) }
+  }
+
   for operand in operands {
     bytes = unset.bytes.within(operand.span)
     if bytes.is_empty() { continue }
@@ -97,6 +115,12 @@ fn assign(edit unset: Flow, to: Span, operands: [Place]) -> Place? {
 
 // Returns whether any unset byte was copied.
 fn transfer(edit unset: Flow, to: Span, from: Span) -> Bool {
+  // Each copied byte is unset exactly if its source was, even where the two spans overlap.
+  claim every byte: FrameByte {
+    unset.bytes.has(byte)
+      == (old unset).bytes.has(if to.has(byte) { byte - to.start + from.start } else { byte })
+  }
+
   copied = unset.bytes.moved(from, to)
   unset.remove(to)
   unset.add(copied)

@@ -5,9 +5,9 @@
 // path. So one backward pass carries a mask of the bytes that some later send needs, through every
 // copy, to the declarations that they come from.
 import ./flow { Flow }
-import ./mask { Mask }
+import ./mask { FrameByte, Mask }
 import ./program { Arm, Block, Place, Routine, Variable }
-import ./span { Span }
+import ./span { Span, covers }
 
 pub type StoreLimit = Int where it >= 1
 
@@ -72,6 +72,12 @@ fn undo_assign(edit needed: Flow, to: Span, operands: [Place]) {
 }
 
 fn undo_transfer(edit needed: Flow, to: Span, from: Span) {
+  claim every byte: FrameByte {
+    needed.bytes.has(byte)
+      == (((old needed).bytes.has(byte) and not to.has(byte))
+        or (from.has(byte) and (old needed).bytes.has(byte - from.start + to.start)))
+  }
+
   sources = needed.bytes.moved(to, from)
   needed.remove(to)
   needed.add(sources)
@@ -79,16 +85,39 @@ fn undo_transfer(edit needed: Flow, to: Span, from: Span) {
 
 // A parameter's stores can't be merged across its fields, which already hold the caller's values.
 fn stores_for(variable: Variable, wanted: Mask, max_stores: StoreLimit) -> List<Span> {
+  // Every wanted byte that starts unset is cleared.
+  claim every byte: FrameByte {
+    if wanted.has(byte) and variable.initially_unset().has(byte) { covers(result, byte) }
+  }
+
+  // No byte is cleared that starts with a value, or that's another variable's.
+  claim every byte: FrameByte {
+    if covers(result, byte) { variable.initially_unset().has(byte) }
+  }
+
   runs = wanted.intersection(variable.initially_unset()).runs()
+  prove every run in runs { covers(runs, run.start) and covers(runs, run.end - 1) }
   if variable.is_parameter { runs } else { merge(runs, max_stores) }
 }
 
 // Covers ordered runs with at most `max_stores` spans, and as few other bytes as that allows. So
 // the gaps that stay open are the widest ones.
 fn merge(runs: [Span], max_stores: StoreLimit) -> List<Span> {
+  claim every byte: FrameByte {
+    if covers(runs, byte) { covers(result, byte) }
+  }
+
+  claim every store in result {
+    (any run in runs { run.start == store.start }) and (any run in runs { run.end == store.end })
+  }
+
   is_open = widest_gaps(runs, max_stores - 1)
   var stores = List<Span>()
   for index, run in runs {
+    invariant every byte: FrameByte {
+      if covers(runs[..index], byte) { covers(stores, byte) }
+    }
+
     if stores.is_empty() or is_open[index] {
       stores.push(run)
     } else {

@@ -1,10 +1,18 @@
 // A mask that's carried along the paths of a routine, forward or backward.
-import ./mask { Mask }
+import ./mask { FrameByte, Mask }
 import ./span { Span }
 
 // `bytes` is the same as it was at the last fork, except in `touched`. That lets a join cost only
 // as much as its arms did, however large the frame is.
 pub type Flow { pub readonly bytes: Mask, pub readonly touched: Mask }
+
+// Whether this flow has touched all that an earlier one had, and every byte that has changed since.
+pub spec fn Flow.follows(self, earlier: Flow) -> Bool {
+  every byte: FrameByte {
+    @touched.has(byte)
+      or (not earlier.touched.has(byte) and @bytes.has(byte) == earlier.bytes.has(byte))
+  }
+}
 
 pub fn Flow.new() -> Flow { Flow { bytes: Mask.empty(), touched: Mask.empty() } }
 
@@ -12,11 +20,23 @@ pub fn Flow.new() -> Flow { Flow { bytes: Mask.empty(), touched: Mask.empty() } 
 pub fn Flow.fork(self) -> Flow { Flow { bytes: @bytes, touched: Mask.empty() } }
 
 pub fn Flow.add(edit self, added: Mask) {
+  claim every byte: FrameByte {
+    @bytes.has(byte) == ((old @bytes).has(byte) or added.has(byte))
+  }
+
+  claim @follows(old self)
+
   @bytes = @bytes.union(added)
   @touched = @touched.union(added)
 }
 
 pub fn Flow.remove(edit self, span: Span) {
+  claim every byte: FrameByte {
+    @bytes.has(byte) == ((old @bytes).has(byte) and not span.has(byte))
+  }
+
+  claim @follows(old self)
+
   removed = Mask.of(span)
   @bytes = @bytes.difference(removed)
   @touched = @touched.union(removed)
@@ -25,9 +45,28 @@ pub fn Flow.remove(edit self, span: Span) {
 // Keeps each byte that any of the arms has. They all have to be forks of this flow.
 pub fn Flow.join(edit self, arms: [Flow]) {
   require not arms.is_empty()
+  claim if (every arm in arms { arm.follows((old self).fork()) }) {
+    every byte: FrameByte {
+      @bytes.has(byte) == any arm in arms { arm.bytes.has(byte) }
+    } and @follows(old self)
+  }
 
   var touched_by_all = arms[0].touched, from_arms = Mask.empty(), touched = Mask.empty()
-  for arm in arms {
+  for at, arm in arms {
+    invariant every byte: FrameByte {
+      touched.has(byte) == any i in 0..at { arms[i].touched.has(byte) }
+    }
+
+    invariant every byte: FrameByte {
+      touched_by_all.has(byte)
+        == (arms[0].touched.has(byte) and every i in 0..at { arms[i].touched.has(byte) })
+    }
+
+    invariant every byte: FrameByte {
+      from_arms.has(byte)
+        == any i in 0..at { arms[i].bytes.has(byte) and arms[i].touched.has(byte) }
+    }
+
     touched_by_all = touched_by_all.intersection(arm.touched)
     from_arms = from_arms.union(arm.bytes.intersection(arm.touched))
     touched = touched.union(arm.touched)

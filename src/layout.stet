@@ -113,6 +113,17 @@ fn Member.alignment(self, is_packed: Bool) -> Alignment {
 }
 
 fn place_in_order(members: [Member], is_packed: Bool) -> List<Field> {
+  // Each field is at the first aligned offset after the one before, and has its type's size.
+  claim if succeeds {
+    result.size == members.size and every i in 0..members.size {
+      is_first_aligned(
+        result[i].span.start,
+        if i == 0 { 0 } else { result[i - 1].span.end },
+        if is_packed { 1 } else { members[i].layout.alignment },
+      ) and result[i].span.size() == members[i].layout.size
+    }
+  }
+
   var fields = List<Field>(), end: Size = 0
   for member in members {
     field = member.at(align_up(end, member.alignment(is_packed)))
@@ -121,6 +132,10 @@ fn place_in_order(members: [Member], is_packed: Bool) -> List<Field> {
   }
 
   fields
+}
+
+spec fn is_first_aligned(offset: Int, from: Int, alignment: Alignment) -> Bool {
+  offset % alignment == 0 and from <= offset < from + alignment
 }
 
 fn record_alignment(members: [Member], is_packed: Bool) -> Alignment {

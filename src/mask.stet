@@ -10,7 +10,7 @@ const all_ones: u64 = 0xffff_ffff_ffff_ffff
 // There are enough words for every offset that a Size can hold.
 const word_count = 1 << 50
 
-pub type Byte = Int where 0 <= it < 64 * word_count
+pub type FrameByte = Int where 0 <= it < 64 * word_count
 type WordIndex = Int where 0 <= it <= word_count
 
 // A node stands for the words from some `low` up to some `high`, which its callers keep track of.
@@ -27,7 +27,7 @@ pub spec fn Mask.has(self, byte: Int) -> Bool {
 }
 
 pub fn Mask.empty() -> Mask {
-  claim every byte: Byte { not result.has(byte) }
+  claim every byte: FrameByte { not result.has(byte) }
 
   Mask { root: :same(0) }
 }
@@ -35,14 +35,14 @@ pub fn Mask.empty() -> Mask {
 pub fn Mask.full() -> Mask { Mask { root: :same(all_ones) } }
 
 pub fn Mask.of(span: Span) -> Mask {
-  claim every byte: Byte { result.has(byte) == span.has(byte) }
+  claim every byte: FrameByte { result.has(byte) == span.has(byte) }
 
   Mask { root: span_node(span, 0, word_count) }
 }
 
 pub fn Mask.is_empty(self) -> Bool {
   claim if result {
-    every byte: Byte { not @has(byte) }
+    every byte: FrameByte { not @has(byte) }
   }
 
   @root is :same(0)
@@ -50,32 +50,32 @@ pub fn Mask.is_empty(self) -> Bool {
 
 // These three don't look inside a part of one mask where the other is empty or full.
 pub fn Mask.union(self, other: Mask) -> Mask {
-  claim every byte: Byte { result.has(byte) == (@has(byte) or other.has(byte)) }
+  claim every byte: FrameByte { result.has(byte) == (@has(byte) or other.has(byte)) }
 
   Mask { root: combine(:union, @root, other.root) }
 }
 
 pub fn Mask.intersection(self, other: Mask) -> Mask {
-  claim every byte: Byte { result.has(byte) == (@has(byte) and other.has(byte)) }
+  claim every byte: FrameByte { result.has(byte) == (@has(byte) and other.has(byte)) }
 
   Mask { root: combine(:intersection, @root, other.root) }
 }
 
 pub fn Mask.difference(self, other: Mask) -> Mask {
-  claim every byte: Byte { result.has(byte) == (@has(byte) and not other.has(byte)) }
+  claim every byte: FrameByte { result.has(byte) == (@has(byte) and not other.has(byte)) }
 
   Mask { root: combine(:difference, @root, other.root) }
 }
 
 pub fn Mask.within(self, span: Span) -> Mask {
-  claim every byte: Byte { result.has(byte) == (@has(byte) and span.has(byte)) }
+  claim every byte: FrameByte { result.has(byte) == (@has(byte) and span.has(byte)) }
 
   @intersection(Mask.of(span))
 }
 
 pub fn Mask.overlaps(self, other: Mask) -> Bool {
   claim if not result {
-    every byte: Byte { not (@has(byte) and other.has(byte)) }
+    every byte: FrameByte { not (@has(byte) and other.has(byte)) }
   }
 
   share_a_bit(@root, other.root)
@@ -84,7 +84,7 @@ pub fn Mask.overlaps(self, other: Mask) -> Bool {
 // Returns the part of the mask that's in `from`, moved so that it's in `to`.
 pub fn Mask.moved(self, from: Span, to: Span) -> Mask {
   require from.size() == to.size()
-  claim every byte: Byte {
+  claim every byte: FrameByte {
     result.has(byte) == (to.has(byte) and @has(byte - to.start + from.start))
   }
 
@@ -95,7 +95,8 @@ pub fn Mask.moved(self, from: Span, to: Span) -> Mask {
 
 // Returns the longest spans that the mask fills, in order.
 pub fn Mask.runs(self) -> List<Span> {
-  claim every byte: Byte { covers(result, byte) == @has(byte) }
+  claim every byte: FrameByte { covers(result, byte) == @has(byte) }
+  claim none_is_empty(result)
 
   var runs = List<Span>()
   add_runs(edit runs, @root, 0, word_count)
@@ -273,9 +274,14 @@ fn shifted_node(source: Node, shift: Shift, to: Span, low: WordIndex, high: Word
   join(shifted_node(source, shift, to, low, mid), shifted_node(source, shift, to, mid, high))
 }
 
+spec fn none_is_empty(runs: [Span]) -> Bool {
+  every run in runs { run.size() > 0 }
+}
+
 fn add_runs(edit runs: List<Span>, node: Node, low: WordIndex, high: WordIndex) {
-  require low <= high
-  claim every byte: Byte {
+  require low < high
+  claim if none_is_empty(old runs) { none_is_empty(runs) }
+  claim every byte: FrameByte {
     covers(runs, byte)
       == (covers(old runs, byte)
         or (low <= byte / 64 < high and has_bit(word_of(node, low, high, byte / 64), byte % 64)))
@@ -285,7 +291,8 @@ fn add_runs(edit runs: List<Span>, node: Node, low: WordIndex, high: WordIndex) 
     :same(0) => {}
     :same(word) if word == all_ones => add_run(edit runs, Span { start: 64 * low, end: 64 * high })
     :same(word) => for index in low..high {
-      invariant every byte: Byte {
+      invariant if none_is_empty(old runs) { none_is_empty(runs) }
+      invariant every byte: FrameByte {
         covers(runs, byte)
           == (covers(old runs, byte) or (low <= byte / 64 < index and has_bit(word, byte % 64)))
       }
@@ -301,13 +308,15 @@ fn add_runs(edit runs: List<Span>, node: Node, low: WordIndex, high: WordIndex) 
 }
 
 fn add_word_runs(edit runs: List<Span>, word: u64, base: Size) {
-  claim every byte: Byte {
+  claim if none_is_empty(old runs) { none_is_empty(runs) }
+  claim every byte: FrameByte {
     covers(runs, byte) == (covers(old runs, byte) or has_bit(word, byte - base))
   }
 
   var rest = word
   while rest != 0 {
-    invariant every byte: Byte {
+    invariant if none_is_empty(old runs) { none_is_empty(runs) }
+    invariant every byte: FrameByte {
       (covers(runs, byte) or has_bit(rest, byte - base))
         == (covers(old runs, byte) or has_bit(word, byte - base))
     }
@@ -320,7 +329,9 @@ fn add_word_runs(edit runs: List<Span>, word: u64, base: Size) {
 }
 
 fn add_run(edit runs: List<Span>, run: Span) {
-  claim every byte: Byte {
+  require run.size() > 0
+  claim if none_is_empty(old runs) { none_is_empty(runs) }
+  claim every byte: FrameByte {
     covers(runs, byte) == (covers(old runs, byte) or run.has(byte))
   }
 

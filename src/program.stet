@@ -3,7 +3,7 @@
 // Each variable has its own span of one frame of bytes, so a statement only names spans. There are
 // no loops and no calls, so a variable is declared at most once in any run.
 import ./layout { Layout }
-import ./mask { Mask }
+import ./mask { FrameByte, Mask }
 import ./span { Span }
 
 // `body_start` is the offset in the file that's just past the routine's opening brace.
@@ -13,6 +13,10 @@ pub data Variable { name: Text, layout: Layout, span: Span, is_parameter: Bool }
 
 // A parameter's fields were set by the caller, but not its padding.
 pub fn Variable.initially_unset(self) -> Mask {
+  claim if not @is_parameter {
+    every byte: FrameByte { result.has(byte) == @span.has(byte) }
+  }
+
   if @is_parameter { layout.padding(@layout, @span.start) } else { Mask.of(@span) }
 }
 
