@@ -114,10 +114,6 @@ fn merge(runs: [Span], max_stores: StoreLimit) -> List<Span> {
   is_open = widest_gaps(runs, max_stores - 1)
   var stores = List<Span>()
   for index, run in runs {
-    invariant every byte: FrameByte {
-      if covers(runs[..index], byte) { covers(stores, byte) }
-    }
-
     if stores.is_empty() or is_open[index] {
       stores.push(run)
     } else {

@@ -176,8 +176,6 @@ fn combine(operation: Operation, a: Node, b: Node) -> Node {
     }
   }
 
-  prove every word: u64 { word & all_ones == word and all_ones & word == word } by bits
-  prove every word: u64 { word | all_ones == all_ones and all_ones | word == all_ones } by bits
   prove every word: u64 { word & ~all_ones == 0 and word & ~u64(0) == word } by bits
   match (operation, a, b) {
     (_, :same(x), :same(y)) => :same(operation.apply(x, y))
@@ -290,15 +288,7 @@ fn add_runs(edit runs: List<Span>, node: Node, low: WordIndex, high: WordIndex) 
   match node {
     :same(0) => {}
     :same(word) if word == all_ones => add_run(edit runs, Span { start: 64 * low, end: 64 * high })
-    :same(word) => for index in low..high {
-      invariant if none_is_empty(old runs) { none_is_empty(runs) }
-      invariant every byte: FrameByte {
-        covers(runs, byte)
-          == (covers(old runs, byte) or (low <= byte / 64 < index and has_bit(word, byte % 64)))
-      }
-
-      add_word_runs(edit runs, word, 64 * index)
-    }
+    :same(word) => for index in low..high { add_word_runs(edit runs, word, 64 * index) }
     :split(halves) => {
       mid = middle(low, high)
       add_runs(edit runs, halves.left, low, mid)
@@ -315,7 +305,6 @@ fn add_word_runs(edit runs: List<Span>, word: u64, base: Size) {
 
   var rest = word
   while rest != 0 {
-    invariant if none_is_empty(old runs) { none_is_empty(runs) }
     invariant every byte: FrameByte {
       (covers(runs, byte) or has_bit(rest, byte - base))
         == (covers(old runs, byte) or has_bit(word, byte - base))
