@@ -5,7 +5,7 @@ import ./span { Span }
 // Code that walks a type is recursive, so this keeps it within the stack.
 pub const max_nesting = 256
 
-pub type Alignment = Int where it == 1 or it == 2 or it == 4 or it == 8
+pub type Alignment = Int where it == 1 or it == 2 or it == 4 or it == 8, "must be 1, 2, 4 or 8"
 
 pub table Scalar | size: Alignment | is_integer: Bool {
   bool           | 1               | false

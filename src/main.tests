@@ -129,7 +129,11 @@ test "input that can't be used exits with 2" with scenarios {
     write_file("binary", [u8(255)])
     expect run_command("binary")
       == CommandResult { exit_code: 2, stderr: "binary: the file isn't UTF-8\n" }
-    expect run_command("in --max-align 3").exit_code == 2
+    expect run_command("in --max-align 3") == CommandResult {
+      exit_code: 2,
+      stderr: "stalepad: --max-align: must be 1, 2, 4 or 8 (see --help)\n",
+    }
+
     expect run_command("in --max-stores 0").exit_code == 2
   })
 }

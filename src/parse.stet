@@ -53,7 +53,8 @@ fn Parser.read_parameters(edit self) -> List<Statement> {
     if declaration.layout.slack is :depends_on_member {
       fail @input.error_at(
         type_name.at,
-        "a parameter can't hold a union that some member doesn't fill, since clearing its tail might wipe a value. Pass the member instead",
+        "a parameter can't hold a union that some member doesn't fill, since clearing its tail "
+          + "might wipe a value. Pass the member instead",
       )
     }
 
@@ -191,10 +192,8 @@ fn Parser.read_assigned(edit self, target: TypedPlace) -> Action {
   value = @scope.read_value(edit @input)
   if value is :stored(source) and not is_conversion(source.layout, target.layout) {
     if source.layout.size != target.layout.size {
-      fail @input.error_at(
-        at,
-        "this has {source.layout.size.with_noun("byte", "bytes")}, and its target has {target.layout.size}",
-      )
+      size = source.layout.size.with_noun("byte", "bytes")
+      fail @input.error_at(at, "this has {size}, and its target has {target.layout.size}")
     }
 
     return :transfer(target.place.span, source.place)
