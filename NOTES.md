@@ -13,3 +13,16 @@
 4. Once I add the proposed stores, the same analysis finds no unset byte in anything sent.
 5. A proposed store never wipes a value that my program set.
 6. Every field is where my C compiler would put it, so the bytes that are named are the right ones.
+
+## Other rules
+- Conditions aren't evaluated. Every path counts, even one that two related conditions rule out.
+- Only `send` lets bytes out. An unset byte in a condition, or in an argument of an outside function, isn't reported by itself.
+- Assigning one number to another copies its bytes if they have the same type, or are integers of the same size. Otherwise it computes.
+- A store goes just after its variable's declaration, or at the top of the routine for a parameter. A leak through a copy is cleared in the original.
+- A parameter's stores are never merged across its fields, so there may be more of them than `--max-stores`.
+- A union's byte is named as the tail of a member that ends there, or else as some member's padding, or else as part of the first member that holds it. That may not be the member that the routine used.
+- Code after a `return` has to be valid, but isn't analyzed.
+- A variable lasts to the end of its block. It can't hide another, or be used in its own initial value.
+- A size, an offset or an index is decimal or hexadecimal. One with a leading 0 is refused, since C would read it as octal.
+- The file is UTF-8, and only its first mistake is reported.
+- Types, blocks and parentheses each nest at most 256 deep. A type, and all of a routine's variables together, take at most 2^56 bytes.
