@@ -32,6 +32,13 @@ test "a parameter's stores aren't merged across its fields" {
     == "clear(bytes(given, 1, 1)); clear(bytes(given, 5, 3)); clear(bytes(given, 17, 7));"
 }
 
+test "a later parameter's nested padding is cleared, and no field of an earlier one" {
+  text =
+    "struct P \{ u8 a; u16 b; } struct Q \{ P p; } routine f(u32 n, Q q) \{ send(n); send(q); }"
+  [clearing] = propose(parse.read_routines(text, 8)[0], 3) else panic("only q has padding")
+  expect clearing.variable == 1 and clearing.stores == [Span.sized(5, 1)]
+}
+
 test "no other merge clears fewer bytes" (max_stores: StoreLimit, sizes: [u8; 12]) {
   var runs = List<Span>(), end = 0
   for i in 0..6 {

@@ -46,6 +46,18 @@ test "each item of an array has its padding" {
   expect padding(array, 5).runs() == List.filled_by(count, i => Span.sized(6 + 6 * i, 1))
 }
 
+test "a nested record's padding moves with the value that holds it" {
+  inner = Member { name: "inner", layout: of_struct(members([:u8, :u16]), false) }
+  outer = of_struct(members([:u8]) + [inner], false)
+  expect padding(outer, 100).runs() == [Span.sized(101, 1), Span.sized(103, 1)]
+}
+
+test "a padded member doesn't fill a union, even if it's as large" {
+  pair = Member { name: "pair", layout: of_struct(members([:u8, :u16]), false) }
+  expect of_union([pair], false).slack == :depends_on_member
+  expect of_union(members([:u32]) + [pair], false).slack == :depends_on_member
+}
+
 test "a type that's too large or too deep is refused" {
   huge = Member { name: "huge", layout: of_array(of_scalar(:u8, 8), 1 << 56) }
   expect of_array(huge.layout, 1 << 56) fails :too_large

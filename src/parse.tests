@@ -75,4 +75,6 @@ test "a parameter can only hold a union that every member fills" {
   expect outcome("union U \{ u8 a[4]; u32 b; } routine f(U u) \{}") == "declare 0"
   expect outcome("union U \{ u8 a; u32 b; } struct S \{ U u[2]; } routine f(S s) \{}")
     .starts_with("1:57: a parameter can't hold a union")
+  expect outcome("struct P \{ u8 a; u16 b; } union U \{ P p; P q; } routine f(U u) \{}")
+    .starts_with("1:59: a parameter can't hold a union")
 }
