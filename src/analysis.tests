@@ -1,9 +1,10 @@
 import scan
+import ./layout { Alignment }
 import ./model { Byte, Sample }
 import ./parse
 
-fn only_routine(text: Str) -> Routine {
-  [routine] = parse.read_routines(text, 8) else panic("there's one routine")
+fn only_routine(text: Str, max_alignment: Alignment = 8) -> Routine {
+  [routine] = parse.read_routines(text, max_alignment) else panic("there's one routine")
   routine
 }
 
@@ -17,8 +18,8 @@ fn bytes_of(variable: Variable, bytes: Mask) -> List<Byte> {
 }
 
 // Returns each leaked byte, with the line of its send.
-fn leaked_bytes(text: Str) -> List<(Int, Byte)> {
-  routine = only_routine(text)
+fn leaked_bytes(text: Str, max_alignment: Alignment = 8) -> List<(Int, Byte)> {
+  routine = only_routine(text, max_alignment)
   find_leaks(routine).flat_map(leak => {
     bytes = bytes_of(routine.variables[leak.sent.variable], leak.bytes)
     bytes.map(byte => (line_of(text, leak.source), byte))
@@ -60,7 +61,7 @@ test "the bytes that are found are those that some path sends unset" (seed: Int)
     }
   }
 
-  expect Set.of(leaked_bytes(sample.text)) == expected
+  expect Set.of(leaked_bytes(sample.text, sample.max_alignment)) == expected
 }
 
 // The arms that a path lists, as the model numbers them.
@@ -74,7 +75,7 @@ fn listed_ways(text: Str, cause: Cause) -> List<Int> {
 
 test "every run that follows a path sends its bytes unset, and there is such a run" (seed: Int) {
   sample = Sample.new(seed)
-  routine = only_routine(sample.text)
+  routine = only_routine(sample.text, sample.max_alignment)
   all_sent = sample.run()
   for leak in find_leaks(routine) {
     variable = routine.variables[leak.sent.variable]

@@ -63,7 +63,7 @@ test "no other merge clears fewer bytes" (max_stores: StoreLimit, sizes: [u8; 12
 }
 
 fn cleared_bytes(sample: Sample, max_stores: StoreLimit) -> Set<Byte> {
-  routine = parse.read_routines(sample.text, 8)[0]
+  routine = parse.read_routines(sample.text, sample.max_alignment)[0]
   var bytes = Set<Byte>()
   for clearing in propose(routine, max_stores) {
     variable = routine.variables[clearing.variable]

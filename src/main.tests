@@ -52,11 +52,12 @@ test "--fix prints a source that has no leak" with scenarios {
 
 // Changes one byte of a valid input, or cuts it off there.
 test "damaged input is refused or analyzed, and doesn't crash" (seed: Int, at: u16, byte: Ascii?) {
-  var bytes = copy Sample.new(seed).text.bytes
+  sample = Sample.new(seed)
+  var bytes = copy sample.text.bytes
   index = Int(at) % bytes.size
   if byte is some(replacement) { bytes[index] = replacement } else { bytes.truncate(index) }
   text = bytes.utf8() else panic("the sample is ASCII")
-  settings = finder.Settings { max_alignment: 8, max_stores: 3 }
+  settings = finder.Settings { max_alignment: sample.max_alignment, max_stores: 3 }
   _ = finder.check(Source.new("in", text), settings) catch e {
     expect e.offset <= text.size
     return

@@ -1,39 +1,8 @@
 // A slow, plain model of the spec, which shares no code with the program. It makes up a routine,
 // and runs every one of its paths on bytes that each remember where they came from.
 import random { Rng }
-
-const records = """
-  struct Pair \{ u8 tag; u16 value; }
-  union Detail \{ u8 code; u32 load; Pair pair; }
-  struct Status \{ u8 floor; u64 trips; Detail detail; Pair pairs[2]; u8 name[3]; }
-  struct Frame \{ u16 size; u8 body[70]; }
-  """
-
-// These layouts were worked out by hand. Each number is a selector, an offset and a size.
-table Type | text: Str | size: Int {
-  word     | "u32"     | 4
-  pair     | "Pair"    | 4
-  status   | "Status"  | 32
-  frame    | "Frame"   | 72
-}
-
-fn Type.numbers(self) -> List<(Str, Int, Int)> {
-  match self {
-    :word => [("", 0, 4)]
-    :pair => [(".tag", 0, 1), (".value", 2, 2)]
-    :status => [
-      (".floor", 0, 1),
-      (".trips", 8, 8),
-      (".detail.code", 16, 1),
-      (".detail.load", 16, 4),
-      (".detail.pair.value", 18, 2),
-      (".pairs[0].tag", 20, 1),
-      (".pairs[1].value", 26, 2),
-      (".name[2]", 30, 1),
-    ]
-    :frame => [(".size", 0, 2), (".body[0]", 2, 1), (".body[62]", 64, 1)]
-  }
-}
+import ./layout { Alignment }
+import ./model_types { Number, Type, Types }
 
 // A byte of a variable.
 pub data Byte { variable: Text, offset: Int }
@@ -42,39 +11,87 @@ pub data Byte { variable: Text, offset: Int }
 // that it was made from.
 pub type Cell = set(u64) | unset(List<Byte>)
 
-data Range { text: Text, variable: Text, offset: Int, size: Int }
+// `number` is none unless the range is a whole number.
+data Range { text: Text, variable: Text, offset: Int, size: Int, number: Number? = none }
 
 type Step =
-  | declare(Text, Type)
+  | declare(Text, List<Cell>)
   | assign(Range, List<Range>)
   | transfer(Range, Range)
   | send(Range)
   | branch(List<Way>)
   | stop
 
-data Line { number: Int, step: Step }
+data Line { number: Int, steps: List<Step> }
 
 // `line` is where the arm starts. It's negated for the way past an `if` that has no `else`.
 data Way { line: Int, body: List<Line> }
 
-pub type Sample { pub readonly text: Text, body: List<Line> }
+// The body's first line is the routine's header, which declares the parameters.
+pub type Sample {
+  pub readonly text: Text,
+  pub readonly max_alignment: Alignment,
+  declarations: Map<Text, (Int, Type)>,
+  body: List<Line>,
+}
 
-type Maker { rng: Rng, lines: List<Text>, variables: List<(Text, Type)> = [], branches: Int = 0 }
+type Maker {
+  rng: Rng,
+  types: Types,
+  lines: List<Text>,
+  variables: List<(Text, Type)> = [],
+  declarations: Map<Text, (Int, Type)> = Map(),  // Each variable has its line and its type.
+  branches: Int = 0,
+}
 
-// The routine's parameter is `Pair given`.
 pub fn Sample.new(seed: Int) -> Sample {
-  var maker = Maker { rng: random.new(seed), lines: records.lines().map(line => "{line}") }
-  _ = maker.write("routine sample(Pair given) \{")
-  maker.variables.push(("given", :pair))
+  var rng = random.new(seed)
+  max_alignment = [1, 2, 4, 8, 8][rng.below(5)]
+  types = Types.new(edit rng, max_alignment)
+  var maker = Maker { rng, types, lines: types.records }
+  header = maker.header()
   body = maker.block(4 + maker.rng.below(12))
   _ = maker.write("}")
-  Sample { text: maker.lines.join("\n"), body }
+  Sample {
+    text: maker.lines.join("\n"),
+    max_alignment,
+    declarations: maker.declarations,
+    body: [header] + body,
+  }
 }
+
+// Whether a variable or a parameter is declared on this line.
+pub fn Sample.declares_on(self, line: Int) -> Bool { @declarations.any((_, (at, _)) => at == line) }
 
 // Returns the line's number.
 fn Maker.write(edit self, take line: Text) -> Int {
   @lines.push(line)
   @lines.size
+}
+
+fn Maker.header(edit self) -> Line {
+  var parameters = List<Text>(), steps = List<Step>()
+  for index in 0..@rng.below(4) {
+    (name, kind) = ("given{index}", @types.pick(edit @rng))
+    if kind.has_loose_union { continue }
+    parameters.push(kind.declare(name))
+    steps.push(@declare(name, kind, is_parameter: true))
+  }
+
+  Line { number: @write("routine sample({parameters.join(", ")}) \{"), steps }
+}
+
+fn Maker.declare(edit self, variable: Str, kind: Type, is_parameter: Bool) -> Step {
+  @variables.push((variable, kind))
+  @declarations[variable] = (@lines.size + 1, kind)
+  first_value = u64(1000 * @variables.size)
+  :declare(variable, List.filled_by(kind.size(), offset => {
+    if is_parameter and kind.is_filled[offset] {
+      :set(first_value + u64(offset))
+    } else {
+      :unset([Byte { variable, offset }])
+    }
+  }))
 }
 
 fn Maker.block(edit self, size: Int) -> List<Line> {
@@ -86,43 +103,83 @@ fn Maker.block(edit self, size: Int) -> List<Line> {
 }
 
 fn Maker.line(edit self) -> Line {
-  roll = if @variables.size < 2 { 0 } else { @rng.below(21) }
-  if roll < 4 and roll > 0 and @branches < 5 { return @branch() }
+  roll = if @variables.size < 2 { 0 } else { @rng.below(26) }
+  if roll is 0 | 5 { return @declaration() }
+  if roll < 5 and @branches < 5 { return @branch() }
   (text, step) = @simple_step(roll)
-  Line { number: @write(text), step }
+  Line { number: @write(text), steps: [step] }
+}
+
+fn Maker.declaration(edit self) -> Line {
+  (name, kind) = ("v{@lines.size}", @types.pick(edit @rng))
+  to = parts_of(name, kind)[0]
+  initial = if @variables.is_empty() or @rng.below(2) == 0 { none } else { @value_for(to) }
+  declared = @declare(name, kind, is_parameter: false)
+  match initial {
+    some((value, step)) => Line {
+      number: @write("{kind.declare(name)} = {value};"),
+      steps: [declared, step],
+    }
+    none => Line { number: @write("{kind.declare(name)};"), steps: [declared] }
+  }
 }
 
 fn Maker.simple_step(edit self, roll: Int) -> (Text, Step) {
   match roll {
-    0 | 4 => {
-      (name, kind) = ("v{@lines.size}", Type.all[@rng.below(4)])
-      @variables.push((name, kind))
-      ("{kind.text} {name};", :declare(name, kind))
-    }
-    5..=7 => {
+    6..=8 => {
       to = @number()
       ("{to.text} = 7;", :assign(to, []))
     }
-    8 | 9 => {
-      (to, a, b) = (@number(), @number(), @number())
-      ("{to.text} = {a.text} + f({b.text});", :assign(to, [a, b]))
+    9..=12 => {
+      to = if roll == 9 { @part() } else { @number() }
+      (value, step) = @value_for(to) else panic("a part can be assigned to itself")
+      ("{to.text} = {value};", step)
     }
-    10 | 11 => {
-      to = @range(72)
+    13 => {
+      (to, a) = (@number(), @number())
+      operator = ["|", "&", "^", "+", "-", "*", "/", "%", "<<", ">>"][@rng.below(10)]
+      if @rng.below(2) == 0 { return ("{to.text} {operator}= 1;", :assign(to, [to])) }
+      ("{to.text} {operator}= {a.text};", :assign(to, [to, a]))
+    }
+    14 | 15 => {
+      to = @range()
       ("clear({to.text});", :assign(to, []))
     }
-    12..=15 => {
-      first = @range(72)
+    16..=19 => {
+      first = @range()
       second = @range(first.size)
-      to = part(first.variable, first.offset, second.size)
+      to = bytes(first.variable, first.offset, second.size)
       ("{to.text} = {second.text};", :transfer(to, second))
     }
-    16 if @rng.below(2) == 0 => ("return;", :stop)
+    20 if @rng.below(2) == 0 => ("return;", :stop)
     else => {
-      sent = @range(72)
+      sent = @range()
       ("send({sent.text});", :send(sent))
     }
   }
+}
+
+// Returns the right side of an `=` and what it does, or none if no part is the right size.
+fn Maker.value_for(edit self, to: Range) -> (Text, Step)? {
+  if to.number is none or @rng.below(3) == 0 {
+    parts = @variables.flat_map(((name, kind)) => parts_of(name, kind))
+    from = try @rng.choice(parts.filter(part => part.size == to.size))
+    return (from.text, stored(to, from))
+  }
+
+  (a, b) = (@number(), @number())
+  match @rng.below(5) {
+    0 => ("f()", :assign(to, []))
+    1 => ("~{a.text}", :assign(to, [a]))
+    2 => (a.text, stored(to, a))
+    else => ("{a.text} + f({b.text})", :assign(to, [a, b]))
+  }
+}
+
+fn stored(to: Range, from: Range) -> Step {
+  (some(a), some(b)) = (to.number, from.number) else return :transfer(to, from)
+  is_copy = a == b or (a.is_integer and b.is_integer and a.size == b.size)
+  if is_copy { :transfer(to, from) } else { :assign(to, [from]) }
 }
 
 fn Maker.branch(edit self) -> Line {
@@ -140,27 +197,47 @@ fn Maker.branch(edit self) -> Line {
   }
 
   _ = @write("}")
-  Line { number, step: :branch(ways) }
+  Line { number, steps: [:branch(ways)] }
+}
+
+fn parts_of(variable: Str, kind: Type) -> List<Range> {
+  kind.parts.map(part => Range {
+    text: "{variable}{part.selector}",
+    variable,
+    offset: part.offset,
+    size: part.size,
+    number: part.number,
+  })
+}
+
+// Returns the parts of some variable, starting with all of it.
+fn Maker.parts(edit self) -> List<Range> {
+  (variable, kind) = @variables[@rng.below(@variables.size)]
+  parts_of(variable, kind)
+}
+
+fn Maker.part(edit self) -> Range {
+  parts = @parts()
+  parts[@rng.below(parts.size)]
 }
 
 fn Maker.number(edit self) -> Range {
-  (variable, kind) = @variables[@rng.below(@variables.size)]
-  numbers = kind.numbers()
-  (selector, offset, size) = numbers[@rng.below(numbers.size)]
-  Range { text: "{variable}{selector}", variable, offset, size }
+  numbers = @parts().filter(part => part.number is not none)
+  numbers[@rng.below(numbers.size)]
 }
 
-fn Maker.range(edit self, max_size: Int) -> Range {
-  (variable, kind) = @variables[@rng.below(@variables.size)]
-  if kind.size <= max_size and @rng.below(2) == 0 {
-    return Range { text: variable, variable, offset: 0, size: kind.size }
-  }
+fn Maker.range(edit self, max_size: Int = Int.max_value()) -> Range {
+  parts = @parts()
+  outer = parts[if @rng.below(4) == 0 { @rng.below(parts.size) } else { 0 }]
+  if outer.size <= max_size and @rng.below(2) == 0 { return outer }
 
-  size = 1 + @rng.below(min(max_size, kind.size))
-  part(variable, @rng.below(kind.size - size + 1), size)
+  size = 1 + @rng.below(min(max_size, outer.size))
+  offset = @rng.below(outer.size - size + 1)
+  text = "bytes({outer.text}, {offset}, {size})"
+  Range { text, variable: outer.variable, offset: outer.offset + offset, size }
 }
 
-fn part(variable: Str, offset: Int, size: Int) -> Range {
+fn bytes(variable: Str, offset: Int, size: Int) -> Range {
   Range { text: "bytes({variable}, {offset}, {size})", variable, offset, size }
 }
 
@@ -171,10 +248,8 @@ data Run { memory: Map<Text, List<Cell>>, cleared: read Set<Byte>, ways: List<In
 
 // Returns what every path sends, if the `cleared` bytes get a zero as soon as they're declared.
 pub fn Sample.run(self, cleared: Set<Byte> = Set()) -> List<Sent> {
-  var start = Run { memory: Map(), cleared }, sent = List<Sent>()
-  padding = Byte { variable: "given", offset: 1 }
-  start.declare("given", [:set(1), :unset([padding]), :set(2), :set(3)])
-  _ = run_block(@body, [start], edit sent)
+  var sent = List<Sent>()
+  _ = run_block(@body, [Run { memory: Map(), cleared }], edit sent)
   sent
 }
 
@@ -188,22 +263,22 @@ fn Run.declare(edit self, variable: Str, cells: [Cell]) {
 fn run_block(body: [Line], take runs: List<Run>, edit sent: List<Sent>) -> List<Run> {
   var live = runs
   for line in body {
-    var next = List<Run>()
-    for run in take live { next.append(run_line(line, run, edit sent)) }
-    live = next
+    for step in line.steps {
+      var next = List<Run>()
+      for run in take live { next.append(run_step(line.number, step, run, edit sent)) }
+      live = next
+    }
   }
 
   live
 }
 
-fn run_line(line: Line, take before: Run, edit sent: List<Sent>) -> List<Run> {
+fn run_step(line: Int, step: Step, take before: Run, edit sent: List<Sent>) -> List<Run> {
   var run = before
-  match line.step {
-    :declare(variable, kind) => run.declare(variable, List.filled_by(kind.size, offset => :unset([
-      Byte { variable, offset },
-    ])))
+  match step {
+    :declare(variable, cells) => run.declare(variable, cells)
     :assign(to, operands) => {
-      cell = computed(line.number, operands.flat_map(operand => run.load(operand)))
+      cell = computed(line, operands.flat_map(operand => run.load(operand)))
       run.store(to, List.filled(to.size, cell))
     }
     :transfer(to, from) => run.store(to, run.load(from))
@@ -213,7 +288,7 @@ fn run_line(line: Line, take before: Run, edit sent: List<Sent>) -> List<Run> {
         range.size,
         i => (Byte { variable: range.variable, offset: range.offset + i }, cells[i]),
       )
-      sent.push(Sent { line: line.number, bytes, ways: run.ways })
+      sent.push(Sent { line, bytes, ways: run.ways })
     }
     :branch(ways) => {
       var ends = List<Run>()
@@ -250,4 +325,18 @@ fn Run.load(self, range: Range) -> List<Cell> {
 fn Run.store(edit self, range: Range, stored: [Cell]) {
   edit cells = @memory.get(range.variable) else panic("a variable is declared before it's used")
   for i, cell in stored { cells[range.offset + i] = cell }
+}
+
+test "the samples have each kind of statement, and often leak" {
+  samples = List.filled_by(100, seed => Sample.new(seed))
+  for code in [
+    "packed ", "][", "given2", " |= ", " = ~", "else if", "return;", "clear(", "= f();",
+  ] {
+    expect samples.any(sample => sample.text.contains(code))
+  }
+
+  expect Set.of(samples.map(sample => sample.max_alignment)).size == 4
+  leaky = samples.count(sample => sample.run()
+    .any(sent => { sent.bytes.any(((_, cell)) => cell is :unset(_)) }))
+  expect 40 <= leaky <= 90
 }

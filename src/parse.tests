@@ -1,3 +1,6 @@
+import random
+import ./model_types
+
 fn bytes_text(span: Span) -> Text { "{span.start}+{span.size()}" }
 
 fn block_text(block: Block) -> Text {
@@ -77,4 +80,17 @@ test "a parameter can only hold a union that every member fills" {
     .starts_with("1:57: a parameter can't hold a union")
   expect outcome("struct P \{ u8 a; u16 b; } union U \{ P p; P q; } routine f(U u) \{}")
     .starts_with("1:59: a parameter can't hold a union")
+}
+
+test "a record is refused as a parameter just when the model's has a loose union" (seed: Int) {
+  var rng = random.new(seed)
+  types = model_types.Types.new(edit rng, 8)
+  for record in types.all {
+    found = outcome("{types.records.join(" ")} routine f({record.declare("given")}) \{}")
+    if record.has_loose_union {
+      expect found.contains("a parameter can't hold a union")
+    } else {
+      expect found == "declare 0"
+    }
+  }
 }

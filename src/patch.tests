@@ -1,10 +1,11 @@
 import ./analysis
+import ./layout { Alignment }
 import ./model { Sample }
 import ./parse
 
-fn patched(text: Str, max_stores: clearing.StoreLimit = 3) -> Text {
+fn patched(text: Str, max_stores: clearing.StoreLimit = 3, max_alignment: Alignment = 8) -> Text {
   var patch = Patch.new(text)
-  for routine in parse.read_routines(text, 8) {
+  for routine in parse.read_routines(text, max_alignment) {
     for proposed in clearing.propose(routine, max_stores) { patch.add(routine, proposed) }
   }
 
@@ -30,22 +31,20 @@ test "the stores for parameters go at the top of the body" {
 }
 
 test "a patched routine has no leak, and has only gained stores" (seed: Int, extra: Bool) {
-  original = Sample.new(seed).text
-  fixed = patched(original, 1 + Int(extra))
-  expect analysis.find_leaks(parse.read_routines(fixed, 8)[0]).is_empty()
-  expect patched(fixed) == fixed
+  sample = Sample.new(seed)
+  fixed = patched(sample.text, 1 + Int(extra), sample.max_alignment)
+  expect analysis.find_leaks(parse.read_routines(fixed, sample.max_alignment)[0]).is_empty()
+  expect patched(fixed, 3, sample.max_alignment) == fixed
 
   // Whatever was added is a store, and follows a declaration, the routine's header or such a store.
-  lines = original.lines()
+  lines = sample.text.lines()
   var next = 0
   for line in fixed.lines() {
     if line == lines[next] {
       next += 1
     } else {
       expect line.starts_with("clear(")
-      expect ["routine ", "u32 ", "Pair ", "Status ", "Frame "].any(
-        start => lines[next - 1].starts_with(start)
-      )
+      expect sample.declares_on(next)
     }
   }
 
