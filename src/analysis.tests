@@ -54,14 +54,7 @@ test "a copy of an unset byte is unset, even where the target was set" {
 
 test "the bytes that are found are those that some path sends unset" (seed: Int) {
   sample = Sample.new(seed)
-  var expected = Set<(Int, Byte)>()
-  for sent in sample.run() {
-    for (byte, cell) in sent.bytes {
-      if cell is :unset(_) { expected.add((sent.line, byte)) }
-    }
-  }
-
-  expect Set.of(leaked_bytes(sample.text, sample.max_alignment)) == expected
+  expect Set.of(leaked_bytes(sample.text, sample.max_alignment)) == sample.leaks()
 }
 
 // The arms that a path lists, as the model numbers them.

@@ -1,4 +1,5 @@
-import ./model { Byte, Sample }
+import scan
+import ./model { Byte, Sample, Store }
 import ./parse
 
 fn proposed(body: Str, max_stores: StoreLimit = 3) -> Text {
@@ -62,19 +63,17 @@ test "no other merge clears fewer bytes" (max_stores: StoreLimit, sizes: [u8; 12
   expect stores.size <= max_stores and stores.sum(store => store.size()) == fewest
 }
 
-fn cleared_bytes(sample: Sample, max_stores: StoreLimit) -> Set<Byte> {
+fn stores_of(sample: Sample, max_stores: StoreLimit) -> List<Store> {
   routine = parse.read_routines(sample.text, sample.max_alignment)[0]
-  var bytes = Set<Byte>()
-  for clearing in propose(routine, max_stores) {
+  propose(routine, max_stores).flat_map(clearing => {
     variable = routine.variables[clearing.variable]
-    for store in clearing.stores {
-      for at in store.start..store.end {
-        bytes.add(Byte { variable: variable.name, offset: at - variable.span.start })
-      }
-    }
-  }
-
-  bytes
+    clearing.stores.map(store => Store {
+      after_line: scan.position(sample.text, clearing.source.start).line,
+      variable: variable.name,
+      offset: store.start - variable.span.start,
+      size: store.size(),
+    })
+  })
 }
 
 test "with no merging, just the bytes that can leak are cleared" (seed: Int) {
@@ -86,13 +85,17 @@ test "with no merging, just the bytes that can leak are cleared" (seed: Int) {
     }
   }
 
-  expect cleared_bytes(sample, 1000) == leaked
+  cleared = stores_of(sample, 1000).flat_map(store => {
+    List.filled_by(store.size, i => Byte { variable: store.variable, offset: store.offset + i })
+  })
+
+  expect Set.of(cleared) == leaked
 }
 
 test "with the stores, no path sends an unset byte or loses a value" (seed: Int, extra: Bool) {
   sample = Sample.new(seed)
   before = sample.run()
-  after = sample.run(cleared_bytes(sample, 1 + Int(extra)))
+  after = sample.run(stores_of(sample, 1 + Int(extra)))
   expect after.size == before.size
   for index, sent in after {
     for at, (_, cell) in sent.bytes {

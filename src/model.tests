@@ -63,6 +63,10 @@ pub fn Sample.new(seed: Int) -> Sample {
 // Whether a variable or a parameter is declared on this line.
 pub fn Sample.declares_on(self, line: Int) -> Bool { @declarations.any((_, (at, _)) => at == line) }
 
+pub fn Sample.type_of(self, variable: Str) -> Type {
+  (@declarations.get(variable) else panic("there's no variable `{variable}`")).1
+}
+
 // Returns the line's number.
 fn Maker.write(edit self, take line: Text) -> Int {
   @lines.push(line)
@@ -244,19 +248,36 @@ fn bytes(variable: Str, offset: Int, size: Int) -> Range {
 // One run of one send. `ways` are the lines of the arms that led to it.
 pub data Sent { line: Int, bytes: List<(Byte, Cell)>, ways: List<Int> }
 
-data Run { memory: Map<Text, List<Cell>>, cleared: read Set<Byte>, ways: List<Int> = [] }
+// A statement that's added after a line, and clears some bytes.
+pub data Store { after_line: Int, variable: Text, offset: Int, size: Int }
 
-// Returns what every path sends, if the `cleared` bytes get a zero as soon as they're declared.
-pub fn Sample.run(self, cleared: Set<Byte> = Set()) -> List<Sent> {
+data Run { memory: Map<Text, List<Cell>>, stores: [Store], ways: List<Int> = [] }
+
+// Returns what every path sends. The test fails if one of the stores wipes a value on any path.
+pub fn Sample.run(self, stores: [Store] = []) -> List<Sent> {
   var sent = List<Sent>()
-  _ = run_block(@body, [Run { memory: Map(), cleared }], edit sent)
+  _ = run_block(@body, [Run { memory: Map(), stores }], edit sent)
   sent
 }
 
-fn Run.declare(edit self, variable: Str, cells: [Cell]) {
-  @memory[variable] = List.filled_by(cells.size, offset => {
-    if @cleared.has(Byte { variable, offset }) { :set(0) } else { cells[offset] }
-  })
+// Returns each byte that some path sends unset, with the line of its send.
+pub fn Sample.leaks(self) -> Set<(Int, Byte)> {
+  var leaks = Set<(Int, Byte)>()
+  for sent in @run() {
+    for (byte, cell) in sent.bytes {
+      if cell is :unset(_) { leaks.add((sent.line, byte)) }
+    }
+  }
+
+  leaks
+}
+
+fn Run.clear_after(edit self, line: Int) {
+  for store in @stores.filter(store => store.after_line == line) {
+    range = bytes(store.variable, store.offset, store.size)
+    expect @load(range).all(cell => cell is :unset(_))
+    @store(range, List.filled(store.size, Cell.set(0)))
+  }
 }
 
 // Returns the runs that reach the block's end.
@@ -268,6 +289,8 @@ fn run_block(body: [Line], take runs: List<Run>, edit sent: List<Sent>) -> List<
       for run in take live { next.append(run_step(line.number, step, run, edit sent)) }
       live = next
     }
+
+    for edit run in live { run.clear_after(line.number) }
   }
 
   live
@@ -276,7 +299,7 @@ fn run_block(body: [Line], take runs: List<Run>, edit sent: List<Sent>) -> List<
 fn run_step(line: Int, step: Step, take before: Run, edit sent: List<Sent>) -> List<Run> {
   var run = before
   match step {
-    :declare(variable, cells) => run.declare(variable, cells)
+    :declare(variable, cells) => run.memory[variable] = cells
     :assign(to, operands) => {
       cell = computed(line, operands.flat_map(operand => run.load(operand)))
       run.store(to, List.filled(to.size, cell))
@@ -336,7 +359,6 @@ test "the samples have each kind of statement, and often leak" {
   }
 
   expect Set.of(samples.map(sample => sample.max_alignment)).size == 4
-  leaky = samples.count(sample => sample.run()
-    .any(sent => { sent.bytes.any(((_, cell)) => cell is :unset(_)) }))
+  leaky = samples.count(sample => not sample.leaks().is_empty())
   expect 40 <= leaky <= 90
 }

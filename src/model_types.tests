@@ -35,6 +35,19 @@ pub fn Type.size(self) -> Int { @is_filled.size }
 
 pub fn Type.declare(self, variable: Str) -> Text { "{@name} {variable}{@dimensions}" }
 
+pub fn Type.part(self, selector: Str) -> Part {
+  @parts.first_where(part => part.selector == selector) else panic("there's no part `{selector}`")
+}
+
+// Whether these bytes are in the record with this selector, and in none of its fields.
+pub fn Type.is_gap(self, selector: Str, start: Int, end: Int) -> Bool {
+  record = @part(selector)
+  fields = @parts.filter(part => part.selector.starts_with("{selector}."))
+  record.offset <= start
+    and end <= record.offset + record.size
+    and fields.all(field => field.offset + field.size <= start or end <= field.offset)
+}
+
 fn Type.parts_at(self, selector: Str, offset: Int) -> List<Part> {
   @parts.map(part => Part {
     ..part,

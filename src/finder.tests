@@ -1,0 +1,154 @@
+// These tests hold what's printed against the model. They read nothing else that the program made.
+import ./model { Byte, Sample, Store }
+
+fn settings_for(sample: Sample, max_stores: StoreLimit = 3) -> Settings {
+  Settings { max_alignment: sample.max_alignment, max_stores }
+}
+
+fn number(text: Str?) -> Int { text?.to_int() else panic("a number was printed here") }
+
+// Returns the text between `open` and the first `close` after it.
+fn inside(text: Str, open: Str, close: Str) -> Str {
+  rest = text.cut_text(open).1 else panic("`{open}` isn't in `{text}`")
+  rest.cut_text(close).0
+}
+
+fn read_store(sample: Sample, after_line: Int, statement: Str) -> Store {
+  place = inside(statement, "clear(", ");")
+  if not place.starts_with("bytes(") {
+    return Store { after_line, variable: place, offset: 0, size: sample.type_of(place).size() }
+  }
+
+  words = inside(place, "(", ")").split_text(", ").list()
+  Store { after_line, variable: words[0], offset: number(words[1]), size: number(words[2]) }
+}
+
+// The model's routine has its header on one line, so a parameter's stores follow their line too.
+fn reported_stores(sample: Sample, report: Str) -> List<Store> {
+  var stores = List<Store>(), after_line = 0
+  for line in report.lines() {
+    if line.starts_with("in:") { after_line = number(inside(line, ":", ":")) }
+    if line.starts_with("  clear(") { stores.push(read_store(sample, after_line, line)) }
+  }
+
+  stores
+}
+
+// A line that's new may look like the next one of the original, so the two are matched from the
+// end.
+fn added_stores(sample: Sample, fixed: Str) -> List<Store> {
+  var stores = List<Store>(), original = sample.text.lines()
+  for line in reverse fixed.lines() {
+    if original.last() == line {
+      _ = original.pop()
+    } else {
+      stores.push(read_store(sample, original.size, line))
+    }
+  }
+
+  expect original.is_empty()
+  stores.reversed()
+}
+
+test "the printed stores stop each leak and wipe no value" (seed: Int) {
+  sample = Sample.new(seed)
+  (source, settings) = (Source.new("in", sample.text), settings_for(sample, each(1, 3)))
+  stores = reported_stores(sample, check(source, settings).output)
+  expect added_stores(sample, fix(source, settings).output) == stores
+
+  for sent in sample.run(stores) { expect sent.bytes.all(((_, cell)) => cell is :set(_)) }
+}
+
+// A line of the report such as `bytes 1-3: padding after s.floor`.
+data Label { start: Int, end: Int, text: Text }
+
+fn read_label(line: Str) -> Label {
+  (first, last) = inside(line.trim(), " ", ":").cut('-')
+  Label { start: number(first), end: number(last else first) + 1, text: inside(line, ": ", "\n") }
+}
+
+// Returns a label's variable, once its words have been found true of its bytes.
+fn checked_variable(sample: Sample, label: Label) -> Text {
+  words = label.text.words().list()
+  path = words[words.size - 1]
+  variable = path.cut('.').0.cut('[').0
+  kind = sample.type_of(variable)
+  part = kind.part(path.trim_prefix(variable))
+  (start, end) = (part.offset, part.offset + part.size)
+  outer = part.selector.cut_last('.').0
+  match words[..words.size - 1] {
+    [] | ["all", "of"] => expect label.start == start and label.end == end
+    ["part", "of"] => expect start <= label.start and label.end <= end and part.number is not none
+    [first, "to"] =>
+      expect label.start == kind.part(first.trim_prefix(variable)).offset and label.end == end
+    ["union", "tail", "after"] =>
+      expect label.start == end and label.end == kind.part(outer).offset + kind.part(outer).size
+    ["padding", "after"] => {
+      expect end <= label.start and kind.is_gap(outer, end, label.end)
+    }
+    ["padding", "at", "the", "end", "of"] => expect kind.is_gap(part.selector, label.start, end)
+    else => panic("`{label.text}` isn't a label")
+  }
+
+  variable
+}
+
+// Some bytes that the report lists, with the path that it shows for them.
+data Finding {
+  send_line: Int,
+  bytes: List<Byte> = [],
+  origins: List<Byte> = [],
+  ways: List<Int> = [],
+}
+
+fn read_findings(sample: Sample, report: Str) -> List<Finding> {
+  var findings = List<Finding>(), finding = Finding { send_line: 0 }
+  for line in report.lines() {
+    if line.trim().starts_with("byte") {
+      label = read_label(line)
+      variable = checked_variable(sample, label)
+      edit bytes = if line.starts_with("  byte") { finding.bytes } else { finding.origins }
+      for offset in label.start..label.end { bytes.push(Byte { variable, offset }) }
+    } else if line.starts_with("    line ") {
+      at = number(inside(line, "line ", ":"))
+      if line.contains(": takes `") { finding.ways.push(at) }
+      if line.contains(": skips `") { finding.ways.push(-at) }
+      if line.ends_with(": sent") {
+        finding.send_line = at
+        findings.push(replace(edit finding, Finding { send_line: 0 }))
+      }
+    }
+  }
+
+  findings
+}
+
+test "the report names just the bytes that leak, each once and by its right name" (seed: Int) {
+  sample = Sample.new(seed)
+  outcome = check(Source.new("in", sample.text), settings_for(sample))
+  named = read_findings(sample, outcome.output)
+    .flat_map(finding => { finding.bytes.map(byte => (finding.send_line, byte)) })
+
+  expect Set.of(named) == sample.leaks() and named.size == sample.leaks().size
+  expect outcome.has_leaks == not named.is_empty()
+}
+
+test "each printed path can be taken, and leaves its bytes unset" (seed: Int) {
+  sample = Sample.new(seed)
+  all_sent = sample.run()
+  report = check(Source.new("in", sample.text), settings_for(sample)).output
+  for finding in read_findings(sample, report) {
+    runs = all_sent.filter(sent => {
+      sent.line == finding.send_line and finding.ways.all(way => sent.ways.has(way))
+    })
+
+    expect not runs.is_empty()
+    for (byte, cell) in runs.flat_map(sent => sent.bytes) {
+      if not finding.bytes.has(byte) { continue }
+
+      // The origins are only printed if the bytes have moved.
+      origins = if finding.origins.is_empty() { [byte][..] } else { finding.origins[..] }
+      expect cell is :unset(from) and from.any(one => origins.has(one))
+    }
+  }
+}
