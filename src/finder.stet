@@ -1,10 +1,12 @@
 // The whole job, from a source text to what's printed. Both ways of doing it fail with a
 // `scan.ParseError` if the source has a mistake.
 import ./analysis
-import ./clearing { StoreLimit }
+import ./clearing { Clearing, StoreLimit }
+import ./confirm
 import ./layout { Alignment }
 import ./parse
 import ./patch { Patch }
+import ./program { Routine }
 import ./report { Report }
 import ./source { Source }
 
@@ -14,42 +16,62 @@ pub data Outcome { output: Text, has_leaks: Bool }
 
 // Reports the leaks, and the stores that would stop them.
 pub fn check(source: Source, settings: Settings) -> Outcome {
-  var findings = Report.new(source), fixes = Patch.new(source.text), has_leaks = false
-  for routine in parse.read_routines(source.text, settings.max_alignment) {
+  // No store is proposed until the text that has it has been checked.
+  claim if succeeds and result.has_leaks { with_stores returned _ }
+
+  routines = parse.read_routines(source.text, settings.max_alignment)
+  var findings = Report.new(source), plans = List<List<Clearing>>(), has_leaks = false
+  for routine in routines {
     leaks = analysis.find_leaks(routine)
-    if leaks.is_empty() { continue }
+    if leaks.is_empty() {
+      plans.push([])
+      continue
+    }
 
     has_leaks = true
     for leak in leaks { findings.add_leak(routine, leak) }
-    for proposed in clearing.propose(routine, settings.max_stores) {
-      findings.add_clearing(routine, proposed)
-      fixes.add(routine, proposed)
-    }
+    plan = clearing.propose(routine, settings.max_stores)
+    for proposed in plan { findings.add_clearing(routine, proposed) }
+    plans.push(plan)
   }
 
-  if has_leaks { confirm_no_leaks(fixes.finish(), settings.max_alignment) }
+  if has_leaks {
+    _ = with_stores(source.text, routines, plans, settings.max_alignment)
+  }
+
   Outcome { output: findings.finish(), has_leaks }
 }
 
 // Returns the source with those stores added.
 pub fn fix(source: Source, settings: Settings) -> Outcome {
-  var fixes = Patch.new(source.text)
-  for routine in parse.read_routines(source.text, settings.max_alignment) {
-    for proposed in clearing.propose(routine, settings.max_stores) { fixes.add(routine, proposed) }
+  claim if succeeds {
+    any with_stores(_, _, _, _) returned checked { result.output == checked }
   }
 
-  output = fixes.finish()
-  confirm_no_leaks(output, settings.max_alignment)
+  routines = parse.read_routines(source.text, settings.max_alignment)
+  plans = routines.map(routine => clearing.propose(routine, settings.max_stores))
+  output = with_stores(source.text, routines, plans, settings.max_alignment)
   Outcome { output, has_leaks: false }
 }
 
-// No stores are proposed until the text that has them has been read and analyzed afresh.
-fn confirm_no_leaks(fixed: Str, max_alignment: Alignment) {
-  routines = parse.read_routines(fixed, max_alignment) catch e {
-    panic("the proposed stores can't be read: {e}")
+fn with_stores(
+  text: Str,
+  routines: [Routine],
+  plans: [List<Clearing>],
+  max_alignment: Alignment,
+) -> Text {
+  // This holds because it's checked on every call.
+  claim confirm.find_flaw(result, routines, plans, max_alignment) is none
+
+  var patch = Patch.new(text)
+  for index, routine in routines {
+    for proposed in plans[index] { patch.add(routine, proposed) }
   }
 
-  for routine in routines {
-    if not analysis.find_leaks(routine).is_empty() { panic("the proposed stores leave a leak") }
+  fixed = patch.finish()
+  if confirm.find_flaw(fixed, routines, plans, max_alignment) is some(flaw) {
+    panic("{flaw.message}")
   }
+
+  fixed
 }

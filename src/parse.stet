@@ -6,32 +6,41 @@ import ./records { Declaration, Types }
 import ./span { Span }
 import ./tokens { Name, Tokens }
 
-type Parser { input: Tokens, types: Types, scope: Scope = Scope {} }
+pub type Parser {
+  input: Tokens,
+  types: Types,
+  scope: Scope = Scope {},
+  routine_names: Set<Text> = Set(),
+}
 
 // Fails with a `scan.ParseError` at the first mistake.
 pub fn read_routines(text: Str, max_alignment: Alignment) -> List<Routine> {
-  var parser = Parser { input: Tokens.new(text), types: Types.new(max_alignment) }
-  parser.read_file() catch TooDeep(_) {
-    at = parser.input.start()
-    fail parser.input.error_at(at, "this is nested too deeply")
-  }
+  var parser = Parser.new(text, max_alignment), routines = List<Routine>()
+  while parser.next_routine() is some(routine) { routines.push(routine) }
+  routines
 }
 
-fn Parser.read_file(edit self) -> List<Routine> {
-  var routines = List<Routine>(), names = Set<Text>()
-  while @input.peek() is not none {
-    if @types.read_record(edit @input) { continue }
-    if not @input.eat_keyword("routine") { fail @input.expected("`struct`, `union` or `routine`") }
+pub fn Parser.new(text: Str, max_alignment: Alignment) -> Parser {
+  Parser { input: Tokens.new(text), types: Types.new(max_alignment) }
+}
 
-    name = records.read_new_name(edit @input)
-    if not names.add(name.text) {
-      fail @input.error_at(name.at, "`{name.text}` is already a routine")
-    }
-
-    routines.push(@read_routine(name.text))
+// Reads a routine and the records before it. Returns none at the end of the file.
+pub fn Parser.next_routine(edit self) -> Routine? {
+  loop {
+    if @input.peek() is none { return none }
+    if not @types.read_record(edit @input) { break }
   }
 
-  routines
+  if not @input.eat_keyword("routine") { fail @input.expected("`struct`, `union` or `routine`") }
+  name = records.read_new_name(edit @input)
+  if not @routine_names.add(name.text) {
+    fail @input.error_at(name.at, "`{name.text}` is already a routine")
+  }
+
+  @read_routine(name.text) catch TooDeep(_) {
+    at = @input.start()
+    fail @input.error_at(at, "this is nested too deeply")
+  }
 }
 
 fn Parser.read_routine(edit self, name: Str) -> Routine {

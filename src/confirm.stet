@@ -1,0 +1,79 @@
+// Checks the source that has the stores added, by reading it afresh. The proofs are about spans,
+// and this ties them to the text of each store and to its place in the file.
+import ./analysis
+import ./clearing { Clearing }
+import ./layout { Alignment }
+import ./parse { Parser }
+import ./program { Action, Block, Routine, Variable }
+import ./span { Span }
+
+pub table Flaw | message: Str {
+  unreadable   | "the proposed stores can't be read"
+  misplaced    | "the stores that were written aren't those that were planned"
+  still_leaks  | "the proposed stores leave a leak"
+}
+
+// `plans` has the clearings of each of the original routines.
+pub fn find_flaw(
+  fixed: Str,
+  originals: [Routine],
+  plans: [List<Clearing>],
+  max_alignment: Alignment,
+) -> Flaw? {
+  // Reading one routine at a time saves holding two copies of the whole file.
+  var parser = Parser.new(fixed, max_alignment)
+  for index, original in originals {
+    next = parser.next_routine() catch _ { return :unreadable }
+    patched = next else return :misplaced
+    if not has_just_gained(original, patched, plans[index]) { return :misplaced }
+    if not analysis.find_leaks(patched).is_empty() { return :still_leaks }
+  }
+
+  extra = parser.next_routine() catch _ { return :unreadable }
+  if extra is none { none } else { :misplaced }
+}
+
+type Plan { variables: [Variable], stores: Map<Size, List<Span>> }
+
+// Whether the routine is the same but for these stores, and nothing runs between a variable's
+// declaration and its stores that could set it.
+fn has_just_gained(original: Routine, patched: Routine, clearings: [Clearing]) -> Bool {
+  stores = Map.of(clearings, clearing => (clearing.variable, clearing.stores))
+  Plan { variables: original.variables, stores }.is_followed(original.body, patched.body)
+}
+
+fn Plan.is_followed(self, original: Block, patched: Block) -> Bool {
+  var rest = patched.statements[..], owed = List<Span>()
+  for index, statement in original.statements {
+    if rest.is_empty() or not @is_same(statement.action, rest[0].action) { return false }
+    rest = rest[1..]
+    if statement.action is :declare(variable) and @stores.get(variable) is some(stores) {
+      owed.extend(stores)
+    }
+
+    // The stores for all of the parameters follow the last of them.
+    if original.statements.get(index + 1)?.action is some(:declare(next))
+        and @variables[next].is_parameter {
+      continue
+    }
+
+    for store in owed {
+      if rest.is_empty() or rest[0].action != :assign(store, []) { return false }
+      rest = rest[1..]
+    }
+
+    owed.clear()
+  }
+
+  rest.is_empty() and patched.returns == original.returns
+}
+
+fn Plan.is_same(self, original: Action, patched: Action) -> Bool {
+  (:branch(arms), :branch(patched_arms)) = (original, patched) else return original == patched
+  if arms.size != patched_arms.size { return false }
+  for index, arm in arms {
+    if not @is_followed(arm.body, patched_arms[index].body) { return false }
+  }
+
+  true
+}

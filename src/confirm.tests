@@ -1,0 +1,61 @@
+const record = "struct R \{ u8 a; u16 b; }"
+
+// Judges `fixed` as the patched form of `original`.
+fn flaw(original: Str, fixed: Str) -> Flaw? {
+  routines = parse.read_routines("{record} {original}", 8)
+  plans = routines.map(routine => clearing.propose(routine, 3))
+  find_flaw("{record} {fixed}", routines, plans, 8)
+}
+
+fn local_flaw(body: Str) -> Flaw? {
+  flaw(
+    "routine f() \{ if (g()) \{ R r; r.a = 1; r.b = 2; send(r); } }",
+    "routine f() \{ if (g()) \{ {body} } }",
+  )
+}
+
+test "a store that stops the leak is still refused if it could wipe a value" {
+  expect local_flaw("R r; clear(bytes(r, 1, 1)); r.a = 1; r.b = 2; send(r);") is none
+  expect local_flaw(
+    each(
+      "R r; r.a = 1; clear(bytes(r, 1, 1)); r.b = 2; send(r);",
+      "R r; clear(bytes(r, 0, 2)); r.a = 1; r.b = 2; send(r);",
+      "R r; clear(bytes(r, 1, 1)); r.a = 1; r.b = 2; clear(r); send(r);",
+      "R r; clear(bytes(r, 1, 1)); r.a = 1; r.b = 2; send(r); clear(r);",
+    )
+  ) == :misplaced
+}
+
+test "nothing else in a routine may change" {
+  expect local_flaw(
+    each(
+      "R r;",
+      "R r; r.a = 1; r.b = 2; send(r);",
+      "R r; clear(bytes(r, 1, 1)); r.a = 1; r.b = 2;",
+      "R r; clear(bytes(r, 1, 1)); r.a = 1; r.b = 2; send(r.a);",
+      "R r; clear(bytes(r, 1, 1)); r.a = 1; r.b = 2; send(r); return;",
+      "R r; clear(bytes(r, 1, 1)); r.a = 1; r.b = 2; send(r); } else if (h()) \{",
+    )
+  ) == :misplaced
+  expect local_flaw("R r; clear(bytes(r, 4, 1));") == :unreadable
+}
+
+test "no routine may be lost or gained" {
+  (one, two) = ("routine f() \{}", "routine f() \{} routine g() \{}")
+  expect flaw(two, two) is none
+  expect flaw(one, two) == :misplaced and flaw(two, one) == :misplaced
+  expect flaw(one, "{one} clear(a);") == :unreadable
+}
+
+test "a parameter's stores come first, and touch no field" {
+  original = "routine f(R x, R y) \{ send(x); send(y); }"
+  stores = "clear(bytes(x, 1, 1)); clear(bytes(y, 1, 1));"
+  expect flaw(original, original.replace("\{", "\{ {stores}")) is none
+  expect flaw(original, original.replace("\{", "\{ clear(x); clear(y);")) == :misplaced
+  expect flaw(original, original.replace("send(x);", "send(x); {stores}")) == :misplaced
+}
+
+test "a plan that leaves a leak is refused" {
+  text = "routine f() \{ u8 a; send(a); }"
+  expect find_flaw(text, parse.read_routines(text, 8), [[]], 8) == :still_leaks
+}
