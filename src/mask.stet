@@ -18,6 +18,7 @@ type Node = same(u64) | split(Frozen<Halves>)
 data Halves { left: Node, right: Node }
 
 pub type Mask { root: Node }
+  claim is_tidy(@root, 0, word_count)
 
 type Operation = union | intersection | difference
 
@@ -41,10 +42,10 @@ pub fn Mask.of(span: Span) -> Mask {
 }
 
 pub fn Mask.is_empty(self) -> Bool {
-  claim if result {
-    every byte: FrameByte { not @has(byte) }
-  }
+  claim result == every byte: FrameByte { not @has(byte) }
 
+  proof if @root is not :same(0) { first_byte_is_in(@root, 0, word_count) }
+  prove if @root is not :same(0) { @has(first_byte(@root, 0, word_count)) }
   @root is :same(0)
 }
 
@@ -107,7 +108,41 @@ pub fn Mask.runs(self) -> List<Span> {
 // are near its root, and a mask needn't know how many bytes its routine has.
 fn middle(low: WordIndex, high: WordIndex) -> WordIndex { min((low + high) / 2, 4 * low + 1) }
 
-// Equal leaves are merged, so each set has just one tree. `is_empty` relies on that.
+// No word is divided, and equal leaves are merged. `is_empty` relies on that.
+spec fn is_tidy(node: Node, low: WordIndex, high: WordIndex) -> Bool {
+  :split(halves) = node else return true
+  mid = middle(low, high)
+  high - low > 1
+    and not (halves.left is :same(a) and halves.right is :same(b) and a == b)
+    and is_tidy(halves.left, low, mid)
+    and is_tidy(halves.right, mid, high)
+}
+
+spec fn first_byte(node: Node, low: WordIndex, high: WordIndex) -> Int {
+  mid = middle(low, high)
+  match node {
+    :same(word) => 64 * low + word.trailing_zeros()
+    :split(halves) if halves.left is :same(0) => first_byte(halves.right, mid, high)
+    :split(halves) => first_byte(halves.left, low, mid)
+  }
+}
+
+proof fn first_byte_is_in(node: Node, low: WordIndex, high: WordIndex) {
+  require low < high, is_tidy(node, low, high), node is not :same(0)
+
+  byte = first_byte(node, low, high)
+  claim 64 * low <= byte < 64 * high and has_bit(word_of(node, low, high, byte / 64), byte % 64)
+
+  if node is :split(halves) {
+    mid = middle(low, high)
+    if halves.left is :same(0) {
+      first_byte_is_in(halves.right, mid, high)
+    } else {
+      first_byte_is_in(halves.left, low, mid)
+    }
+  }
+}
+
 fn join(take left: Node, take right: Node) -> Node {
   if left is :same(a) and right is :same(b) and a == b { return left }
   :split(Frozen.of(Halves { left, right }))
@@ -149,6 +184,7 @@ fn span_word(span: Span, index: WordIndex) -> u64 {
 
 fn span_node(span: Span, low: WordIndex, high: WordIndex) -> Node {
   claim every index in low..high { word_of(result, low, high, index) == span_word(span, index) }
+  claim is_tidy(result, low, high)
 
   if span.end <= 64 * low or 64 * high <= span.start { return :same(0) }
   if span.start <= 64 * low and 64 * high <= span.end { return :same(all_ones) }
@@ -173,6 +209,12 @@ fn combine(operation: Operation, a: Node, b: Node) -> Node {
         word_of(result, low, high, index)
           == operation.apply(word_of(a, low, high, index), word_of(b, low, high, index))
       }
+    }
+  }
+
+  claim every low: WordIndex {
+    every high: WordIndex {
+      if is_tidy(a, low, high) and is_tidy(b, low, high) { is_tidy(result, low, high) }
     }
   }
 
@@ -251,6 +293,8 @@ fn shifted_node(source: Node, shift: Shift, to: Span, low: WordIndex, high: Word
   claim every index in low..high {
     word_of(result, low, high, index) == shifted_word(source, shift, index) & span_word(to, index)
   }
+
+  claim is_tidy(result, low, high)
 
   if to.end <= 64 * low or 64 * high <= to.start { return :same(0) }
 

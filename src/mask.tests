@@ -61,3 +61,12 @@ test "the last offset fits" {
   last = Span { start: (1 << 56) - 1, end: 1 << 56 }
   expect Mask.of(Span.sized(0, 1)).moved(Span.sized(0, 1), last).runs() == [last]
 }
+
+test "a stretch of equal words is combined with a part that's divided" {
+  var stripes = Mask.empty()
+  for at in 0..640 by 2 { stripes = stripes.union(Mask.of(Span.sized(at, 1))) }
+  short = Mask.of(Span.sized(200, 3))
+  expect short.difference(stripes).runs() == [Span.sized(201, 1)]
+  expect short.intersection(stripes).runs() == [Span.sized(200, 1), Span.sized(202, 1)]
+  expect short.difference(stripes).intersection(stripes).is_empty()
+}
