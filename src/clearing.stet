@@ -87,12 +87,14 @@ fn undo_transfer(edit needed: Flow, to: Span, from: Span) {
 fn stores_for(variable: Variable, wanted: Mask, max_stores: StoreLimit) -> List<Span> {
   // Every wanted byte that starts unset is cleared.
   claim every byte: FrameByte {
-    if wanted.has(byte) and variable.initially_unset().has(byte) { covers(result, byte) }
+    if wanted.has(byte) and variable.starts_unset(byte) { covers(result, byte) }
   }
 
-  // No byte is cleared that starts with a value, or that's another variable's.
+  // No byte is cleared that could start with a value, or that's another variable's.
   claim every byte: FrameByte {
-    if covers(result, byte) { variable.initially_unset().has(byte) }
+    if covers(result, byte) {
+      variable.starts_unset(byte) and not variable.may_start_set(byte)
+    }
   }
 
   runs = wanted.intersection(variable.initially_unset()).runs()

@@ -1,5 +1,5 @@
 // The size and alignment of each type, and where each field is, by the usual rules of C.
-import ./mask { Mask }
+import ./mask { FrameByte, Mask }
 import ./span { Span }
 
 // Code that walks a type is recursive, so this keeps it within the stack.
@@ -24,7 +24,22 @@ pub table Scalar | size: Alignment | is_integer: Bool {
 
 pub type Layout = Frozen<Shape>
 
-pub data Shape { size: Size, alignment: Alignment, nesting: Int, slack: Slack, kind: Kind }
+pub type Shape {
+  pub readonly size: Size,
+  pub readonly alignment: Alignment,
+  nesting: Int,
+  pub readonly slack: Slack,
+  pub readonly kind: Kind,
+}
+  claim @size > 0
+  claim if @slack is :nothing { is_filled(@kind, @size) }
+  claim if @slack is not :depends_on_member { is_unambiguous(@kind, @size) }
+  claim match @kind {
+    :scalar(_) => true
+    :array(item) => @size % item.size == 0
+    :struct(fields) => are_apart(fields.list, @size)
+    :union(_) => @slack is not :padding
+  }
 
 pub type Kind = scalar(Scalar) | array(Layout) | struct(Fields) | union(Fields)
 
@@ -35,6 +50,52 @@ pub type Slack = nothing | padding | depends_on_member
 pub data Member { name: Text, layout: Layout }
 pub data Field { name: Text, layout: Layout, span: Span }
 pub data Fields { list: List<Field>, index_of: Map<Text, Size> }
+
+// Whether a byte is set in a value whose fields have all been assigned, whichever members were
+// used.
+pub spec fn is_always_set(kind: Kind, offset: Int) -> Bool {
+  match kind {
+    :scalar(_) => true
+    :array(item) => is_always_set(item.kind, offset % item.size)
+    :struct(fields) => any field in fields.list {
+      field.span.has(offset) and is_always_set(field.layout.kind, offset - field.span.start)
+    }
+    :union(members) => every member in members.list {
+      offset < member.layout.size and is_always_set(member.layout.kind, offset)
+    }
+  }
+}
+
+// Whether a byte is part of a number in some field or member, so that it could hold a value.
+pub spec fn is_ever_set(kind: Kind, offset: Int) -> Bool {
+  match kind {
+    :scalar(_) => true
+    :array(item) => is_ever_set(item.kind, offset % item.size)
+    :struct(fields) => any field in fields.list {
+      field.span.has(offset) and is_ever_set(field.layout.kind, offset - field.span.start)
+    }
+    :union(members) => any member in members.list {
+      offset < member.layout.size and is_ever_set(member.layout.kind, offset)
+    }
+  }
+}
+
+spec fn is_filled(kind: Kind, size: Int) -> Bool {
+  every offset in 0..size { is_always_set(kind, offset) }
+}
+
+spec fn is_unambiguous(kind: Kind, size: Int) -> Bool {
+  every offset in 0..size { is_always_set(kind, offset) == is_ever_set(kind, offset) }
+}
+
+// Whether the fields are in order, each with room for its type, and all within `size` bytes.
+spec fn are_apart(fields: [Field], size: Int) -> Bool {
+  every j, field in fields {
+    field.span.size() == field.layout.size
+      and field.span.end <= size
+      and every i in 0..j { fields[i].span.end <= field.span.start }
+  }
+}
 
 pub table LayoutError | message: Str {
   too_large           | "this takes more than 2^56 bytes"
@@ -54,6 +115,8 @@ pub fn of_scalar(scalar: Scalar, max_alignment: Alignment) -> Layout {
 }
 
 pub fn of_array(item: Layout, count: Size) -> Layout {
+  require count > 0
+
   size = Size.of(i128(item.size) * count) else fail LayoutError.too_large
   nesting = nesting_around([item])
   Frozen.of(Shape {
@@ -66,6 +129,8 @@ pub fn of_array(item: Layout, count: Size) -> Layout {
 }
 
 pub fn of_bytes(size: Size) -> Layout {
+  require size > 0
+
   Frozen.of(Shape {
     size,
     alignment: 1,
@@ -76,9 +141,20 @@ pub fn of_bytes(size: Size) -> Layout {
 }
 
 pub fn of_struct(members: [Member], is_packed: Bool) -> Layout {
+  require not members.is_empty()
+
   list = place_in_order(members, is_packed)
   alignment = record_alignment(members, is_packed)
   size = align_up(list.last()?.span.end else 0, alignment)
+  prove are_apart(list, size)
+  prove list.map(field => field.layout.size) == members.map(member => member.layout.size)
+  prove list.sum(field => field.layout.size) == members.sum(member => member.layout.size)
+  prove every offset in 0..size {
+    members.sum(member => member.layout.size) < size or any field in list { field.span.has(offset) }
+  } by {
+    a_gap_leaves_room(list, size, offset)
+  }
+
   slack: Slack = if members.any(member => member.layout.slack is :depends_on_member) {
     :depends_on_member
   } else if members.any(member => member.layout.slack is :padding) {
@@ -90,15 +166,29 @@ pub fn of_struct(members: [Member], is_packed: Bool) -> Layout {
   }
 
   nesting = nesting_around(members.map(member => member.layout))
+  prove if slack is :nothing {
+    every field in list { is_filled(field.layout.kind, field.layout.size) }
+  }
+
+  prove if slack is :nothing {
+    every offset in 0..size {
+      any field in list {
+        field.span.has(offset) and is_always_set(field.layout.kind, offset - field.span.start)
+      }
+    }
+  }
+
   Frozen.of(Shape { size, alignment, nesting, slack, kind: :struct(indexed(list)) })
 }
 
 pub fn of_union(members: [Member], is_packed: Bool) -> Layout {
+  require not members.is_empty()
+
   list = members.map(member => member.at(0))
   alignment = record_alignment(members, is_packed)
   size = align_up(members.map(member => member.layout.size).max() else 0, alignment)
-  is_filled = members.all(member => member.layout.size == size and member.layout.slack is :nothing)
-  slack: Slack = if is_filled { :nothing } else { :depends_on_member }
+  all_fill = members.all(member => member.layout.size == size and member.layout.slack is :nothing)
+  slack: Slack = if all_fill { :nothing } else { :depends_on_member }
   nesting = nesting_around(members.map(member => member.layout))
   Frozen.of(Shape { size, alignment, nesting, slack, kind: :union(indexed(list)) })
 }
@@ -124,6 +214,12 @@ fn place_in_order(members: [Member], is_packed: Bool) -> List<Field> {
     }
   }
 
+  claim if succeeds {
+    every i in 0..members.size { identical(result[i].layout, members[i].layout) }
+  }
+
+  claim if succeeds { are_apart(result, result.last()?.span.end else 0) }
+
   var fields = List<Field>(), end: Size = 0
   for member in members {
     field = member.at(align_up(end, member.alignment(is_packed)))
@@ -132,6 +228,18 @@ fn place_in_order(members: [Member], is_packed: Bool) -> List<Field> {
   }
 
   fields
+}
+
+proof fn a_gap_leaves_room(fields: [Field], size: Int, offset: Int) {
+  require size >= 0, are_apart(fields, size)
+  claim fields.sum(field => field.layout.size) <= size
+  claim if 0 <= offset < size and not any field in fields { field.span.has(offset) } {
+    fields.sum(field => field.layout.size) < size
+  }
+
+  if fields.last() is some(last) {
+    a_gap_leaves_room(fields[..fields.size - 1], last.span.start, offset)
+  }
 }
 
 spec fn is_first_aligned(offset: Int, from: Int, alignment: Alignment) -> Bool {
@@ -151,6 +259,8 @@ fn nesting_around(parts: [Layout]) -> Int {
 }
 
 fn indexed(take list: List<Field>) -> Fields {
+  claim identical(result.list, list)
+
   var index_of = Map<Text, Size>()
   for index, field in list { index_of[field.name] = index }
   Fields { list, index_of }
@@ -161,13 +271,28 @@ pub fn Fields.named(self, name: Str) -> read Field? { @list[try @index_of.get(na
 // Returns the bytes that belong to no field, in a value that starts at `start`.
 pub fn padding(layout: Layout, start: Size) -> Mask {
   require layout.slack is not :depends_on_member
+  claim every byte: FrameByte {
+    result.has(byte)
+      == (start <= byte < start + layout.size and not is_always_set(layout.kind, byte - start))
+  }
 
   if layout.slack is :nothing { return Mask.empty() }
   match layout.kind {
     :scalar(_) | :union(_) => Mask.empty()
     :struct(fields) => {
       var bytes = Mask.of(Span.sized(start, layout.size))
-      for field in fields.list {
+      for index, field in fields.list {
+        invariant every byte: FrameByte {
+          bytes.has(byte)
+            == (start <= byte < start + layout.size and not any i in 0..index {
+              fields.list[i].span.has(byte - start)
+                and is_always_set(
+                  fields.list[i].layout.kind,
+                  byte - start - fields.list[i].span.start,
+                )
+            })
+        }
+
         at = start + field.span.start
         bytes = bytes.difference(Mask.of(Span.sized(at, field.layout.size)))
         bytes = bytes.union(padding(field.layout, at))
@@ -179,12 +304,35 @@ pub fn padding(layout: Layout, start: Size) -> Mask {
       // Each pass doubles the items that are done.
       var bytes = padding(item, start), done = item.size
       while done < layout.size {
+        invariant 0 < item.size <= done <= layout.size and done % item.size == 0
+        invariant every byte: FrameByte {
+          bytes.has(byte)
+            == (start <= byte < start + done and not is_always_set(layout.kind, byte - start))
+        }
+
+        prove every offset in done..layout.size {
+          is_always_set(layout.kind, offset) == is_always_set(layout.kind, offset - done)
+        } by {
+          items_repeat(offset, done, item.size)
+        }
+
         size = min(done, layout.size - done)
         bytes = bytes.union(bytes.moved(Span.sized(start, size), Span.sized(start + done, size)))
+        proof items_add_up(done, item.size)
         done += size
       }
 
       bytes
     }
   }
+}
+
+proof fn items_repeat(offset: Int, done: Int, item_size: Int) {
+  require item_size > 0, 0 <= done <= offset, done % item_size == 0
+  claim (offset - done) % item_size == offset % item_size
+}
+
+proof fn items_add_up(done: Int, item_size: Int) {
+  require item_size > 0, done >= 0, done % item_size == 0
+  claim (done + done) % item_size == 0
 }

@@ -10,12 +10,21 @@ import ./span { Span }
 pub data Routine { name: Text, variables: List<Variable>, body: Block, body_start: Size }
 
 pub data Variable { name: Text, layout: Layout, span: Span, is_parameter: Bool }
+  where span.size() == layout.size
 
 // A parameter's fields were set by the caller, but not its padding.
+pub spec fn Variable.starts_unset(self, byte: Int) -> Bool {
+  @span.has(byte) and not (@is_parameter and layout.is_always_set(@layout.kind, byte - @span.start))
+}
+
+// Whether a caller could have put a value in this byte, through any member of any union.
+pub spec fn Variable.may_start_set(self, byte: Int) -> Bool {
+  @is_parameter and @span.has(byte) and layout.is_ever_set(@layout.kind, byte - @span.start)
+}
+
 pub fn Variable.initially_unset(self) -> Mask {
-  claim if not @is_parameter {
-    every byte: FrameByte { result.has(byte) == @span.has(byte) }
-  }
+  claim every byte: FrameByte { result.has(byte) == @starts_unset(byte) }
+  claim every byte: FrameByte { not (result.has(byte) and @may_start_set(byte)) }
 
   if @is_parameter { layout.padding(@layout, @span.start) } else { Mask.of(@span) }
 }
