@@ -104,6 +104,8 @@ pub table LayoutError | message: Str {
 
 // `max_alignment` is the strictest alignment that the target asks of anything.
 pub fn of_scalar(scalar: Scalar, max_alignment: Alignment) -> Layout {
+  claim result.size == scalar.size and result.alignment == min(scalar.size, max_alignment)
+
   alignment = min(scalar.size, max_alignment)
   Frozen.of(Shape {
     size: scalar.size,
@@ -116,6 +118,11 @@ pub fn of_scalar(scalar: Scalar, max_alignment: Alignment) -> Layout {
 
 pub fn of_array(item: Layout, count: Size) -> Layout {
   require count > 0
+  claim if succeeds {
+    result.size == count * item.size and result.alignment == item.alignment
+  }
+
+  claim if succeeds { result.kind is :array(inner) and identical(inner, item) }
 
   size = Size.of(i128(item.size) * count) else fail LayoutError.too_large
   nesting = nesting_around([item])
@@ -142,6 +149,15 @@ pub fn of_bytes(size: Size) -> Layout {
 
 pub fn of_struct(members: [Member], is_packed: Bool) -> Layout {
   require not members.is_empty()
+
+  // The fields are in order, and the end is padded so that the next struct would be aligned.
+  claim if succeeds {
+    result.kind is :struct(fields)
+      and are_in_order(fields.list, members, is_packed)
+      and is_first_aligned(result.size, fields.list[members.size - 1].span.end, result.alignment)
+  }
+
+  claim if succeeds { is_strictest(result.alignment, members, is_packed) }
 
   list = place_in_order(members, is_packed)
   alignment = record_alignment(members, is_packed)
@@ -184,6 +200,21 @@ pub fn of_struct(members: [Member], is_packed: Bool) -> Layout {
 pub fn of_union(members: [Member], is_packed: Bool) -> Layout {
   require not members.is_empty()
 
+  // Each member is at the start, and the largest is padded so that the next union would be aligned.
+  claim if succeeds {
+    result.kind is :union(fields)
+      and fields.list.size == members.size
+      and every i, field in fields.list { field.is_for(members[i]) and field.span.start == 0 }
+  }
+
+  claim if succeeds {
+    (every member in members { member.layout.size <= result.size }) and any member in members {
+      is_first_aligned(result.size, member.layout.size, result.alignment)
+    }
+  }
+
+  claim if succeeds { is_strictest(result.alignment, members, is_packed) }
+
   list = members.map(member => member.at(0))
   alignment = record_alignment(members, is_packed)
   size = align_up(members.map(member => member.layout.size).max() else 0, alignment)
@@ -203,21 +234,7 @@ fn Member.alignment(self, is_packed: Bool) -> Alignment {
 }
 
 fn place_in_order(members: [Member], is_packed: Bool) -> List<Field> {
-  // Each field is at the first aligned offset after the one before, and has its type's size.
-  claim if succeeds {
-    result.size == members.size and every i in 0..members.size {
-      is_first_aligned(
-        result[i].span.start,
-        if i == 0 { 0 } else { result[i - 1].span.end },
-        if is_packed { 1 } else { members[i].layout.alignment },
-      ) and result[i].span.size() == members[i].layout.size
-    }
-  }
-
-  claim if succeeds {
-    every i in 0..members.size { identical(result[i].layout, members[i].layout) }
-  }
-
+  claim if succeeds { are_in_order(result, members, is_packed) }
   claim if succeeds { are_apart(result, result.last()?.span.end else 0) }
 
   var fields = List<Field>(), end: Size = 0
@@ -240,6 +257,28 @@ proof fn a_gap_leaves_room(fields: [Field], size: Int, offset: Int) {
   if fields.last() is some(last) {
     a_gap_leaves_room(fields[..fields.size - 1], last.span.start, offset)
   }
+}
+
+spec fn Field.is_for(self, member: Member) -> Bool {
+  @name == member.name and identical(@layout, member.layout) and @span.size() == member.layout.size
+}
+
+// Whether each field is at the first aligned offset after the one before.
+spec fn are_in_order(fields: [Field], members: [Member], is_packed: Bool) -> Bool {
+  fields.size == members.size and every i, field in fields {
+    field.is_for(members[i])
+      and is_first_aligned(
+        field.span.start,
+        if i == 0 { 0 } else { fields[i - 1].span.end },
+        if is_packed { 1 } else { members[i].layout.alignment },
+      )
+  }
+}
+
+spec fn is_strictest(alignment: Int, members: [Member], is_packed: Bool) -> Bool {
+  if is_packed { return alignment == 1 }
+  (every member in members { member.layout.alignment <= alignment })
+    and any member in members { member.layout.alignment == alignment }
 }
 
 spec fn is_first_aligned(offset: Int, from: Int, alignment: Alignment) -> Bool {
