@@ -1,7 +1,7 @@
 // Reads a source file: declarations of records, and the routines that use them.
 import ./expressions { Scope, TypedPlace }
 import ./layout { Alignment, Layout }
-import ./program { Action, Arm, Block, Choice, Routine, Statement, Variable }
+import ./program { Action, Arm, Block, Choice, Routine, Variable }
 import ./records { Declaration, Types }
 import ./span { Span }
 import ./tokens { Name, Tokens }
@@ -44,18 +44,18 @@ pub fn Parser.next_routine(edit self) -> Routine? {
 }
 
 fn Parser.read_routine(edit self, name: Str) -> Routine {
-  var statements = @read_parameters()
+  parameters = @read_parameters()
   body_start = @input.start() + 1
-  Block { statements: written, returns } = @read_block()
-  statements.append(written)
+  body = @read_block(parameters)
   scope = replace(edit @scope, Scope {})
-  Routine { name, variables: scope.variables, body: Block { statements, returns }, body_start }
+  Routine { name, variables: scope.variables, body, body_start }
 }
 
-fn Parser.read_parameters(edit self) -> List<Statement> {
-  var statements = List<Statement>()
+// Returns a block that declares them.
+fn Parser.read_parameters(edit self) -> Block {
+  var block = Block.new()
   @input.need("(")
-  if @input.eat(")") { return statements }
+  if @input.eat(")") { return block }
   loop {
     type_name = @input.name("a parameter's type")
     declaration = @types.read_declaration(edit @input, type_name)
@@ -69,12 +69,12 @@ fn Parser.read_parameters(edit self) -> List<Statement> {
 
     index = @declare(declaration, is_parameter: true)
     @scope.show(index)
-    statements.push(Statement { source: @input.span_since(type_name.at), action: :declare(index) })
+    block.add(@input.span_since(type_name.at), :declare(index))
     if not @input.eat(",") { break }
   }
 
   @input.need(")")
-  statements
+  block
 }
 
 // Gives a new variable its span of the frame, and returns its index. It isn't visible yet.
@@ -93,21 +93,20 @@ fn Parser.declare(edit self, declaration: Declaration, is_parameter: Bool) -> Si
   index
 }
 
-fn Parser.read_block(edit self) -> Block {
+// Reads the statements between a pair of braces, and adds them to `start`.
+fn Parser.read_block(edit self, take start: Block = Block.new()) -> Block {
   max_depth 256
 
-  var block = Block {}, declared = List<Size>()
+  var block = start, declared = List<Size>()
   @input.need("\{")
   while not @input.eat("}") {
     first = @input.name("a statement or `}`")
     if first.text == "return" {
       @input.need(";")
-      block.returns = true
+      block.add_return()
     } else if first.text == "if" {
       arms = @read_arms(first.at)
-      returns = arms.all(arm => arm.body.returns)
       block.add(arms[0].header, :branch(arms))
-      if returns { block.returns = true }
     } else if @types.named(first.text) is not none {
       declared.push(@read_variable(edit block, first))
     } else {
@@ -134,7 +133,7 @@ fn Parser.read_arms(edit self, start: Size) -> List<Arm> {
     header_start = @input.start()
     if not @input.eat_keyword("else") {
       choice: Choice = if arms.size == 1 { :skipped } else { :all_skipped }
-      arms.push(Arm { choice, header: arms[0].header, body: Block {} })
+      arms.push(Arm { choice, header: arms[0].header, body: Block.new() })
       return arms
     }
 

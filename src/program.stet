@@ -34,11 +34,20 @@ pub data Place { variable: Size, span: Span }
 
 // A block has only the statements that can be reached. `returns` is true if no path leaves by its
 // end.
-pub data Block { statements: List<Statement> = [], returns: Bool = false }
+pub type Block { pub readonly statements: List<Statement> = [], pub readonly returns: Bool = false }
+  claim every index, statement in @statements {
+    if statement.action.always_returns() { index == @statements.size - 1 and @returns }
+  }
+
+pub fn Block.new() -> Block { Block {} }
 
 pub fn Block.add(edit self, source: Span, take action: Action) {
-  if not @returns { @statements.push(Statement { source, action }) }
+  if @returns { return }
+  @returns = action.always_returns()
+  @statements.push(Statement { source, action })
 }
+
+pub fn Block.add_return(edit self) { @returns = true }
 
 // `source` is where the statement is in the file.
 pub data Statement { source: Span, action: Action }
@@ -49,6 +58,10 @@ pub type Action =
   | transfer(to: Span, from: Place)          // Copies each byte as it is, as memmove does.
   | send(Place)
   | branch(List<Arm>)  // Exactly one arm runs. An `if` with no `else` ends with an empty one.
+
+pub fn Action.always_returns(self) -> Bool {
+  self is :branch(arms) and arms.all(arm => arm.body.returns)
+}
 
 // `header` is the arm's source up to its brace, or the first arm's if it isn't `:taken`.
 pub data Arm { choice: Choice, header: Span, body: Block }
