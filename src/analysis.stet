@@ -28,6 +28,8 @@ pub fn find_leaks(routine: Routine) -> List<Leak> {
 }
 
 fn Analysis.run(edit self, block: Block, edit unset: Flow) {
+  claim unset.follows(old unset)
+
   for statement in block.statements {
     source = statement.source
     match statement.action {
@@ -61,9 +63,13 @@ fn Analysis.send(edit self, source: Span, sent: Place, unset: Flow) {
 }
 
 fn Analysis.branch(edit self, source: Span, arms: [Arm], edit unset: Flow) {
+  claim unset.follows(old unset)
+
   (before, outer_arm) = (@last_event, @arm_event)
   var flows = List<Flow>(), ends = List<ArmEnd>(), written = Mask.empty()
   for arm in arms {
+    invariant every flow in flows { flow.follows(unset.fork()) }
+
     var inside = unset.fork()
     @record(arm.header, :entered(arm.choice))
     @arm_event = @last_event
@@ -85,22 +91,15 @@ fn Analysis.branch(edit self, source: Span, arms: [Arm], edit unset: Flow) {
 // One unset byte in an operand spoils the whole result. Returns such a byte, if there is one.
 fn assign(edit unset: Flow, to: Span, operands: [Place]) -> Place? {
   claim every byte: FrameByte {
-    to.has(byte) or unset.bytes.has(byte) == (old unset).bytes.has(byte)
-  }
-
-  claim every operand in operands {
-    every input: FrameByte {
-      if operand.span.has(input) and (old unset).bytes.has(input) {
-        every byte: FrameByte {
-          if to.has(byte) { unset.bytes.has(byte) }
-        }
+    unset.bytes.has(byte)
+      == if to.has(byte) {
+        any operand in operands { (old unset).bytes.has_any(operand.span) }
+      } else {
+        (old unset).bytes.has(byte)
       }
-    }
   }
 
-  claim if operands.is_empty() {
-    every byte: FrameByte { not (to.has(byte) and unset.bytes.has(byte)) }
-  }
+  claim unset.follows(old unset)
 
   for operand in operands {
     bytes = unset.bytes.within(operand.span)
@@ -120,6 +119,8 @@ fn transfer(edit unset: Flow, to: Span, from: Span) -> Bool {
     unset.bytes.has(byte)
       == (old unset).bytes.has(if to.has(byte) { byte - to.start + from.start } else { byte })
   }
+
+  claim unset.follows(old unset)
 
   copied = unset.bytes.moved(from, to)
   unset.remove(to)

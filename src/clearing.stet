@@ -26,6 +26,8 @@ pub fn propose(routine: Routine, max_stores: StoreLimit) -> List<Clearing> {
 }
 
 fn Planner.run_backward(edit self, block: Block, edit needed: Flow) {
+  claim needed.follows(old needed)
+
   for statement in reverse block.statements {
     match statement.action {
       :declare(index) => @declare(statement.source, index, edit needed)
@@ -50,8 +52,12 @@ fn Planner.declare(edit self, source: Span, index: Size, edit needed: Flow) {
 }
 
 fn Planner.branch(edit self, arms: [Arm], edit needed: Flow) {
+  claim needed.follows(old needed)
+
   var flows = List<Flow>(), needed_before_return = Mask.empty()
   for arm in arms {
+    invariant every flow in flows { flow.follows(needed.fork()) }
+
     var inside = if arm.body.returns { Flow.new() } else { needed.fork() }
     @run_backward(arm.body, edit inside)
     if arm.body.returns {
@@ -66,6 +72,15 @@ fn Planner.branch(edit self, arms: [Arm], edit needed: Flow) {
 }
 
 fn undo_assign(edit needed: Flow, to: Span, operands: [Place]) {
+  // If any byte of a number is needed, then so is each byte that it's computed from.
+  claim every byte: FrameByte {
+    needed.bytes.has(byte)
+      == (((old needed).bytes.has(byte) and not to.has(byte))
+        or ((old needed).bytes.has_any(to) and any operand in operands { operand.span.has(byte) }))
+  }
+
+  claim needed.follows(old needed)
+
   if needed.bytes.within(to).is_empty() { return }
   needed.remove(to)
   for operand in operands { needed.add(Mask.of(operand.span)) }
@@ -77,6 +92,8 @@ fn undo_transfer(edit needed: Flow, to: Span, from: Span) {
       == (((old needed).bytes.has(byte) and not to.has(byte))
         or (from.has(byte) and (old needed).bytes.has(byte - from.start + to.start)))
   }
+
+  claim needed.follows(old needed)
 
   sources = needed.bytes.moved(to, from)
   needed.remove(to)

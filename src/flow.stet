@@ -45,11 +45,12 @@ pub fn Flow.remove(edit self, span: Span) {
 // Keeps each byte that any of the arms has. They all have to be forks of this flow.
 pub fn Flow.join(edit self, arms: [Flow]) {
   require not arms.is_empty()
-  claim if (every arm in arms { arm.follows((old self).fork()) }) {
-    every byte: FrameByte {
-      @bytes.has(byte) == any arm in arms { arm.bytes.has(byte) }
-    } and @follows(old self)
+  proved require every arm in arms { arm.follows(@fork()) }
+  claim every byte: FrameByte {
+    @bytes.has(byte) == any arm in arms { arm.bytes.has(byte) }
   }
+
+  claim @follows(old self)
 
   var touched_by_all = arms[0].touched, from_arms = Mask.empty(), touched = Mask.empty()
   for at, arm in arms {

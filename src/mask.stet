@@ -27,6 +27,10 @@ pub spec fn Mask.has(self, byte: Int) -> Bool {
   has_bit(word_of(@root, 0, word_count, byte / 64), byte % 64)
 }
 
+pub spec fn Mask.has_any(self, span: Span) -> Bool {
+  any byte in span.start..span.end { @has(byte) }
+}
+
 pub fn Mask.empty() -> Mask {
   claim every byte: FrameByte { not result.has(byte) }
 
