@@ -6,7 +6,8 @@
 import ./flow { Flow }
 import ./history { ArmEnd, Cause, Event, EventId, EventKind, History }
 import ./mask { FrameByte, Mask }
-import ./program { Arm, Block, Place, Routine, Variable }
+import ./paths { Frame, Path, SentByte, paths_after, paths_by_arms, paths_past }
+import ./program { Arm, Block, Place, Routine, Statement, Variable }
 import ./span { Span }
 
 // A send, at `source`, and the bytes of it that may be unset. Each of them is in one of the causes.
@@ -20,35 +21,90 @@ type Analysis {
   leaks: List<Leak> = [],
 }
 
+pub spec fn reports(leaks: [Leak], sent: SentByte) -> Bool {
+  any leak in leaks {
+    leak.source == sent.source and leak.sent == sent.place and leak.bytes.has(sent.byte)
+  }
+}
+
 // Returns the leaks in the order of their sends.
 pub fn find_leaks(routine: Routine) -> List<Leak> {
+  // A byte of a send is found if some path sends it unset, and only then.
+  claim every sent: SentByte {
+    reports(result, sent) == Frame { variables: routine.variables }.leaks(routine.body, sent)
+  }
+
   var analysis = Analysis { variables: routine.variables }, unset = Flow.new()
-  analysis.run(routine.body, edit unset)
+  analysis.run(routine.body, edit unset, proof_only([:start]))
   take analysis.leaks
 }
 
-fn Analysis.run(edit self, block: Block, edit unset: Flow) {
-  claim unset.follows(old unset)
+// Whether some path gets here, and the mask has just the bytes that one of them leaves unset.
+spec fn sums_up(frame: Frame, paths: [Path], unset: Mask) -> Bool {
+  not paths.is_empty()
+    and every byte: FrameByte { unset.has(byte) == frame.may_be_unset(paths, byte) }
+}
 
-  for statement in block.statements {
-    source = statement.source
-    match statement.action {
-      :declare(index) => {
-        bytes = @variables[index].initially_unset()
-        unset.add(bytes)
-        if not bytes.is_empty() {
-          @record(source, :declared(Place { variable: index, span: @variables[index].span }))
-        }
+// `starts` are the paths that enter the block.
+fn Analysis.run(edit self, block: Block, edit unset: Flow, starts: ProofOnly<List<Path>>) {
+  spec frame = Frame { variables: old @variables }
+  spec size = block.statements.size
+  proved require sums_up(frame, starts, unset.bytes)
+  claim identical(@variables, old @variables) and unset.follows(old unset)
+  claim block.returns or sums_up(frame, paths_past(block, size, starts), unset.bytes)
+  claim every sent: SentByte {
+    reports(@leaks, sent)
+      == (reports(old @leaks, sent) or frame.leaks_within(block, size, starts, sent))
+  }
+
+  for done, statement in block.statements {
+    invariant identical(@variables, old @variables) and unset.follows(old unset)
+    invariant (done == size and block.returns)
+      or sums_up(frame, paths_past(block, done, starts), unset.bytes)
+    invariant every sent: SentByte {
+      reports(@leaks, sent)
+        == (reports(old @leaks, sent) or frame.leaks_within(block, done, starts, sent))
+    }
+
+    @step(statement, edit unset, proof_only(paths_past(block, done, starts)))
+  }
+}
+
+fn Analysis.step(edit self, statement: Statement, edit unset: Flow, starts: ProofOnly<List<Path>>) {
+  spec frame = Frame { variables: old @variables }
+  proved require sums_up(frame, starts, unset.bytes)
+  claim identical(@variables, old @variables) and unset.follows(old unset)
+  claim statement.action.always_returns()
+    or sums_up(frame, paths_after(statement.action, starts), unset.bytes)
+  claim every sent: SentByte {
+    reports(@leaks, sent) == (reports(old @leaks, sent) or frame.leaks_at(statement, starts, sent))
+  }
+
+  source = statement.source
+  match statement.action {
+    :declare(index) => {
+      if declare(edit unset, @variables[index]) {
+        @record(source, :declared(Place { variable: index, span: @variables[index].span }))
       }
-      :assign(to, operands) => if assign(edit unset, to, operands) is some(unset_byte) {
+
+      proof frame.after_declare(starts, index)
+    }
+    :assign(to, operands) => {
+      if assign(edit unset, to, operands) is some(unset_byte) {
         @record(source, :computed(to, unset_byte))
       }
-      :transfer(to, from) => if transfer(edit unset, to, from.span) {
-        @record(source, :copied(to, from))
-      }
-      :send(sent) => @send(source, sent, unset)
-      :branch(arms) => @branch(source, arms, edit unset)
+
+      proof frame.after_assign(starts, to, operands)
     }
+    :transfer(to, from) => {
+      if transfer(edit unset, to, from.span) { @record(source, :copied(to, from)) }
+      proof frame.after_transfer(starts, to, from)
+    }
+    :send(sent) => {
+      @send(source, sent, unset)
+      proof frame.after_send(starts, sent)
+    }
+    :branch(arms) => @branch(source, arms, edit unset, starts)
   }
 }
 
@@ -57,23 +113,64 @@ fn Analysis.record(edit self, source: Span, take kind: EventKind) {
 }
 
 fn Analysis.send(edit self, source: Span, sent: Place, unset: Flow) {
+  claim identical(@variables, old @variables)
+  claim every one: SentByte {
+    reports(@leaks, one)
+      == (reports(old @leaks, one)
+        or (one.source == source
+          and one.place == sent
+          and sent.span.has(one.byte)
+          and unset.bytes.has(one.byte)))
+  }
+
   bytes = unset.bytes.within(sent.span)
   if bytes.is_empty() { return }
   @leaks.push(Leak { source, sent, bytes, causes: @history.explain(@last_event, sent, bytes) })
 }
 
-fn Analysis.branch(edit self, source: Span, arms: [Arm], edit unset: Flow) {
-  claim unset.follows(old unset)
+fn Analysis.branch(
+  edit self,
+  source: Span,
+  arms: [Arm],
+  edit unset: Flow,
+  starts: ProofOnly<List<Path>>,
+) {
+  spec frame = Frame { variables: old @variables }
+  proved require sums_up(frame, starts, unset.bytes)
+  claim identical(@variables, old @variables) and unset.follows(old unset)
+  claim (every arm in arms { arm.body.returns })
+    or sums_up(frame, paths_by_arms(arms, arms.size, starts), unset.bytes)
+  claim every sent: SentByte {
+    reports(@leaks, sent)
+      == (reports(old @leaks, sent) or any arm in arms {
+        frame.leaks_within(arm.body, arm.body.statements.size, starts, sent)
+      })
+  }
 
   (before, outer_arm) = (@last_event, @arm_event)
   var flows = List<Flow>(), ends = List<ArmEnd>(), written = Mask.empty()
-  for arm in arms {
+  for done, arm in arms {
+    spec continuing = paths_by_arms(arms, done, starts)
+
+    invariant identical(@variables, old @variables)
     invariant every flow in flows { flow.follows(unset.fork()) }
+    invariant flows.is_empty() == continuing.is_empty()
+    invariant flows.is_empty() == every i in 0..done { arms[i].body.returns }
+    invariant every byte: FrameByte {
+      frame.may_be_unset(continuing, byte) == any flow in flows { flow.bytes.has(byte) }
+    }
+
+    invariant every sent: SentByte {
+      reports(@leaks, sent)
+        == (reports(old @leaks, sent) or any i in 0..done {
+          frame.leaks_within(arms[i].body, arms[i].body.statements.size, starts, sent)
+        })
+    }
 
     var inside = unset.fork()
     @record(arm.header, :entered(arm.choice))
     @arm_event = @last_event
-    @run(arm.body, edit inside)
+    @run(arm.body, edit inside, starts)
     @arm_event = outer_arm
     last = replace(edit @last_event, before) else panic("entering the arm was recorded")
     if arm.body.returns { continue }
@@ -86,6 +183,25 @@ fn Analysis.branch(edit self, source: Span, arms: [Arm], edit unset: Flow) {
   if flows.is_empty() { return }
   unset.join(flows)
   if unset.bytes.overlaps(written) { @record(source, :joined(written, ends)) }
+}
+
+// Returns whether any of the variable's bytes starts unset.
+fn declare(edit unset: Flow, variable: Variable) -> Bool {
+  claim every byte: FrameByte {
+    unset.bytes.has(byte)
+      == if variable.span.has(byte) {
+        variable.starts_unset(byte)
+      } else {
+        (old unset).bytes.has(byte)
+      }
+  }
+
+  claim unset.follows(old unset)
+
+  bytes = variable.initially_unset()
+  if variable.is_parameter { unset.remove(variable.span) }
+  unset.add(bytes)
+  not bytes.is_empty()
 }
 
 // One unset byte in an operand spoils the whole result. Returns such a byte, if there is one.

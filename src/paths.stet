@@ -1,0 +1,130 @@
+// What it means for a routine to send an unset byte. The claims about whole routines are in these
+// terms. Nothing here runs, or uses a mask: it lists every path, and follows one byte back along
+// it.
+import ./mask { FrameByte }
+import ./program { Action, Arm, Block, Place, Statement, Variable }
+import ./span { Span }
+
+// The actions that one run has taken so far. None of them is a branch.
+pub spec type Path = start | then(Path, Action)
+
+// The variables of a routine.
+pub spec data Frame { variables: List<Variable> }
+
+// One byte of the send at `source`.
+pub data SentByte { source: Span, place: Place, byte: FrameByte }
+
+// Whether some path through the routine sends this byte unset.
+pub spec fn Frame.leaks(self, body: Block, sent: SentByte) -> Bool {
+  @leaks_within(body, body.statements.size, [:start], sent)
+}
+
+pub spec fn Frame.is_unset(self, path: Path, byte: Int) -> Bool {
+  :then(before, action) = path else return false
+  match action {
+    :declare(index) if @declares(index, byte) => @variables[index].starts_unset(byte)
+    :assign(to, operands) if to.start <= byte < to.end => any operand in operands {
+      any input in operand.span.start..operand.span.end { @is_unset(before, input) }
+    }
+    :transfer(to, from) if to.start <= byte < to.end =>
+      @is_unset(before, byte - to.start + from.span.start)
+    else => @is_unset(before, byte)
+  }
+}
+
+spec fn Frame.declares(self, index: Size, byte: Int) -> Bool {
+  index < @variables.size and @variables[index].span.start <= byte < @variables[index].span.end
+}
+
+pub spec fn Frame.may_be_unset(self, paths: [Path], byte: Int) -> Bool {
+  any path in paths { @is_unset(path, byte) }
+}
+
+// Returns the paths that get past a block's first `count` statements, if `starts` enter it.
+pub spec fn paths_past(block: Block, count: Int, starts: [Path]) -> [Path] {
+  if not 0 < count <= block.statements.size { return starts }
+  paths_after(block.statements[count - 1].action, paths_past(block, count - 1, starts))
+}
+
+pub spec fn paths_after(action: Action, before: [Path]) -> [Path] {
+  match action {
+    :branch(arms) => paths_by_arms(arms, arms.size, before)
+    else => before.map(path => Path.then(path, action))
+  }
+}
+
+// Returns the paths that go on after one of the first `count` arms.
+pub spec fn paths_by_arms(arms: [Arm], count: Int, before: [Path]) -> [Path] {
+  if not 0 < count <= arms.size { return [] }
+  body = arms[count - 1].body
+  earlier = paths_by_arms(arms, count - 1, before)
+  if body.returns { earlier } else { earlier + paths_past(body, body.statements.size, before) }
+}
+
+// Whether the byte is sent unset by one of a block's first `count` statements.
+pub spec fn Frame.leaks_within(
+  self,
+  block: Block,
+  count: Int,
+  starts: [Path],
+  sent: SentByte,
+) -> Bool {
+  if not 0 < count <= block.statements.size { return false }
+  @leaks_within(block, count - 1, starts, sent)
+    or @leaks_at(block.statements[count - 1], paths_past(block, count - 1, starts), sent)
+}
+
+pub spec fn Frame.leaks_at(self, statement: Statement, before: [Path], sent: SentByte) -> Bool {
+  match statement.action {
+    :send(place) => sent.source == statement.source
+      and sent.place == place
+      and place.span.has(sent.byte)
+      and @may_be_unset(before, sent.byte)
+    :branch(arms) => any arm in arms {
+      @leaks_within(arm.body, arm.body.statements.size, before, sent)
+    }
+    else => false
+  }
+}
+
+// These say what one action does to all of the paths that reach it, so that a mask can stand for
+// them.
+pub proof fn Frame.after_declare(self, before: [Path], index: Size) {
+  require not before.is_empty(), index < @variables.size
+
+  variable = @variables[index]
+  claim every byte: FrameByte {
+    @may_be_unset(paths_after(:declare(index), before), byte)
+      == if variable.span.has(byte) {
+        variable.starts_unset(byte)
+      } else {
+        @may_be_unset(before, byte)
+      }
+  }
+}
+
+pub proof fn Frame.after_assign(self, before: [Path], to: Span, operands: List<Place>) {
+  claim every byte: FrameByte {
+    @may_be_unset(paths_after(:assign(to, operands), before), byte)
+      == if to.has(byte) {
+        any operand in operands {
+          any input in operand.span.start..operand.span.end { @may_be_unset(before, input) }
+        }
+      } else {
+        @may_be_unset(before, byte)
+      }
+  }
+}
+
+pub proof fn Frame.after_transfer(self, before: [Path], to: Span, from: Place) {
+  claim every byte: FrameByte {
+    @may_be_unset(paths_after(:transfer(to, from), before), byte)
+      == @may_be_unset(before, if to.has(byte) { byte - to.start + from.span.start } else { byte })
+  }
+}
+
+pub proof fn Frame.after_send(self, before: [Path], place: Place) {
+  claim every byte: FrameByte {
+    @may_be_unset(paths_after(:send(place), before), byte) == @may_be_unset(before, byte)
+  }
+}
