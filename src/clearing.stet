@@ -6,7 +6,8 @@
 // copy, to the declarations that they come from.
 import ./flow { Flow }
 import ./mask { FrameByte, Mask }
-import ./program { Arm, Block, Place, Routine, Variable }
+import ./paths { Frame, Path, SentByte, paths_after, paths_by_arms, paths_past }
+import ./program { Arm, Block, Place, Routine, Statement, Variable }
 import ./span { Span, covers }
 
 pub type StoreLimit = Int where it >= 1
@@ -17,29 +18,123 @@ pub data Clearing { variable: Size, source: Span, stores: List<Span> }
 
 type Planner { variables: [Variable], max_stores: StoreLimit, clearings: List<Clearing> = [] }
 
-// Returns the clearings in the order of their declarations.
-pub fn propose(routine: Routine, max_stores: StoreLimit) -> List<Clearing> {
-  var planner = Planner { variables: routine.variables, max_stores }, needed = Flow.new()
-  planner.run_backward(routine.body, edit needed)
-  planner.clearings.sort_by_int(clearing => clearing.variable)
-  take planner.clearings
-}
-
-fn Planner.run_backward(edit self, block: Block, edit needed: Flow) {
-  claim needed.follows(old needed)
-
-  for statement in reverse block.statements {
-    match statement.action {
-      :declare(index) => @declare(statement.source, index, edit needed)
-      :assign(to, operands) => undo_assign(edit needed, to, operands)
-      :transfer(to, from) => undo_transfer(edit needed, to, from.span)
-      :send(sent) => needed.add(Mask.of(sent.span))
-      :branch(arms) => @branch(arms, edit needed)
+// Whether each byte that's cleared is its own variable's, and can't hold a value when it's
+// declared.
+pub spec fn wipe_nothing(clearings: [Clearing], variables: [Variable]) -> Bool {
+  every clearing in clearings {
+    variables.get(clearing.variable) is some(variable) and every byte: FrameByte {
+      if covers(clearing.stores, byte) {
+        variable.starts_unset(byte) and not variable.may_start_set(byte)
+      }
     }
   }
 }
 
+// Returns the clearings in the order of their declarations.
+pub fn propose(routine: Routine, max_stores: StoreLimit) -> List<Clearing> {
+  // With these stores, no path sends an unset byte.
+  claim every sent: SentByte {
+    not Frame { variables: routine.variables, clearings: result }.leaks(routine.body, sent)
+  }
+
+  claim wipe_nothing(result, routine.variables)
+
+  var planner = Planner { variables: routine.variables, max_stores }, needed = Flow.new()
+  planner.run_backward(routine.body, edit needed, proof_only([:start]))
+  spec found = planner.clearings
+  planner.clearings.sort_by_int(clearing => clearing.variable)
+  spec frame = Frame { variables: routine.variables, clearings: planner.clearings }
+  prove has_at_least(frame, routine.variables, found) and are_set(frame, [:start], needed.bytes)
+  take planner.clearings
+}
+
+// The stores that are planned later aren't known yet, so the claims below are about every frame
+// that has at least those so far.
+spec fn has_at_least(frame: Frame, variables: [Variable], clearings: [Clearing]) -> Bool {
+  identical(frame.variables, variables)
+    and every clearing in clearings { frame.clearings.has(clearing) }
+}
+
+// Whether all of the paths leave all of the bytes set.
+spec fn are_set(frame: Frame, paths: [Path], bytes: Mask) -> Bool {
+  every byte: FrameByte { not (bytes.has(byte) and frame.may_be_unset(paths, byte)) }
+}
+
+spec fn Planner.extends(self, earlier: Planner) -> Bool {
+  identical(@variables, earlier.variables)
+    and (every clearing in earlier.clearings { @clearings.has(clearing) })
+    and if wipe_nothing(earlier.clearings, @variables) { wipe_nothing(@clearings, @variables) }
+}
+
+// `starts` are the paths that enter the block. If they set the bytes that are then `needed`, the
+// block sends no unset byte, and sets those that were needed after it.
+fn Planner.run_backward(edit self, block: Block, edit needed: Flow, starts: ProofOnly<List<Path>>) {
+  spec size = block.statements.size
+  claim @extends(old self) and needed.follows(old needed)
+  claim every frame: Frame {
+    if has_at_least(frame, @variables, @clearings) and are_set(frame, starts, needed.bytes) {
+      are_set(frame, paths_past(block, size, starts), (old needed).bytes)
+        and every sent: SentByte { not frame.leaks_within(block, size, starts, sent) }
+    }
+  }
+
+  for left, statement in reverse block.statements {
+    invariant @extends(old self) and needed.follows(old needed)
+    invariant every frame: Frame {
+      if has_at_least(frame, @variables, @clearings)
+          and are_set(frame, paths_past(block, left, starts), needed.bytes) {
+        are_set(frame, paths_past(block, size, starts), (old needed).bytes)
+          and every sent: SentByte {
+            if frame.leaks_within(block, size, starts, sent) {
+              frame.leaks_within(block, left, starts, sent)
+            }
+          }
+      }
+    }
+
+    @undo(statement, edit needed, proof_only(paths_past(block, left, starts)))
+  }
+}
+
+fn Planner.undo(edit self, statement: Statement, edit needed: Flow, starts: ProofOnly<List<Path>>) {
+  claim @extends(old self) and needed.follows(old needed)
+  claim every frame: Frame {
+    if has_at_least(frame, @variables, @clearings) and are_set(frame, starts, needed.bytes) {
+      are_set(frame, paths_after(statement.action, starts), (old needed).bytes)
+        and every sent: SentByte { not frame.leaks_at(statement, starts, sent) }
+    }
+  } by {
+    if statement.action is :declare(index) and index < frame.variables.size {
+      frame.after_declare(starts, index)
+    }
+
+    if statement.action is :assign(to, operands) { frame.after_assign(starts, to, operands) }
+    if statement.action is :transfer(to, from) { frame.after_transfer(starts, to, from) }
+    if statement.action is :send(sent) { frame.after_send(starts, sent) }
+  }
+
+  match statement.action {
+    :declare(index) => @declare(statement.source, index, edit needed)
+    :assign(to, operands) => undo_assign(edit needed, to, operands)
+    :transfer(to, from) => undo_transfer(edit needed, to, from.span)
+    :send(sent) => needed.add(Mask.of(sent.span))
+    :branch(arms) => @branch(arms, edit needed, starts)
+  }
+}
+
 fn Planner.declare(edit self, source: Span, index: Size, edit needed: Flow) {
+  spec declared = (old @variables)[index]
+  claim @extends(old self) and needed.follows(old needed) and index < @variables.size
+  claim every byte: FrameByte {
+    needed.bytes.has(byte) == ((old needed).bytes.has(byte) and not declared.span.has(byte))
+  }
+
+  claim every byte: FrameByte {
+    if (old needed).bytes.has(byte) and declared.starts_unset(byte) {
+      any clearing in @clearings { clearing.variable == index and covers(clearing.stores, byte) }
+    }
+  }
+
   variable = @variables[index]
   wanted = needed.bytes.within(variable.span)
   if wanted.is_empty() { return }
@@ -51,15 +146,37 @@ fn Planner.declare(edit self, source: Span, index: Size, edit needed: Flow) {
   }
 }
 
-fn Planner.branch(edit self, arms: [Arm], edit needed: Flow) {
-  claim needed.follows(old needed)
+fn Planner.branch(edit self, arms: [Arm], edit needed: Flow, starts: ProofOnly<List<Path>>) {
+  claim @extends(old self) and needed.follows(old needed)
+  claim every frame: Frame {
+    if has_at_least(frame, @variables, @clearings) and are_set(frame, starts, needed.bytes) {
+      are_set(frame, paths_by_arms(arms, arms.size, starts), (old needed).bytes)
+        and every arm in arms {
+          every sent: SentByte {
+            not frame.leaks_within(arm.body, arm.body.statements.size, starts, sent)
+          }
+        }
+    }
+  }
 
   var flows = List<Flow>(), needed_before_return = Mask.empty()
-  for arm in arms {
+  for done, arm in arms {
+    invariant @extends(old self)
     invariant every flow in flows { flow.follows(needed.fork()) }
+    invariant every frame: Frame {
+      if has_at_least(frame, @variables, @clearings)
+          and are_set(frame, starts, needed_before_return)
+          and (every flow in flows { are_set(frame, starts, flow.bytes) }) {
+        are_set(frame, paths_by_arms(arms, done, starts), needed.bytes) and every i in 0..done {
+          every sent: SentByte {
+            not frame.leaks_within(arms[i].body, arms[i].body.statements.size, starts, sent)
+          }
+        }
+      }
+    }
 
     var inside = if arm.body.returns { Flow.new() } else { needed.fork() }
-    @run_backward(arm.body, edit inside)
+    @run_backward(arm.body, edit inside, starts)
     if arm.body.returns {
       needed_before_return = needed_before_return.union(inside.bytes)
     } else {

@@ -1,15 +1,16 @@
 // What it means for a routine to send an unset byte. The claims about whole routines are in these
 // terms. Nothing here runs, or uses a mask: it lists every path, and follows one byte back along
 // it.
+import ./clearing { Clearing }
 import ./mask { FrameByte }
 import ./program { Action, Arm, Block, Place, Statement, Variable }
-import ./span { Span }
+import ./span { Span, covers }
 
 // The actions that one run has taken so far. None of them is a branch.
 pub spec type Path = start | then(Path, Action)
 
-// The variables of a routine.
-pub spec data Frame { variables: List<Variable> }
+// The variables of a routine, and any stores that are added just after their declarations.
+pub spec data Frame { variables: List<Variable>, clearings: List<Clearing> = [] }
 
 // One byte of the send at `source`.
 pub data SentByte { source: Span, place: Place, byte: FrameByte }
@@ -22,7 +23,8 @@ pub spec fn Frame.leaks(self, body: Block, sent: SentByte) -> Bool {
 pub spec fn Frame.is_unset(self, path: Path, byte: Int) -> Bool {
   :then(before, action) = path else return false
   match action {
-    :declare(index) if @declares(index, byte) => @variables[index].starts_unset(byte)
+    :declare(index) if @declares(index, byte) =>
+      @variables[index].starts_unset(byte) and not @clears(index, byte)
     :assign(to, operands) if to.start <= byte < to.end => any operand in operands {
       any input in operand.span.start..operand.span.end { @is_unset(before, input) }
     }
@@ -34,6 +36,10 @@ pub spec fn Frame.is_unset(self, path: Path, byte: Int) -> Bool {
 
 spec fn Frame.declares(self, index: Size, byte: Int) -> Bool {
   index < @variables.size and @variables[index].span.start <= byte < @variables[index].span.end
+}
+
+pub spec fn Frame.clears(self, index: Size, byte: Int) -> Bool {
+  any clearing in @clearings { clearing.variable == index and covers(clearing.stores, byte) }
 }
 
 pub spec fn Frame.may_be_unset(self, paths: [Path], byte: Int) -> Bool {
@@ -90,13 +96,13 @@ pub spec fn Frame.leaks_at(self, statement: Statement, before: [Path], sent: Sen
 // These say what one action does to all of the paths that reach it, so that a mask can stand for
 // them.
 pub proof fn Frame.after_declare(self, before: [Path], index: Size) {
-  require not before.is_empty(), index < @variables.size
+  require index < @variables.size
 
   variable = @variables[index]
   claim every byte: FrameByte {
     @may_be_unset(paths_after(:declare(index), before), byte)
       == if variable.span.has(byte) {
-        variable.starts_unset(byte)
+        not before.is_empty() and variable.starts_unset(byte) and not @clears(index, byte)
       } else {
         @may_be_unset(before, byte)
       }
