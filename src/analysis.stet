@@ -4,14 +4,22 @@
 // bytes only through "or", so joining masks loses nothing: a byte is in the mask exactly when some
 // path leaves it unset. Conditions aren't evaluated, so every path counts.
 import ./flow { Flow }
-import ./history { ArmEnd, Cause, Event, EventId, EventKind, History }
+import ./history { ArmEnd, Cause, Event, EventId, EventKind, History, OneByte }
 import ./mask { FrameByte, Mask }
 import ./paths { Frame, Path, SentByte, paths_after, paths_by_arms, paths_past }
 import ./program { Arm, Block, Place, Routine, Statement, Variable }
 import ./span { Span }
 
-// A send, at `source`, and the bytes of it that may be unset. Each of them is in one of the causes.
-pub data Leak { source: Span, sent: Place, bytes: Mask, causes: List<Cause> }
+// A send, at `source`, and the bytes of it that may be unset.
+pub type Leak {
+  pub readonly source: Span,
+  pub readonly sent: Place,
+  pub readonly bytes: Mask,
+  pub readonly causes: List<Cause>,
+}
+  claim any byte: FrameByte { @bytes.has(byte) }
+  // The report lists the bytes of the causes, which are those and no others.
+  claim every byte: FrameByte { history.explains(@causes, byte) == @bytes.has(byte) }
 
 type Analysis {
   variables: [Variable],
@@ -205,7 +213,7 @@ fn declare(edit unset: Flow, variable: Variable) -> Bool {
 }
 
 // One unset byte in an operand spoils the whole result. Returns such a byte, if there is one.
-fn assign(edit unset: Flow, to: Span, operands: [Place]) -> Place? {
+fn assign(edit unset: Flow, to: Span, operands: [Place]) -> OneByte? {
   claim every byte: FrameByte {
     unset.bytes.has(byte)
       == if to.has(byte) {

@@ -2,7 +2,7 @@
 //
 // Each event links to the one before it on its path. Statements that only set bytes leave no event,
 // since an unset byte can't have come through one.
-import ./mask { Mask }
+import ./mask { FrameByte, Mask }
 import ./program { Choice, Place }
 import ./span { Span }
 
@@ -22,9 +22,11 @@ pub data Event { previous: EventId?, arm: EventId?, source: Span, kind: EventKin
 pub type EventKind =
   | declared(Place)
   | copied(to: Span, from: Place)
-  | computed(to: Span, unset_byte: Place)
+  | computed(to: Span, unset_byte: OneByte)
   | entered(Choice)
   | joined(written: Mask, ends: List<ArmEnd>)  // `previous` is the last event before the branch.
+
+pub type OneByte = Place where it.span.size() == 1
 
 pub data ArmEnd { last: EventId, unset: Mask }
 
@@ -37,11 +39,31 @@ pub data Step { source: Span, kind: StepKind }
 pub type StepKind = declared | copied | computed | entered(Choice)
 
 // Unset bytes that are being followed back from a send. They're all in `place`.
-data Trace { next: EventId?, place: Place, bytes: Mask, fate: Fate, steps: List<Step> }
+type Trace { next: EventId?, place: Place, bytes: Mask, fate: Fate, steps: List<Step> }
+  claim every byte: FrameByte {
+    if @bytes.has(byte) { @place.span.has(byte) }
+  }
 
 // Either the trace's place is sent byte for byte, starting at this offset, or these sent bytes are
 // computed from it.
 type Fate = sent_at(Size) | spoils(Mask)
+
+// Whether this trace has to account for a byte of the send.
+spec fn Trace.owes(self, sent: FrameByte) -> Bool {
+  match @fate {
+    :sent_at(start) =>
+      start <= sent < start + @place.span.size() and @bytes.has(sent - start + @place.span.start)
+    :spoils(bytes) => bytes.has(sent) and @bytes.has_any(@place.span)
+  }
+}
+
+spec fn is_owed(traces: [Trace], sent: FrameByte) -> Bool {
+  any trace in traces { trace.owes(sent) }
+}
+
+pub spec fn explains(causes: [Cause], sent: FrameByte) -> Bool {
+  any cause in causes { cause.sent_bytes.has(sent) }
+}
 
 pub fn History.new() -> History { History {} }
 
@@ -75,9 +97,19 @@ fn EventKind.concerns(self) -> Mask {
 
 // Divides the unset `bytes` of a send among paths. `last` is the last event before the send.
 pub fn History.explain(self, last: EventId?, sent: Place, bytes: Mask) -> List<Cause> {
+  proved require every byte: FrameByte {
+    if bytes.has(byte) { sent.span.has(byte) }
+  }
+
+  claim every byte: FrameByte { explains(result, byte) == bytes.has(byte) }
+
   first = Trace { next: last, place: sent, bytes, fate: :sent_at(sent.span.start), steps: [] }
   var pending: List<Trace> = [first], causes = List<Cause>()
   while pending.pop() is some(trace) {
+    invariant every byte: FrameByte {
+      (explains(causes, byte) or is_owed(pending, byte)) == bytes.has(byte)
+    }
+
     if @follow(trace, edit pending) is some(cause) { causes.push(cause) }
   }
 
@@ -87,8 +119,18 @@ pub fn History.explain(self, last: EventId?, sent: Place, bytes: Mask) -> List<C
 
 // Follows bytes back to their declaration. Those that go another way are left in `pending`.
 fn History.follow(self, take start: Trace, edit pending: List<Trace>) -> Cause? {
+  claim every byte: FrameByte {
+    ((result is some(cause) and cause.sent_bytes.has(byte)) or is_owed(pending, byte))
+      == (start.owes(byte) or is_owed(old pending, byte))
+  }
+
   var trace = start
   while not trace.bytes.is_empty() {
+    invariant every byte: FrameByte {
+      (trace.owes(byte) or is_owed(pending, byte))
+        == ((old start).owes(byte) or is_owed(old pending, byte))
+    }
+
     Entry { event, leap } = @entries[trace.next else panic("an unset byte was declared")]
     if not trace.bytes.overlaps(leap.bytes) {
       trace.next = leap.to
@@ -114,6 +156,9 @@ fn History.follow(self, take start: Trace, edit pending: List<Trace>) -> Cause? 
 
 // The path also has to enter each arm that the declaration is in.
 fn History.finish(self, take trace: Trace, declaration: Event) -> Cause {
+  proved require trace.bytes.has_any(trace.place.span)
+  claim every byte: FrameByte { result.sent_bytes.has(byte) == trace.owes(byte) }
+
   sent_bytes = trace.sent_bytes()
   var steps = take trace.steps, arm = declaration.arm
   steps.push(Step { source: declaration.source, kind: :declared })
@@ -130,6 +175,16 @@ fn History.finish(self, take trace: Trace, declaration: Event) -> Cause {
 
 // Takes out the bytes that are in `span`, if there are any, as a trace of their own.
 fn Trace.split_off(edit self, span: Span) -> Trace? {
+  claim every byte: FrameByte {
+    (@owes(byte) or (result is some(part) and part.owes(byte))) == (old self).owes(byte)
+  }
+
+  claim if result is some(part) {
+    part.bytes.has_any(part.place.span) and every byte: FrameByte {
+      if part.bytes.has(byte) { span.has(byte) }
+    }
+  }
+
   if not @place.span.overlaps(span) { return none }
   bytes = @bytes.within(span)
   if bytes.is_empty() { return none }
@@ -138,8 +193,21 @@ fn Trace.split_off(edit self, span: Span) -> Trace? {
 
 // Sends each byte that a branch writes back into the first arm that leaves it unset.
 fn Trace.split_among(edit self, written: Mask, ends: [ArmEnd], edit pending: List<Trace>) {
+  claim every byte: FrameByte {
+    (@owes(byte) or is_owed(pending, byte)) == ((old self).owes(byte) or is_owed(old pending, byte))
+  }
+
   var undecided = @bytes.intersection(written)
   for end in ends {
+    invariant every byte: FrameByte {
+      if undecided.has(byte) { @bytes.has(byte) }
+    }
+
+    invariant every byte: FrameByte {
+      (@owes(byte) or is_owed(pending, byte))
+        == ((old self).owes(byte) or is_owed(old pending, byte))
+    }
+
     if undecided.is_empty() { return }
     bytes = undecided.intersection(end.unset)
     if bytes.is_empty() { continue }
@@ -151,6 +219,17 @@ fn Trace.split_among(edit self, written: Mask, ends: [ArmEnd], edit pending: Lis
 }
 
 fn Trace.take_part(edit self, take bytes: Mask) -> Trace {
+  proved require every byte: FrameByte {
+    if bytes.has(byte) { @bytes.has(byte) }
+  }
+
+  claim every byte: FrameByte { (@owes(byte) or result.owes(byte)) == (old self).owes(byte) }
+  claim every byte: FrameByte {
+    @bytes.has(byte) == ((old @bytes).has(byte) and not bytes.has(byte))
+  }
+
+  claim identical(result.bytes, bytes) and result.place == @place and @place == old @place
+
   @bytes = @bytes.difference(bytes)
 
   // When nothing is left, moving the steps keeps a long path from being copied at each of them.
@@ -159,6 +238,12 @@ fn Trace.take_part(edit self, take bytes: Mask) -> Trace {
 }
 
 fn Trace.before_copy(take self, source: Span, to: Span, from: Place) -> Trace {
+  proved require every byte: FrameByte {
+    if @bytes.has(byte) { to.has(byte) }
+  }
+
+  claim every byte: FrameByte { result.owes(byte) == @owes(byte) }
+
   after = Span { start: max(@place.span.start, to.start), end: min(@place.span.end, to.end) }
   before = Span.sized(from.span.start + (after.start - to.start), after.size())
   if @fate is :sent_at(start) { @fate = :sent_at(start + (after.start - @place.span.start)) }
@@ -168,7 +253,10 @@ fn Trace.before_copy(take self, source: Span, to: Span, from: Place) -> Trace {
   self
 }
 
-fn Trace.before_computation(take self, source: Span, unset_byte: Place) -> Trace {
+fn Trace.before_computation(take self, source: Span, unset_byte: OneByte) -> Trace {
+  proved require @bytes.has_any(@place.span)
+  claim every byte: FrameByte { result.owes(byte) == @owes(byte) }
+
   @fate = :spoils(@sent_bytes())
   @place = unset_byte
   @bytes = Mask.of(unset_byte.span)
@@ -177,6 +265,9 @@ fn Trace.before_computation(take self, source: Span, unset_byte: Place) -> Trace
 }
 
 fn Trace.sent_bytes(self) -> Mask {
+  proved require @bytes.has_any(@place.span)
+  claim every byte: FrameByte { result.has(byte) == @owes(byte) }
+
   match @fate {
     :sent_at(start) => @bytes.moved(@place.span, Span.sized(start, @place.span.size()))
     :spoils(bytes) => bytes
