@@ -42,8 +42,18 @@ pub fn find_leaks(routine: Routine) -> List<Leak> {
     reports(result, sent) == Frame { variables: routine.variables }.leaks(routine.body, sent)
   }
 
+  claim result.is_empty() == not paths.has_leak(routine)
+
   var analysis = Analysis { variables: routine.variables }, unset = Flow.new()
   analysis.run(routine.body, edit unset, proof_only([:start]))
+  prove if analysis.leaks.first() is some(leak) {
+    every byte: FrameByte {
+      if leak.bytes.has(byte) {
+        reports(analysis.leaks, SentByte { source: leak.source, place: leak.sent, byte })
+      }
+    }
+  }
+
   take analysis.leaks
 }
 

@@ -6,6 +6,7 @@ import ./confirm
 import ./layout { Alignment }
 import ./parse
 import ./patch { Patch }
+import ./paths
 import ./program { Routine }
 import ./report { Report }
 import ./source { Source }
@@ -16,6 +17,11 @@ pub data Outcome { output: Text, has_leaks: Bool }
 
 // Reports the leaks, and the stores that would stop them.
 pub fn check(source: Source, settings: Settings) -> Outcome {
+  // Any file that can be read gets a verdict, which is right for all of its routines.
+  claim if parse.read_routines(source.text, settings.max_alignment) returns routines {
+    succeeds and result.has_leaks == any routine in routines { paths.has_leak(routine) }
+  }
+
   // No store is proposed until the text that has it has been checked.
   claim if succeeds and result.has_leaks { with_stores returned _ }
 

@@ -26,6 +26,11 @@ Options is cli.Cli {
 fn refuse(message: Str) -> u8 { io.report(2, "{system.unquoted_line(message)}") }
 
 fn main() -> u8 {
+  // The exit code is the verdict, unless the output was lost.
+  claim every finder.check(_, _) returned outcome {
+    result == 3 or result == if outcome.has_leaks { 1 } else { 0 }
+  }
+
   options = cli.read<Options>("stalepad") catch e { return cli.report(e) }
   name = if options.file.file() is none {
     "<stdin>"

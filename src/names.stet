@@ -1,8 +1,8 @@
 // Says what some bytes of a variable are: a field, padding or a union's tail.
 import ./layout { Field, Layout }
-import ./mask { Mask }
+import ./mask { FrameByte, Mask }
 import ./program { Variable }
-import ./span { Span }
+import ./span { Span, covers }
 
 // The span counts from the start of the variable.
 pub data Label { span: Span, text: Text }
@@ -10,12 +10,32 @@ pub data Label { span: Span, text: Text }
 // A name for the first `size` bytes of those that were asked about.
 data Prefix { size: Size, text: Text }
 
+spec fn is_labeled(labels: [Label], offset: Int) -> Bool {
+  any label in labels { label.span.start <= offset < label.span.end }
+}
+
 // Names each of the bytes once, in order. They have to be in the variable's span of the frame.
 pub fn labels(variable: Variable, bytes: Mask) -> List<Label> {
+  claim every byte: FrameByte {
+    is_labeled(result, byte - variable.span.start) == bytes.has(byte)
+  }
+
   var found = List<Label>()
-  for run in bytes.runs() {
+  runs = bytes.runs()
+  for done, run in runs {
+    invariant every byte: FrameByte {
+      is_labeled(found, byte - variable.span.start) == covers(runs[..done], byte)
+    }
+
     var rest = run.counted_from(variable.span.start)
     while rest.size() > 0 {
+      invariant run.start <= rest.start + variable.span.start
+        and rest.end + variable.span.start == run.end
+      invariant every byte: FrameByte {
+        is_labeled(found, byte - variable.span.start)
+          == (covers(runs[..done], byte) or run.start <= byte < rest.start + variable.span.start)
+      }
+
       Prefix { size, text } = name_prefix(variable.layout, variable.name, rest)
       found.push(Label { span: Span.sized(rest.start, size), text })
       rest = Span { start: rest.start + size, end: rest.end }

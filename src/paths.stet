@@ -3,7 +3,7 @@
 // it.
 import ./clearing { Clearing }
 import ./mask { FrameByte }
-import ./program { Action, Arm, Block, Place, Statement, Variable }
+import ./program { Action, Arm, Block, Place, Routine, Statement, Variable }
 import ./span { Span, covers }
 
 // The actions that one run has taken so far. None of them is a branch.
@@ -14,6 +14,12 @@ pub spec data Frame { variables: List<Variable>, clearings: List<Clearing> = [] 
 
 // One byte of the send at `source`.
 pub data SentByte { source: Span, place: Place, byte: FrameByte }
+
+pub spec fn has_leak(routine: Routine) -> Bool {
+  any sent: SentByte {
+    Frame { variables: routine.variables }.leaks(routine.body, sent)
+  }
+}
 
 // Whether some path through the routine sends this byte unset.
 pub spec fn Frame.leaks(self, body: Block, sent: SentByte) -> Bool {
