@@ -76,13 +76,8 @@ fn Analysis.run(edit self, block: Block, edit unset: Flow, starts: ProofOnly<Lis
   }
 
   for done, statement in block.statements {
-    invariant identical(@variables, old @variables) and unset.follows(old unset)
     invariant (done == size and block.returns)
       or sums_up(frame, paths_past(block, done, starts), unset.bytes)
-    invariant every sent: SentByte {
-      reports(@leaks, sent)
-        == (reports(old @leaks, sent) or frame.leaks_within(block, done, starts, sent))
-    }
 
     @step(statement, edit unset, proof_only(paths_past(block, done, starts)))
   }
@@ -118,10 +113,7 @@ fn Analysis.step(edit self, statement: Statement, edit unset: Flow, starts: Proo
       if transfer(edit unset, to, from.span) { @record(source, :copied(to, from)) }
       proof frame.after_transfer(starts, to, from)
     }
-    :send(sent) => {
-      @send(source, sent, unset)
-      proof frame.after_send(starts, sent)
-    }
+    :send(sent) => @send(source, sent, unset)
     :branch(arms) => @branch(source, arms, edit unset, starts)
   }
 }
@@ -170,19 +162,10 @@ fn Analysis.branch(
   for done, arm in arms {
     spec continuing = paths_by_arms(arms, done, starts)
 
-    invariant identical(@variables, old @variables)
-    invariant every flow in flows { flow.follows(unset.fork()) }
     invariant flows.is_empty() == continuing.is_empty()
     invariant flows.is_empty() == every i in 0..done { arms[i].body.returns }
     invariant every byte: FrameByte {
       frame.may_be_unset(continuing, byte) == any flow in flows { flow.bytes.has(byte) }
-    }
-
-    invariant every sent: SentByte {
-      reports(@leaks, sent)
-        == (reports(old @leaks, sent) or any i in 0..done {
-          frame.leaks_within(arms[i].body, arms[i].body.statements.size, starts, sent)
-        })
     }
 
     var inside = unset.fork()

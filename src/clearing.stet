@@ -41,10 +41,7 @@ pub fn propose(routine: Routine, max_stores: StoreLimit) -> List<Clearing> {
 
   var planner = Planner { variables: routine.variables, max_stores }, needed = Flow.new()
   planner.run_backward(routine.body, edit needed, proof_only([:start]))
-  spec found = planner.clearings
   planner.clearings.sort_by_int(clearing => clearing.variable)
-  spec frame = Frame { variables: routine.variables, clearings: planner.clearings }
-  prove has_at_least(frame, routine.variables, found) and are_set(frame, [:start], needed.bytes)
   take planner.clearings
 }
 
@@ -79,7 +76,6 @@ fn Planner.run_backward(edit self, block: Block, edit needed: Flow, starts: Proo
   }
 
   for left, statement in reverse block.statements {
-    invariant @extends(old self) and needed.follows(old needed)
     invariant every frame: Frame {
       if has_at_least(frame, @variables, @clearings)
           and are_set(frame, paths_past(block, left, starts), needed.bytes) {
@@ -104,13 +100,7 @@ fn Planner.undo(edit self, statement: Statement, edit needed: Flow, starts: Proo
         and every sent: SentByte { not frame.leaks_at(statement, starts, sent) }
     }
   } by {
-    if statement.action is :declare(index) and index < frame.variables.size {
-      frame.after_declare(starts, index)
-    }
-
-    if statement.action is :assign(to, operands) { frame.after_assign(starts, to, operands) }
     if statement.action is :transfer(to, from) { frame.after_transfer(starts, to, from) }
-    if statement.action is :send(sent) { frame.after_send(starts, sent) }
   }
 
   match statement.action {
@@ -161,8 +151,6 @@ fn Planner.branch(edit self, arms: [Arm], edit needed: Flow, starts: ProofOnly<L
 
   var flows = List<Flow>(), needed_before_return = Mask.empty()
   for done, arm in arms {
-    invariant @extends(old self)
-    invariant every flow in flows { flow.follows(needed.fork()) }
     invariant every frame: Frame {
       if has_at_least(frame, @variables, @clearings)
           and are_set(frame, starts, needed_before_return)

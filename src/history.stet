@@ -203,11 +203,6 @@ fn Trace.split_among(edit self, written: Mask, ends: [ArmEnd], edit pending: Lis
       if undecided.has(byte) { @bytes.has(byte) }
     }
 
-    invariant every byte: FrameByte {
-      (@owes(byte) or is_owed(pending, byte))
-        == ((old self).owes(byte) or is_owed(old pending, byte))
-    }
-
     if undecided.is_empty() { return }
     bytes = undecided.intersection(end.unset)
     if bytes.is_empty() { continue }

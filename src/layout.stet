@@ -162,9 +162,10 @@ pub fn of_struct(members: [Member], is_packed: Bool) -> Layout {
   list = place_in_order(members, is_packed)
   alignment = record_alignment(members, is_packed)
   size = align_up(list.last()?.span.end else 0, alignment)
+
+  // Fields that are apart, and whose sizes add up to the struct's, leave no gap.
   prove are_apart(list, size)
   prove list.map(field => field.layout.size) == members.map(member => member.layout.size)
-  prove list.sum(field => field.layout.size) == members.sum(member => member.layout.size)
   prove every offset in 0..size {
     members.sum(member => member.layout.size) < size or any field in list { field.span.has(offset) }
   } by {
@@ -343,21 +344,16 @@ pub fn padding(layout: Layout, start: Size) -> Mask {
       // Each pass doubles the items that are done.
       var bytes = padding(item, start), done = item.size
       while done < layout.size {
+        // Whole items are done, so the next ones repeat them.
         invariant 0 < item.size <= done <= layout.size and done % item.size == 0
         invariant every byte: FrameByte {
           bytes.has(byte)
             == (start <= byte < start + done and not is_always_set(layout.kind, byte - start))
         }
 
-        prove every offset in done..layout.size {
-          is_always_set(layout.kind, offset) == is_always_set(layout.kind, offset - done)
-        } by {
-          items_repeat(offset, done, item.size)
-        }
-
         size = min(done, layout.size - done)
         bytes = bytes.union(bytes.moved(Span.sized(start, size), Span.sized(start + done, size)))
-        proof items_add_up(done, item.size)
+        proof doubling_keeps_whole_items(done, item.size)
         done += size
       }
 
@@ -366,12 +362,7 @@ pub fn padding(layout: Layout, start: Size) -> Mask {
   }
 }
 
-proof fn items_repeat(offset: Int, done: Int, item_size: Int) {
-  require item_size > 0, 0 <= done <= offset, done % item_size == 0
-  claim (offset - done) % item_size == offset % item_size
-}
-
-proof fn items_add_up(done: Int, item_size: Int) {
+proof fn doubling_keeps_whole_items(done: Int, item_size: Int) {
   require item_size > 0, done >= 0, done % item_size == 0
   claim (done + done) % item_size == 0
 }

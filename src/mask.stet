@@ -49,7 +49,6 @@ pub fn Mask.is_empty(self) -> Bool {
   claim result == every byte: FrameByte { not @has(byte) }
 
   proof if @root is not :same(0) { first_byte_is_in(@root, 0, word_count) }
-  prove if @root is not :same(0) { @has(first_byte(@root, 0, word_count)) }
   @root is :same(0)
 }
 

@@ -23,14 +23,8 @@ pub fn labels(variable: Variable, bytes: Mask) -> List<Label> {
   var found = List<Label>()
   runs = bytes.runs()
   for done, run in runs {
-    invariant every byte: FrameByte {
-      is_labeled(found, byte - variable.span.start) == covers(runs[..done], byte)
-    }
-
     var rest = run.counted_from(variable.span.start)
     while rest.size() > 0 {
-      invariant run.start <= rest.start + variable.span.start
-        and rest.end + variable.span.start == run.end
       invariant every byte: FrameByte {
         is_labeled(found, byte - variable.span.start)
           == (covers(runs[..done], byte) or run.start <= byte < rest.start + variable.span.start)

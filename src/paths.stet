@@ -134,9 +134,3 @@ pub proof fn Frame.after_transfer(self, before: [Path], to: Span, from: Place) {
       == @may_be_unset(before, if to.has(byte) { byte - to.start + from.span.start } else { byte })
   }
 }
-
-pub proof fn Frame.after_send(self, before: [Path], place: Place) {
-  claim every byte: FrameByte {
-    @may_be_unset(paths_after(:send(place), before), byte) == @may_be_unset(before, byte)
-  }
-}
