@@ -1,4 +1,5 @@
 import scan
+import ./history { StepKind }
 import ./layout { Alignment }
 import ./model { Byte, Sample }
 import ./parse
@@ -103,4 +104,13 @@ test "a path enters the arms around the declaration that its bytes come from" {
     }
     """
   expect listed_ways(text, find_leaks(only_routine(text))[0].causes[0]) == [2, 3]
+}
+
+test "a path finds its one copy among many that don't concern it" {
+  (before, after) = (each(0..34), each(0, 1, 2, 6, 7, 14, 15, 30, 31, 70))
+  noise = "x = y;\n"
+  text = "routine f() \{ u8 a;\nu8 b; u8 x; u8 y; {noise.repeat(before)}b = a;\n{noise.repeat(after)}send(b); }"
+  [cause] = find_leaks(only_routine(text))[0].causes else panic("one byte has one path")
+  expect cause.steps.map(step => (line_of(text, step.source), step.kind))
+    == [(1, StepKind.declared), (2 + before, StepKind.copied)]
 }

@@ -143,12 +143,18 @@ test "each printed path can be taken, and leaves its bytes unset" (seed: Int) {
     })
 
     expect not runs.is_empty()
-    for (byte, cell) in runs.flat_map(sent => sent.bytes) {
-      if not finding.bytes.has(byte) { continue }
+    for sent in runs {
+      var origins = Set<Byte>()
+      for (byte, cell) in sent.bytes {
+        if not finding.bytes.has(byte) { continue }
 
-      // The origins are only printed if the bytes have moved.
-      origins = if finding.origins.is_empty() { [byte][..] } else { finding.origins[..] }
-      expect cell is :unset(from) and from.any(one => origins.has(one))
+        // The origins are only printed if the bytes have moved.
+        printed = if finding.origins.is_empty() { [byte][..] } else { finding.origins[..] }
+        expect cell is :unset(from) and from.any(one => printed.has(one))
+        if cell is :unset(from) { origins.extend(from) }
+      }
+
+      expect finding.origins.all(origin => origins.has(origin))
     }
   }
 }

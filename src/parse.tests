@@ -1,5 +1,5 @@
 import random
-import ./model_types
+import ./model_types { Number }
 
 fn bytes_text(span: Span) -> Text { "{span.start}+{span.size()}" }
 
@@ -38,6 +38,13 @@ test "a conversion computes, and other assignments copy" {
   expect body("u32 a; u8 b[4] = a;") == "declare 0; declare 1; 4+4 = 0+4"
   expect body("u32 a; f32 b = a;") == "declare 0; declare 1; 4+4 = f[0]"
   expect body("u32 a; u8 b = a;") == "declare 0; declare 1; 4+1 = f[0]"
+}
+
+test "only numbers of one type, or integers of one size, are copied" {
+  (from, to) = (each(Number.all), each(Number.all))
+  is_copy = from == to or (from.is_integer and to.is_integer and from.size == to.size)
+  expect body("{from.name} a; {to.name} b = a;")
+    .ends_with(if is_copy { " = 0+{from.size}" } else { " = f[0]" })
 }
 
 test "a chain of conditions is one branch" {
