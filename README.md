@@ -63,21 +63,27 @@ A file has records and routines, with C's comments. A record is declared before 
 The numbers are `u8` to `u64`, `i8` to `i64`, `f32`, `f64`, `char` and `bool`, with C's operators apart from `?:`, `++` and `--`. Each is aligned to its size, up to `--max-align`. Both sides of a copy have the same size, indexes are literal numbers, and each arm has braces. There are no loops, pointers, casts or bit-fields.
 
 ## What's proved
-These are proved of single steps, for every input:
-- A copied byte is unset exactly if its source was, even where the two overlap.
-- A number that's computed from an unset byte is unset, one that reads no variable is set, and neither changes another byte.
-- Joining a branch's arms keeps a byte unset exactly if some arm does, given that each arm's changes were recorded.
-- A variable's stores cover each needed byte that starts unset. They cover no byte that starts set, and none of another variable. Which bytes are needed, and which of a parameter's are padding, is only tested.
-- Each field of a struct is at the first aligned offset after the one before.
-- Making a mask of a span, and combining, moving or listing masks, gives just the right bytes.
+These hold for every routine, from the point where its text has been read into statements and spans of bytes, and for every run that doesn't panic or run out of memory. [src/paths.stet](src/paths.stet) defines a path, and what's unset on one.
+- **The right bytes are found.** A byte of a send is found if some path sends it unset, and only then. A copied byte is unset exactly if its source was, even where the two overlap, and a number is unset exactly if it's computed from an unset byte.
+- **The verdict is right.** Without `--fix`, a file that can be read exits with 1 if one of its routines can send an unset byte, and with 0 if none can, unless output was lost.
+- **No byte is dropped on the way to its name.** The bytes that a send's paths are for are just those that were found, and the labels for some bytes cover just those. Whether a path is true, a label's words and the printing are only tested.
+- **The stores are enough.** If they run just after their variables' declarations, no path sends an unset byte.
+- **The stores wipe nothing there.** Each clears only bytes of its own variable that start unset. In a parameter, none of them is part of a number in any field, or in any member of a union.
+- **A parameter's padding** is just the bytes that no field sets, at any depth.
+- **Layouts follow C's usual rules.** A struct's field is at the first aligned offset after the one before, and a union's members are at its start. A record is aligned as its strictest field is, or to 1 if it's packed, and is padded to a multiple of that. An array's size is its item's times its count. That a compiler agrees, and that a record which fits isn't refused, are only tested.
 
 ## What's checked on every run
-Before any store is proposed, the source with the stores added is read and analyzed again. If that found a leak, the program would stop with a panic.
+Before any store is printed, the source with the stores added is read again. Each routine has to have the same statements as before, and just the planned stores, with the planned bytes, straight after their variable's declaration or the last parameter's. It's then analyzed again, and must have no leak. Otherwise the program stops with a panic. It's proved that this check isn't skipped, but the check itself is only tested.
 
 ## What's only tested
-- Made-up routines are run along every path by a plain model. The bytes that are reported are exactly those that some path sends unset, and each path that's shown leaves its bytes unset. With the stores, no path sends an unset byte, and every value that was sent before is the same.
-- Whole layouts, with their unions, arrays and packing, agree with a C compiler's on 800 made-up records.
-- Reading the input, naming bytes, merging into the fewest bytes and the wording of the report.
+A plain model makes up records, parameters, routines and a `--max-align`, and runs every path. What the program prints is compared with it:
+- Reading the input: that each statement and place means what it should, which assignments are copies, and which parameters are refused.
+- Each path that's shown can be taken, and leaves its bytes unset, from the origins that it names.
+- Each leaking byte is printed once, and its label is true of it.
+- The report and `--fix` give the same stores on the same lines, and there they wipe no value on any path.
+- Without merging, no byte is cleared that couldn't leak.
+
+Other tests cover merging into at most `--max-stores` stores of the fewest bytes, the messages, and damaged or very large input. Layouts are compared with a C compiler's on 800 made-up records.
 
 ## Speed
-A mask has one bit for each byte, and stores a stretch of equal words once, so a huge buffer costs little more than a small one. A 25 MB file of 100,000 leaking routines takes 1 to 2 s and 280 MB. One routine with 50,000 variables, branches and leaking sends takes 2 to 3 s and 630 MB. A parameter that's an array of padded records takes time and memory for each item: about 2 s and 310 MB to report on a million.
+A mask has one bit for each byte, and stores a stretch of equal words once, so a huge buffer costs little more than a small one. A 20 MB file of 100,000 leaking routines takes 2 to 3 s and 380 MB. One routine with 50,000 variables, branches and leaking sends takes 2 to 3 s and 630 MB. A parameter that's an array of padded records takes time and memory for each item: about 2 s and 310 MB to report on a million.
