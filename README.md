@@ -65,7 +65,7 @@ The numbers are `u8` to `u64`, `i8` to `i64`, `f32`, `f64`, `char` and `bool`, w
 ## What's proved
 These hold for every routine, from the point where its text has been read into statements and spans of bytes, and for every run that doesn't panic or run out of memory. [src/paths.stet](src/paths.stet) defines a path, and what's unset on one.
 - **The right bytes are found.** A byte of a send is found if some path sends it unset, and only then. A copied byte is unset exactly if its source was, even where the two overlap, and a number is unset exactly if it's computed from an unset byte.
-- **The verdict is right.** Without `--fix`, a file that can be read exits with 1 if one of its routines can send an unset byte, and with 0 if none can, unless output was lost.
+- **The verdict is right.** A text that's checked exits with 1 if one of its routines can send an unset byte, and with 0 if none can, unless it has a mistake or output was lost. Reading the options and the file is only tested.
 - **No byte is dropped on the way to its name.** The bytes that a send's paths are for are just those that were found, and the labels for some bytes cover just those. Whether a path is true, a label's words and the printing are only tested.
 - **The stores are enough.** If they run just after their variables' declarations, no path sends an unset byte.
 - **The stores wipe nothing there.** Each clears only bytes of its own variable that start unset. In a parameter, none of them is part of a number in any field, or in any member of a union.
