@@ -101,3 +101,15 @@ test "a record is refused as a parameter just when the model's has a loose union
     }
   }
 }
+
+test "a send or a routine isn't taken for a function from outside" {
+  only_outside = "and an expression can only call a function from outside"
+  expect body("u32 a; if (send(a)) \{}") == "2:12: `send` is a keyword, {only_outside}"
+  expect body("u32 a; u8 n = sizeof(a);") == "2:15: `sizeof` is a keyword, {only_outside}"
+  expect body("u8 a[2]; u8 n = a(1);") == "2:17: `a` is a variable, {only_outside}"
+
+  callee = "routine out(u32 n) \{ send(n); }"
+  caller = "routine f() \{ u32 a; u8 ok = out(a); }"
+  expect outcome("{callee}\n{caller}") == "2:30: `out` is a routine, {only_outside}"
+  expect outcome("{caller}\n{callee}") == "2:9: `out` is called above, {only_outside}"
+}
