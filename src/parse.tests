@@ -113,3 +113,34 @@ test "a send or a routine isn't taken for a function from outside" {
   expect outcome("{callee}\n{caller}") == "2:30: `out` is a routine, {only_outside}"
   expect outcome("{caller}\n{callee}") == "2:9: `out` is called above, {only_outside}"
 }
+
+test "an expression can call just the names that mean nothing else there" {
+  program = """
+    packed struct Pair \{ u8 tag; }
+    union Either \{ Pair pair; }
+    routine earlier(u8 other) \{ if (true) \{ return; } else \{ clear(other); send(other); } }
+    routine current(u8 given) \{
+      if (false) \{ u8 ended; }
+      u8 local;
+      #
+    }
+    routine later() \{ /* sizeof weigh */ }
+    """
+
+  // A type's name converts a number, and that reads its argument just as such a function does.
+  callable: List<Text> = ["weigh", "tag", "pair", "other", "ended", "u8", "Pair", "Either"]
+  words = program.split_in(ascii_set(" \n\{}();#/*")).filter(word => not word.is_empty())
+  name = words[each(0..words.size)]
+  statement = each(
+    "local = @;",
+    "u16 fresh = @;",
+    "local |= 1 + -(@);",
+    "local = read(1, @);",
+    "if (@) \{}",
+    "if (1) \{} else if (@) \{}",
+    "return; local = @;",
+  ).replace("@", "{name}(given)")
+
+  is_accepted = { read_routines(program.replace("#", statement), 8).size == 3 } catch _ { false }
+  expect is_accepted == callable.has(name)
+}
