@@ -17,6 +17,7 @@
 ## Other rules
 - Conditions aren't evaluated. Every path counts, even one that two related conditions rule out.
 - Only `send` lets bytes out. An unset byte in a condition, or in an argument of an outside function, isn't reported by itself.
+- An expression can only call a function from outside, which may have a type's name. A call of `send`, `clear`, another keyword, a variable or any routine of the file is refused.
 - Assigning one number to another copies its bytes if they have the same type, or are integers of the same size. Otherwise it computes.
 - A store goes just after its variable's declaration, or at the top of the routine for a parameter. A leak through a copy is cleared in the original.
 - A parameter's stores are never merged across its fields, so there may be more of them than `--max-stores`.

@@ -40,9 +40,9 @@ test "padding and a union's tail stay unset" {
 }
 
 test "a byte has to be set on every path that sends it" {
-  expect leaked_offsets("u8 a; if (f()) \{ a = 1; } send(a);") == [0]
-  expect leaked_offsets("u8 a; if (f()) \{ a = 1; } else \{ a = 2; } send(a);") == []
-  expect leaked_offsets("u8 a; if (f()) \{ a = 1; } else \{ return; } send(a);") == []
+  expect leaked_offsets("u8 a; if (g()) \{ a = 1; } send(a);") == [0]
+  expect leaked_offsets("u8 a; if (g()) \{ a = 1; } else \{ a = 2; } send(a);") == []
+  expect leaked_offsets("u8 a; if (g()) \{ a = 1; } else \{ return; } send(a);") == []
 }
 
 test "a copy of an unset byte is unset, even where the target was set" {

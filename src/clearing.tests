@@ -16,8 +16,8 @@ test "the bytes are cleared where they come from" {
   expect proposed("u32 a; u32 b; u32 unused; b = a; send(b);") == "clear(a);"
   expect proposed("u8 a; u8 b; u32 c = a + b; send(bytes(c, 3, 1));") == "clear(a); clear(b);"
   expect proposed("R r = given; send(bytes(r, 0, 4));") == "clear(bytes(given, 1, 1));"
-  expect proposed("u8 a; if (f()) \{ send(a); return; } a = 1; send(a);") == "clear(a);"
-  expect proposed("u8 a; if (f()) \{ return; } else \{ a = 1; } send(a);") == ""
+  expect proposed("u8 a; if (g()) \{ send(a); return; } a = 1; send(a);") == "clear(a);"
+  expect proposed("u8 a; if (g()) \{ return; } else \{ a = 1; } send(a);") == ""
 }
 
 test "neighbors are merged, and then the closest stores" {

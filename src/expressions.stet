@@ -4,8 +4,15 @@ import ./program { Place, Variable }
 import ./span { Span }
 import ./tokens { Name, Tokens }
 
-// All of a routine's variables so far, and the indexes of those that can be named here.
-pub data Scope { variables: List<Variable> = [], visible: Map<Text, Size> = Map() }
+pub data Scope {
+  variables: List<Variable> = [],    // All of this routine's variables so far.
+  visible: Map<Text, Size> = Map(),  // The indexes of those that can be named here.
+  routines: Set<Text> = Set(),       // The file's routines so far.
+  called: Set<Text> = Set(),         // The functions from outside that they call.
+}
+
+// The analysis doesn't follow a call, so whatever else was called could send a byte unseen.
+const only_outside = "and an expression can only call a function from outside"
 
 pub data TypedPlace { place: Place, layout: Layout }
 
@@ -26,13 +33,13 @@ pub fn eat_update(edit input: Tokens) -> Bool {
 }
 
 // Reads an expression that has to be a number, and returns the places that it reads.
-pub fn Scope.read_number(self, edit input: Tokens) -> List<Place> {
+pub fn Scope.read_number(edit self, edit input: Tokens) -> List<Place> {
   at = input.start()
   value = @read_value(edit input)
   value.operands(input, at)
 }
 
-pub fn Scope.read_value(self, edit input: Tokens) -> Value {
+pub fn Scope.read_value(edit self, edit input: Tokens) -> Value {
   max_depth 256
 
   at = input.start()
@@ -66,7 +73,7 @@ fn eat_operator(edit input: Tokens) -> Bool {
   false
 }
 
-fn Scope.read_term(self, edit input: Tokens) -> Value {
+fn Scope.read_term(edit self, edit input: Tokens) -> Value {
   var has_prefix = false
   while input.eat("!") or input.eat("-") or input.eat("~") { has_prefix = true }
 
@@ -75,7 +82,7 @@ fn Scope.read_term(self, edit input: Tokens) -> Value {
   if has_prefix { :computed(value.operands(input, at)) } else { value }
 }
 
-fn Scope.read_primary(self, edit input: Tokens) -> Value {
+fn Scope.read_primary(edit self, edit input: Tokens) -> Value {
   if input.eat_literal() { return :computed([]) }
   if input.eat("(") {
     inner = @read_value(edit input)
@@ -87,16 +94,33 @@ fn Scope.read_primary(self, edit input: Tokens) -> Value {
   if name.text == "true" or name.text == "false" { return :computed([]) }
   if name.text == "bytes" or not input.eat("(") { return :stored(@read_place(edit input, name)) }
 
-  // This is a function from outside, such as one that reads a sensor.
+  :computed(@read_call(edit input, name))
+}
+
+// Reads the rest of a call of a function from outside, such as one that reads a sensor, and returns
+// the places that its arguments read.
+fn Scope.read_call(edit self, edit input: Tokens, name: Name) -> List<Place> {
+  if @meaning(name) is some(meaning) {
+    fail input.error_at(name.at, "`{name.text}` is {meaning}, {only_outside}")
+  }
+
+  @called.add(name.text)
   var arguments = List<Place>()
-  if input.eat(")") { return :computed(arguments) }
+  if input.eat(")") { return arguments }
   loop {
     arguments.append(@read_number(edit input))
     if not input.eat(",") { break }
   }
 
   input.need(")")
-  :computed(arguments)
+  arguments
+}
+
+fn Scope.meaning(self, name: Name) -> Text? {
+  if name.is_keyword() { return "a keyword" }
+  if @visible.has(name.text) { return "a variable" }
+  if @routines.has(name.text) { return "a routine" }
+  none
 }
 
 // Reads the rest of a place such as `log.entries[2].code` or `bytes(frame, 4, 12)`.
@@ -145,6 +169,22 @@ fn Scope.read_selectors(self, edit input: Tokens, name: Name) -> TypedPlace {
       return found
     }
   }
+}
+
+pub fn Scope.begin_routine(edit self, input: Tokens, name: Name) {
+  if not @routines.add(name.text) {
+    fail input.error_at(name.at, "`{name.text}` is already a routine")
+  }
+
+  if @called.has(name.text) {
+    fail input.error_at(name.at, "`{name.text}` is called above, {only_outside}")
+  }
+}
+
+// Returns the routine's variables.
+pub fn Scope.end_routine(edit self) -> List<Variable> {
+  @visible = Map()
+  replace(edit @variables, [])
 }
 
 pub fn Scope.show(edit self, index: Size) { @visible[@variables[index].name] = index }

@@ -9,7 +9,7 @@ fn outcome(text: Str) -> Text {
   while types.read_record(edit records) {}
   shape = types.named("R") else panic("R was just read")
   variable = Variable { name: "r", layout: shape, span: Span.sized(100, 32), is_parameter: false }
-  scope = Scope { variables: [variable], visible: Map.of_pairs([("r", 0)]) }
+  var scope = Scope { variables: [variable], visible: Map.of_pairs([("r", 0)]) }
 
   var input = Tokens.new(text)
   value = scope.read_value(edit input) catch scan.ParseError(e) { return "{e.column}: {e.message}" }

@@ -6,12 +6,7 @@ import ./records { Declaration, Types }
 import ./span { Span }
 import ./tokens { Name, Tokens }
 
-pub type Parser {
-  input: Tokens,
-  types: Types,
-  scope: Scope = Scope {},
-  routine_names: Set<Text> = Set(),
-}
+pub type Parser { input: Tokens, types: Types, scope: Scope = Scope {} }
 
 // Fails with a `scan.ParseError` at the first mistake.
 pub fn read_routines(text: Str, max_alignment: Alignment) -> List<Routine> {
@@ -33,10 +28,7 @@ pub fn Parser.next_routine(edit self) -> Routine? {
 
   if not @input.eat_keyword("routine") { fail @input.expected("`struct`, `union` or `routine`") }
   name = records.read_new_name(edit @input)
-  if not @routine_names.add(name.text) {
-    fail @input.error_at(name.at, "`{name.text}` is already a routine")
-  }
-
+  @scope.begin_routine(@input, name)
   @read_routine(name.text) catch TooDeep(_) {
     at = @input.start()
     fail @input.error_at(at, "this is nested too deeply")
@@ -47,8 +39,7 @@ fn Parser.read_routine(edit self, name: Str) -> Routine {
   parameters = @read_parameters()
   body_start = @input.start() + 1
   body = @read_block(parameters)
-  scope = replace(edit @scope, Scope {})
-  Routine { name, variables: scope.variables, body, body_start }
+  Routine { name, variables: @scope.end_routine(), body, body_start }
 }
 
 // Returns a block that declares them.

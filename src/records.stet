@@ -2,10 +2,6 @@
 import ./layout { Alignment, Layout, Member, Scalar }
 import ./tokens { Name, Tokens }
 
-const keywords: Set<Text> = Set.of([
-  "struct", "union", "packed", "routine", "if", "else", "return", "send", "clear", "true", "false",
-])
-
 pub type Types { by_name: Map<Text, Layout> }
 
 // A field, a parameter or a variable, such as `u8 name[12]`.
@@ -96,6 +92,6 @@ pub fn Types.read_declaration(self, edit input: Tokens, type_name: Name) -> Decl
 
 pub fn read_new_name(edit input: Tokens) -> Name {
   name = input.name("a name")
-  if keywords.has(name.text) { fail input.error_at(name.at, "`{name.text}` is a keyword") }
+  if name.is_keyword() { fail input.error_at(name.at, "`{name.text}` is a keyword") }
   name
 }

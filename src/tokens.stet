@@ -5,11 +5,18 @@ import ./span { Span }
 const word_bytes = ascii_set_where(c => c is 'a'..='z' | 'A'..='Z' | '0'..='9' | '_')
 const literal_bytes = ascii_set_where(c => word_bytes.has(c) or c == '.')
 
+const keywords: Set<Text> = Set.of([
+  "struct", "union", "packed", "routine", "if", "else", "return", "send", "clear", "true", "false",
+  "sizeof",
+])
+
 const comments = scan.Comments { line: "//", open: "/*", close: "*/" }
 
 pub type Tokens { scanner: Scanner }
 
 pub data Name { text: Str, at: Size }
+
+pub fn Name.is_keyword(self) -> Bool { keywords.has(@text) }
 
 pub fn Tokens.new(text: Str) -> Tokens {
   var scanner = scan.new(text, comments)
