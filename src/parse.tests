@@ -144,3 +144,12 @@ test "an expression can call just the names that mean nothing else there" {
   is_accepted = { read_routines(program.replace("#", statement), 8).size == 3 } catch _ { false }
   expect is_accepted == callable.has(name)
 }
+
+test "a comment that C would end somewhere else is refused" {
+  expect outcome("// Reports.\rroutine f() \{\r  u8 a;\r  send(a);\r}\r")
+    == "1:12: a carriage return can't end a line by itself"
+
+  joins = "C would join this line to the next, and end a comment somewhere else"
+  expect body("u8 a; // See C:\\\na = 1;\nsend(a);") == "2:16: {joins}"
+  expect body("u8 a; /* *\\\n/ send(a); /* */") == "2:11: {joins}"
+}
