@@ -25,6 +25,6 @@
 - Code after a `return` has to be valid, but isn't analyzed.
 - A variable lasts to the end of its block. It can't hide another, or be used in its own initial value.
 - A size, an offset or an index is decimal or hexadecimal. One with a leading 0 is refused, since C would read it as octal.
-- Only a line feed ends a line or a `//` comment. A carriage return by itself doesn't.
-- The file is UTF-8, and only its first mistake is reported.
+- A line ends with LF or CR LF, and a carriage return in the middle of one is refused. So is a backslash or `??/` at the end of a line, if the line has `//` or the next begins with `/`, since C would join the two.
+- The file is UTF-8. Only its first mistake is reported, but its encoding and the ends of its lines are checked before the rest.
 - Types, blocks and parentheses each nest at most 256 deep. A type, and all of a routine's variables together, take at most 2^56 bytes.

@@ -83,7 +83,7 @@ A plain model makes up records, parameters, routines and a `--max-align`, and ru
 - The report and `--fix` give the same stores on the same lines, and there they wipe no value on any path.
 - Without merging, no byte is cleared that couldn't leak.
 
-Other tests cover merging into at most `--max-stores` stores of the fewest bytes, the messages, and damaged or very large input. Layouts are compared with a C compiler's on 800 made-up records.
+Other tests cover merging into at most `--max-stores` stores of the fewest bytes, that comments end where C's do, which names can be called, the messages, and damaged or very large input. Layouts are compared with a C compiler's on 800 made-up records.
 
 ## Speed
 A mask has one bit for each byte, and stores a stretch of equal words once, so a huge buffer costs little more than a small one. A 20 MB file of 100,000 leaking routines takes 2 to 3 s and 380 MB. One routine with 50,000 variables, branches and leaking sends takes 2 to 3 s and 630 MB. A parameter that's an array of padded records takes time and memory for each item: about 2 s and 310 MB to report on a million.

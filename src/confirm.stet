@@ -21,7 +21,7 @@ pub fn find_flaw(
   max_alignment: Alignment,
 ) -> Flaw? {
   // Reading one routine at a time saves holding two copies of the whole file.
-  var parser = Parser.new(fixed, max_alignment)
+  var parser = Parser.new(fixed, max_alignment) catch _ { return :unreadable }
   for index, original in originals {
     next = parser.next_routine() catch _ { return :unreadable }
     patched = next else return :misplaced

@@ -18,10 +18,40 @@ pub data Name { text: Str, at: Size }
 
 pub fn Name.is_keyword(self) -> Bool { keywords.has(@text) }
 
+// Fails if the text's lines or comments might not end where a C compiler would end them.
 pub fn Tokens.new(text: Str) -> Tokens {
+  check_line_ends(text)
   var scanner = scan.new(text, comments)
   _ = scanner.eat("\u{feff}")
   Tokens { scanner }
+}
+
+// C ends a line at a lone carriage return, and joins one that ends in a backslash to the next. The
+// author may have meant either reading, and the wrong one could hide a leak, so neither is chosen.
+fn check_line_ends(text: Str) {
+  var lines = scan.new(text)
+  while not lines.is_at_end() {
+    start = lines.offset()
+    line = without_trailing_blanks(lines.eat_until('\n'))
+    _ = lines.eat("\n")
+    if line.find('\r') is some(at) {
+      fail lines.error_at(start + at, "a carriage return can't end a line by itself")
+    }
+
+    // Joining could carry a `//` comment on, or complete a `*/`.
+    joined = (line.strip_suffix("\\") else line.strip_suffix("??/")) else continue
+    if joined.contains("//") or lines.rest.starts_with("/") {
+      fail lines.error_at(
+        start + joined.size,
+        "C would join this line to the next, and end a comment somewhere else",
+      )
+    }
+  }
+}
+
+// Compilers allow more than whitespace after a backslash, so any control character counts.
+fn without_trailing_blanks(line: Str) -> Str {
+  line[..(line.bytes.find_last_where(byte => byte > ' ') else -1) + 1]
 }
 
 // Returns the first byte of the next token, or none at the end of the text.

@@ -47,6 +47,10 @@ test "the code between comments is what C would see, or else the text is refused
   }
 }
 
+test "a backslash ends its line whatever blanks follow it" {
+  expect code_of("// é\\{each("\t", "\u{b}", "\u{c}", "\u{0}", "\r")}\nb") is none
+}
+
 test "a backslash that changes nothing is allowed in a comment" {
   expect code_of("/****\\\n| a |\n\\****/ b // C:\\temp\r\r\nc") == "bc"
 }
