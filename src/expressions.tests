@@ -50,3 +50,9 @@ test "a mistake in an expression is located" {
   expect outcome("12ab") == "1: `12ab` isn't a number"
   expect outcome("(".repeat(300)) fails TooDeep {}
 }
+
+test "`--` isn't two minus signs" {
+  expect outcome("--r.n") == "1: `--` isn't supported"
+  expect outcome("r.n-- - 1") == "4: `--` isn't supported"
+  expect outcome("- -r.n - -1") == "computed [100]"
+}
