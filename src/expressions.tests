@@ -56,3 +56,34 @@ test "`--` isn't two minus signs" {
   expect outcome("r.n-- - 1") == "4: `--` isn't supported"
   expect outcome("- -r.n - -1") == "computed [100]"
 }
+
+const binary_in_c: List<Text> = [
+  "*", "/", "%", "+", "-", "<<", ">>", "<", ">", "<=", ">=", "==", "!=", "&", "^", "|", "&&", "||",
+]
+
+const prefixes_in_c: List<Text> = ["+", "-", "!", "~"]
+
+const others_in_c: List<Text> = [
+  "++", "--", "->", "=", "*=", "/=", "%=", "+=", "-=", "<<=", ">>=", "&=", "^=", "|=", "//", "/*",
+]
+
+// C always takes the longest token that it can.
+fn split_as_c(signs: Str) -> List<Text> {
+  known = (binary_in_c + prefixes_in_c + others_in_c).filter(token => signs.starts_with(token))
+  first = known.max_by(token => token.size) else return []
+  [first] + split_as_c(signs[first.size..])
+}
+
+test "signs are accepted just if C reads them as operators that only compute" {
+  signs: List<Text> = ["", "+", "-", "*", "/", "%", "&", "|", "^", "<", ">", "=", "!", "~"]
+  first = signs[each(1..signs.size)]
+  for rest in signs.flat_map(second => signs.map(third => second + third)) {
+    run = first + rest
+    parts = split_as_c(run)
+    ends_well = parts[1..].all(part => prefixes_in_c.has(part))
+    expect (run, outcome("({run}r.n)") == "computed [100]")
+      == (run, prefixes_in_c.has(parts[0]) and ends_well)
+    expect (run, outcome("(1{run}r.n)") == "computed [100]")
+      == (run, binary_in_c.has(parts[0]) and ends_well)
+  }
+}
