@@ -60,7 +60,7 @@ A file has records and routines, with C's comments. A record is declared before 
       send(frame);
     }
 
-The numbers are `u8` to `u64`, `i8` to `i64`, `f32`, `f64`, `char` and `bool`, with C's operators apart from `?:`, `++`, `--` and `sizeof`. Each is aligned to its size, up to `--max-align`. Both sides of a copy have the same size, indexes are literal numbers, and each arm has braces. There are no loops, pointers, casts or bit-fields.
+The numbers are `u8` to `u64`, `i8` to `i64`, `f32`, `f64`, `char` and `bool`, with C's operators apart from `?:`, `++`, `--`, `sizeof` and the comma. An assignment, a `send` or a `clear` is a statement of its own. Each is aligned to its size, up to `--max-align`. Both sides of a copy have the same size, indexes are literal numbers, and each arm has braces. There are no loops, pointers, casts or bit-fields.
 
 ## What's proved
 These hold for every routine, from the point where its text has been read into statements and spans of bytes, and for every run that doesn't panic or run out of memory. [src/paths.stet](src/paths.stet) defines a path, and what's unset on one.

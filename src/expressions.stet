@@ -22,6 +22,7 @@ pub type Value = stored(TypedPlace) | computed(List<Place>)
 // An operator comes before any that it begins with.
 const arithmetic: List<Text> = ["<<", ">>", "+", "-", "*", "/", "%", "&", "|", "^"]
 const operators: List<Text> = ["&&", "||", "==", "!=", "<=", ">="] + arithmetic + ["<", ">"]
+const prefixes: List<Text> = ["!", "+", "-", "~"]
 
 // Reads an operator such as `|=`, if one comes next, and returns whether it did.
 pub fn eat_update(edit input: Tokens) -> Bool {
@@ -66,8 +67,18 @@ pub fn Value.operands(self, input: Tokens, at: Size) -> List<Place> {
 
 fn eat_operator(edit input: Tokens) -> Bool {
   if input.peek() is some(';' | ')' | ',') { return false }
-  for operator in operators {
-    if input.eat(operator) { return true }
+  eat_one_of(edit input, operators)
+}
+
+fn eat_one_of(edit input: Tokens, choices: [Text]) -> Bool {
+  // C never reads one of these as two signs.
+  at = input.start()
+  for step in ["++", "--"] {
+    if input.eat(step) { fail input.error_at(at, "`{step}` isn't supported") }
+  }
+
+  for choice in choices {
+    if input.eat(choice) { return true }
   }
 
   false
@@ -75,7 +86,7 @@ fn eat_operator(edit input: Tokens) -> Bool {
 
 fn Scope.read_term(edit self, edit input: Tokens) -> Value {
   var has_prefix = false
-  while input.eat("!") or input.eat("-") or input.eat("~") { has_prefix = true }
+  while eat_one_of(edit input, prefixes) { has_prefix = true }
 
   at = input.start()
   value = @read_primary(edit input)
