@@ -65,10 +65,10 @@ The numbers are `u8` to `u64`, `i8` to `i64`, `f32`, `f64`, `char` and `bool`, w
 ## What's proved
 These hold for every routine, from the point where its text has been read into statements and spans of bytes, and for every run that doesn't panic or run out of memory. [src/paths.stet](src/paths.stet) defines a path, and what's unset on one.
 - **The right bytes are found.** A byte of a send is found if some path sends it unset, and only then. A copied byte is unset exactly if its source was, even where the two overlap, and a number is unset exactly if it's computed from an unset byte.
-- **The verdict is right.** A text that's checked exits with 1 if one of its routines can send an unset byte, and with 0 if none can, unless it has a mistake or output was lost. Reading the options and the file is only tested.
+- **The verdict is right.** A text that's checked exits with 1 if one of its routines can send an unset byte, and with 0 if none can, unless it has a mistake or output was lost. It exits with 3 only if writing the output failed. Reading the options and the file, and choosing between the report and `--fix`, are only tested.
 - **No byte is dropped on the way to its name.** The bytes that a send's paths are for are just those that were found, and the labels for some bytes cover just those. Whether a path is true, a label's words and the printing are only tested.
 - **The stores are enough.** If they run just after their variables' declarations, no path sends an unset byte.
-- **The stores wipe nothing there.** Each clears only bytes of its own variable that start unset. In a parameter, none of them is part of a number in any field, or in any member of a union.
+- **The stores wipe nothing there.** Each clears only bytes of its own variable that start unset. In a parameter, none of them is part of a number in any field, or in any member of a union. No other store can reach the code that writes the report or the fixed source.
 - **A parameter's padding** is just the bytes that no field sets, at any depth.
 - **Layouts follow C's usual rules.** A struct's field is at the first aligned offset after the one before, and a union's members are at its start. A record is aligned as its strictest field is, or to 1 if it's packed, and is padded to a multiple of that. An array's size is its item's times its count. That a compiler agrees, and that a record which fits isn't refused, are only tested.
 

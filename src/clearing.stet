@@ -20,14 +20,16 @@ type Planner { variables: [Variable], max_stores: StoreLimit, clearings: List<Cl
 
 // Whether each byte that's cleared is its own variable's, and can't hold a value when it's
 // declared.
-pub spec fn wipe_nothing(clearings: [Clearing], variables: [Variable]) -> Bool {
-  every clearing in clearings {
-    variables.get(clearing.variable) is some(variable) and every byte: FrameByte {
-      if covers(clearing.stores, byte) {
-        variable.starts_unset(byte) and not variable.may_start_set(byte)
-      }
+pub spec fn Clearing.wipes_nothing(self, variables: [Variable]) -> Bool {
+  variables.get(@variable) is some(variable) and every byte: FrameByte {
+    if covers(@stores, byte) {
+      variable.starts_unset(byte) and not variable.may_start_set(byte)
     }
   }
+}
+
+pub spec fn wipe_nothing(clearings: [Clearing], variables: [Variable]) -> Bool {
+  every clearing in clearings { clearing.wipes_nothing(variables) }
 }
 
 // Returns the clearings in the order of their declarations.

@@ -50,6 +50,10 @@ pub fn check(source: Source, settings: Settings) -> Outcome {
 
 // Returns the source with those stores added.
 pub fn fix(source: Source, settings: Settings) -> Outcome {
+  claim if parse.read_routines(source.text, settings.max_alignment) returns _ {
+    succeeds and not result.has_leaks
+  }
+
   claim if succeeds {
     any with_stores(_, _, _, _) returned checked { result.output == checked }
   }
@@ -66,6 +70,10 @@ fn with_stores(
   plans: [List<Clearing>],
   max_alignment: Alignment,
 ) -> Text {
+  proved require every index, routine in routines {
+    plans.get(index) is some(plan) and clearing.wipe_nothing(plan, routine.variables)
+  }
+
   // This holds because it's checked on every call.
   claim confirm.find_flaw(result, routines, plans, max_alignment) is none
 

@@ -31,6 +31,8 @@ fn main() -> u8 {
     result == 3 or result == if outcome.has_leaks { 1 } else { 0 }
   }
 
+  claim if result == 3 { io.with_stdout called and io.with_stdout never returned _ }
+
   options = cli.read<Options>("stalepad") catch e { return cli.report(e) }
   name = if options.file.file() is none {
     "<stdin>"

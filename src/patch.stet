@@ -12,6 +12,8 @@ pub fn Patch.new(original: Str) -> Patch { Patch { original } }
 
 // The clearings have to be added in the order of the source.
 pub fn Patch.add(edit self, routine: Routine, proposed: Clearing) {
+  proved require proposed.wipes_nothing(routine.variables)
+
   variable = routine.variables[proposed.variable]
   after = if variable.is_parameter { routine.body_start } else { proposed.source.end }
   (at, separator) = insertion_point(@original, after)

@@ -57,6 +57,8 @@ fn Report.add_labels(edit self, indent: Str, variable: Variable, bytes: Mask) {
 }
 
 pub fn Report.add_clearing(edit self, routine: Routine, proposed: Clearing) {
+  proved require proposed.wipes_nothing(routine.variables)
+
   variable = routine.variables[proposed.variable]
   line = @source.line_at(proposed.source.start)
   @stores += proposed.stores.size
