@@ -5,6 +5,8 @@
 - **Is a union's tail unset after a longer member was written, and then a shorter one?** We say no. The program did set those bytes, so clearing them would wipe its value.
 - **What's set in a record that a routine is given?** We take its fields to be set, and its padding not to be. If it holds a union that some member doesn't fill, nobody can tell whether clearing the tail would wipe a value, so that parameter is refused.
 - **Is a number that's computed from an unset byte set?** We say no, for all of its bytes. Otherwise `+ 0` would hide a leak.
+- **Can an outside function let bytes out?** We say no: only `send` does. So `ok = transmit(code)` isn't reported when `code` is unset, unless `ok` is then sent. The alternative is to report each unset argument, with false alarms for functions that only compute.
+- **How large can a parameter be?** We set no limit, so one with billions of padded records runs out of memory or time, even if it's never sent. The alternatives are a limit that refuses it at once, or masks that store a repeating pattern once.
 
 ## Rules that must always hold
 1. If some path sends a byte that was never set, I'm told about that byte. I'm told about no other.
@@ -27,4 +29,4 @@
 - A size, an offset or an index is decimal or hexadecimal. One with a leading 0 is refused, since C would read it as octal.
 - A line ends with LF or CR LF, and a carriage return in the middle of one is refused. So is a backslash or `??/` at the end of a line, if the line has `//` or the next begins with `/`, since C would join the two.
 - The file is UTF-8. Only its first mistake is reported, but its encoding and the ends of its lines are checked before the rest.
-- Types, blocks and parentheses each nest at most 256 deep. A type, and all of a routine's variables together, take at most 2^56 bytes.
+- Types and blocks nest at most 256 deep, counting a routine's body, and parentheses 255. A type, and all of a routine's variables together, take at most 2^56 bytes.

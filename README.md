@@ -37,7 +37,7 @@ The file `-` is standard input, so this prints `Every byte that's sent is set.`:
 
     tmp/stalepad --fix examples/elevator.pad | tmp/stalepad -
 
-It exits with 0 if nothing leaks or after `--fix`, 1 if something may leak, 2 if the options or the file can't be used, and 3 if output was lost.
+It exits with 0 if nothing leaks or after `--fix`, 1 if something may leak, 2 if the options or the file can't be used, and 3 if output was lost. A closed pipe ends it with 141, a panic or `--help` that can't be written with 101, and running out of memory with 102.
 
 ## The input
 A file has records and routines, with C's comments. A record is declared before it's used.
@@ -86,4 +86,6 @@ A plain model makes up records, parameters, routines and a `--max-align`, and ru
 Other tests cover merging into at most `--max-stores` stores of the fewest bytes, that comments end where C's do, which names can be called, the messages, and damaged or very large input. Layouts are compared with a C compiler's on 800 made-up records.
 
 ## Speed
-A mask has one bit for each byte, and stores a stretch of equal words once, so a huge buffer costs little more than a small one. A 20 MB file of 100,000 leaking routines takes 2 to 3 s and 380 MB. One routine with 50,000 variables, branches and leaking sends takes 2 to 3 s and 630 MB. A parameter that's an array of padded records takes time and memory for each item: about 2 s and 310 MB to report on a million.
+A mask has one bit for each byte, and stores a stretch of equal words once, so a huge buffer costs little more than a small one. A 20 MB file of 100,000 leaking routines takes 2 to 3 s and 380 MB. One routine with 50,000 variables, branches and leaking sends takes 2 to 3 s and 630 MB.
+
+Padding that repeats isn't always stored once. A parameter takes time or memory for each padded record in it, even if none is sent: about 9 s and 880 MB for an array of 100 million, and 9 s for a million that are nested in structs. Reporting on an array of a million takes about 2 s and 310 MB. Each copy of such a value can cost as much again, so 5,000 copies of an array of 5,000, each in a branch, take 1 s and 250 MB.
