@@ -36,15 +36,15 @@ pub spec fn reports(leaks: [Leak], sent: SentByte) -> Bool {
 }
 
 // Returns the leaks in the order of their sends.
-pub fn find_leaks(routine: Routine) -> List<Leak> {
+pub fn find_leaks(variables: List<Variable>, routine: Routine) -> List<Leak> {
   // A byte of a send is found if some path sends it unset, and only then.
   claim every sent: SentByte {
-    reports(result, sent) == Frame { variables: routine.variables }.leaks(routine.body, sent)
+    reports(result, sent) == Frame { variables }.leaks(routine.body, sent)
   }
 
-  claim result.is_empty() == not paths.has_leak(routine)
+  claim result.is_empty() == not paths.has_leak(variables, routine)
 
-  var analysis = Analysis { variables: routine.variables }, unset = Flow.new()
+  var analysis = Analysis { variables }, unset = Flow.new()
   analysis.run(routine.body, edit unset, proof_only([:start]))
   prove if analysis.leaks.first() is some(leak) {
     every byte: FrameByte {

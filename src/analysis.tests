@@ -3,10 +3,10 @@ import ./history { StepKind }
 import ./layout { Alignment }
 import ./model { Byte, Sample }
 import ./parse
+import ./program { Program }
 
-fn only_routine(text: Str, max_alignment: Alignment = 8) -> Routine {
-  [routine] = parse.read_routines(text, max_alignment) else panic("there's one routine")
-  routine
+fn leaks_in(program: Program) -> List<Leak> {
+  program.routines.flat_map(routine => find_leaks(program.variables, routine))
 }
 
 fn line_of(text: Str, source: Span) -> Int { scan.position(text, source.start).line }
@@ -20,9 +20,9 @@ fn bytes_of(variable: Variable, bytes: Mask) -> List<Byte> {
 
 // Returns each leaked byte, with the line of its send.
 fn leaked_bytes(text: Str, max_alignment: Alignment = 8) -> List<(Int, Byte)> {
-  routine = only_routine(text, max_alignment)
-  find_leaks(routine).flat_map(leak => {
-    bytes = bytes_of(routine.variables[leak.sent.variable], leak.bytes)
+  program = parse.read_program(text, max_alignment)
+  leaks_in(program).flat_map(leak => {
+    bytes = bytes_of(program.variables[leak.sent.variable], leak.bytes)
     bytes.map(byte => (line_of(text, leak.source), byte))
   })
 }
@@ -69,17 +69,17 @@ fn listed_ways(text: Str, cause: Cause) -> List<Int> {
 
 test "every run that follows a path sends its bytes unset, and there is such a run" (seed: Int) {
   sample = Sample.new(seed)
-  routine = only_routine(sample.text, sample.max_alignment)
+  program = parse.read_program(sample.text, sample.max_alignment)
   all_sent = sample.run()
-  for leak in find_leaks(routine) {
-    variable = routine.variables[leak.sent.variable]
+  for leak in leaks_in(program) {
+    variable = program.variables[leak.sent.variable]
     explained = leak.causes.flat_map(cause => bytes_of(variable, cause.sent_bytes))
     expect explained.sorted_by(byte => byte.offset) == bytes_of(variable, leak.bytes)
 
     line = line_of(sample.text, leak.source)
     for cause in leak.causes {
       ways = listed_ways(sample.text, cause)
-      origins = bytes_of(routine.variables[cause.origin], cause.origin_bytes)
+      origins = bytes_of(program.variables[cause.origin], cause.origin_bytes)
       blamed = bytes_of(variable, cause.sent_bytes)
       runs = all_sent.filter(sent => sent.line == line and ways.all(way => sent.ways.has(way)))
       expect not runs.is_empty()
@@ -103,14 +103,14 @@ test "a path enters the arms around the declaration that its bytes come from" {
       send(out);
     }
     """
-  expect listed_ways(text, find_leaks(only_routine(text))[0].causes[0]) == [2, 3]
+  expect listed_ways(text, leaks_in(parse.read_program(text, 8))[0].causes[0]) == [2, 3]
 }
 
 test "a path finds its one copy among many that don't concern it" {
   (before, after) = (each(0..34), each(0, 1, 2, 6, 7, 14, 15, 30, 31, 70))
   noise = "x = y;\n"
   text = "routine f() \{ u8 a;\nu8 b; u8 x; u8 y; {noise.repeat(before)}b = a;\n{noise.repeat(after)}send(b); }"
-  [cause] = find_leaks(only_routine(text))[0].causes else panic("one byte has one path")
+  [cause] = leaks_in(parse.read_program(text, 8))[0].causes else panic("one byte has one path")
   expect cause.steps.map(step => (line_of(text, step.source), step.kind))
     == [(1, StepKind.declared), (2 + before, StepKind.copied)]
 }

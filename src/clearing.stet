@@ -7,7 +7,7 @@
 import ./flow { Flow }
 import ./mask { FrameByte, Mask }
 import ./paths { Frame, Path, SentByte, paths_after, paths_by_arms, paths_past }
-import ./program { Arm, Block, Place, Routine, Statement, Variable }
+import ./program { Arm, Block, Place, Program, Statement, Variable }
 import ./span { Span, covers }
 
 pub type StoreLimit = Int where it >= 1
@@ -16,7 +16,12 @@ pub type StoreLimit = Int where it >= 1
 // in the frame.
 pub data Clearing { variable: Size, source: Span, stores: List<Span> }
 
-type Planner { variables: [Variable], max_stores: StoreLimit, clearings: List<Clearing> = [] }
+// The bytes that sends need from a variable, which is declared at `source`.
+data Want { source: Span, bytes: Mask }
+
+// `wants` has an item for each variable. More may be wanted later, so the claims about a planner
+// are about every frame that meets those so far.
+type Planner { variables: [Variable], wants: List<Want?> }
 
 // Whether each byte that's cleared is its own variable's, and can't hold a value when it's
 // declared.
@@ -32,26 +37,68 @@ pub spec fn wipe_nothing(clearings: [Clearing], variables: [Variable]) -> Bool {
   every clearing in clearings { clearing.wipes_nothing(variables) }
 }
 
-// Returns the clearings in the order of their declarations.
-pub fn propose(routine: Routine, max_stores: StoreLimit) -> List<Clearing> {
+// Returns the clearings for the routines with these indexes, in the order of their declarations.
+pub fn propose(program: Program, routines: [Size], max_stores: StoreLimit) -> List<Clearing> {
   // With these stores, no path sends an unset byte.
-  claim every sent: SentByte {
-    not Frame { variables: routine.variables, clearings: result }.leaks(routine.body, sent)
+  claim every index in routines {
+    every sent: SentByte {
+      not Frame { variables: program.variables, clearings: result }.leaks(
+        program.routines[index].body,
+        sent,
+      )
+    }
   }
 
-  claim wipe_nothing(result, routine.variables)
+  claim wipe_nothing(result, program.variables)
 
-  var planner = Planner { variables: routine.variables, max_stores }, needed = Flow.new()
-  planner.run_backward(routine.body, edit needed, proof_only([:start]))
-  planner.clearings.sort_by_int(clearing => clearing.variable)
-  take planner.clearings
+  var planner = Planner {
+    variables: program.variables,
+    wants: List.filled(program.variables.size, none),
+  }
+
+  for index in routines {
+    var needed = Flow.new()
+    planner.run_backward(program.routines[index].body, edit needed, proof_only([:start]))
+  }
+
+  planner.clearings(max_stores)
 }
 
-// The stores that are planned later aren't known yet, so the claims below are about every frame
-// that has at least those so far.
-spec fn has_at_least(frame: Frame, variables: [Variable], clearings: [Clearing]) -> Bool {
-  identical(frame.variables, variables)
-    and every clearing in clearings { frame.clearings.has(clearing) }
+pub fn propose_for_all(program: Program, max_stores: StoreLimit) -> List<Clearing> {
+  propose(program, List.filled_by(program.routines.size, index => index), max_stores)
+}
+
+// Whether the frame's stores clear each of the wanted bytes that starts unset.
+spec fn Planner.is_met_by(self, frame: Frame) -> Bool {
+  identical(frame.variables, @variables) and every index, variable in @variables {
+    every byte: FrameByte {
+      if @is_wanted(index, byte) and variable.starts_unset(byte) { frame.clears(index, byte) }
+    }
+  }
+}
+
+spec fn Planner.is_wanted(self, index: Size, byte: Int) -> Bool {
+  index < @wants.size and @wants[index] is some(want) and want.bytes.has(byte)
+}
+
+fn Planner.clearings(self, max_stores: StoreLimit) -> List<Clearing> {
+  claim wipe_nothing(result, @variables)
+  claim every frame: Frame {
+    if identical(frame.variables, @variables) and identical(frame.clearings, result) {
+      @is_met_by(frame)
+    }
+  }
+
+  var clearings = List<Clearing>()
+  for index, variable in @variables {
+    want = @wants[index] else continue
+    stores = stores_for(variable, want.bytes, max_stores)
+    if not stores.is_empty() {
+      clearings.push(Clearing { variable: index, source: want.source, stores })
+    }
+  }
+
+  clearings
 }
 
 // Whether all of the paths leave all of the bytes set.
@@ -60,9 +107,11 @@ spec fn are_set(frame: Frame, paths: [Path], bytes: Mask) -> Bool {
 }
 
 spec fn Planner.extends(self, earlier: Planner) -> Bool {
-  identical(@variables, earlier.variables)
-    and (every clearing in earlier.clearings { @clearings.has(clearing) })
-    and if wipe_nothing(earlier.clearings, @variables) { wipe_nothing(@clearings, @variables) }
+  identical(@variables, earlier.variables) and every index: Size {
+    every byte: FrameByte {
+      if earlier.is_wanted(index, byte) { @is_wanted(index, byte) }
+    }
+  }
 }
 
 // `starts` are the paths that enter the block. If they set the bytes that are then `needed`, the
@@ -71,7 +120,7 @@ fn Planner.run_backward(edit self, block: Block, edit needed: Flow, starts: Proo
   spec size = block.statements.size
   claim @extends(old self) and needed.follows(old needed)
   claim every frame: Frame {
-    if has_at_least(frame, @variables, @clearings) and are_set(frame, starts, needed.bytes) {
+    if @is_met_by(frame) and are_set(frame, starts, needed.bytes) {
       are_set(frame, paths_past(block, size, starts), (old needed).bytes)
         and every sent: SentByte { not frame.leaks_within(block, size, starts, sent) }
     }
@@ -79,8 +128,7 @@ fn Planner.run_backward(edit self, block: Block, edit needed: Flow, starts: Proo
 
   for left, statement in reverse block.statements {
     invariant every frame: Frame {
-      if has_at_least(frame, @variables, @clearings)
-          and are_set(frame, paths_past(block, left, starts), needed.bytes) {
+      if @is_met_by(frame) and are_set(frame, paths_past(block, left, starts), needed.bytes) {
         are_set(frame, paths_past(block, size, starts), (old needed).bytes)
           and every sent: SentByte {
             if frame.leaks_within(block, size, starts, sent) {
@@ -97,7 +145,7 @@ fn Planner.run_backward(edit self, block: Block, edit needed: Flow, starts: Proo
 fn Planner.undo(edit self, statement: Statement, edit needed: Flow, starts: ProofOnly<List<Path>>) {
   claim @extends(old self) and needed.follows(old needed)
   claim every frame: Frame {
-    if has_at_least(frame, @variables, @clearings) and are_set(frame, starts, needed.bytes) {
+    if @is_met_by(frame) and are_set(frame, starts, needed.bytes) {
       are_set(frame, paths_after(statement.action, starts), (old needed).bytes)
         and every sent: SentByte { not frame.leaks_at(statement, starts, sent) }
     }
@@ -122,26 +170,21 @@ fn Planner.declare(edit self, source: Span, index: Size, edit needed: Flow) {
   }
 
   claim every byte: FrameByte {
-    if (old needed).bytes.has(byte) and declared.starts_unset(byte) {
-      any clearing in @clearings { clearing.variable == index and covers(clearing.stores, byte) }
-    }
+    if (old needed).bytes.has(byte) and declared.span.has(byte) { @is_wanted(index, byte) }
   }
 
   variable = @variables[index]
   wanted = needed.bytes.within(variable.span)
   if wanted.is_empty() { return }
   needed.remove(variable.span)
-
-  stores = stores_for(variable, wanted, @max_stores)
-  if not stores.is_empty() {
-    @clearings.push(Clearing { variable: index, source, stores })
-  }
+  bytes = if @wants[index] is some(earlier) { earlier.bytes.union(wanted) } else { wanted }
+  @wants[index] = Want { source, bytes }
 }
 
 fn Planner.branch(edit self, arms: [Arm], edit needed: Flow, starts: ProofOnly<List<Path>>) {
   claim @extends(old self) and needed.follows(old needed)
   claim every frame: Frame {
-    if has_at_least(frame, @variables, @clearings) and are_set(frame, starts, needed.bytes) {
+    if @is_met_by(frame) and are_set(frame, starts, needed.bytes) {
       are_set(frame, paths_by_arms(arms, arms.size, starts), (old needed).bytes)
         and every arm in arms {
           every sent: SentByte {
@@ -154,7 +197,7 @@ fn Planner.branch(edit self, arms: [Arm], edit needed: Flow, starts: ProofOnly<L
   var flows = List<Flow>(), needed_before_return = Mask.empty()
   for done, arm in arms {
     invariant every frame: Frame {
-      if has_at_least(frame, @variables, @clearings)
+      if @is_met_by(frame)
           and are_set(frame, starts, needed_before_return)
           and (every flow in flows { are_set(frame, starts, flow.bytes) }) {
         are_set(frame, paths_by_arms(arms, done, starts), needed.bytes) and every i in 0..done {

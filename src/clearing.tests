@@ -4,10 +4,10 @@ import ./parse
 
 fn proposed(body: Str, max_stores: StoreLimit = 3) -> Text {
   types = "struct R \{ u8 a; u16 b; u8 c; u64 d; u8 e; }"
-  routine = parse.read_routines("{types} routine f(R given) \{ {body} }", 8)[0]
-  propose(routine, max_stores)
+  program = parse.read_program("{types} routine f(R given) \{ {body} }", 8)
+  propose_for_all(program, max_stores)
     .flat_map(clearing => {
-      clearing.stores.map(store => store_text(routine.variables[clearing.variable], store))
+      clearing.stores.map(store => store_text(program.variables[clearing.variable], store))
     })
     .join(" ")
 }
@@ -36,7 +36,7 @@ test "a parameter's stores aren't merged across its fields" {
 test "a later parameter's nested padding is cleared, and no field of an earlier one" {
   text =
     "struct P \{ u8 a; u16 b; } struct Q \{ P p; } routine f(u32 n, Q q) \{ send(n); send(q); }"
-  [clearing] = propose(parse.read_routines(text, 8)[0], 3) else panic("only q has padding")
+  [clearing] = propose_for_all(parse.read_program(text, 8), 3) else panic("only q has padding")
   expect clearing.variable == 1 and clearing.stores == [Span.sized(5, 1)]
 }
 
@@ -64,9 +64,9 @@ test "no other merge clears fewer bytes" (max_stores: StoreLimit, sizes: [u8; 12
 }
 
 fn stores_of(sample: Sample, max_stores: StoreLimit) -> List<Store> {
-  routine = parse.read_routines(sample.text, sample.max_alignment)[0]
-  propose(routine, max_stores).flat_map(clearing => {
-    variable = routine.variables[clearing.variable]
+  program = parse.read_program(sample.text, sample.max_alignment)
+  propose_for_all(program, max_stores).flat_map(clearing => {
+    variable = program.variables[clearing.variable]
     clearing.stores.map(store => Store {
       after_line: scan.position(sample.text, clearing.source.start).line,
       variable: variable.name,

@@ -4,7 +4,7 @@ import ./analysis
 import ./clearing { Clearing }
 import ./layout { Alignment }
 import ./parse { Parser }
-import ./program { Action, Block, Routine, Variable }
+import ./program { Action, Block, Program, Variable }
 import ./span { Span }
 
 pub table Flaw | message: Str {
@@ -13,20 +13,22 @@ pub table Flaw | message: Str {
   still_leaks  | "the proposed stores leave a leak"
 }
 
-// `plans` has the clearings of each of the original routines.
 pub fn find_flaw(
   fixed: Str,
-  originals: [Routine],
-  plans: [List<Clearing>],
+  program: Program,
+  clearings: [Clearing],
   max_alignment: Alignment,
 ) -> Flaw? {
+  stores = Map.of(clearings, clearing => (clearing.variable, clearing.stores))
+  plan = Plan { variables: program.variables, stores }
+
   // Reading one routine at a time saves holding two copies of the whole file.
   var parser = Parser.new(fixed, max_alignment) catch _ { return :unreadable }
-  for index, original in originals {
+  for original in program.routines {
     next = parser.next_routine() catch _ { return :unreadable }
     patched = next else return :misplaced
-    if not has_just_gained(original, patched, plans[index]) { return :misplaced }
-    if not analysis.find_leaks(patched).is_empty() { return :still_leaks }
+    if not plan.is_followed(original.body, patched.body) { return :misplaced }
+    if not analysis.find_leaks(parser.variables(), patched).is_empty() { return :still_leaks }
   }
 
   extra = parser.next_routine() catch _ { return :unreadable }
@@ -35,13 +37,8 @@ pub fn find_flaw(
 
 type Plan { variables: [Variable], stores: Map<Size, List<Span>> }
 
-// Whether the routine is the same but for these stores, and nothing runs between a variable's
+// Whether the block is the same but for these stores, and nothing runs between a variable's
 // declaration and its stores that could set it.
-fn has_just_gained(original: Routine, patched: Routine, clearings: [Clearing]) -> Bool {
-  stores = Map.of(clearings, clearing => (clearing.variable, clearing.stores))
-  Plan { variables: original.variables, stores }.is_followed(original.body, patched.body)
-}
-
 fn Plan.is_followed(self, original: Block, patched: Block) -> Bool {
   var rest = patched.statements[..], owed = List<Span>()
   for index, statement in original.statements {

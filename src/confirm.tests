@@ -2,9 +2,8 @@ const record = "struct R \{ u8 a; u16 b; }"
 
 // Judges `fixed` as the patched form of `original`.
 fn flaw(original: Str, fixed: Str) -> Flaw? {
-  routines = parse.read_routines("{record} {original}", 8)
-  plans = routines.map(routine => clearing.propose(routine, 3))
-  find_flaw("{record} {fixed}", routines, plans, 8)
+  program = parse.read_program("{record} {original}", 8)
+  find_flaw("{record} {fixed}", program, clearing.propose_for_all(program, 3), 8)
 }
 
 fn local_flaw(body: Str) -> Flaw? {
@@ -57,5 +56,5 @@ test "a parameter's stores come first, and touch no field" {
 
 test "a plan that leaves a leak is refused" {
   text = "routine f() \{ u8 a; send(a); }"
-  expect find_flaw(text, parse.read_routines(text, 8), [[]], 8) == :still_leaks
+  expect find_flaw(text, parse.read_program(text, 8), [], 8) == :still_leaks
 }

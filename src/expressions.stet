@@ -5,7 +5,7 @@ import ./span { Span }
 import ./tokens { Name, Tokens }
 
 pub data Scope {
-  variables: List<Variable> = [],    // All of this routine's variables so far.
+  variables: List<Variable> = [],    // All of the file's variables so far.
   visible: Map<Text, Size> = Map(),  // The indexes of those that can be named here.
   routines: Set<Text> = Set(),       // The file's routines so far.
   called: Set<Text> = Set(),         // The functions from outside that they call.
@@ -183,6 +183,7 @@ fn Scope.read_selectors(self, edit input: Tokens, name: Name) -> TypedPlace {
 }
 
 pub fn Scope.begin_routine(edit self, input: Tokens, name: Name) {
+  @visible = Map()
   if not @routines.add(name.text) {
     fail input.error_at(name.at, "`{name.text}` is already a routine")
   }
@@ -190,12 +191,6 @@ pub fn Scope.begin_routine(edit self, input: Tokens, name: Name) {
   if @called.has(name.text) {
     fail input.error_at(name.at, "`{name.text}` is called above, {only_outside}")
   }
-}
-
-// Returns the routine's variables.
-pub fn Scope.end_routine(edit self) -> List<Variable> {
-  @visible = Map()
-  replace(edit @variables, [])
 }
 
 pub fn Scope.show(edit self, index: Size) { @visible[@variables[index].name] = index }

@@ -8,7 +8,14 @@ fn outcome(text: Str) -> Text {
     Tokens.new("struct P \{ u8 a; u16 b; } struct R \{ u32 n; P grid[2][3]; u8 bytes; }")
   while types.read_record(edit records) {}
   shape = types.named("R") else panic("R was just read")
-  variable = Variable { name: "r", layout: shape, span: Span.sized(100, 32), is_parameter: false }
+  variable = Variable {
+    name: "r",
+    routine: 0,
+    layout: shape,
+    span: Span.sized(100, 32),
+    is_parameter: false,
+  }
+
   var scope = Scope { variables: [variable], visible: Map.of_pairs([("r", 0)]) }
 
   var input = Tokens.new(text)

@@ -111,6 +111,19 @@ test "a path follows bytes through copies, computations and arms" with scenarios
   })
 }
 
+test "each routine's stores follow its own leaks" with scenarios {
+  input = "routine f() \{ u8 a; send(a); }\nroutine g() \{}\nroutine h() \{ u8 b; send(b); }"
+  with_tool(() => {
+    headings = run_command("-", input: input).stdout.lines().filter(line => line.starts_with("<"))
+    expect headings == [
+      "<stdin>:1: in f, `send(a)` may send 1 unset byte",
+      "<stdin>:1: in f, add just after `u8 a`:",
+      "<stdin>:3: in h, `send(b)` may send 1 unset byte",
+      "<stdin>:3: in h, add just after `u8 b`:",
+    ]
+  })
+}
+
 test "a target that aligns less has less padding" with scenarios {
   input = "struct S \{ u32 a; u64 b; } routine f(S s) \{ send(s); }"
   with_tool(() => {

@@ -8,7 +8,7 @@ const source = """
   """
 
 fn named(start: Size, end: Size) -> List<Text> {
-  variable = parse.read_routines(source, 8)[0].variables[1]
+  variable = parse.read_program(source, 8).variables[1]
   bytes = Mask.of(Span { start: variable.span.start + start, end: variable.span.start + end })
   labels(variable, bytes).map(label => "{label.span.start}..{label.span.end} {label.text}")
 }
@@ -43,7 +43,7 @@ test "a union's bytes are named by the member that explains them" {
 }
 
 test "every byte gets exactly one label" {
-  variable = parse.read_routines(source, 8)[0].variables[1]
+  variable = parse.read_program(source, 8).variables[1]
   for start in 0..32 {
     for end in start..=32 {
       var next = start

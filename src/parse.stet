@@ -1,7 +1,7 @@
 // Reads a source file: declarations of records, and the routines that use them.
 import ./expressions { Scope, TypedPlace }
 import ./layout { Alignment, Layout }
-import ./program { Action, Arm, Block, Choice, Routine, Variable }
+import ./program { Action, Arm, Block, Choice, Program, Routine, Variable }
 import ./records { Declaration, Types }
 import ./span { Span }
 import ./tokens { Name, Tokens }
@@ -9,15 +9,18 @@ import ./tokens { Name, Tokens }
 pub type Parser { input: Tokens, types: Types, scope: Scope = Scope {} }
 
 // Fails with a `scan.ParseError` at the first mistake.
-pub fn read_routines(text: Str, max_alignment: Alignment) -> List<Routine> {
+pub fn read_program(text: Str, max_alignment: Alignment) -> Program {
   var parser = Parser.new(text, max_alignment), routines = List<Routine>()
   while parser.next_routine() is some(routine) { routines.push(routine) }
-  routines
+  Program { variables: take parser.scope.variables, routines }
 }
 
 pub fn Parser.new(text: Str, max_alignment: Alignment) -> Parser {
   Parser { input: Tokens.new(text), types: Types.new(max_alignment) }
 }
+
+// Returns those of the routines that have been read so far.
+pub fn Parser.variables(self) -> read List<Variable> { @scope.variables }
 
 // Reads a routine and the records before it. Returns none at the end of the file.
 pub fn Parser.next_routine(edit self) -> Routine? {
@@ -39,7 +42,7 @@ fn Parser.read_routine(edit self, name: Str) -> Routine {
   parameters = @read_parameters()
   body_start = @input.start() + 1
   body = @read_block(parameters)
-  Routine { name, variables: @scope.end_routine(), body, body_start }
+  Routine { name, body, body_start }
 }
 
 // Returns a block that declares them.
@@ -75,12 +78,18 @@ fn Parser.declare(edit self, declaration: Declaration, is_parameter: Bool) -> Si
     fail @input.error_at(name.at, "`{name.text}` is already declared")
   }
 
-  start = @scope.variables.last()?.span.end else 0
+  routine = @scope.routines.size - 1
+  start = if @scope.variables.last() is some(last) and last.routine == routine {
+    last.span.end
+  } else {
+    0
+  }
+
   end = Size.of(start + shape.size)
     else fail @input.error_at(name.at, "the routine's variables take more than 2^56 bytes")
   index = @scope.variables.size
   span = Span { start, end }
-  @scope.variables.push(Variable { name: name.text, layout: shape, span, is_parameter })
+  @scope.variables.push(Variable { name: name.text, routine, layout: shape, span, is_parameter })
   index
 }
 

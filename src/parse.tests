@@ -18,8 +18,8 @@ fn block_text(block: Block) -> Text {
 
 // Returns what a file's routines were read as, or else the error.
 fn outcome(text: Str) -> Text {
-  routines = read_routines(text, 8) catch e { return "{e.line}:{e.column}: {e.message}" }
-  routines.map(routine => block_text(routine.body)).join("\n")
+  program = read_program(text, 8) catch e { return "{e.line}:{e.column}: {e.message}" }
+  program.routines.map(routine => block_text(routine.body)).join("\n")
 }
 
 fn body(text: Str) -> Text {
@@ -141,7 +141,12 @@ test "an expression can call just the names that mean nothing else there" {
     "return; local = @;",
   ).replace("@", "{name}(given)")
 
-  is_accepted = { read_routines(program.replace("#", statement), 8).size == 3 } catch _ { false }
+  is_accepted = {
+    read_program(program.replace("#", statement), 8).routines.size == 3
+  } catch _ {
+    false
+  }
+
   expect is_accepted == callable.has(name)
 }
 

@@ -1,6 +1,6 @@
 // Adds the proposed stores to the source, and changes nothing else in it.
 import ./clearing { Clearing }
-import ./program { Routine }
+import ./program { Program }
 
 const blanks = ascii_set(" \t")
 const whitespace = ascii_set(" \t\r\n")
@@ -11,10 +11,11 @@ pub type Patch { original: Str, copied: Size = 0, output: Text = "" }
 pub fn Patch.new(original: Str) -> Patch { Patch { original } }
 
 // The clearings have to be added in the order of the source.
-pub fn Patch.add(edit self, routine: Routine, proposed: Clearing) {
-  proved require proposed.wipes_nothing(routine.variables)
+pub fn Patch.add(edit self, program: Program, proposed: Clearing) {
+  proved require proposed.wipes_nothing(program.variables)
 
-  variable = routine.variables[proposed.variable]
+  variable = program.variables[proposed.variable]
+  routine = program.routines[variable.routine]
   after = if variable.is_parameter { routine.body_start } else { proposed.source.end }
   (at, separator) = insertion_point(@original, after)
   @output.add(@original[@copied..at])

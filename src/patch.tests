@@ -5,10 +5,8 @@ import ./parse
 
 fn patched(text: Str, max_stores: clearing.StoreLimit = 3, max_alignment: Alignment = 8) -> Text {
   var patch = Patch.new(text)
-  for routine in parse.read_routines(text, max_alignment) {
-    for proposed in clearing.propose(routine, max_stores) { patch.add(routine, proposed) }
-  }
-
+  program = parse.read_program(text, max_alignment)
+  for proposed in clearing.propose_for_all(program, max_stores) { patch.add(program, proposed) }
   patch.finish()
 }
 
@@ -33,7 +31,8 @@ test "the stores for parameters go at the top of the body" {
 test "a patched routine has no leak, and has only gained stores" (seed: Int, extra: Bool) {
   sample = Sample.new(seed)
   fixed = patched(sample.text, 1 + Int(extra), sample.max_alignment)
-  expect analysis.find_leaks(parse.read_routines(fixed, sample.max_alignment)[0]).is_empty()
+  program = parse.read_program(fixed, sample.max_alignment)
+  expect program.routines.all(routine => analysis.find_leaks(program.variables, routine).is_empty())
   expect patched(fixed, 3, sample.max_alignment) == fixed
 
   // Whatever was added is a store, and follows a declaration, the routine's header or such a store.

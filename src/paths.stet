@@ -9,16 +9,14 @@ import ./span { Span, covers }
 // The actions that one run has taken so far. None of them is a branch.
 pub spec type Path = start | then(Path, Action)
 
-// The variables of a routine, and any stores that are added just after their declarations.
+// The variables of a file, and any stores that are added just after their declarations.
 pub spec data Frame { variables: List<Variable>, clearings: List<Clearing> = [] }
 
 // One byte of the send at `source`.
 pub data SentByte { source: Span, place: Place, byte: FrameByte }
 
-pub spec fn has_leak(routine: Routine) -> Bool {
-  any sent: SentByte {
-    Frame { variables: routine.variables }.leaks(routine.body, sent)
-  }
+pub spec fn has_leak(variables: List<Variable>, routine: Routine) -> Bool {
+  any sent: SentByte { Frame { variables }.leaks(routine.body, sent) }
 }
 
 // Whether some path through the routine sends this byte unset.

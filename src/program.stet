@@ -1,4 +1,4 @@
-// A routine, as the analysis sees it.
+// A file's routines, as the analysis sees them.
 //
 // Each variable has its own span of one frame of bytes, so a statement only names spans. There are
 // no loops and no calls, so a variable is declared at most once in any run.
@@ -6,10 +6,14 @@ import ./layout { Layout }
 import ./mask { FrameByte, Mask }
 import ./span { Span }
 
-// `body_start` is the offset in the file that's just past the routine's opening brace.
-pub data Routine { name: Text, variables: List<Variable>, body: Block, body_start: Size }
+// The variables are numbered across the whole file, in the order of their declarations.
+pub data Program { variables: List<Variable>, routines: List<Routine> }
 
-pub data Variable { name: Text, layout: Layout, span: Span, is_parameter: Bool }
+// `body_start` is the offset in the file that's just past the routine's opening brace.
+pub data Routine { name: Text, body: Block, body_start: Size }
+
+// `routine` is the index of the one that declares it.
+pub data Variable { name: Text, routine: Size, layout: Layout, span: Span, is_parameter: Bool }
   where span.size() == layout.size
 
 // A parameter's fields were set by the caller, but not its padding.
