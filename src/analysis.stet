@@ -115,7 +115,17 @@ fn Analysis.step(edit self, statement: Statement, edit unset: Flow, starts: Proo
     }
     :send(sent) => @send(source, sent, unset)
     :branch(arms) => @branch(source, arms, edit unset, starts)
+    :inlined(body) => @call(body, unset, starts)
+    :call(_, _) => panic("calls are written out before the analysis")
   }
+}
+
+// A helper can only write to its own variables.
+fn Analysis.call(edit self, body: Block, unset: Flow, starts: ProofOnly<List<Path>>) {
+  before = @last_event
+  var inside = unset.fork()
+  @run(body, edit inside, starts)
+  @last_event = before
 }
 
 fn Analysis.record(edit self, source: Span, take kind: EventKind) {

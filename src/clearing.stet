@@ -159,7 +159,16 @@ fn Planner.undo(edit self, statement: Statement, edit needed: Flow, starts: Proo
     :transfer(to, from) => undo_transfer(edit needed, to, from.span)
     :send(sent) => needed.add(Mask.of(sent.span))
     :branch(arms) => @branch(arms, edit needed, starts)
+    :inlined(body) => @call(body, edit needed, starts)
+    :call(_, _) => panic("calls are written out before stores are planned")
   }
+}
+
+// A helper can only write to its own variables.
+fn Planner.call(edit self, body: Block, edit needed: Flow, starts: ProofOnly<List<Path>>) {
+  var inside = Flow.new()
+  @run_backward(body, edit inside, starts)
+  needed.add(inside.bytes)
 }
 
 fn Planner.declare(edit self, source: Span, index: Size, edit needed: Flow) {

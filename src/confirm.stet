@@ -24,9 +24,11 @@ pub fn find_flaw(
 
   // Reading one routine at a time saves holding two copies of the whole file.
   var parser = Parser.new(fixed, max_alignment) catch _ { return :unreadable }
-  for original in program.routines {
+  for index, original in program.routines {
     next = parser.next_routine() catch _ { return :unreadable }
-    patched = next else return :misplaced
+    var patched = next else return :misplaced
+    patched.is_called = original.is_called
+    parser.write_out(index, edit patched)
     if not plan.is_followed(original.body, patched.body) { return :misplaced }
     if not analysis.find_leaks(parser.variables(), patched).is_empty() { return :still_leaks }
   }
@@ -66,6 +68,10 @@ fn Plan.is_followed(self, original: Block, patched: Block) -> Bool {
 }
 
 fn Plan.is_same(self, original: Action, patched: Action) -> Bool {
+  if (original, patched) is (:inlined(body), :inlined(patched_body)) {
+    return @is_followed(body, patched_body)
+  }
+
   (:branch(arms), :branch(patched_arms)) = (original, patched) else return original == patched
   if arms.size != patched_arms.size { return false }
   for index, arm in arms {

@@ -58,3 +58,10 @@ test "a plan that leaves a leak is refused" {
   text = "routine f() \{ u8 a; send(a); }"
   expect find_flaw(text, parse.read_program(text, 8), [], 8) == :still_leaks
 }
+
+test "a helper's stores are checked in its calls" {
+  original = "routine h() \{ u8 a; send(a); } routine f() \{ h(); }"
+  expect flaw(original, original.replace("u8 a;", "u8 a; clear(a);")) is none
+  expect flaw(original, original) == :misplaced
+  expect flaw(original, original.replace("send(a);", "send(a); clear(a);")) == :misplaced
+}

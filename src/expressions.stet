@@ -5,13 +5,14 @@ import ./span { Span }
 import ./tokens { Name, Tokens }
 
 pub data Scope {
-  variables: List<Variable> = [],    // All of the file's variables so far.
-  visible: Map<Text, Size> = Map(),  // The indexes of those that can be named here.
-  routines: Set<Text> = Set(),       // The file's routines so far.
-  called: Set<Text> = Set(),         // The functions from outside that they call.
+  variables: List<Variable> = [],     // All of the file's variables so far.
+  visible: Map<Text, Size> = Map(),   // The indexes of those that can be named here.
+  routines: Map<Text, Size> = Map(),  // The indexes of the file's routines so far.
+  called: Set<Text> = Set(),          // The functions from outside that they call.
 }
 
-// The analysis doesn't follow a call, so whatever else was called could send a byte unseen.
+// The analysis doesn't follow a call in an expression, so whatever else was called could send a
+// byte unseen.
 const only_outside = "and an expression can only call a function from outside"
 
 pub data TypedPlace { place: Place, layout: Layout }
@@ -184,13 +185,16 @@ fn Scope.read_selectors(self, edit input: Tokens, name: Name) -> TypedPlace {
 
 pub fn Scope.begin_routine(edit self, input: Tokens, name: Name) {
   @visible = Map()
-  if not @routines.add(name.text) {
+  if @routines.has(name.text) {
     fail input.error_at(name.at, "`{name.text}` is already a routine")
   }
 
   if @called.has(name.text) {
     fail input.error_at(name.at, "`{name.text}` is called above, {only_outside}")
   }
+
+  index = @routines.size
+  @routines[name.text] = index
 }
 
 pub fn Scope.show(edit self, index: Size) { @visible[@variables[index].name] = index }

@@ -1,17 +1,32 @@
 // Reads a source file: declarations of records, and the routines that use them.
+import scan { ParseError }
+import ./calls { Calls }
 import ./expressions { Scope, TypedPlace }
+import ./inlining { Inliner }
 import ./layout { Alignment, Layout }
-import ./program { Action, Arm, Block, Choice, Program, Routine, Variable }
+import ./program { Action, Arm, Block, Choice, Input, Program, Routine, Variable }
 import ./records { Declaration, Types }
 import ./span { Span }
 import ./tokens { Name, Tokens }
 
-pub type Parser { input: Tokens, types: Types, scope: Scope = Scope {} }
+pub type Parser {
+  input: Tokens,
+  types: Types,
+  scope: Scope = Scope {},
+  calls: Calls = Calls.new(),
+  helpers: Map<Size, Block> = Map(),  // The bodies of the called routines, as they were read.
+  is_reached: Bool = true,            // This is false in the code after a `return`.
+}
 
 // Fails with a `scan.ParseError` at the first mistake.
 pub fn read_program(text: Str, max_alignment: Alignment) -> Program {
   var parser = Parser.new(text, max_alignment), routines = List<Routine>()
   while parser.next_routine() is some(routine) { routines.push(routine) }
+  for index, edit routine in routines {
+    routine.is_called = parser.calls.outlines[index].is_called
+    parser.write_out(index, edit routine)
+  }
+
   Program { variables: take parser.scope.variables, routines }
 }
 
@@ -21,6 +36,17 @@ pub fn Parser.new(text: Str, max_alignment: Alignment) -> Parser {
 
 // Returns those of the routines that have been read so far.
 pub fn Parser.variables(self) -> read List<Variable> { @scope.variables }
+
+// Writes out a routine's calls, or takes its body for its callers if it `is_called`. Each routine
+// above it has to have been passed to this already.
+pub fn Parser.write_out(edit self, index: Size, edit routine: Routine) {
+  if routine.is_called {
+    @helpers[index] = replace(edit routine.body, Block.new())
+  } else if @calls.outlines[index].has_calls {
+    inliner = Inliner { variables: @scope.variables, outlines: @calls.outlines, bodies: @helpers }
+    routine.body = inliner.write_out(index, routine.body)
+  }
+}
 
 // Reads a routine and the records before it. Returns none at the end of the file.
 pub fn Parser.next_routine(edit self) -> Routine? {
@@ -32,17 +58,30 @@ pub fn Parser.next_routine(edit self) -> Routine? {
   if not @input.eat_keyword("routine") { fail @input.expected("`struct`, `union` or `routine`") }
   name = records.read_new_name(edit @input)
   @scope.begin_routine(@input, name)
-  @read_routine(name.text) catch TooDeep(_) {
+  @read_routine(name) catch TooDeep(_) {
     at = @input.start()
     fail @input.error_at(at, "this is nested too deeply")
   }
 }
 
-fn Parser.read_routine(edit self, name: Str) -> Routine {
+fn Parser.read_routine(edit self, name: Name) -> Routine {
+  first = @scope.variables.size
   parameters = @read_parameters()
+  @calls.begin_routine(Span { start: first, end: @scope.variables.size })
   body_start = @input.start() + 1
   body = @read_block(parameters)
-  Routine { name, body, body_start }
+
+  // Where the variables go depends on what the routine calls.
+  edit variables = @scope.variables[first..]
+  frame_start = @calls.end_routine(variables.last()?.span.end else 0) catch limit {
+    fail @input.error_at(name.at, limit.message)
+  }
+
+  for edit variable in variables {
+    variable.span = Span.sized(frame_start + variable.span.start, variable.span.size())
+  }
+
+  Routine { name: name.text, body, body_start }
 }
 
 // Returns a block that declares them.
@@ -98,8 +137,10 @@ fn Parser.read_block(edit self, take start: Block = Block.new()) -> Block {
   max_depth 256
 
   var block = start, declared = List<Size>()
+  is_entered = @is_reached
   @input.need("\{")
   while not @input.eat("}") {
+    @is_reached = is_entered and not block.returns
     first = @input.name("a statement or `}`")
     if first.text == "return" {
       @input.need(";")
@@ -107,7 +148,7 @@ fn Parser.read_block(edit self, take start: Block = Block.new()) -> Block {
     } else if first.text == "if" {
       arms = @read_arms(first.at)
       block.add(arms[0].header, :branch(arms))
-    } else if @types.named(first.text) is not none {
+    } else if @types.named(first.text) is not none and @callee(first) is none {
       declared.push(@read_variable(edit block, first))
     } else {
       action = @read_action(first)
@@ -116,6 +157,7 @@ fn Parser.read_block(edit self, take start: Block = Block.new()) -> Block {
     }
   }
 
+  @is_reached = is_entered
   for index in declared { @scope.hide(index) }
   block
 }
@@ -164,6 +206,7 @@ fn Parser.read_variable(edit self, edit block: Block, type_name: Name) -> Size {
 fn Parser.read_action(edit self, first: Name) -> Action {
   if first.text == "send" { return :send(@read_argument().place) }
   if first.text == "clear" { return :assign(@read_argument().place.span, []) }
+  if @callee(first) is some(callee) { return @read_call(first, callee) }
   if first.text is "while" | "for" | "do" | "switch" | "goto"
       and not @scope.visible.has(first.text) {
     fail @input.error_at(first.at, "`{first.text}` isn't supported")
@@ -174,7 +217,7 @@ fn Parser.read_action(edit self, first: Name) -> Action {
   }
 
   if first.text != "bytes" and @input.peek() == '(' {
-    fail @input.error_at(first.at, "only `send` and `clear` can be called as statements")
+    fail @input.error_at(first.at, "no routine `{first.text}` is defined above")
   }
 
   target = @scope.read_place(edit @input, first)
@@ -184,6 +227,39 @@ fn Parser.read_action(edit self, first: Name) -> Action {
   var operands = expressions.Value.stored(target).operands(@input, first.at)
   operands.append(@scope.read_number(edit @input))
   :assign(target.place.span, operands)
+}
+
+// Returns the routine that's called, if a statement that begins with this name is a call.
+fn Parser.callee(edit self, first: Name) -> Size? {
+  if @input.peek() != '(' or first.text == "bytes" { return none }
+  try @scope.routines.get(first.text)
+}
+
+fn Parser.read_call(edit self, name: Name, callee: Size) -> Action {
+  if callee == @scope.routines.size - 1 {
+    fail @input.error_at(name.at, "a routine can't call itself")
+  }
+
+  parameters = @calls.outlines[callee].parameters
+  var arguments = List<Input>()
+  @input.need("(")
+  for parameter in parameters.start..parameters.end {
+    if @input.peek() == ')' { fail @miscounted(name, parameters.size()) }
+    if not arguments.is_empty() { @input.need(",") }
+    arguments.push(@read_input(@scope.whole(parameter).layout))
+  }
+
+  if not @input.eat(")") {
+    is_extra = arguments.is_empty() or @input.peek() == ','
+    fail if is_extra { @miscounted(name, parameters.size()) } else { @input.expected("`)`") }
+  }
+
+  if @is_reached { @calls.add_call(callee) }
+  :call(callee, arguments)
+}
+
+fn Parser.miscounted(self, callee: Name, count: Size) -> ParseError {
+  @input.error_at(callee.at, "`{callee.text}` takes {count.with_noun("argument", "arguments")}")
 }
 
 fn Parser.read_argument(edit self) -> TypedPlace {
@@ -196,22 +272,26 @@ fn Parser.read_argument(edit self) -> TypedPlace {
 
 // Reads the right side of an `=`.
 fn Parser.read_assigned(edit self, target: TypedPlace) -> Action {
+  @read_input(target.layout).stored_in(target.place.span)
+}
+
+fn Parser.read_input(edit self, target: Layout) -> Input {
   at = @input.start()
   value = @scope.read_value(edit @input)
-  if value is :stored(source) and not is_conversion(source.layout, target.layout) {
-    if source.layout.size != target.layout.size {
+  if value is :stored(source) and not is_conversion(source.layout, target) {
+    if source.layout.size != target.size {
       size = source.layout.size.with_noun("byte", "bytes")
-      fail @input.error_at(at, "this has {size}, and its target has {target.layout.size}")
+      fail @input.error_at(at, "this has {size}, and its target has {target.size}")
     }
 
-    return :transfer(target.place.span, source.place)
+    return :copied(source.place)
   }
 
-  if target.layout.kind is not :scalar(_) {
+  if target.kind is not :scalar(_) {
     fail @input.error_at(at, "a number can't be stored in a record or an array")
   }
 
-  :assign(target.place.span, value.operands(@input, at))
+  :computed(value.operands(@input, at))
 }
 
 // Whether assigning one to the other computes a new number, and doesn't just copy bytes.

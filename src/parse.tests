@@ -10,6 +10,8 @@ fn block_text(block: Block) -> Text {
     :transfer(to, from) => "{bytes_text(to)} = {bytes_text(from.span)}"
     :send(place) => "send {bytes_text(place.span)}"
     :branch(arms) => "({arms.map(arm => block_text(arm.body)).join(" | ")})"
+    :inlined(inner) => "[{block_text(inner)}]"
+    :call(_, _) => panic("a call wasn't written out")
   })
 
   if block.returns { parts.push("return") }
@@ -70,7 +72,7 @@ test "a mistake in a routine is located" {
   expect body("R r = 0;") == "2:7: a number can't be stored in a record or an array"
   expect body("R r; r += 1;") == "2:6: a record or an array can't be used as a number"
   expect body("R r; r.a;") == "2:9: expected `=`"
-  expect body("R r; transmit(r);") == "2:6: only `send` and `clear` can be called as statements"
+  expect body("R r; transmit(r);") == "2:6: no routine `transmit` is defined above"
   expect body("while (1) \{}") == "2:1: `while` isn't supported"
   expect body("if (1) return;") == "2:8: expected `\{`"
   expect body("u8 a[0x100000000000000]; u8 b;")
@@ -157,4 +159,57 @@ test "a comment that C would end somewhere else is refused" {
   joins = "C would join this line to the next, and end a comment somewhere else"
   expect body("u8 a; // See C:\\\na = 1;\nsend(a);") == "2:16: {joins}"
   expect body("u8 a; /* *\\\n/ send(a); /* */") == "2:11: {joins}"
+}
+
+test "a call is written out, with the caller's variables above the helper's" {
+  helper = "routine h(u16 n, u8 m) \{ u8 k; send(n); return; }"
+  written_out = "0+2 = 4+2; 2+1 = f[4]; declare 2; send 0+2; return"
+  expect outcome("{helper} routine f() \{ i16 a; h(a, a); h(a, a); send(a); }")
+    == "\ndeclare 3; [{written_out}]; [{written_out}]; send 4+2"
+}
+
+test "a call after a `return` leaves its routine to be checked on its own" {
+  dead = each(
+    "return; h();",
+    "return; if (g()) \{ h(); }",
+    "if (g()) \{ return; h(); }",
+    "if (g()) \{ return; } else \{ return; } h();",
+  )
+  expect outcome("routine h() \{ u8 a; } routine f() \{ {dead} }").starts_with("declare 0\n")
+  expect outcome(
+    "routine h() \{ u8 a; } routine f() \{ if (g()) \{ return; u8 b; } else \{ h(); } }"
+  ) == "\n(return | [declare 0])"
+}
+
+fn calling(text: Str) -> Text {
+  helpers = "routine none() \{} routine two(u8 a, R r) \{}"
+  outcome("struct R \{ u8 a; u32 b; } {helpers} routine f(R r) \{\n{text} } routine later() \{}")
+}
+
+test "a mistake in a call is located" {
+  expect calling("f(r);") == "2:1: a routine can't call itself"
+  expect calling("later();") == "2:1: no routine `later` is defined above"
+  expect calling("none(1);") == "2:1: `none` takes 0 arguments"
+  expect calling(each("two();", "two(1);", "two(1, r, 3);")) == "2:1: `two` takes 2 arguments"
+  expect calling("return; two(1);") == "2:9: `two` takes 2 arguments"
+  expect calling("two(1, r;") == "2:9: expected `)`"
+  expect calling("two(1, r) + 1;") == "2:11: expected `;`"
+  expect calling("two(r, r);") == "2:5: this has 8 bytes, and its target has 1"
+  expect calling("two(1, 2);") == "2:8: a number can't be stored in a record or an array"
+  expect calling("two(none(), r);").starts_with("2:5: `none` is a routine")
+}
+
+test "a routine can share its name with a type, but `bytes(` begins a place" {
+  expect outcome("struct R \{ u8 a; } routine R() \{} routine f() \{ R r; R(); }")
+    == "\ndeclare 0; []"
+  expect outcome("routine bytes() \{} routine f(u8 a) \{ bytes(a, 0, 1) = a; }")
+    == "\ndeclare 0; 0+1 = 0+1"
+}
+
+test "only the variables of one chain of calls have to fit together" {
+  helper = "routine h() \{ u8 a[0x80000000000000]; }\n"
+  expect outcome("{helper}routine f() \{ u8 b[0x80000000000000]; h(); h(); }")
+    == "\ndeclare 1; [declare 0]; [declare 0]"
+  expect outcome("{helper}routine f() \{ u8 b[0x80000000000001]; h(); }")
+    == "2:9: the variables of this routine and its calls take more than 2^56 bytes"
 }

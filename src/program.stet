@@ -1,7 +1,7 @@
 // A file's routines, as the analysis sees them.
 //
-// Each variable has its own span of one frame of bytes, so a statement only names spans. There are
-// no loops and no calls, so a variable is declared at most once in any run.
+// Each variable has a span of one frame of bytes, so a statement only names spans. Variables that
+// are in use at the same time never share a byte. There are no loops, and calls are written out.
 import ./layout { Layout }
 import ./mask { FrameByte, Mask }
 import ./span { Span }
@@ -9,8 +9,9 @@ import ./span { Span }
 // The variables are numbered across the whole file, in the order of their declarations.
 pub data Program { variables: List<Variable>, routines: List<Routine> }
 
-// `body_start` is the offset in the file that's just past the routine's opening brace.
-pub data Routine { name: Text, body: Block, body_start: Size }
+// `body_start` is the offset in the file that's just past the routine's opening brace. A routine
+// that's called has an empty body, since its statements are written out in its callers.
+pub data Routine { name: Text, body: Block, body_start: Size, is_called: Bool = false }
 
 // `routine` is the index of the one that declares it.
 pub data Variable { name: Text, routine: Size, layout: Layout, span: Span, is_parameter: Bool }
@@ -62,6 +63,18 @@ pub type Action =
   | transfer(to: Span, from: Place)          // Copies each byte as it is, as memmove does.
   | send(Place)
   | branch(List<Arm>)  // Exactly one arm runs. An `if` with no `else` ends with an empty one.
+  | call(callee: Size, arguments: List<Input>)  // A call as it's read.
+  | inlined(Block)  // A call that's written out. A `return` in the block ends just the block.
+
+// The right side of an `=`, or an argument.
+pub type Input = copied(Place) | computed(List<Place>)
+
+pub fn Input.stored_in(take self, to: Span) -> Action {
+  match take self {
+    :copied(from) => :transfer(to, from)
+    :computed(operands) => :assign(to, operands)
+  }
+}
 
 pub fn Action.always_returns(self) -> Bool {
   self is :branch(arms) and arms.all(arm => arm.body.returns)

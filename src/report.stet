@@ -8,7 +8,8 @@ import ./program { Program, Variable }
 import ./source { Source }
 import ./span { Span }
 
-// Each routine has its own section of the text.
+// Each routine has its own section of the text. Those of called routines come last, and only
+// have stores.
 pub type Report {
   source: read Source,
   program: read Program,
@@ -100,7 +101,11 @@ pub fn Report.add_clearing(edit self, proposed: Clearing) {
 pub fn Report.finish(take self) -> Text {
   if @sends == 0 { return "Every byte that's sent is set.\n" }
   var text = ""
-  for section in take @sections { append(edit text, section) }
+  for is_called in [false, true] {
+    for index, routine in @program.routines {
+      if routine.is_called == is_called { append(edit text, replace(edit @sections[index], "")) }
+    }
+  }
 
   sends = @sends.with_noun("send", "sends")
   text + "{sends} may leak, and {@stores.with_noun("store", "stores")} would stop that.\n"
