@@ -4,7 +4,7 @@
 // bytes only through "or", so joining masks loses nothing: a byte is in the mask exactly when some
 // path leaves it unset. Conditions aren't evaluated, so every path counts.
 import ./flow { Flow }
-import ./history { ArmEnd, Cause, Event, EventId, EventKind, History, OneByte }
+import ./history { ArmEnd, Call, CallId, Cause, Event, EventId, EventKind, History, OneByte }
 import ./mask { FrameByte, Mask }
 import ./paths { Frame, Path, SentByte, paths_after, paths_by_arms, paths_past }
 import ./program { Arm, Block, Place, Routine, Statement, Variable }
@@ -26,6 +26,7 @@ type Analysis {
   history: History = History.new(),
   last_event: EventId? = none,
   arm_event: EventId? = none,
+  current_call: CallId? = none,
   leaks: List<Leak> = [],
 }
 
@@ -115,21 +116,30 @@ fn Analysis.step(edit self, statement: Statement, edit unset: Flow, starts: Proo
     }
     :send(sent) => @send(source, sent, unset)
     :branch(arms) => @branch(source, arms, edit unset, starts)
-    :inlined(body) => @call(body, unset, starts)
+    :inlined(body) => @call(source, body, unset, starts)
     :call(_, _) => panic("calls are written out before the analysis")
   }
 }
 
 // A helper can only write to its own variables.
-fn Analysis.call(edit self, body: Block, unset: Flow, starts: ProofOnly<List<Path>>) {
-  before = @last_event
+fn Analysis.call(edit self, source: Span, body: Block, unset: Flow, starts: ProofOnly<List<Path>>) {
+  (before, outer_arm, outer) = (@last_event, @arm_event, @current_call)
+  @current_call = @history.add_call(Call { source, outer })
   var inside = unset.fork()
   @run(body, edit inside, starts)
   @last_event = before
+  @arm_event = outer_arm
+  @current_call = outer
 }
 
 fn Analysis.record(edit self, source: Span, take kind: EventKind) {
-  @last_event = @history.add(Event { previous: @last_event, arm: @arm_event, source, kind })
+  @last_event = @history.add(Event {
+    previous: @last_event,
+    arm: @arm_event,
+    call: @current_call,
+    source,
+    kind,
+  })
 }
 
 fn Analysis.send(edit self, source: Span, sent: Place, unset: Flow) {
@@ -145,7 +155,12 @@ fn Analysis.send(edit self, source: Span, sent: Place, unset: Flow) {
 
   bytes = unset.bytes.within(sent.span)
   if bytes.is_empty() { return }
-  @leaks.push(Leak { source, sent, bytes, causes: @history.explain(@last_event, sent, bytes) })
+  @leaks.push(Leak {
+    source,
+    sent,
+    bytes,
+    causes: @history.explain(@last_event, @current_call, sent, bytes),
+  })
 }
 
 fn Analysis.branch(
@@ -169,6 +184,7 @@ fn Analysis.branch(
 
   (before, outer_arm) = (@last_event, @arm_event)
   var flows = List<Flow>(), ends = List<ArmEnd>(), written = Mask.empty()
+  var first_way_past: EventId? = none
   for done, arm in arms {
     spec continuing = paths_by_arms(arms, done, starts)
 
@@ -182,10 +198,11 @@ fn Analysis.branch(
     @record(arm.header, :entered(arm.choice))
     @arm_event = @last_event
     @run(arm.body, edit inside, starts)
-    @arm_event = outer_arm
+    last_arm = replace(edit @arm_event, outer_arm)
     last = replace(edit @last_event, before) else panic("entering the arm was recorded")
     if arm.body.returns { continue }
 
+    first_way_past = first_way_past else last_arm
     ends.push(ArmEnd { last, unset: inside.bytes })
     written = written.union(inside.touched)
     flows.push(inside)
@@ -193,7 +210,13 @@ fn Analysis.branch(
 
   if flows.is_empty() { return }
   unset.join(flows)
-  if unset.bytes.overlaps(written) { @record(source, :joined(written, ends)) }
+  if @current_call is not none and arms.any(arm => arm.body.may_return) {
+    // Whatever the helper does next depends on this choice, so every path shows it.
+    @record(source, :joined(Mask.full(), ends))
+    @arm_event = first_way_past
+  } else if unset.bytes.overlaps(written) {
+    @record(source, :joined(written, ends))
+  }
 }
 
 // Returns whether any of the variable's bytes starts unset.

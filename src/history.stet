@@ -7,7 +7,11 @@ import ./program { Choice, Place }
 import ./span { Span }
 
 pub type EventId = index of History.entries
-pub type History { entries: List<Entry> = [] }
+pub type CallId = index of History.calls
+pub type History { entries: List<Entry> = [], calls: List<Call> = [] }
+
+// One call that was written out. `outer` is the call that it's made in.
+pub data Call { source: Span, outer: CallId? }
 
 data Entry { event: Event, leap: Leap }
 
@@ -16,8 +20,9 @@ data Entry { event: Event, leap: Leap }
 // leaps.
 data Leap { to: EventId?, length: Int, bytes: Mask }
 
-// `arm` is the event that entered the innermost arm around this one.
-pub data Event { previous: EventId?, arm: EventId?, source: Span, kind: EventKind }
+// `arm` is the event that entered the last arm which a path needs in order to get here. That's the
+// innermost one around this event, or one that passed an early return in a helper.
+pub data Event { previous: EventId?, arm: EventId?, call: CallId?, source: Span, kind: EventKind }
 
 pub type EventKind =
   | declared(Place)
@@ -35,8 +40,11 @@ pub data ArmEnd { last: EventId, unset: Mask }
 // send.
 pub data Cause { sent_bytes: Mask, origin: Size, origin_bytes: Mask, steps: List<Step> }
 
-pub data Step { source: Span, kind: StepKind }
-pub type StepKind = declared | copied | computed | entered(Choice)
+// `call` is the innermost one that the step is in.
+pub data Step { source: Span, call: CallId?, kind: StepKind }
+pub type StepKind = declared | copied | computed | entered(Choice) | called
+
+fn Event.step(self, kind: StepKind) -> Step { Step { source: @source, call: @call, kind } }
 
 // Unset bytes that are being followed back from a send. They're all in `place`.
 type Trace { next: EventId?, place: Place, bytes: Mask, fate: Fate, steps: List<Step> }
@@ -73,6 +81,11 @@ pub fn History.add(edit self, take event: Event) -> EventId {
   EventId.at(@entries, @entries.size - 1)
 }
 
+pub fn History.add_call(edit self, call: Call) -> CallId {
+  @calls.push(call)
+  CallId.at(@calls, @calls.size - 1)
+}
+
 fn History.leap_from(self, event: Event) -> Leap {
   single = Leap { to: event.previous, length: 1, bytes: event.kind.concerns() }
   first = @entries[event.previous else return single].leap
@@ -95,8 +108,15 @@ fn EventKind.concerns(self) -> Mask {
   }
 }
 
-// Divides the unset `bytes` of a send among paths. `last` is the last event before the send.
-pub fn History.explain(self, last: EventId?, sent: Place, bytes: Mask) -> List<Cause> {
+// Divides the unset `bytes` of a send among paths. `last` is the last event before the send, and
+// `call` is the innermost one that it's in.
+pub fn History.explain(
+  self,
+  last: EventId?,
+  call: CallId?,
+  sent: Place,
+  bytes: Mask,
+) -> List<Cause> {
   proved require every byte: FrameByte {
     if bytes.has(byte) { sent.span.has(byte) }
   }
@@ -110,11 +130,41 @@ pub fn History.explain(self, last: EventId?, sent: Place, bytes: Mask) -> List<C
       (explains(causes, byte) or is_owed(pending, byte)) == bytes.has(byte)
     }
 
-    if @follow(trace, edit pending) is some(cause) { causes.push(cause) }
+    var cause = @follow(trace, edit pending) else continue
+    cause.steps = @with_calls(take cause.steps, call)
+    causes.push(cause)
   }
 
   causes.sort_by_int(cause => cause.sent_bytes.runs()[0].start)
   causes
+}
+
+// Lists each call before the first step that's in it, or else before the send that's in it.
+fn History.with_calls(self, take steps: List<Step>, send_call: CallId?) -> List<Step> {
+  if @calls.is_empty() { return steps }
+
+  var path = List<Step>(), last_listed: CallId? = none
+  for step in steps {
+    // An argument is passed by a statement that has its call's source, and that isn't a step.
+    if step.call is some(id) and @calls[id].source == step.source { continue }
+    @list_calls(step.call, edit last_listed, edit path)
+    path.push(step)
+  }
+
+  @list_calls(send_call, edit last_listed, edit path)
+  path
+}
+
+// Calls are numbered as they begin, so one that's still under way is listed unless it's newer than
+// `last_listed`.
+fn History.list_calls(self, innermost: CallId?, edit last_listed: CallId?, edit path: List<Step>) {
+  id = innermost else return
+  if last_listed is some(listed) and id <= listed { return }
+
+  Call { source, outer } = @calls[id]
+  @list_calls(outer, edit last_listed, edit path)
+  path.push(Step { source, call: outer, kind: :called })
+  last_listed = id
 }
 
 // Follows bytes back to their declaration. Those that go another way are left in `pending`.
@@ -140,12 +190,12 @@ fn History.follow(self, take start: Trace, edit pending: List<Trace>) -> Cause? 
     trace.next = event.previous
     match event.kind {
       :declared(place) => if place.variable == trace.place.variable { return @finish(trace, event) }
-      :entered(choice) => trace.steps.push(Step { source: event.source, kind: :entered(choice) })
+      :entered(choice) => trace.steps.push(event.step(:entered(choice)))
       :copied(to, from) => if trace.split_off(to) is some(part) {
-        pending.push(part.before_copy(event.source, to, from))
+        pending.push(part.before_copy(event.step(:copied), to, from))
       }
       :computed(to, unset_byte) => if trace.split_off(to) is some(part) {
-        pending.push(part.before_computation(event.source, unset_byte))
+        pending.push(part.before_computation(event.step(:computed), unset_byte))
       }
       :joined(written, ends) => trace.split_among(written, ends, edit pending)
     }
@@ -154,18 +204,18 @@ fn History.follow(self, take start: Trace, edit pending: List<Trace>) -> Cause? 
   none
 }
 
-// The path also has to enter each arm that the declaration is in.
+// The path also has to enter each arm that it needs in order to reach the declaration.
 fn History.finish(self, take trace: Trace, declaration: Event) -> Cause {
   proved require trace.bytes.has_any(trace.place.span)
   claim every byte: FrameByte { result.sent_bytes.has(byte) == trace.owes(byte) }
 
   sent_bytes = trace.sent_bytes()
   var steps = take trace.steps, arm = declaration.arm
-  steps.push(Step { source: declaration.source, kind: :declared })
+  steps.push(declaration.step(:declared))
   while arm is some(id) {
     event = @entries[id].event
     :entered(choice) = event.kind else panic("an arm begins by being entered")
-    steps.push(Step { source: event.source, kind: :entered(choice) })
+    steps.push(event.step(:entered(choice)))
     arm = event.arm
   }
 
@@ -232,7 +282,7 @@ fn Trace.take_part(edit self, take bytes: Mask) -> Trace {
   Trace { next: @next, place: @place, bytes, fate: @fate, steps }
 }
 
-fn Trace.before_copy(take self, source: Span, to: Span, from: Place) -> Trace {
+fn Trace.before_copy(take self, step: Step, to: Span, from: Place) -> Trace {
   proved require every byte: FrameByte {
     if @bytes.has(byte) { to.has(byte) }
   }
@@ -244,18 +294,18 @@ fn Trace.before_copy(take self, source: Span, to: Span, from: Place) -> Trace {
   if @fate is :sent_at(start) { @fate = :sent_at(start + (after.start - @place.span.start)) }
   @place = Place { variable: from.variable, span: before }
   @bytes = @bytes.moved(after, before)
-  @steps.push(Step { source, kind: :copied })
+  @steps.push(step)
   self
 }
 
-fn Trace.before_computation(take self, source: Span, unset_byte: OneByte) -> Trace {
+fn Trace.before_computation(take self, step: Step, unset_byte: OneByte) -> Trace {
   proved require @bytes.has_any(@place.span)
   claim every byte: FrameByte { result.owes(byte) == @owes(byte) }
 
   @fate = :spoils(@sent_bytes())
   @place = unset_byte
   @bytes = Mask.of(unset_byte.span)
-  @steps.push(Step { source, kind: :computed })
+  @steps.push(step)
   self
 }
 

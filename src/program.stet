@@ -38,8 +38,12 @@ pub fn Variable.initially_unset(self) -> Mask {
 pub data Place { variable: Size, span: Span }
 
 // A block has only the statements that can be reached. `returns` is true if no path leaves by its
-// end.
-pub type Block { pub readonly statements: List<Statement> = [], pub readonly returns: Bool = false }
+// end, and `may_return` if some path leaves by a `return`.
+pub type Block {
+  pub readonly statements: List<Statement> = [],
+  pub readonly returns: Bool = false,
+  pub readonly may_return: Bool = false,
+}
   claim every index, statement in @statements {
     if statement.action.always_returns() { index == @statements.size - 1 and @returns }
   }
@@ -49,10 +53,14 @@ pub fn Block.new() -> Block { Block {} }
 pub fn Block.add(edit self, source: Span, take action: Action) {
   if @returns { return }
   @returns = action.always_returns()
+  @may_return = @may_return or action.may_return()
   @statements.push(Statement { source, action })
 }
 
-pub fn Block.add_return(edit self) { @returns = true }
+pub fn Block.add_return(edit self) {
+  @returns = true
+  @may_return = true
+}
 
 // `source` is where the statement is in the file.
 pub data Statement { source: Span, action: Action }
@@ -78,6 +86,10 @@ pub fn Input.stored_in(take self, to: Span) -> Action {
 
 pub fn Action.always_returns(self) -> Bool {
   self is :branch(arms) and arms.all(arm => arm.body.returns)
+}
+
+pub fn Action.may_return(self) -> Bool {
+  self is :branch(arms) and arms.any(arm => arm.body.may_return)
 }
 
 // `header` is the arm's source up to its brace, or the first arm's if it isn't `:taken`.

@@ -32,7 +32,7 @@ pub fn Report.add_leak(edit self, checked: Size, leak: Leak) {
   text.add("`{@source.quote(leak.source)}` may send {count}\n")
   for cause in leak.causes {
     add_labels(edit text, "  ", variable, cause.sent_bytes)
-    @add_path(edit text, cause)
+    @add_path(edit text, leak, cause)
     text.add("    line {line}: sent\n")
   }
 
@@ -51,8 +51,9 @@ fn append(edit text: Text, take more: Text) {
   if text.is_empty() { text = more } else { text.add(more) }
 }
 
-fn Report.add_path(self, edit text: Text, cause: Cause) {
-  has_moved = cause.steps.any(step => step.kind is :copied | :computed)
+fn Report.add_path(self, edit text: Text, leak: Leak, cause: Cause) {
+  has_moved =
+    cause.origin != leak.sent.variable or cause.steps.any(step => step.kind is :copied | :computed)
   for step in cause.steps {
     code = @source.quote(step.source)
     text.add("    line {@source.line_at(step.source.start)}: ")
@@ -64,6 +65,7 @@ fn Report.add_path(self, edit text: Text, cause: Cause) {
       :declared => text.add("unset from `{code}`\n")
       :copied => text.add("copied by `{code}`\n")
       :computed => text.add("used by `{code}`\n")
+      :called => text.add("calls `{code}`\n")
       :entered(:taken) => text.add("takes `{code}`\n")
       :entered(:skipped) => text.add("skips `{code}`\n")
       :entered(:all_skipped) => text.add("skips `{code}` and each `else if`\n")
