@@ -7,13 +7,14 @@ import ./flow { Flow }
 import ./history { ArmEnd, Call, CallId, Cause, Event, EventId, EventKind, History, OneByte }
 import ./mask { FrameByte, Mask }
 import ./paths { Frame, Path, SentByte, paths_after, paths_by_arms, paths_past }
-import ./program { Arm, Block, Place, Routine, Statement, Variable }
+import ./program { Arm, Block, Place, Routine, Statement, Variable, View }
 import ./span { Span }
 
 // A send, at `source`, and the bytes of it that may be unset.
 pub type Leak {
   pub readonly source: Span,
   pub readonly sent: Place,
+  pub readonly view: View,
   pub readonly bytes: Mask,
   pub readonly causes: List<Cause>,
 }
@@ -27,6 +28,7 @@ type Analysis {
   last_event: EventId? = none,
   arm_event: EventId? = none,
   current_call: CallId? = none,
+  call_ends: List<ArmEnd> = [],  // The ends of the arms that have returned from the current call.
   leaks: List<Leak> = [],
 }
 
@@ -46,7 +48,7 @@ pub fn find_leaks(variables: List<Variable>, routine: Routine) -> List<Leak> {
   claim result.is_empty() == not paths.has_leak(variables, routine)
 
   var analysis = Analysis { variables }, unset = Flow.new()
-  analysis.run(routine.body, edit unset, proof_only([:start]))
+  _ = analysis.run(routine.body, edit unset, proof_only([:start]))
   prove if analysis.leaks.first() is some(leak) {
     every byte: FrameByte {
       if leak.bytes.has(byte) {
@@ -64,8 +66,14 @@ spec fn sums_up(frame: Frame, paths: [Path], unset: Mask) -> Bool {
     and every byte: FrameByte { unset.has(byte) == frame.may_be_unset(paths, byte) }
 }
 
-// `starts` are the paths that enter the block.
-fn Analysis.run(edit self, block: Block, edit unset: Flow, starts: ProofOnly<List<Path>>) {
+// `starts` are the paths that enter the block. In a call, this returns a flow for each of the
+// block's branches that may return.
+fn Analysis.run(
+  edit self,
+  block: Block,
+  edit unset: Flow,
+  starts: ProofOnly<List<Path>>,
+) -> List<Flow> {
   spec frame = Frame { variables: old @variables }
   spec size = block.statements.size
   proved require sums_up(frame, starts, unset.bytes)
@@ -76,15 +84,24 @@ fn Analysis.run(edit self, block: Block, edit unset: Flow, starts: ProofOnly<Lis
       == (reports(old @leaks, sent) or frame.leaks_within(block, size, starts, sent))
   }
 
+  var exits = List<Flow>()
   for done, statement in block.statements {
     invariant (done == size and block.returns)
       or sums_up(frame, paths_past(block, done, starts), unset.bytes)
 
-    @step(statement, edit unset, proof_only(paths_past(block, done, starts)))
+    exit = @step(statement, edit unset, proof_only(paths_past(block, done, starts)))
+    if exit is some(flow) { exits.push(flow) }
   }
+
+  exits
 }
 
-fn Analysis.step(edit self, statement: Statement, edit unset: Flow, starts: ProofOnly<List<Path>>) {
+fn Analysis.step(
+  edit self,
+  statement: Statement,
+  edit unset: Flow,
+  starts: ProofOnly<List<Path>>,
+) -> Flow? {
   spec frame = Frame { variables: old @variables }
   proved require sums_up(frame, starts, unset.bytes)
   claim identical(@variables, old @variables) and unset.follows(old unset)
@@ -114,22 +131,49 @@ fn Analysis.step(edit self, statement: Statement, edit unset: Flow, starts: Proo
       if transfer(edit unset, to, from.span) { @record(source, :copied(to, from)) }
       proof frame.after_transfer(starts, to, from)
     }
-    :send(sent) => @send(source, sent, unset)
-    :branch(arms) => @branch(source, arms, edit unset, starts)
-    :inlined(body) => @call(source, body, unset, starts)
+    :send(sent, view) => @send(source, sent, view, unset)
+    :branch(arms) => return @branch(source, arms, edit unset, starts)
+    :inlined(body) => @call(source, body, edit unset, starts)
     :call(_, _) => panic("calls are written out before the analysis")
   }
+
+  none
 }
 
-// A helper can only write to its own variables.
-fn Analysis.call(edit self, source: Span, body: Block, unset: Flow, starts: ProofOnly<List<Path>>) {
+// A call is like a branch that has an arm for each way out of it.
+fn Analysis.call(
+  edit self,
+  source: Span,
+  body: Block,
+  edit unset: Flow,
+  starts: ProofOnly<List<Path>>,
+) {
   (before, outer_arm, outer) = (@last_event, @arm_event, @current_call)
+  outer_ends = replace(edit @call_ends, [])
   @current_call = @history.add_call(Call { source, outer })
   var inside = unset.fork()
-  @run(body, edit inside, starts)
-  @last_event = before
+  var exits = @run(body, edit inside, starts)
+  var ends = replace(edit @call_ends, outer_ends)
   @arm_event = outer_arm
   @current_call = outer
+
+  if body.reaches_end() {
+    if not ends.is_empty() and @last_event is some(last) {
+      ends.push(ArmEnd { last, unset: inside.bytes })
+    }
+
+    exits.push(inside)
+  }
+
+  unset.join(exits)
+
+  // With no early return, the call's events just stay on the path.
+  if ends.is_empty() { return }
+  @last_event = before
+  var written = Mask.empty()
+  for exit in exits { written = written.union(exit.touched) }
+
+  if unset.bytes.overlaps(written) { @record(source, :joined(written, ends)) }
 }
 
 fn Analysis.record(edit self, source: Span, take kind: EventKind) {
@@ -142,7 +186,7 @@ fn Analysis.record(edit self, source: Span, take kind: EventKind) {
   })
 }
 
-fn Analysis.send(edit self, source: Span, sent: Place, unset: Flow) {
+fn Analysis.send(edit self, source: Span, sent: Place, view: View, unset: Flow) {
   claim identical(@variables, old @variables)
   claim every one: SentByte {
     reports(@leaks, one)
@@ -158,6 +202,7 @@ fn Analysis.send(edit self, source: Span, sent: Place, unset: Flow) {
   @leaks.push(Leak {
     source,
     sent,
+    view,
     bytes,
     causes: @history.explain(@last_event, @current_call, sent, bytes),
   })
@@ -169,7 +214,7 @@ fn Analysis.branch(
   arms: [Arm],
   edit unset: Flow,
   starts: ProofOnly<List<Path>>,
-) {
+) -> Flow? {
   spec frame = Frame { variables: old @variables }
   proved require sums_up(frame, starts, unset.bytes)
   claim identical(@variables, old @variables) and unset.follows(old unset)
@@ -184,7 +229,7 @@ fn Analysis.branch(
 
   (before, outer_arm) = (@last_event, @arm_event)
   var flows = List<Flow>(), ends = List<ArmEnd>(), written = Mask.empty()
-  var first_way_past: EventId? = none
+  var exits = List<Flow>(), first_way_past: EventId? = none
   for done, arm in arms {
     spec continuing = paths_by_arms(arms, done, starts)
 
@@ -197,26 +242,37 @@ fn Analysis.branch(
     var inside = unset.fork()
     @record(arm.header, :entered(arm.choice))
     @arm_event = @last_event
-    @run(arm.body, edit inside, starts)
+    exits.append(@run(arm.body, edit inside, starts))
     last_arm = replace(edit @arm_event, outer_arm)
     last = replace(edit @last_event, before) else panic("entering the arm was recorded")
-    if arm.body.returns { continue }
+    end = ArmEnd { last, unset: inside.bytes }
+    if arm.body.returns {
+      if @current_call is not none and arm.body.reaches_end() {
+        @call_ends.push(end)
+        exits.push(inside)
+      }
+
+      continue
+    }
 
     first_way_past = first_way_past else last_arm
-    ends.push(ArmEnd { last, unset: inside.bytes })
+    ends.push(end)
     written = written.union(inside.touched)
     flows.push(inside)
   }
 
-  if flows.is_empty() { return }
+  exit = if exits.is_empty() { none } else { some(unset.joined(exits)) }
+  if flows.is_empty() { return exit }
   unset.join(flows)
-  if @current_call is not none and arms.any(arm => arm.body.may_return) {
+  if exit is not none {
     // Whatever the helper does next depends on this choice, so every path shows it.
     @record(source, :joined(Mask.full(), ends))
     @arm_event = first_way_past
   } else if unset.bytes.overlaps(written) {
     @record(source, :joined(written, ends))
   }
+
+  exit
 }
 
 // Returns whether any of the variable's bytes starts unset.

@@ -58,7 +58,7 @@ pub fn propose(program: Program, routines: [Size], max_stores: StoreLimit) -> Li
 
   for index in routines {
     var needed = Flow.new()
-    planner.run_backward(program.routines[index].body, edit needed, proof_only([:start]))
+    planner.run_backward(program.routines[index].body, edit needed, none, proof_only([:start]))
   }
 
   planner.clearings(max_stores)
@@ -115,8 +115,15 @@ spec fn Planner.extends(self, earlier: Planner) -> Bool {
 }
 
 // `starts` are the paths that enter the block. If they set the bytes that are then `needed`, the
-// block sends no unset byte, and sets those that were needed after it.
-fn Planner.run_backward(edit self, block: Block, edit needed: Flow, starts: ProofOnly<List<Path>>) {
+// block sends no unset byte, and sets those that were needed after it. In a call,
+// `after_call` has those that are needed once it returns.
+fn Planner.run_backward(
+  edit self,
+  block: Block,
+  edit needed: Flow,
+  after_call: read Flow?,
+  starts: ProofOnly<List<Path>>,
+) {
   spec size = block.statements.size
   claim @extends(old self) and needed.follows(old needed)
   claim every frame: Frame {
@@ -138,11 +145,17 @@ fn Planner.run_backward(edit self, block: Block, edit needed: Flow, starts: Proo
       }
     }
 
-    @undo(statement, edit needed, proof_only(paths_past(block, left, starts)))
+    @undo(statement, edit needed, after_call, proof_only(paths_past(block, left, starts)))
   }
 }
 
-fn Planner.undo(edit self, statement: Statement, edit needed: Flow, starts: ProofOnly<List<Path>>) {
+fn Planner.undo(
+  edit self,
+  statement: Statement,
+  edit needed: Flow,
+  after_call: read Flow?,
+  starts: ProofOnly<List<Path>>,
+) {
   claim @extends(old self) and needed.follows(old needed)
   claim every frame: Frame {
     if @is_met_by(frame) and are_set(frame, starts, needed.bytes) {
@@ -157,18 +170,18 @@ fn Planner.undo(edit self, statement: Statement, edit needed: Flow, starts: Proo
     :declare(index) => @declare(statement.source, index, edit needed)
     :assign(to, operands) => undo_assign(edit needed, to, operands)
     :transfer(to, from) => undo_transfer(edit needed, to, from.span)
-    :send(sent) => needed.add(Mask.of(sent.span))
-    :branch(arms) => @branch(arms, edit needed, starts)
+    :send(sent, _) => needed.add(Mask.of(sent.span))
+    :branch(arms) => @branch(arms, edit needed, after_call, starts)
     :inlined(body) => @call(body, edit needed, starts)
     :call(_, _) => panic("calls are written out before stores are planned")
   }
 }
 
-// A helper can only write to its own variables.
 fn Planner.call(edit self, body: Block, edit needed: Flow, starts: ProofOnly<List<Path>>) {
-  var inside = Flow.new()
-  @run_backward(body, edit inside, starts)
-  needed.add(inside.bytes)
+  after_call = needed.fork()
+  var inside = needed.fork()
+  @run_backward(body, edit inside, after_call, starts)
+  needed.join([inside])
 }
 
 fn Planner.declare(edit self, source: Span, index: Size, edit needed: Flow) {
@@ -190,7 +203,13 @@ fn Planner.declare(edit self, source: Span, index: Size, edit needed: Flow) {
   @wants[index] = Want { source, bytes }
 }
 
-fn Planner.branch(edit self, arms: [Arm], edit needed: Flow, starts: ProofOnly<List<Path>>) {
+fn Planner.branch(
+  edit self,
+  arms: [Arm],
+  edit needed: Flow,
+  after_call: read Flow?,
+  starts: ProofOnly<List<Path>>,
+) {
   claim @extends(old self) and needed.follows(old needed)
   claim every frame: Frame {
     if @is_met_by(frame) and are_set(frame, starts, needed.bytes) {
@@ -203,6 +222,7 @@ fn Planner.branch(edit self, arms: [Arm], edit needed: Flow, starts: ProofOnly<L
     }
   }
 
+  at_return = after_call.map(flow => needed.fork_back(flow))
   var flows = List<Flow>(), needed_before_return = Mask.empty()
   for done, arm in arms {
     invariant every frame: Frame {
@@ -217,9 +237,9 @@ fn Planner.branch(edit self, arms: [Arm], edit needed: Flow, starts: ProofOnly<L
       }
     }
 
-    var inside = if arm.body.returns { Flow.new() } else { needed.fork() }
-    @run_backward(arm.body, edit inside, starts)
-    if arm.body.returns {
+    var inside = if arm.body.returns { at_return else Flow.new() } else { needed.fork() }
+    @run_backward(arm.body, edit inside, at_return, starts)
+    if arm.body.returns and at_return is none {
       needed_before_return = needed_before_return.union(inside.bytes)
     } else {
       flows.push(inside)

@@ -19,6 +19,12 @@ pub fn Flow.new() -> Flow { Flow { bytes: Mask.empty(), touched: Mask.empty() } 
 // Returns the flow that enters one arm of a branch.
 pub fn Flow.fork(self) -> Flow { Flow { bytes: @bytes, touched: Mask.empty() } }
 
+// Returns the flow of an arm that jumps back to an `earlier` flow's bytes. Those can only differ
+// from this one's where either has been touched.
+pub fn Flow.fork_back(self, earlier: Flow) -> Flow {
+  Flow { bytes: earlier.bytes, touched: earlier.touched.union(@touched) }
+}
+
 pub fn Flow.add(edit self, added: Mask) {
   claim every byte: FrameByte {
     @bytes.has(byte) == ((old @bytes).has(byte) or added.has(byte))
@@ -75,4 +81,13 @@ pub fn Flow.join(edit self, arms: [Flow]) {
 
   @bytes = @bytes.difference(touched_by_all).union(from_arms)
   @touched = @touched.union(touched)
+}
+
+pub fn Flow.joined(self, arms: [Flow]) -> Flow {
+  require not arms.is_empty()
+  proved require every arm in arms { arm.follows(@fork()) }
+
+  var flow = copy self
+  flow.join(arms)
+  flow
 }

@@ -1,13 +1,14 @@
 // Writes out calls, so that the analysis sees a helper's statements wherever they run.
 import ./calls { Outline }
-import ./program { Action, Arm, Block, Input, Place, Statement, Variable }
+import ./program { Action, Argument, Arm, Block, Input, Place, Statement, Variable, View }
 import ./span { Span }
 
 // `bodies` has those of the called routines, as they were read.
 pub data Inliner { variables: [Variable], outlines: [Outline], bodies: read Map<Size, Block> }
 
 // Where one run of a routine keeps its bytes. As it's read, its spans count from `frame_start`.
-data Site { frame_start: Size }
+// `shared` has the argument of each of its `parameters` that's shared with a caller.
+data Site { frame_start: Size, parameters: [Variable] = [], shared: List<Place?> = [] }
 
 // Returns the body of a routine that's checked on its own.
 pub fn Inliner.write_out(self, routine: Size, body: Block) -> Block {
@@ -34,7 +35,10 @@ fn Inliner.action(self, statement: Statement, site: Site) -> Action {
     :declare(variable) => :declare(variable)
     :assign(to, operands) => :assign(site.span(to), site.places(operands))
     :transfer(to, from) => :transfer(site.span(to), site.place(from))
-    :send(sent) => :send(site.place(sent))
+    :send(sent, view) => {
+      place = site.place(sent)
+      :send(place, View { ..view, start: place.span.start - (sent.span.start - view.start) })
+    }
     :branch(arms) => :branch(arms.map(arm => Arm {
       choice: arm.choice,
       header: arm.header,
@@ -45,23 +49,44 @@ fn Inliner.action(self, statement: Statement, site: Site) -> Action {
   }
 }
 
-// The parameters are assigned in place of being declared, so no store is proposed for them.
-fn Inliner.call(self, source: Span, callee: Size, arguments: [Input], caller: Site) -> Block {
+// A plain parameter is assigned in place of being declared, so no store is proposed for it.
+fn Inliner.call(self, source: Span, callee: Size, arguments: [Argument], caller: Site) -> Block {
   outline = @outlines[callee]
   parameters = @variables[outline.parameters.start..outline.parameters.end]
-  var passing = Block.new()
+  var passing = Block.new(), shared = List<Place?>()
   for index, argument in arguments {
-    passing.add(source, caller.input(argument).stored_in(parameters[index].span))
+    match argument {
+      :shared(place) => shared.push(caller.place(place))
+      :plain(input) => {
+        passing.add(source, caller.input(input).stored_in(parameters[index].span))
+        shared.push(none)
+      }
+    }
   }
 
   body = @bodies.get(callee) else panic("a routine is kept before its callers are written out")
-  site = Site { frame_start: outline.frame.start }
+  site = Site { frame_start: outline.frame.start, parameters, shared }
   @add_all(passing, body.statements[parameters.size..], body.returns, site)
 }
 
-fn Site.span(self, span: Span) -> Span { Span.sized(@frame_start + span.start, span.size()) }
+// Returns the caller's bytes that a span stands for, if it's in a shared parameter.
+fn Site.in_caller(self, span: Span) -> Place? {
+  start = @frame_start + span.start
+  index = @parameters.partition_point(parameter => parameter.span.end <= start)
+  if index == @parameters.size { return none }
 
-fn Site.place(self, place: Place) -> Place { Place { ..place, span: @span(place.span) } }
+  argument = try @shared[index]
+  offset = start - @parameters[index].span.start
+  Place { ..argument, span: Span.sized(argument.span.start + offset, span.size()) }
+}
+
+fn Site.span(self, span: Span) -> Span {
+  @in_caller(span)?.span else Span.sized(@frame_start + span.start, span.size())
+}
+
+fn Site.place(self, place: Place) -> Place {
+  @in_caller(place.span) else Place { ..place, span: @span(place.span) }
+}
 
 fn Site.places(self, places: [Place]) -> List<Place> { places.map(place => @place(place)) }
 

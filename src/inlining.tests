@@ -86,3 +86,151 @@ test "a path shows the early returns that a helper skips on its way to a send" {
       "9 unset, 9 sent",
     ]
 }
+
+test "one helper fills a record, and another sends it" {
+  text = """
+    struct Trip \{ u8 from_floor; u8 to_floor; u32 milliseconds; };
+    routine fill(Trip &t, u8 floor) \{
+      t.from_floor = floor;
+      t.to_floor = floor + 1;
+      t.milliseconds = read_timer();
+    }
+    routine transmit(Trip &out) \{
+      send(out);
+    }
+    routine report(u8 floor) \{
+      Trip trip;
+      fill(trip, floor);
+      transmit(trip);
+    }
+    """
+  expect report(text) == """
+    <stdin>:8: in transmit, `send(out)` may send 2 unset bytes
+      bytes 2-3: padding after out.to_floor
+        line 11: unset from `Trip trip`, as
+          bytes 2-3: padding after trip.to_floor
+        line 13: calls `transmit(trip)`
+        line 8: sent
+
+    <stdin>:11: in report, add just after `Trip trip`:
+      clear(bytes(trip, 2, 2));
+
+    1 send may leak, and 1 store would stop that.
+
+    """
+}
+
+test "an early return leaves the rest of a helper undone" {
+  text = """
+    routine read_load(u32 &grams) \{
+      if (sensor_is_down()) \{
+        return;
+      }
+      grams = weigh_car();
+    }
+    routine report() \{
+      u32 load;
+      read_load(load);
+      send(load);
+    }
+    """
+  expect report(text) == """
+    <stdin>:10: in report, `send(load)` may send 4 unset bytes
+      bytes 0-3: load
+        line 8: unset from `u32 load`
+        line 9: calls `read_load(load)`
+        line 2: takes `if (sensor_is_down())`
+        line 10: sent
+
+    <stdin>:8: in report, add just after `u32 load`:
+      clear(load);
+
+    1 send may leak, and 1 store would stop that.
+
+    """
+}
+
+test "a helper's stores are merged across its callers" {
+  text = """
+    struct Entry \{ u8 tag; u16 value; u8 flag; u32 time; };
+    routine make(Entry &out) \{
+      Entry e;
+      e.tag = 1;
+      e.value = 2;
+      e.flag = 3;
+      e.time = now();
+      out = e;
+    }
+    routine head() \{
+      Entry a;
+      make(a);
+      send(bytes(a, 0, 4));
+    }
+    routine tail() \{
+      Entry b;
+      make(b);
+      send(bytes(b, 4, 8));
+    }
+    """
+  expect report(text, max_stores: 1) == """
+    <stdin>:13: in head, `send(bytes(a, 0, 4))` may send 1 unset byte
+      byte 1: padding after a.tag
+        line 12: calls `make(a)`
+        line 3: unset from `Entry e`, as
+          byte 1: padding after e.tag
+        line 8: copied by `out = e`
+        line 13: sent
+
+    <stdin>:18: in tail, `send(bytes(b, 4, 8))` may send 3 unset bytes
+      bytes 5-7: padding after b.flag
+        line 17: calls `make(b)`
+        line 3: unset from `Entry e`, as
+          bytes 5-7: padding after e.flag
+        line 8: copied by `out = e`
+        line 18: sent
+
+    <stdin>:3: in make, add just after `Entry e`:
+      clear(bytes(e, 1, 7));
+
+    2 sends may leak, and 1 store would stop that.
+
+    """
+}
+
+test "arguments that overlap each see what's written through the other" {
+  text = """
+    routine relay(u32 &a, u32 &b) \{
+      a = 1;
+      send(b);
+    }
+    routine report() \{
+      u32 word;
+      u8 frame[6];
+      relay(word, word);
+      relay(bytes(frame, 0, 4), bytes(frame, 2, 4));
+    }
+    """
+  expect report(text) == """
+    <stdin>:3: in relay, `send(b)` may send 2 unset bytes
+      bytes 2-3: part of b
+        line 7: unset from `u8 frame[6]`, as
+          bytes 4-5: frame[4] to frame[5]
+        line 9: calls `relay(bytes(frame, 0, 4), bytes(frame, 2, 4))`
+        line 3: sent
+
+    <stdin>:7: in report, add just after `u8 frame[6]`:
+      clear(bytes(frame, 4, 2));
+
+    1 send may leak, and 1 store would stop that.
+
+    """
+}
+
+test "a path skips an early return that would have set its bytes" {
+  expect paths([
+    "routine fill(u8 &n) \{",
+    "  if (a()) \{ n = 1; return; } }",
+    "routine f() \{ u8 a; fill(a);",
+    "  send(a); }",
+  ]) == ["3 unset, 3 calls, 2 skips, 4 sent"]
+}

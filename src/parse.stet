@@ -4,7 +4,7 @@ import ./calls { Calls }
 import ./expressions { Scope, TypedPlace }
 import ./inlining { Inliner }
 import ./layout { Alignment, Layout }
-import ./program { Action, Arm, Block, Choice, Input, Program, Routine, Variable }
+import ./program { Action, Argument, Arm, Block, Choice, Input, Program, Routine, Variable, View }
 import ./records { Declaration, Types }
 import ./span { Span }
 import ./tokens { Name, Tokens }
@@ -91,6 +91,7 @@ fn Parser.read_parameters(edit self) -> Block {
   if @input.eat(")") { return block }
   loop {
     type_name = @input.name("a parameter's type")
+    is_shared = @input.eat("&")
     declaration = @types.read_declaration(edit @input, type_name)
     if declaration.layout.slack is :depends_on_member {
       fail @input.error_at(
@@ -100,7 +101,7 @@ fn Parser.read_parameters(edit self) -> Block {
       )
     }
 
-    index = @declare(declaration, is_parameter: true)
+    index = @declare(declaration, is_parameter: true, is_shared)
     @scope.show(index)
     block.add(@input.span_since(type_name.at), :declare(index))
     if not @input.eat(",") { break }
@@ -111,7 +112,12 @@ fn Parser.read_parameters(edit self) -> Block {
 }
 
 // Gives a new variable its span of the frame, and returns its index. It isn't visible yet.
-fn Parser.declare(edit self, declaration: Declaration, is_parameter: Bool) -> Size {
+fn Parser.declare(
+  edit self,
+  declaration: Declaration,
+  is_parameter: Bool,
+  is_shared: Bool = false,
+) -> Size {
   Declaration { name, layout: shape } = declaration
   if @scope.visible.has(name.text) or @types.named(name.text) is not none {
     fail @input.error_at(name.at, "`{name.text}` is already declared")
@@ -128,7 +134,15 @@ fn Parser.declare(edit self, declaration: Declaration, is_parameter: Bool) -> Si
     else fail @input.error_at(name.at, "the routine's variables take more than 2^56 bytes")
   index = @scope.variables.size
   span = Span { start, end }
-  @scope.variables.push(Variable { name: name.text, routine, layout: shape, span, is_parameter })
+  @scope.variables.push(Variable {
+    name: name.text,
+    routine,
+    layout: shape,
+    span,
+    is_parameter,
+    is_shared,
+  })
+
   index
 }
 
@@ -204,7 +218,14 @@ fn Parser.read_variable(edit self, edit block: Block, type_name: Name) -> Size {
 }
 
 fn Parser.read_action(edit self, first: Name) -> Action {
-  if first.text == "send" { return :send(@read_argument().place) }
+  if first.text == "send" {
+    sent = @read_argument().place
+    return :send(sent, View {
+      variable: sent.variable,
+      start: @scope.variables[sent.variable].span.start,
+    })
+  }
+
   if first.text == "clear" { return :assign(@read_argument().place.span, []) }
   if @callee(first) is some(callee) { return @read_call(first, callee) }
   if first.text is "while" | "for" | "do" | "switch" | "goto"
@@ -241,12 +262,12 @@ fn Parser.read_call(edit self, name: Name, callee: Size) -> Action {
   }
 
   parameters = @calls.outlines[callee].parameters
-  var arguments = List<Input>()
+  var arguments = List<Argument>()
   @input.need("(")
   for parameter in parameters.start..parameters.end {
     if @input.peek() == ')' { fail @miscounted(name, parameters.size()) }
     if not arguments.is_empty() { @input.need(",") }
-    arguments.push(@read_input(@scope.whole(parameter).layout))
+    arguments.push(@read_passed(parameter))
   }
 
   if not @input.eat(")") {
@@ -256,6 +277,25 @@ fn Parser.read_call(edit self, name: Name, callee: Size) -> Action {
 
   if @is_reached { @calls.add_call(callee) }
   :call(callee, arguments)
+}
+
+// Reads the argument for the parameter with this index.
+fn Parser.read_passed(edit self, parameter: Size) -> Argument {
+  shape = @scope.variables[parameter].layout
+  if not @scope.variables[parameter].is_shared { return :plain(@read_input(shape)) }
+
+  at = @input.start()
+  :stored(passed) = @scope.read_value(edit @input)
+    else fail @input.error_at(at, "a parameter with `&` needs a variable, or a part of one")
+  @need_same_size(at, passed.layout, shape)
+  :shared(passed.place)
+}
+
+fn Parser.need_same_size(self, at: Size, source: Layout, target: Layout) {
+  if source.size != target.size {
+    size = source.size.with_noun("byte", "bytes")
+    fail @input.error_at(at, "this has {size}, and its target has {target.size}")
+  }
 }
 
 fn Parser.miscounted(self, callee: Name, count: Size) -> ParseError {
@@ -279,11 +319,7 @@ fn Parser.read_input(edit self, target: Layout) -> Input {
   at = @input.start()
   value = @scope.read_value(edit @input)
   if value is :stored(source) and not is_conversion(source.layout, target) {
-    if source.layout.size != target.size {
-      size = source.layout.size.with_noun("byte", "bytes")
-      fail @input.error_at(at, "this has {size}, and its target has {target.size}")
-    }
-
+    @need_same_size(at, source.layout, target)
     return :copied(source.place)
   }
 

@@ -8,7 +8,7 @@ fn block_text(block: Block) -> Text {
     :declare(variable) => "declare {variable}"
     :assign(to, operands) => "{bytes_text(to)} = f{operands.map(place => place.span.start)}"
     :transfer(to, from) => "{bytes_text(to)} = {bytes_text(from.span)}"
-    :send(place) => "send {bytes_text(place.span)}"
+    :send(place, _) => "send {bytes_text(place.span)}"
     :branch(arms) => "({arms.map(arm => block_text(arm.body)).join(" | ")})"
     :inlined(inner) => "[{block_text(inner)}]"
     :call(_, _) => panic("a call wasn't written out")
@@ -212,4 +212,23 @@ test "only the variables of one chain of calls have to fit together" {
     == "\ndeclare 1; [declare 0]; [declare 0]"
   expect outcome("{helper}routine f() \{ u8 b[0x80000000000001]; h(); }")
     == "2:9: the variables of this routine and its calls take more than 2^56 bytes"
+}
+
+test "a shared parameter is its argument's bytes, through any number of calls" {
+  text = """
+    routine inner(u8 n, u8 &pair[2]) \{ pair[1] = n; send(pair); }
+    routine outer(u32 &word) \{ inner(1, bytes(word, 1, 2)); }
+    routine f() \{ u8 frame[9]; outer(bytes(frame, 5, 4)); }
+    """
+  expect outcome(text) == "\n\ndeclare 3; [[0+1 = f[]; 14+1 = 0+1; send 13+2]]"
+}
+
+test "a shared parameter needs a place of its size, and only a parameter can be shared" {
+  start = "routine h(u16 &a) \{} routine f(u16 n, u8 m, u32 k) \{\n"
+  expect outcome("{start}h({each("1", "n + 0", "-n", "g(n)")}); }")
+    == "2:3: a parameter with `&` needs a variable, or a part of one"
+  expect outcome("{start}h(m); }") == "2:3: this has 1 byte, and its target has 2"
+  expect outcome("{start}h(k); }") == "2:3: this has 4 bytes, and its target has 2"
+  expect outcome("{start}u16 &b = n; }") == "2:5: expected a name"
+  expect outcome("struct S \{ u8 &a; }") == "1:15: expected a name"
 }

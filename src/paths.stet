@@ -86,7 +86,7 @@ pub spec fn Frame.leaks_within(
 
 pub spec fn Frame.leaks_at(self, statement: Statement, before: [Path], sent: SentByte) -> Bool {
   match statement.action {
-    :send(place) => sent.source == statement.source
+    :send(place, _) => sent.source == statement.source
       and sent.place == place
       and place.span.has(sent.byte)
       and @may_be_unset(before, sent.byte)

@@ -13,9 +13,15 @@ pub data Program { variables: List<Variable>, routines: List<Routine> }
 // that's called has an empty body, since its statements are written out in its callers.
 pub data Routine { name: Text, body: Block, body_start: Size, is_called: Bool = false }
 
-// `routine` is the index of the one that declares it.
-pub data Variable { name: Text, routine: Size, layout: Layout, span: Span, is_parameter: Bool }
-  where span.size() == layout.size
+// `routine` is the index of the one that declares it. A parameter that `is_shared` is marked `&`.
+pub data Variable {
+  name: Text,
+  routine: Size,
+  layout: Layout,
+  span: Span,
+  is_parameter: Bool,
+  is_shared: Bool = false,
+} where span.size() == layout.size
 
 // A parameter's fields were set by the caller, but not its padding.
 pub spec fn Variable.starts_unset(self, byte: Int) -> Bool {
@@ -36,6 +42,10 @@ pub fn Variable.initially_unset(self) -> Mask {
 
 // Some bytes of the variable with this index. The span is in the frame.
 pub data Place { variable: Size, span: Span }
+
+// The variable that a statement names, and where in the frame that starts. For a shared parameter,
+// that's the start of its argument.
+pub data View { variable: Size, start: Size }
 
 // A block has only the statements that can be reached. `returns` is true if no path leaves by its
 // end, and `may_return` if some path leaves by a `return`.
@@ -62,6 +72,11 @@ pub fn Block.add_return(edit self) {
   @may_return = true
 }
 
+// Whether some path gets past the last statement, even if only to a `return`.
+pub fn Block.reaches_end(self) -> Bool {
+  not (@statements.last() is some(last) and last.action.always_returns())
+}
+
 // `source` is where the statement is in the file.
 pub data Statement { source: Span, action: Action }
 
@@ -69,12 +84,14 @@ pub type Action =
   | declare(variable: Size)
   | assign(to: Span, operands: List<Place>)  // Stores a number that's computed from the operands.
   | transfer(to: Span, from: Place)          // Copies each byte as it is, as memmove does.
-  | send(Place)
+  | send(Place, View)
   | branch(List<Arm>)  // Exactly one arm runs. An `if` with no `else` ends with an empty one.
-  | call(callee: Size, arguments: List<Input>)  // A call as it's read.
+  | call(callee: Size, arguments: List<Argument>)  // A call as it's read.
   | inlined(Block)  // A call that's written out. A `return` in the block ends just the block.
 
-// The right side of an `=`, or an argument.
+pub type Argument = plain(Input) | shared(Place)
+
+// The right side of an `=`, or a plain argument.
 pub type Input = copied(Place) | computed(List<Place>)
 
 pub fn Input.stored_in(take self, to: Span) -> Action {

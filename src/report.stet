@@ -24,7 +24,8 @@ pub fn Report.new(source: Source, program: Program) -> Report {
 
 // `checked` is the index of the routine that the leak was found in.
 pub fn Report.add_leak(edit self, checked: Size, leak: Leak) {
-  variable = @program.variables[leak.sent.variable]
+  named = @program.variables[leak.view.variable]
+  variable = Variable { ..named, span: Span.sized(leak.view.start, named.layout.size) }
   line = @source.line_at(leak.source.start)
   count = leak.bytes.runs().sum(run => run.size()).with_noun("unset byte", "unset bytes")
   @sends += 1
@@ -53,7 +54,7 @@ fn append(edit text: Text, take more: Text) {
 
 fn Report.add_path(self, edit text: Text, leak: Leak, cause: Cause) {
   has_moved =
-    cause.origin != leak.sent.variable or cause.steps.any(step => step.kind is :copied | :computed)
+    cause.origin != leak.view.variable or cause.steps.any(step => step.kind is :copied | :computed)
   for step in cause.steps {
     code = @source.quote(step.source)
     text.add("    line {@source.line_at(step.source.start)}: ")
