@@ -9,6 +9,7 @@ import ./mask { FrameByte, Mask }
 import ./paths { Frame, Path, SentByte, paths_after, paths_by_arms, paths_past }
 import ./program { Arm, Block, Place, Routine, Statement, Variable, View }
 import ./span { Span }
+import ./writes
 
 // A send, at `source`, and the bytes of it that may be unset.
 pub type Leak {
@@ -22,13 +23,15 @@ pub type Leak {
   // The report lists the bytes of the causes, which are those and no others.
   claim every byte: FrameByte { history.explains(@causes, byte) == @bytes.has(byte) }
 
+// `ends` are the ways out of the call so far.
+data OpenCall { id: CallId, written_from: Map<Size, Mask>, ends: List<ArmEnd> = [] }
+
 type Analysis {
   variables: [Variable],
   history: History = History.new(),
   last_event: EventId? = none,
   arm_event: EventId? = none,
-  current_call: CallId? = none,
-  call_ends: List<ArmEnd> = [],  // The ends of the arms that have returned from the current call.
+  current_call: OpenCall? = none,
   leaks: List<Leak> = [],
 }
 
@@ -133,7 +136,7 @@ fn Analysis.step(
     }
     :send(sent, view) => @send(source, sent, view, unset)
     :branch(arms) => return @branch(source, arms, edit unset, starts)
-    :inlined(body) => @call(source, body, edit unset, starts)
+    :inlined(body, written) => @call(source, body, written, edit unset, starts)
     :call(_, _) => panic("calls are written out before the analysis")
   }
 
@@ -145,17 +148,18 @@ fn Analysis.call(
   edit self,
   source: Span,
   body: Block,
+  written: Mask,
   edit unset: Flow,
   starts: ProofOnly<List<Path>>,
 ) {
-  (before, outer_arm, outer) = (@last_event, @arm_event, @current_call)
-  outer_ends = replace(edit @call_ends, [])
-  @current_call = @history.add_call(Call { source, outer })
+  (before, outer_arm, outer) = (@last_event, @arm_event, @current_call.take())
+  id = @history.add_call(Call { source, outer: outer?.id })
+  @current_call = OpenCall { id, written_from: writes.written_from_branches(body) }
   var inside = unset.fork()
   var exits = @run(body, edit inside, starts)
-  var ends = replace(edit @call_ends, outer_ends)
+  finished = replace(edit @current_call, outer) else panic("the call was open")
+  var ends = take finished.ends
   @arm_event = outer_arm
-  @current_call = outer
 
   if body.reaches_end() {
     if not ends.is_empty() and @last_event is some(last) {
@@ -170,9 +174,6 @@ fn Analysis.call(
   // With no early return, the call's events just stay on the path.
   if ends.is_empty() { return }
   @last_event = before
-  var written = Mask.empty()
-  for exit in exits { written = written.union(exit.touched) }
-
   if unset.bytes.overlaps(written) { @record(source, :joined(written, ends)) }
 }
 
@@ -180,7 +181,7 @@ fn Analysis.record(edit self, source: Span, take kind: EventKind) {
   @last_event = @history.add(Event {
     previous: @last_event,
     arm: @arm_event,
-    call: @current_call,
+    call: @current_call?.id,
     source,
     kind,
   })
@@ -204,7 +205,7 @@ fn Analysis.send(edit self, source: Span, sent: Place, view: View, unset: Flow) 
     sent,
     view,
     bytes,
-    causes: @history.explain(@last_event, @current_call, sent, bytes),
+    causes: @history.explain(@last_event, @current_call?.id, sent, bytes),
   })
 }
 
@@ -227,6 +228,7 @@ fn Analysis.branch(
       })
   }
 
+  @add_end_before(source, unset)
   (before, outer_arm) = (@last_event, @arm_event)
   var flows = List<Flow>(), ends = List<ArmEnd>(), written = Mask.empty()
   var exits = List<Flow>(), first_way_past: EventId? = none
@@ -247,8 +249,8 @@ fn Analysis.branch(
     last = replace(edit @last_event, before) else panic("entering the arm was recorded")
     end = ArmEnd { last, unset: inside.bytes }
     if arm.body.returns {
-      if @current_call is not none and arm.body.reaches_end() {
-        @call_ends.push(end)
+      if arm.body.reaches_end() and edit @current_call is some(call) {
+        call.ends.push(end)
         exits.push(inside)
       }
 
@@ -273,6 +275,15 @@ fn Analysis.branch(
   }
 
   exit
+}
+
+// If a branch may return from a call, and nothing from there on writes a byte, the byte's path has
+// no need to say which way the call ends.
+fn Analysis.add_end_before(edit self, branch: Span, unset: Flow) {
+  edit call = @current_call else return
+  written_later = call.written_from.get(branch.start) else return
+  last = @last_event else return
+  call.ends.push(ArmEnd { last, unset: unset.bytes, written_later })
 }
 
 // Returns whether any of the variable's bytes starts unset.

@@ -68,7 +68,7 @@ fn Plan.is_followed(self, original: Block, patched: Block) -> Bool {
 }
 
 fn Plan.is_same(self, original: Action, patched: Action) -> Bool {
-  if (original, patched) is (:inlined(body), :inlined(patched_body)) {
+  if (original, patched) is (:inlined(body, _), :inlined(patched_body, _)) {
     return @is_followed(body, patched_body)
   }
 

@@ -29,11 +29,14 @@ pub type EventKind =
   | copied(to: Span, from: Place)
   | computed(to: Span, unset_byte: OneByte)
   | entered(Choice)
-  | joined(written: Mask, ends: List<ArmEnd>)  // `previous` is the last event before the branch.
+  // `previous` is the last event before the branch or call.
+  | joined(written: Mask, ends: List<ArmEnd>)
 
 pub type OneByte = Place where it.span.size() == 1
 
-pub data ArmEnd { last: EventId, unset: Mask }
+// A way to the end of a branch or a call, which leaves `unset` bytes as they are after `last`. It's
+// no way for those that may be `written_later`.
+pub data ArmEnd { last: EventId, unset: Mask, written_later: Mask = Mask.empty() }
 
 // Some bytes of a send, and a path that leaves all of them unset. They come from `origin_bytes`
 // of the variable `origin`. A branch that isn't among the steps may go any way that reaches the
@@ -254,7 +257,7 @@ fn Trace.split_among(edit self, written: Mask, ends: [ArmEnd], edit pending: Lis
     }
 
     if undecided.is_empty() { return }
-    bytes = undecided.intersection(end.unset)
+    bytes = undecided.intersection(end.unset).difference(end.written_later)
     if bytes.is_empty() { continue }
     undecided = undecided.difference(bytes)
     var part = @take_part(bytes)

@@ -234,3 +234,32 @@ test "a path skips an early return that would have set its bytes" {
     "  send(a); }",
   ]) == ["3 unset, 3 calls, 2 skips, 4 sent"]
 }
+
+// The helper's lines are numbered from 1, and its caller is on the line after them.
+fn path_through(helper: [Text]) -> Text {
+  caller = "} routine f() \{ u8 a; u8 b; h(a, b); send(a); }"
+  lines = "routine h(u8 &n, u8 &other) \{ {helper.join("\n")}\n{caller}".lines()
+  paths(lines.map(line => copy line)).join("; ")
+}
+
+test "a path leaves out the early returns that can't change its bytes" {
+  stop = "if (g()) \{ return; }"
+  expect path_through([stop, "other = 1;"]) == "3 unset, 3 sent"
+  expect path_through(["n = other;", stop]) == "3 unset, 3 calls, 1 copied, 3 sent"
+  expect path_through([stop, "n = 1;"]) == "3 unset, 3 calls, 1 takes, 3 sent"
+  expect path_through(["if (g()) \{ n = 1; return; }", stop]) == "3 unset, 3 calls, 1 skips, 3 sent"
+  expect path_through(["if (g()) \{ n = other;", stop, "} else \{ n = 1; }"])
+    == "4 unset, 4 calls, 1 takes, 1 copied, 4 sent"
+  expect path_through(["if (g()) \{", stop, "return; }", "n = 1;"])
+    == "5 unset, 5 calls, 1 takes, 5 sent"
+  expect path_through(["n = 1;", stop, "u8 junk; n = junk;", stop])
+    == "5 calls, 2 skips, 3 unset, 3 copied, 5 sent"
+}
+
+test "an early return matters only to the bytes that a later call writes" {
+  expect paths([
+    "routine set_low(u8 &pair[2]) \{ pair[0] = 1; }",
+    "routine fill(u16 &word) \{ if (g()) \{ return; } set_low(word); }",
+    "routine f() \{ u16 a; fill(a); send(a); }",
+  ]) == ["3 unset, 3 calls, 2 takes, 3 sent", "3 unset, 3 sent"]
+}

@@ -10,7 +10,7 @@ fn block_text(block: Block) -> Text {
     :transfer(to, from) => "{bytes_text(to)} = {bytes_text(from.span)}"
     :send(place, _) => "send {bytes_text(place.span)}"
     :branch(arms) => "({arms.map(arm => block_text(arm.body)).join(" | ")})"
-    :inlined(inner) => "[{block_text(inner)}]"
+    :inlined(inner, _) => "[{block_text(inner)}]"
     :call(_, _) => panic("a call wasn't written out")
   })
 

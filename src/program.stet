@@ -87,7 +87,8 @@ pub type Action =
   | send(Place, View)
   | branch(List<Arm>)  // Exactly one arm runs. An `if` with no `else` ends with an empty one.
   | call(callee: Size, arguments: List<Argument>)  // A call as it's read.
-  | inlined(Block)  // A call that's written out. A `return` in the block ends just the block.
+  // A call that's written out. A `return` in the block ends just the block.
+  | inlined(Block, written: Mask)
 
 pub type Argument = plain(Input) | shared(Place)
 
