@@ -146,6 +146,65 @@ test "a helper's variable gets one set of stores, which is listed last" with sce
   })
 }
 
+test "--fix clears for the calls that can be reached, and for a routine that has none"
+    with scenarios {
+  input = """
+    struct Trip \{ u8 from_floor; u8 to_floor; u32 milliseconds; };
+    union Detail \{ u8 fault_code; Trip trip; };
+    struct Status \{ u8 floor; Detail detail; };
+    routine retired(Trip &t) \{
+      send(t);
+    }
+    routine add_fault(Detail &d) \{
+      d.fault_code = read_fault();
+    }
+    routine finish(Status s) \{
+      add_fault(s.detail);
+      send(s);
+    }
+    routine report(u8 floor, Trip last) \{
+      Status status;
+      status.floor = floor;
+      finish(status);
+      return;
+      retired(last);
+    }
+
+    """
+  fixed = input
+    .replace("  send(t);", "  clear(bytes(t, 2, 2));\n  send(t);")
+    .replace(
+      "  Status status;\n",
+      "  Status status;\n  clear(bytes(status, 1, 3));\n  clear(bytes(status, 5, 7));\n",
+    )
+  with_tool(() => {
+    expect run_command("--fix -", input: input) == CommandResult { stdout: fixed }
+  })
+}
+
+test "a call that can't be written out exits with 2" with scenarios {
+  recursive = "routine retry(u8 tries) \{\n  send(tries);\n  retry(tries - 1);\n}\n"
+  too_small = """
+    routine read_load(u32 &grams) \{
+      grams = weigh_car();
+    }
+    routine report() \{
+      u16 load;
+      read_load(load);
+      send(load);
+    }
+
+    """
+  with_tool(() => {
+    expect run_command("-", input: recursive)
+      == CommandResult { exit_code: 2, stderr: "<stdin>:3:3: a routine can't call itself\n" }
+    expect run_command("-", input: too_small) == CommandResult {
+      exit_code: 2,
+      stderr: "<stdin>:6:13: this has 2 bytes, and its target has 4\n",
+    }
+  })
+}
+
 test "a target that aligns less has less padding" with scenarios {
   input = "struct S \{ u32 a; u64 b; } routine f(S s) \{ send(s); }"
   with_tool(() => {

@@ -15,19 +15,36 @@ pub type Parser {
   scope: Scope = Scope {},
   calls: Calls = Calls.new(),
   helpers: Map<Size, Block> = Map(),  // The bodies of the called routines, as they were read.
-  is_reached: Bool = true,            // This is false in the code after a `return`.
+  loose_unions: List<LooseUnion> = [],
+  is_reached: Bool = true,  // This is false in the code after a `return`.
 }
+
+// A parameter that holds a union that some member doesn't fill.
+data LooseUnion { routine: Size, at: Size }
 
 // Fails with a `scan.ParseError` at the first mistake.
 pub fn read_program(text: Str, max_alignment: Alignment) -> Program {
   var parser = Parser.new(text, max_alignment), routines = List<Routine>()
   while parser.next_routine() is some(routine) { routines.push(routine) }
+  parser.check_loose_unions()
   for index, edit routine in routines {
     routine.is_called = parser.calls.outlines[index].is_called
     parser.write_out(index, edit routine)
   }
 
   Program { variables: take parser.scope.variables, routines }
+}
+
+// Only a call can say which of such a parameter's bytes are set.
+fn Parser.check_loose_unions(self) {
+  for loose in @loose_unions {
+    if @calls.outlines[loose.routine].is_called { continue }
+    fail @input.error_at(
+      loose.at,
+      "a parameter can't hold a union that some member doesn't fill, since clearing its tail "
+        + "might wipe a value. Pass the member instead",
+    )
+  }
 }
 
 pub fn Parser.new(text: Str, max_alignment: Alignment) -> Parser {
@@ -94,11 +111,7 @@ fn Parser.read_parameters(edit self) -> Block {
     is_shared = @input.eat("&")
     declaration = @types.read_declaration(edit @input, type_name)
     if declaration.layout.slack is :depends_on_member {
-      fail @input.error_at(
-        type_name.at,
-        "a parameter can't hold a union that some member doesn't fill, since clearing its tail "
-          + "might wipe a value. Pass the member instead",
-      )
+      @loose_unions.push(LooseUnion { routine: @scope.routines.size - 1, at: type_name.at })
     }
 
     index = @declare(declaration, is_parameter: true, is_shared)

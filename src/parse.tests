@@ -91,6 +91,13 @@ test "a parameter can only hold a union that every member fills" {
     .starts_with("1:59: a parameter can't hold a union")
 }
 
+test "a called routine's parameter can hold any union" {
+  helper = "union U \{ u8 a; u32 b; }\nroutine h(u8 n, {each("U u", "U &u")}) \{}"
+  expect outcome("{helper} routine f(u32 n) \{ h(1, n); }").starts_with("\ndeclare 2; [")
+  expect outcome(helper + each("", " routine f(u32 n) \{ return; h(1, n); }"))
+    .starts_with("2:17: a parameter can't hold a union")
+}
+
 test "a record is refused as a parameter just when the model's has a loose union" (seed: Int) {
   var rng = random.new(seed)
   types = model_types.Types.new(edit rng, 8)
