@@ -1,42 +1,78 @@
-// Keeps track of what each routine calls, as the file is read.
+// Keeps track of what each routine calls, as the file is read, and refuses a file whose calls would
+// be too much to write out.
 import ./span { Span }
+
+const max_nesting = 256
+const max_added = Bulk { statements: 1_000_000, calls: 4_000_000 }
+
+// How much code there is. `calls` counts them and their plain arguments, which take time to follow
+// even if the routine that's called is empty.
+data Bulk { statements: Int = 0, calls: Int = 0 }
+
+fn Bulk.add(edit self, more: Bulk) {
+  @statements += more.statements
+  @calls += more.calls
+}
 
 // What a call needs to know about a routine.
 //
 // `parameters` has the indexes of their variables. `frame` has the bytes of all of its variables,
 // which are above those of every routine that it calls. Nothing calls itself, so no two calls that
 // are under way share a byte, and all the calls of a routine can use the same ones.
-pub data Outline {
-  parameters: Span,
-  frame: Span = Span.sized(0, 0),
-  has_calls: Bool = false,
-  is_called: Bool = false,
+pub type Outline {
+  pub readonly parameters: Span,
+  pub readonly frame: Span = Span.sized(0, 0),
+  pub readonly is_called: Bool = false,
+  bulk: Bulk = Bulk {},  // The size of its body, with its calls written out.
+  nesting: Int = 0,      // How deeply calls and blocks nest inside its body.
 }
 
+pub fn Outline.has_calls(self) -> Bool { @bulk.calls > 0 }
+
 // The last outline is that of the routine that's being read.
-pub type Calls { pub readonly outlines: List<Outline> = [] }
+pub type Calls { pub readonly outlines: List<Outline> = [], added: Bulk = Bulk {} }
 
 pub table Limit | message: Str {
   frame         | "the variables of this routine and its calls take more than 2^56 bytes"
+  nesting       | "calls and blocks are nested more than 256 deep"
+  statements    | "writing out the calls would add more than a million statements"
+  calls         | "writing out the calls would add more than four million calls and plain arguments"
 }
 
 pub fn Calls.new() -> Calls { Calls {} }
 
 pub fn Calls.begin_routine(edit self, parameters: Span) { @outlines.push(Outline { parameters }) }
 
-// Records a call that can be reached.
-pub fn Calls.add_call(edit self, callee: Size) {
-  @outlines[callee].is_called = true
-  callee_end = @outlines[callee].frame.end
+fn Calls.current(self) -> edit Outline { @outlines[@outlines.size - 1] }
 
-  edit caller = @outlines[@outlines.size - 1]
-  caller.has_calls = true
-  caller.frame = Span.sized(max(caller.frame.start, callee_end), 0)
+// These three record code that can be reached. `nesting` is the number of arms that it's in.
+pub fn Calls.add_block(edit self, nesting: Int) {
+  @current().nesting = max(@current().nesting, nesting)
+}
+
+pub fn Calls.add_statements(edit self, count: Int) { @current().bulk.statements += count }
+
+pub fn Calls.add_call(edit self, index: Size, plain_arguments: Int, nesting: Int) {
+  callee = @outlines[index]
+  deepest = nesting + 1 + callee.nesting
+  if deepest > max_nesting { fail Limit.nesting }
+
+  // Writing out a routine's first call only moves its statements, and each other call copies them.
+  if callee.is_called { @added.add(callee.bulk) }
+  if @added.statements > max_added.statements { fail Limit.statements }
+  if @added.calls > max_added.calls { fail Limit.calls }
+
+  @outlines[index].is_called = true
+  @add_block(deepest)
+  edit caller = @current()
+  caller.bulk.add(callee.bulk)
+  caller.bulk.calls += 1 + plain_arguments
+  caller.frame = Span.sized(max(caller.frame.start, callee.frame.end), 0)
 }
 
 // Returns the start of the routine's frame, whose variables take `size` bytes.
 pub fn Calls.end_routine(edit self, size: Size) -> Size {
-  edit frame = @outlines[@outlines.size - 1].frame
+  edit frame = @current().frame
   frame.end = Size.of(frame.start + size) else fail Limit.frame
   frame.start
 }

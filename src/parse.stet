@@ -16,7 +16,6 @@ pub type Parser {
   calls: Calls = Calls.new(),
   helpers: Map<Size, Block> = Map(),  // The bodies of the called routines, as they were read.
   loose_unions: List<LooseUnion> = [],
-  is_reached: Bool = true,  // This is false in the code after a `return`.
 }
 
 // A parameter that holds a union that some member doesn't fill.
@@ -59,7 +58,7 @@ pub fn Parser.variables(self) -> read List<Variable> { @scope.variables }
 pub fn Parser.write_out(edit self, index: Size, edit routine: Routine) {
   if routine.is_called {
     @helpers[index] = replace(edit routine.body, Block.new())
-  } else if @calls.outlines[index].has_calls {
+  } else if @calls.outlines[index].has_calls() {
     inliner = Inliner { variables: @scope.variables, outlines: @calls.outlines, bodies: @helpers }
     routine.body = inliner.write_out(index, routine.body)
   }
@@ -86,7 +85,7 @@ fn Parser.read_routine(edit self, name: Name) -> Routine {
   parameters = @read_parameters()
   @calls.begin_routine(Span { start: first, end: @scope.variables.size })
   body_start = @input.start() + 1
-  body = @read_block(parameters)
+  body = @read_block(0, parameters)
 
   // Where the variables go depends on what the routine calls.
   edit variables = @scope.variables[first..]
@@ -159,45 +158,60 @@ fn Parser.declare(
   index
 }
 
-// Reads the statements between a pair of braces, and adds them to `start`.
-fn Parser.read_block(edit self, take start: Block = Block.new()) -> Block {
+// Reads the statements between a pair of braces, and adds them to `start`. `nesting` is the number
+// of arms that they're in, or none if they come after a `return`.
+fn Parser.read_block(edit self, nesting: Int?, take start: Block = Block.new()) -> Block {
   max_depth 256
 
   var block = start, declared = List<Size>()
-  is_entered = @is_reached
+  var follows_declaration = false
+  if nesting is some(arms) { @calls.add_block(arms) }
   @input.need("\{")
   while not @input.eat("}") {
-    @is_reached = is_entered and not block.returns
+    here = if block.returns { none } else { nesting }
     first = @input.name("a statement or `}`")
+
+    // Stores go here. They aren't counted, so that adding them can't make a file too large.
+    follows_declaration = follows_declaration and first.text == "clear"
+    var count = 0
     if first.text == "return" {
       @input.need(";")
       block.add_return()
     } else if first.text == "if" {
-      arms = @read_arms(first.at)
+      arms = @read_arms(first.at, here.map(outer => outer + 1))
       block.add(arms[0].header, :branch(arms))
-    } else if @types.named(first.text) is not none and @callee(first) is none {
+      count = arms.size - 1
+    } else if @callee(first) is some(callee) {
+      call = @read_call(first, callee, here)
+      @input.need(";")
+      block.add(@input.span_since(first.at), call)
+    } else if @types.named(first.text) is not none {
       declared.push(@read_variable(edit block, first))
+      follows_declaration = true
+      count = 1
     } else {
       action = @read_action(first)
       @input.need(";")
       block.add(@input.span_since(first.at), action)
+      if not follows_declaration { count = 1 }
     }
+
+    if here is not none { @calls.add_statements(count) }
   }
 
-  @is_reached = is_entered
   for index in declared { @scope.hide(index) }
   block
 }
 
 // Reads a whole chain of `else if`, after its first `if`, so that a long one isn't a deep one.
-fn Parser.read_arms(edit self, start: Size) -> List<Arm> {
+fn Parser.read_arms(edit self, start: Size, nesting: Int?) -> List<Arm> {
   var arms = List<Arm>(), header_start = start
   loop {
     @input.need("(")
     _ = @scope.read_number(edit @input)
     @input.need(")")
     header = @input.span_since(header_start)
-    arms.push(Arm { choice: :taken, header, body: @read_block() })
+    arms.push(Arm { choice: :taken, header, body: @read_block(nesting) })
 
     header_start = @input.start()
     if not @input.eat_keyword("else") {
@@ -208,7 +222,7 @@ fn Parser.read_arms(edit self, start: Size) -> List<Arm> {
 
     else_header = @input.span_since(header_start)
     if not @input.eat_keyword("if") {
-      arms.push(Arm { choice: :taken, header: else_header, body: @read_block() })
+      arms.push(Arm { choice: :taken, header: else_header, body: @read_block(nesting) })
       return arms
     }
   }
@@ -240,7 +254,6 @@ fn Parser.read_action(edit self, first: Name) -> Action {
   }
 
   if first.text == "clear" { return :assign(@read_argument().place.span, []) }
-  if @callee(first) is some(callee) { return @read_call(first, callee) }
   if first.text is "while" | "for" | "do" | "switch" | "goto"
       and not @scope.visible.has(first.text) {
     fail @input.error_at(first.at, "`{first.text}` isn't supported")
@@ -269,7 +282,7 @@ fn Parser.callee(edit self, first: Name) -> Size? {
   try @scope.routines.get(first.text)
 }
 
-fn Parser.read_call(edit self, name: Name, callee: Size) -> Action {
+fn Parser.read_call(edit self, name: Name, callee: Size, nesting: Int?) -> Action {
   if callee == @scope.routines.size - 1 {
     fail @input.error_at(name.at, "a routine can't call itself")
   }
@@ -288,7 +301,12 @@ fn Parser.read_call(edit self, name: Name, callee: Size) -> Action {
     fail if is_extra { @miscounted(name, parameters.size()) } else { @input.expected("`)`") }
   }
 
-  if @is_reached { @calls.add_call(callee) }
+  if nesting is some(arms) {
+    @calls.add_call(callee, arguments.count(argument => argument is :plain(_)), arms) catch limit {
+      fail @input.error_at(name.at, limit.message)
+    }
+  }
+
   :call(callee, arguments)
 }
 
