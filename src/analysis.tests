@@ -1,7 +1,7 @@
 import scan
 import ./history { StepKind }
 import ./layout { Alignment }
-import ./model { Byte, Sample }
+import ./model { Byte, Position, Sample }
 import ./parse
 import ./program { Program }
 
@@ -19,11 +19,11 @@ fn bytes_of(variable: Variable, bytes: Mask) -> List<Byte> {
 }
 
 // Returns each leaked byte, with the line of its send.
-fn leaked_bytes(text: Str, max_alignment: Alignment = 8) -> List<(Int, Byte)> {
+fn leaked_bytes(text: Str, max_alignment: Alignment = 8) -> List<(Position, Byte)> {
   program = parse.read_program(text, max_alignment)
   leaks_in(program).flat_map(leak => {
     bytes = bytes_of(program.variables[leak.sent.variable], leak.bytes)
-    bytes.map(byte => (line_of(text, leak.source), byte))
+    bytes.map(byte => ([line_of(text, leak.source)], byte))
   })
 }
 
@@ -81,7 +81,7 @@ test "every run that follows a path sends its bytes unset, and there is such a r
       ways = listed_ways(sample.text, cause)
       origins = bytes_of(program.variables[cause.origin], cause.origin_bytes)
       blamed = bytes_of(variable, cause.sent_bytes)
-      runs = all_sent.filter(sent => sent.line == line and ways.all(way => sent.ways.has(way)))
+      runs = all_sent.filter(sent => sent.at == [line] and ways.all(way => sent.ways.has([way])))
       expect not runs.is_empty()
       for sent in runs {
         for (byte, cell) in sent.bytes {

@@ -77,7 +77,7 @@ fn stores_of(sample: Sample, max_stores: StoreLimit) -> List<Store> {
 }
 
 test "with no merging, just the bytes that can leak are cleared" (seed: Int) {
-  sample = Sample.new(seed)
+  sample = Sample.new(seed, each(1, 4))
   var leaked = Set<Byte>()
   for sent in sample.run() {
     for (_, cell) in sent.bytes {
@@ -93,7 +93,7 @@ test "with no merging, just the bytes that can leak are cleared" (seed: Int) {
 }
 
 test "with the stores, no path sends an unset byte or loses a value" (seed: Int, extra: Bool) {
-  sample = Sample.new(seed)
+  sample = Sample.new(seed, each(1, 4))
   before = sample.run()
   after = sample.run(stores_of(sample, 1 + Int(extra)))
   expect after.size == before.size

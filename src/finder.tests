@@ -1,5 +1,5 @@
 // These tests hold what's printed against the model. They read nothing else that the program made.
-import ./model { Byte, Sample, Store }
+import ./model { Byte, Position, Sample, Store }
 
 fn settings_for(sample: Sample, max_stores: StoreLimit = 3) -> Settings {
   Settings { max_alignment: sample.max_alignment, max_stores }
@@ -23,7 +23,7 @@ fn read_store(sample: Sample, after_line: Int, statement: Str) -> Store {
   Store { after_line, variable: words[0], offset: number(words[1]), size: number(words[2]) }
 }
 
-// The model's routine has its header on one line, so a parameter's stores follow their line too.
+// A routine of the model has its header on one line, so a parameter's stores follow their line too.
 fn reported_stores(sample: Sample, report: Str) -> List<Store> {
   var stores = List<Store>(), after_line = 0
   for line in report.lines() {
@@ -51,10 +51,11 @@ fn added_stores(sample: Sample, fixed: Str) -> List<Store> {
 }
 
 test "the printed stores stop each leak and wipe no value" (seed: Int) {
-  sample = Sample.new(seed)
+  sample = Sample.new(seed, each(1, 2, 4))
   (source, settings) = (Source.new("in", sample.text), settings_for(sample, each(1, 3)))
   stores = reported_stores(sample, check(source, settings).output)
-  expect added_stores(sample, fix(source, settings).output) == stores
+  added = added_stores(sample, fix(source, settings).output)
+  expect added.sorted_by(store => sample.is_called(sample.routine_at(store.after_line))) == stores
 
   for sent in sample.run(stores) { expect sent.bytes.all(((_, cell)) => cell is :set(_)) }
 }
@@ -95,14 +96,26 @@ fn checked_variable(sample: Sample, label: Label) -> Text {
 
 // Some bytes that the report lists, with the path that it shows for them.
 data Finding {
-  send_line: Int,
+  send: Position = [],
   bytes: List<Byte> = [],
   origins: List<Byte> = [],
-  ways: List<Int> = [],
+  ways: List<Position> = [],
+}
+
+// Drops the calls that have returned by the time that a path gets to this line.
+fn return_to(sample: Sample, line: Int, edit calls: List<Int>) {
+  called = "r{sample.routine_at(line)}("
+  while calls.last() is some(call) and not sample.text.lines()[call - 1].starts_with(called) {
+    _ = calls.pop()
+  }
+
+  // A step in a helper comes after its call.
+  expect not calls.is_empty() or not sample.is_called(sample.routine_at(line))
 }
 
 fn read_findings(sample: Sample, report: Str) -> List<Finding> {
-  var findings = List<Finding>(), finding = Finding { send_line: 0 }
+  var findings = List<Finding>(), finding = Finding {}
+  var calls = List<Int>(), has_just_called = false
   for line in report.lines() {
     if line.trim().starts_with("byte") {
       label = read_label(line)
@@ -111,11 +124,18 @@ fn read_findings(sample: Sample, report: Str) -> List<Finding> {
       for offset in label.start..label.end { bytes.push(Byte { variable, offset }) }
     } else if line.starts_with("    line ") {
       at = number(inside(line, "line ", ":"))
-      if line.contains(": takes `") { finding.ways.push(at) }
-      if line.contains(": skips `") { finding.ways.push(-at) }
+      open_calls = calls.size
+      return_to(sample, at, edit calls)
+
+      // A call is only listed if the path has a step in it.
+      expect not has_just_called or calls.size == open_calls
+      has_just_called = line.contains(": calls `")
+      if has_just_called { calls.push(at) }
+      if line.contains(": takes `") { finding.ways.push(calls + [at]) }
+      if line.contains(": skips `") { finding.ways.push(calls + [-at]) }
       if line.ends_with(": sent") {
-        finding.send_line = at
-        findings.push(replace(edit finding, Finding { send_line: 0 }))
+        finding.send = replace(edit calls, []) + [at]
+        findings.push(replace(edit finding, Finding {}))
       }
     }
   }
@@ -124,22 +144,32 @@ fn read_findings(sample: Sample, report: Str) -> List<Finding> {
 }
 
 test "the report names just the bytes that leak, each once and by its right name" (seed: Int) {
-  sample = Sample.new(seed)
+  sample = Sample.new(seed, each(1, 2, 4))
   outcome = check(Source.new("in", sample.text), settings_for(sample))
   named = read_findings(sample, outcome.output)
-    .flat_map(finding => { finding.bytes.map(byte => (finding.send_line, byte)) })
+    .flat_map(finding => { finding.bytes.map(byte => (finding.send, byte)) })
 
   expect Set.of(named) == sample.leaks() and named.size == sample.leaks().size
   expect outcome.has_leaks == not named.is_empty()
+
+  // Each chain of calls to a send has one heading, in the order of the calls written out.
+  var sends = named.map(((send, _)) => send)
+  sends.dedup()
+  expect sends.is_sorted()
+  headings = outcome.output.lines().filter(line => line.contains("` may send "))
+  expect headings.map(heading => copy heading.cut(',').0) == sends.map(send => {
+    line = send[send.size - 1]
+    "in:{line}: in r{sample.routine_at(line)}"
+  })
 }
 
 test "each printed path can be taken, and leaves its bytes unset" (seed: Int) {
-  sample = Sample.new(seed)
+  sample = Sample.new(seed, each(1, 2, 4))
   all_sent = sample.run()
   report = check(Source.new("in", sample.text), settings_for(sample)).output
   for finding in read_findings(sample, report) {
     runs = all_sent.filter(sent => {
-      sent.line == finding.send_line and finding.ways.all(way => sent.ways.has(way))
+      sent.at == finding.send and finding.ways.all(way => sent.ways.has(way))
     })
 
     expect not runs.is_empty()

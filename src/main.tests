@@ -52,7 +52,7 @@ test "--fix prints a source that has no leak" with scenarios {
 
 // Changes one byte of a valid input, or cuts it off there.
 test "damaged input is refused or analyzed, and doesn't crash" (seed: Int, at: u16, byte: Ascii?) {
-  sample = Sample.new(seed)
+  sample = Sample.new(seed, each(1, 4))
   var bytes = copy sample.text.bytes
   index = Int(at) % bytes.size
   if byte is some(replacement) { bytes[index] = replacement } else { bytes.truncate(index) }

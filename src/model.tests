@@ -1,5 +1,6 @@
-// A slow, plain model of the spec, which shares no code with the program. It makes up a routine,
-// and runs every one of its paths on bytes that each remember where they came from.
+// A slow, plain model of the spec, which shares no code with the program. It makes up routines,
+// and runs every one of their paths on bytes that each remember where they came from. It makes each
+// call as a machine would, and writes none out.
 import random { Rng }
 import ./layout { Alignment }
 import ./model_types { Number, Type, Types }
@@ -21,18 +22,31 @@ type Step =
   | send(Range)
   | branch(List<Way>)
   | stop
+  | share(parameter: Text, Range)
+  | call(List<Line>)
 
 data Line { number: Int, steps: List<Step> }
 
 // `line` is where the arm starts. It's negated for the way past an `if` that has no `else`.
 data Way { line: Int, body: List<Line> }
 
-// The body's first line is the routine's header, which declares the parameters.
+data Parameter { name: Text, kind: Type, is_shared: Bool }
+
+// `header` declares the parameters, for when it isn't called. `callees` are the routines that it
+// can reach a call of, and `branches` includes theirs.
+data Routine {
+  header: Line,
+  parameters: List<Parameter>,
+  body: List<Line>,
+  callees: List<Size>,
+  branches: Int,
+}
+
 pub type Sample {
   pub readonly text: Text,
   pub readonly max_alignment: Alignment,
   declarations: Map<Text, (Int, Type)>,
-  body: List<Line>,
+  routines: List<Routine>,
 }
 
 type Maker {
@@ -42,22 +56,44 @@ type Maker {
   variables: List<(Text, Type)> = [],
   declarations: Map<Text, (Int, Type)> = Map(),  // Each variable has its line and its type.
   branches: Int = 0,
+  routines: List<Routine> = [],
+  calls: Map<Int, Size> = Map(),  // Each line that has a call has the index of its routine.
 }
 
-pub fn Sample.new(seed: Int) -> Sample {
+// Each of the routines may call those above it.
+pub fn Sample.new(seed: Int, routine_count: Int = 1) -> Sample {
   var rng = random.new(seed)
   max_alignment = [1, 2, 4, 8, 8][rng.below(5)]
   types = Types.new(edit rng, max_alignment)
-  var maker = Maker { rng, types, lines: types.records }
-  header = maker.header()
-  body = maker.block(4 + maker.rng.below(12))
-  _ = maker.write("}")
-  Sample {
-    text: maker.lines.join("\n"),
-    max_alignment,
-    declarations: maker.declarations,
-    body: [header] + body,
+  loop {
+    var maker = Maker { rng, types, lines: types.records }
+    for index in 0..routine_count { maker.routine(is_last: index == routine_count - 1) }
+    sample = Sample {
+      text: maker.lines.join("\n"),
+      max_alignment,
+      declarations: maker.declarations,
+      routines: maker.routines,
+    }
+
+    // Only a routine that's called may have a loose union in a parameter.
+    parameters = sample.checked().flat_map(routine => routine.parameters)
+    if not parameters.any(parameter => parameter.kind.has_loose_union) { return sample }
+    rng = maker.rng
   }
+}
+
+// Returns the index of the routine that a line is in.
+pub fn Sample.routine_at(self, line: Int) -> Size {
+  @routines.find_last_where(routine => routine.header.number <= line) else panic("it's a record's")
+}
+
+pub fn Sample.is_called(self, index: Size) -> Bool {
+  @routines.any(routine => routine.callees.has(index))
+}
+
+// Returns the routines that are checked on their own.
+fn Sample.checked(self) -> List<Routine> {
+  @routines.filter(routine => not @is_called(@routine_at(routine.header.number)))
 }
 
 // Whether a variable or a parameter is declared on this line.
@@ -73,16 +109,45 @@ fn Maker.write(edit self, take line: Text) -> Int {
   @lines.size
 }
 
-fn Maker.header(edit self) -> Line {
-  var parameters = List<Text>(), steps = List<Step>()
-  for index in 0..@rng.below(4) {
-    (name, kind) = ("given{index}", @types.pick(edit @rng))
-    if kind.has_loose_union { continue }
-    parameters.push(kind.declare(name))
+fn Maker.routine(edit self, is_last: Bool) {
+  @variables.clear()
+  @branches = 0
+  var parameters = List<Parameter>(), steps = List<Step>()
+  for index in 0..@rng.below(4) + Int(not is_last) {
+    (name, kind) = ("given{index}_{@routines.size}", @types.pick(edit @rng))
+    if kind.has_loose_union and is_last { continue }
+    parameters.push(Parameter { name, kind, is_shared: @rng.below(3) > 0 })
     steps.push(@declare(name, kind, is_parameter: true))
   }
 
-  Line { number: @write("routine sample({parameters.join(", ")}) \{"), steps }
+  texts =
+    parameters.map(one => one.kind.declare(if one.is_shared { "&{one.name}" } else { one.name }))
+  header = Line { number: @write("routine r{@routines.size}({texts.join(", ")}) \{"), steps }
+  body = @block(if is_last { 4 + @rng.below(12) } else { 2 + @rng.below(6) })
+  _ = @write("}")
+
+  var callees = List<Size>()
+  _ = @find_callees(body, edit callees)
+  @routines.push(Routine { header, parameters, body, callees, branches: @branches })
+}
+
+// Returns whether some path reaches the end.
+fn Maker.find_callees(self, body: [Line], edit callees: List<Size>) -> Bool {
+  for line in body {
+    if @calls.get(line.number) is some(callee) { callees.push(callee) }
+    for step in line.steps {
+      if step is :stop { return false }
+      :branch(ways) = step else continue
+      var goes_on = false
+      for way in ways {
+        if @find_callees(way.body, edit callees) { goes_on = true }
+      }
+
+      if not goes_on { return false }
+    }
+  }
+
+  true
 }
 
 fn Maker.declare(edit self, variable: Str, kind: Type, is_parameter: Bool) -> Step {
@@ -108,10 +173,47 @@ fn Maker.block(edit self, size: Int) -> List<Line> {
 
 fn Maker.line(edit self) -> Line {
   roll = if @variables.size < 2 { 0 } else { @rng.below(26) }
+  if roll > 0 and not @routines.is_empty() and @rng.below(3) == 0 and @call() is some(line) {
+    return line
+  }
+
   if roll is 0 | 5 { return @declaration() }
   if roll < 5 and @branches < 5 { return @branch() }
   (text, step) = @simple_step(roll)
   Line { number: @write(text), steps: [step] }
+}
+
+// Returns none if the routine that's picked has too many paths, or nothing fits a parameter.
+fn Maker.call(edit self) -> Line? {
+  index = @rng.below(@routines.size)
+  callee = @routines[index]
+  if @branches + callee.branches > 5 { return none }
+
+  var arguments = List<Text>(), steps = List<Step>()
+  for parameter in callee.parameters {
+    whole = parts_of(parameter.name, parameter.kind)[0]
+    if parameter.is_shared {
+      passed = try @range_of_size(whole.size)
+      arguments.push(passed.text)
+      steps.push(:share(parameter.name, passed))
+    } else {
+      (value, step) = try @value_for(whole)
+      arguments.push(value)
+      steps.append([:declare(parameter.name, List.filled(whole.size, Cell.unset([]))), step])
+    }
+  }
+
+  @branches += callee.branches
+  number = @write("r{index}({arguments.join(", ")});")
+  @calls[number] = index
+  Line { number, steps: steps + [:call(callee.body)] }
+}
+
+fn Maker.range_of_size(edit self, size: Int) -> Range? {
+  parts = @variables.flat_map(((name, kind)) => parts_of(name, kind))
+  outer = try @rng.choice(parts.filter(part => part.size >= size))
+  if outer.size == size { return outer }
+  bytes(outer.variable, outer.offset + @rng.below(outer.size - size + 1), size)
 }
 
 fn Maker.declaration(edit self) -> Line {
@@ -189,19 +291,28 @@ fn stored(to: Range, from: Range) -> Step {
 fn Maker.branch(edit self) -> Line {
   @branches += 1
   number = @write("if (f()) \{")
-  var ways: List<Way> = [Way { line: number, body: @block(@rng.below(5)) }]
+  var ways: List<Way> = [Way { line: number, body: @arm() }]
   if @rng.below(3) == 0 {
-    ways.push(Way { line: @write("} else if (g()) \{"), body: @block(@rng.below(5)) })
+    ways.push(Way { line: @write("} else if (g()) \{"), body: @arm() })
   }
 
   if @rng.below(2) == 0 {
-    ways.push(Way { line: @write("} else \{"), body: @block(@rng.below(5)) })
+    ways.push(Way { line: @write("} else \{"), body: @arm() })
   } else {
     ways.push(Way { line: -number, body: [] })
   }
 
   _ = @write("}")
   Line { number, steps: [:branch(ways)] }
+}
+
+fn Maker.arm(edit self) -> List<Line> {
+  var body = @block(@rng.below(5))
+  if @rng.below(4) == 0 {
+    body.push(Line { number: @write("return;"), steps: [:stop] })
+  }
+
+  body
 }
 
 fn parts_of(variable: Str, kind: Type) -> List<Range> {
@@ -245,27 +356,40 @@ fn bytes(variable: Str, offset: Int, size: Int) -> Range {
   Range { text: "bytes({variable}, {offset}, {size})", variable, offset, size }
 }
 
-// One run of one send. `ways` are the lines of the arms that led to it.
-pub data Sent { line: Int, bytes: List<(Byte, Cell)>, ways: List<Int> }
+// The lines of a chain of calls, and then a line in the last routine that they call.
+pub type Position = List<Int>
+
+// One run of one send. `ways` are the arms that led to it.
+pub data Sent { at: Position, bytes: List<(Byte, Cell)>, ways: List<Position> }
 
 // A statement that's added after a line, and clears some bytes.
 pub data Store { after_line: Int, variable: Text, offset: Int, size: Int }
 
-data Run { memory: Map<Text, List<Cell>>, stores: [Store], ways: List<Int> = [] }
+data Run {
+  memory: Map<Text, List<Cell>>,
+  stores: [Store],
+  ways: List<Position> = [],
+  calls: List<Int> = [],
+  shared: Map<Text, Range> = Map(),  // Each parameter that's marked `&` has its latest argument.
+  is_returning: Bool = false,
+}
 
 // Returns what every path sends. The test fails if one of the stores wipes a value on any path.
 pub fn Sample.run(self, stores: [Store] = []) -> List<Sent> {
   var sent = List<Sent>()
-  _ = run_block(@body, [Run { memory: Map(), stores }], edit sent)
+  for routine in @checked() {
+    _ = run_block([routine.header] + routine.body, [Run { memory: Map(), stores }], edit sent)
+  }
+
   sent
 }
 
-// Returns each byte that some path sends unset, with the line of its send.
-pub fn Sample.leaks(self) -> Set<(Int, Byte)> {
-  var leaks = Set<(Int, Byte)>()
+// Returns each byte that some path sends unset, with the position of its send.
+pub fn Sample.leaks(self) -> Set<(Position, Byte)> {
+  var leaks = Set<(Position, Byte)>()
   for sent in @run() {
     for (byte, cell) in sent.bytes {
-      if cell is :unset(_) { leaks.add((sent.line, byte)) }
+      if cell is :unset(_) { leaks.add((sent.at, byte)) }
     }
   }
 
@@ -280,7 +404,7 @@ fn Run.clear_after(edit self, line: Int) {
   }
 }
 
-// Returns the runs that reach the block's end.
+// Returns the runs that reach the block's end, or return on the way.
 fn run_block(body: [Line], take runs: List<Run>, edit sent: List<Sent>) -> List<Run> {
   var live = runs
   for line in body {
@@ -290,7 +414,9 @@ fn run_block(body: [Line], take runs: List<Run>, edit sent: List<Sent>) -> List<
       live = next
     }
 
-    for edit run in live { run.clear_after(line.number) }
+    for edit run in live {
+      if not run.is_returning { run.clear_after(line.number) }
+    }
   }
 
   live
@@ -298,6 +424,7 @@ fn run_block(body: [Line], take runs: List<Run>, edit sent: List<Sent>) -> List<
 
 fn run_step(line: Int, step: Step, take before: Run, edit sent: List<Sent>) -> List<Run> {
   var run = before
+  if run.is_returning { return [run] }
   match step {
     :declare(variable, cells) => run.memory[variable] = cells
     :assign(to, operands) => {
@@ -311,18 +438,23 @@ fn run_step(line: Int, step: Step, take before: Run, edit sent: List<Sent>) -> L
         range.size,
         i => (Byte { variable: range.variable, offset: range.offset + i }, cells[i]),
       )
-      sent.push(Sent { line, bytes, ways: run.ways })
+      sent.push(Sent { at: run.calls + [line], bytes, ways: run.ways })
     }
     :branch(ways) => {
       var ends = List<Run>()
       for way in ways {
-        entering = Run { ..run, ways: run.ways + [way.line] }
+        entering = Run { ..run, ways: run.ways + [run.calls + [way.line]] }
         ends.append(run_block(way.body, [entering], edit sent))
       }
 
       return ends
     }
-    :stop => return []
+    :stop => run.is_returning = true
+    :share(parameter, argument) => run.shared[parameter] = run.resolve(argument)
+    :call(body) => {
+      ends = run_block(body, [Run { ..run, calls: run.calls + [line] }], edit sent)
+      return ends.map(end => Run { ..end, calls: run.calls, is_returning: false })
+    }
   }
 
   [run]
@@ -340,12 +472,19 @@ fn computed(line: Int, inputs: [Cell]) -> Cell {
   if origins.is_empty() { :set(hash) } else { :unset(origins) }
 }
 
-fn Run.load(self, range: Range) -> List<Cell> {
+fn Run.resolve(self, range: Range) -> Range {
+  argument = @shared.get(range.variable) else return range
+  bytes(argument.variable, argument.offset + range.offset, range.size)
+}
+
+fn Run.load(self, named: Range) -> List<Cell> {
+  range = @resolve(named)
   cells = @memory.get(range.variable) else panic("a variable is declared before it's used")
   copy cells[range.offset..range.offset + range.size]
 }
 
-fn Run.store(edit self, range: Range, stored: [Cell]) {
+fn Run.store(edit self, named: Range, stored: [Cell]) {
+  range = @resolve(named)
   edit cells = @memory.get(range.variable) else panic("a variable is declared before it's used")
   for i, cell in stored { cells[range.offset + i] = cell }
 }
@@ -361,4 +500,12 @@ test "the samples have each kind of statement, and often leak" {
   expect Set.of(samples.map(sample => sample.max_alignment)).size == 4
   leaky = samples.count(sample => not sample.leaks().is_empty())
   expect 40 <= leaky <= 90
+}
+
+test "samples of several routines often leak in and through their calls" {
+  samples = List.filled_by(100, seed => Sample.new(seed, 4))
+  expect samples.count(sample => sample.leaks().any(((at, _)) => at.size == 2)) >= 30
+  expect samples.count(sample => sample.leaks().any(((at, _)) => at.size > 2)) >= 5
+  expect samples.count(sample => sample.run().any(sent => sent.ways.any(way => way.size > 1))) >= 20
+  expect samples.any(sample => sample.checked().size > 1)
 }

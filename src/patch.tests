@@ -29,7 +29,7 @@ test "the stores for parameters go at the top of the body" {
 }
 
 test "a patched routine has no leak, and has only gained stores" (seed: Int, extra: Bool) {
-  sample = Sample.new(seed)
+  sample = Sample.new(seed, each(1, 4))
   fixed = patched(sample.text, 1 + Int(extra), sample.max_alignment)
   program = parse.read_program(fixed, sample.max_alignment)
   expect program.routines.all(routine => analysis.find_leaks(program.variables, routine).is_empty())
