@@ -30,7 +30,7 @@ pub fn find_flaw(
     patched.is_called = original.is_called
     parser.write_out(index, edit patched)
     if not plan.is_followed(original.body, patched.body) { return :misplaced }
-    if not analysis.find_leaks(parser.variables(), patched).is_empty() { return :still_leaks }
+    if not analysis.find_leaks(parser.scope.variables, patched).is_empty() { return :still_leaks }
   }
 
   extra = parser.next_routine() catch _ { return :unreadable }

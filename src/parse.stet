@@ -12,7 +12,7 @@ import ./tokens { Name, Tokens }
 pub type Parser {
   input: Tokens,
   types: Types,
-  scope: Scope = Scope {},
+  pub readonly scope: Scope = Scope {},
   calls: Calls = Calls.new(),
   helpers: Map<Size, Block> = Map(),  // The bodies of the called routines, as they were read.
   loose_unions: List<LooseUnion> = [],
@@ -49,9 +49,6 @@ fn Parser.check_loose_unions(self) {
 pub fn Parser.new(text: Str, max_alignment: Alignment) -> Parser {
   Parser { input: Tokens.new(text), types: Types.new(max_alignment) }
 }
-
-// Returns those of the routines that have been read so far.
-pub fn Parser.variables(self) -> read List<Variable> { @scope.variables }
 
 // Writes out a routine's calls, or takes its body for its callers if it `is_called`. Each routine
 // above it has to have been passed to this already.
@@ -179,8 +176,8 @@ fn Parser.read_block(edit self, nesting: Int?, take start: Block = Block.new()) 
       block.add_return()
     } else if first.text == "if" {
       arms = @read_arms(first.at, here.map(outer => outer + 1))
-      block.add(arms[0].header, :branch(arms))
       count = arms.size - 1
+      block.add(arms[0].header, :branch(arms))
     } else if @callee(first) is some(callee) {
       call = @read_call(first, callee, here)
       @input.need(";")
