@@ -69,14 +69,9 @@ spec fn sums_up(frame: Frame, paths: [Path], unset: Mask) -> Bool {
     and every byte: FrameByte { unset.has(byte) == frame.may_be_unset(paths, byte) }
 }
 
-// `starts` are the paths that enter the block. In a call, this returns a flow for each of the
-// block's branches that may return.
-fn Analysis.run(
-  edit self,
-  block: Block,
-  edit unset: Flow,
-  starts: ProofOnly<List<Path>>,
-) -> List<Flow> {
+// `starts` are the paths that enter the block. In a call, this returns the flow of those that
+// return from inside its branches, if any do.
+fn Analysis.run(edit self, block: Block, edit unset: Flow, starts: ProofOnly<List<Path>>) -> Flow? {
   spec frame = Frame { variables: old @variables }
   spec size = block.statements.size
   proved require sums_up(frame, starts, unset.bytes)
@@ -87,16 +82,30 @@ fn Analysis.run(
       == (reports(old @leaks, sent) or frame.leaks_within(block, size, starts, sent))
   }
 
-  var exits = List<Flow>()
+  // Outside `gap`, the exit already has each byte that's unset. So another early return only costs
+  // as much as the statements since the last one.
+  var exit: Flow? = none, gap = Mask.empty()
   for done, statement in block.statements {
     invariant (done == size and block.returns)
       or sums_up(frame, paths_past(block, done, starts), unset.bytes)
 
-    exit = @step(statement, edit unset, proof_only(paths_past(block, done, starts)))
-    if exit is some(flow) { exits.push(flow) }
+    spec before = paths_past(block, done, starts)
+    if edit exit is some(returned) {
+      var inside = unset.fork()
+      if @step(statement, edit inside, proof_only(before)) is some(another) {
+        returned.add(another.bytes.intersection(gap.union(another.touched)))
+        gap = another.touched
+      }
+
+      gap = gap.union(inside.touched)
+      unset.resume(inside)
+    } else if @step(statement, edit unset, proof_only(before)) is some(first) {
+      gap = first.touched.union(unset.touched)
+      exit = first
+    }
   }
 
-  exits
+  exit
 }
 
 fn Analysis.step(
@@ -156,7 +165,8 @@ fn Analysis.call(
   id = @history.add_call(Call { source, outer: outer?.id })
   @current_call = OpenCall { id, written_from: writes.written_from_branches(body) }
   var inside = unset.fork()
-  var exits = @run(body, edit inside, starts)
+  var exits = List<Flow>()
+  if @run(body, edit inside, starts) is some(exit) { exits.push(exit) }
   finished = replace(edit @current_call, outer) else panic("the call was open")
   var ends = take finished.ends
   @arm_event = outer_arm
@@ -244,7 +254,7 @@ fn Analysis.branch(
     var inside = unset.fork()
     @record(arm.header, :entered(arm.choice))
     @arm_event = @last_event
-    exits.append(@run(arm.body, edit inside, starts))
+    if @run(arm.body, edit inside, starts) is some(exit) { exits.push(exit) }
     last_arm = replace(edit @arm_event, outer_arm)
     last = replace(edit @last_event, before) else panic("entering the arm was recorded")
     end = ArmEnd { last, unset: inside.bytes }

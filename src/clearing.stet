@@ -23,6 +23,18 @@ data Want { source: Span, bytes: Mask }
 // are about every frame that meets those so far.
 type Planner { variables: [Variable], wants: List<Want?> }
 
+// The bytes that are needed after a `return`. The flow that it's passed with has all of them too,
+// apart from those that are `missing` or that it has touched. So a `return` only has to add those.
+data Exit { bytes: Mask, missing: Mask }
+
+fn Exit.new(take bytes: Mask) -> Exit { Exit { bytes, missing: Mask.empty() } }
+
+// Returns the exit that goes with a fork of this flow.
+fn Exit.for_fork(self, needed: Flow) -> Exit {
+  doubtful = @missing.union(@bytes.intersection(needed.touched))
+  Exit { bytes: @bytes, missing: doubtful.difference(needed.bytes) }
+}
+
 // Whether each byte that's cleared is its own variable's, and can't hold a value when it's
 // declared.
 pub spec fn Clearing.wipes_nothing(self, variables: [Variable]) -> Bool {
@@ -58,7 +70,12 @@ pub fn propose(program: Program, routines: [Size], max_stores: StoreLimit) -> Li
 
   for index in routines {
     var needed = Flow.new()
-    planner.run_backward(program.routines[index].body, edit needed, none, proof_only([:start]))
+    planner.run_backward(
+      program.routines[index].body,
+      edit needed,
+      Exit.new(Mask.empty()),
+      proof_only([:start]),
+    )
   }
 
   planner.clearings(max_stores)
@@ -115,13 +132,12 @@ spec fn Planner.extends(self, earlier: Planner) -> Bool {
 }
 
 // `starts` are the paths that enter the block. If they set the bytes that are then `needed`, the
-// block sends no unset byte, and sets those that were needed after it. In a call,
-// `after_call` has those that are needed once it returns.
+// block sends no unset byte, and sets those that were needed after it.
 fn Planner.run_backward(
   edit self,
   block: Block,
   edit needed: Flow,
-  after_call: read Flow?,
+  exit: Exit,
   starts: ProofOnly<List<Path>>,
 ) {
   spec size = block.statements.size
@@ -133,6 +149,7 @@ fn Planner.run_backward(
     }
   }
 
+  var latest_exit = exit.for_fork(needed)
   for left, statement in reverse block.statements {
     invariant every frame: Frame {
       if @is_met_by(frame) and are_set(frame, paths_past(block, left, starts), needed.bytes) {
@@ -145,7 +162,17 @@ fn Planner.run_backward(
       }
     }
 
-    @undo(statement, edit needed, after_call, proof_only(paths_past(block, left, starts)))
+    spec before = paths_past(block, left, starts)
+    if not block.may_return or exit.bytes.is_empty() {
+      @undo(statement, edit needed, latest_exit, proof_only(before))
+      continue
+    }
+
+    // With a fork, each early return only costs as much as the statements up to the next one.
+    var inside = needed.fork()
+    @undo(statement, edit inside, latest_exit, proof_only(before))
+    latest_exit = latest_exit.for_fork(inside)
+    needed.resume(inside)
   }
 }
 
@@ -153,7 +180,7 @@ fn Planner.undo(
   edit self,
   statement: Statement,
   edit needed: Flow,
-  after_call: read Flow?,
+  exit: Exit,
   starts: ProofOnly<List<Path>>,
 ) {
   claim @extends(old self) and needed.follows(old needed)
@@ -171,17 +198,16 @@ fn Planner.undo(
     :assign(to, operands) => undo_assign(edit needed, to, operands)
     :transfer(to, from) => undo_transfer(edit needed, to, from.span)
     :send(sent, _) => needed.add(Mask.of(sent.span))
-    :branch(arms) => @branch(arms, edit needed, after_call, starts)
+    :branch(arms) => @branch(arms, edit needed, exit, starts)
     :inlined(body, _) => @call(body, edit needed, starts)
     :call(_, _) => panic("calls are written out before stores are planned")
   }
 }
 
 fn Planner.call(edit self, body: Block, edit needed: Flow, starts: ProofOnly<List<Path>>) {
-  after_call = needed.fork()
   var inside = needed.fork()
-  @run_backward(body, edit inside, after_call, starts)
-  needed.join([inside])
+  @run_backward(body, edit inside, Exit.new(needed.bytes), starts)
+  needed.resume(inside)
 }
 
 fn Planner.declare(edit self, source: Span, index: Size, edit needed: Flow) {
@@ -207,7 +233,7 @@ fn Planner.branch(
   edit self,
   arms: [Arm],
   edit needed: Flow,
-  after_call: read Flow?,
+  exit: Exit,
   starts: ProofOnly<List<Path>>,
 ) {
   claim @extends(old self) and needed.follows(old needed)
@@ -222,12 +248,12 @@ fn Planner.branch(
     }
   }
 
-  at_return = after_call.map(flow => needed.fork_back(flow))
-  var flows = List<Flow>(), needed_before_return = Mask.empty()
+  exit_in_arms = exit.for_fork(needed)
+  var flows = List<Flow>(), returning = List<Flow>()
   for done, arm in arms {
     invariant every frame: Frame {
       if @is_met_by(frame)
-          and are_set(frame, starts, needed_before_return)
+          and (every flow in returning { are_set(frame, starts, flow.bytes) })
           and (every flow in flows { are_set(frame, starts, flow.bytes) }) {
         are_set(frame, paths_by_arms(arms, done, starts), needed.bytes) and every i in 0..done {
           every sent: SentByte {
@@ -237,17 +263,27 @@ fn Planner.branch(
       }
     }
 
-    var inside = if arm.body.returns { at_return else Flow.new() } else { needed.fork() }
-    @run_backward(arm.body, edit inside, at_return, starts)
-    if arm.body.returns and at_return is none {
-      needed_before_return = needed_before_return.union(inside.bytes)
+    if arm.body.returns {
+      var inside = Flow.new(exit.bytes)
+      @run_backward(arm.body, edit inside, Exit.new(exit.bytes), starts)
+      returning.push(inside)
     } else {
+      var inside = needed.fork()
+      @run_backward(arm.body, edit inside, exit_in_arms, starts)
       flows.push(inside)
     }
   }
 
-  if not flows.is_empty() { needed.join(flows) }
-  needed.add(needed_before_return)
+  if flows.is_empty() {
+    for flow in returning { needed.remove_all(flow.touched) }
+  } else {
+    needed.join(flows)
+  }
+
+  missing = exit.for_fork(needed).missing
+  for flow in returning {
+    needed.add(flow.bytes.intersection(flow.touched.union(missing)))
+  }
 }
 
 fn undo_assign(edit needed: Flow, to: Span, operands: [Place]) {

@@ -104,3 +104,14 @@ test "with the stores, no path sends an unset byte or loses a value" (seed: Int,
     }
   }
 }
+
+test "a byte that each way out of a helper sets isn't cleared" {
+  text = """
+    routine h(u8 &pair[2]) \{
+      if (g()) \{ clear(pair); return; } else \{ pair[0] = 1; return; }
+    }
+    routine f() \{ u8 a[2]; h(a); send(a); }
+    """
+  [clearing] = propose_for_all(parse.read_program(text, 8), 3) else panic("only a is a local")
+  expect clearing.stores == [Span.sized(3, 1)]
+}

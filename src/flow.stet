@@ -14,15 +14,18 @@ pub spec fn Flow.follows(self, earlier: Flow) -> Bool {
   }
 }
 
-pub fn Flow.new() -> Flow { Flow { bytes: Mask.empty(), touched: Mask.empty() } }
+pub fn Flow.new(take bytes: Mask = Mask.empty()) -> Flow { Flow { bytes, touched: Mask.empty() } }
 
 // Returns the flow that enters one arm of a branch.
 pub fn Flow.fork(self) -> Flow { Flow { bytes: @bytes, touched: Mask.empty() } }
 
-// Returns the flow of an arm that jumps back to an `earlier` flow's bytes. Those can only differ
-// from this one's where either has been touched.
-pub fn Flow.fork_back(self, earlier: Flow) -> Flow {
-  Flow { bytes: earlier.bytes, touched: earlier.touched.union(@touched) }
+// Goes on from where a fork of this flow has got to.
+pub fn Flow.resume(edit self, take fork: Flow) {
+  proved require fork.follows(@fork())
+  claim identical(@bytes, fork.bytes) and @follows(old self)
+
+  @touched = @touched.union(fork.touched)
+  @bytes = fork.bytes
 }
 
 pub fn Flow.add(edit self, added: Mask) {
@@ -43,7 +46,16 @@ pub fn Flow.remove(edit self, span: Span) {
 
   claim @follows(old self)
 
-  removed = Mask.of(span)
+  @remove_all(Mask.of(span))
+}
+
+pub fn Flow.remove_all(edit self, removed: Mask) {
+  claim every byte: FrameByte {
+    @bytes.has(byte) == ((old @bytes).has(byte) and not removed.has(byte))
+  }
+
+  claim @follows(old self)
+
   @bytes = @bytes.difference(removed)
   @touched = @touched.union(removed)
 }

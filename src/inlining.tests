@@ -263,3 +263,9 @@ test "an early return matters only to the bytes that a later call writes" {
     "routine f() \{ u16 a; fill(a); send(a); }",
   ]) == ["3 unset, 3 calls, 2 takes, 3 sent", "3 unset, 3 sent"]
 }
+
+test "a branch whose arms all return is no way out by itself" {
+  both = "if (g()) \{ n = 1; return; } else \{ n = 2; return; }"
+  expect path_through([both]) == ""
+  expect path_through(["if (g()) \{", both, "}", "n = 3;"]) == ""
+}
