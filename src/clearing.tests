@@ -77,7 +77,7 @@ fn stores_of(sample: Sample, max_stores: StoreLimit) -> List<Store> {
 }
 
 test "with no merging, just the bytes that can leak are cleared" (seed: Int) {
-  sample = Sample.new(seed, each(1, 4))
+  sample = Sample.new(seed, each(1, 2, 4))
   var leaked = Set<Byte>()
   for sent in sample.run() {
     for (_, cell) in sent.bytes {

@@ -53,6 +53,7 @@ type Maker {
   rng: Rng,
   types: Types,
   lines: List<Text>,
+  is_dense: Bool,  // Whether every variable is a u16, so that most statements meet on some byte.
   variables: List<(Text, Type)> = [],
   declarations: Map<Text, (Int, Type)> = Map(),  // Each variable has its line and its type.
   branches: Int = 0,
@@ -65,8 +66,9 @@ pub fn Sample.new(seed: Int, routine_count: Int = 1) -> Sample {
   var rng = random.new(seed)
   max_alignment = [1, 2, 4, 8, 8][rng.below(5)]
   types = Types.new(edit rng, max_alignment)
+  is_dense = routine_count > 1 and rng.below(2) == 0
   loop {
-    var maker = Maker { rng, types, lines: types.records }
+    var maker = Maker { rng, types, lines: types.records, is_dense }
     for index in 0..routine_count { maker.routine(is_last: index == routine_count - 1) }
     sample = Sample {
       text: maker.lines.join("\n"),
@@ -109,12 +111,16 @@ fn Maker.write(edit self, take line: Text) -> Int {
   @lines.size
 }
 
+fn Maker.pick_type(edit self) -> Type {
+  if @is_dense { @types.number(:u16) } else { @types.pick(edit @rng) }
+}
+
 fn Maker.routine(edit self, is_last: Bool) {
   @variables.clear()
   @branches = 0
   var parameters = List<Parameter>(), steps = List<Step>()
   for index in 0..@rng.below(4) + Int(not is_last) {
-    (name, kind) = ("given{index}_{@routines.size}", @types.pick(edit @rng))
+    (name, kind) = ("given{index}_{@routines.size}", @pick_type())
     if kind.has_loose_union and is_last { continue }
     parameters.push(Parameter { name, kind, is_shared: @rng.below(3) > 0 })
     steps.push(@declare(name, kind, is_parameter: true))
@@ -123,12 +129,31 @@ fn Maker.routine(edit self, is_last: Bool) {
   texts =
     parameters.map(one => one.kind.declare(if one.is_shared { "&{one.name}" } else { one.name }))
   header = Line { number: @write("routine r{@routines.size}({texts.join(", ")}) \{"), steps }
-  body = @block(if is_last { 4 + @rng.below(12) } else { 2 + @rng.below(6) })
+  body = if is_last and @is_dense {
+    @caller()
+  } else {
+    @block(if is_last { 4 + @rng.below(12) } else { 2 + @rng.below(6) })
+  }
+
   _ = @write("}")
 
   var callees = List<Size>()
   _ = @find_callees(body, edit callees)
   @routines.push(Routine { header, parameters, body, callees, branches: @branches })
+}
+
+// Returns a body that sends all that its calls leave behind.
+fn Maker.caller(edit self) -> List<Line> {
+  var body: List<Line> = [@declaration(), @declaration()]
+  for _ in 0..2 {
+    if @call() is some(line) { body.push(line) }
+  }
+
+  for (name, kind) in copy @variables {
+    body.push(Line { number: @write("send({name});"), steps: [:send(parts_of(name, kind)[0])] })
+  }
+
+  body
 }
 
 // Returns whether some path reaches the end.
@@ -171,8 +196,14 @@ fn Maker.block(edit self, size: Int) -> List<Line> {
   body
 }
 
+// A dense sample mostly declares, branches, sets and copies.
+fn Maker.roll(edit self) -> Int {
+  if not @is_dense or @rng.below(4) == 0 { return @rng.below(26) }
+  [0, 1, 1, 1, 6, 6, 9, 9][@rng.below(8)]
+}
+
 fn Maker.line(edit self) -> Line {
-  roll = if @variables.size < 2 { 0 } else { @rng.below(26) }
+  roll = if @variables.size < 2 { 0 } else { @roll() }
   if roll > 0 and not @routines.is_empty() and @rng.below(3) == 0 and @call() is some(line) {
     return line
   }
@@ -217,7 +248,7 @@ fn Maker.range_of_size(edit self, size: Int) -> Range? {
 }
 
 fn Maker.declaration(edit self) -> Line {
-  (name, kind) = ("v{@lines.size}", @types.pick(edit @rng))
+  (name, kind) = ("v{@lines.size}", @pick_type())
   to = parts_of(name, kind)[0]
   initial = if @variables.is_empty() or @rng.below(2) == 0 { none } else { @value_for(to) }
   declared = @declare(name, kind, is_parameter: false)
@@ -307,8 +338,8 @@ fn Maker.branch(edit self) -> Line {
 }
 
 fn Maker.arm(edit self) -> List<Line> {
-  var body = @block(@rng.below(5))
-  if @rng.below(4) == 0 {
+  var body = @block(@rng.below(if @is_dense { 3 } else { 5 }))
+  if @rng.below(if @is_dense { 2 } else { 4 }) == 0 {
     body.push(Line { number: @write("return;"), steps: [:stop] })
   }
 

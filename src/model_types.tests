@@ -114,7 +114,7 @@ pub fn Types.pick(self, edit rng: Rng, most_bytes: Int = max_size) -> Type {
   picked
 }
 
-fn Types.number(self, number: Number) -> Type {
+pub fn Types.number(self, number: Number) -> Type {
   Type {
     name: number.name,
     alignment: min(number.size, @max_alignment),
