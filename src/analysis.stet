@@ -6,7 +6,10 @@
 import ./flow { Flow }
 import ./history { ArmEnd, Call, CallId, Cause, Event, EventId, EventKind, History, OneByte }
 import ./mask { FrameByte, Mask }
-import ./paths { Frame, Path, SentByte, paths_after, paths_by_arms, paths_past }
+import ./paths {
+  Frame, Path, SentByte, paths_after, paths_by_arms, paths_past, paths_returning,
+  paths_returning_by_arms, paths_returning_in,
+}
 import ./program { Arm, Block, Place, Routine, Statement, Variable, View }
 import ./span { Span }
 import ./writes
@@ -69,14 +72,41 @@ spec fn sums_up(frame: Frame, paths: [Path], unset: Mask) -> Bool {
     and every byte: FrameByte { unset.has(byte) == frame.may_be_unset(paths, byte) }
 }
 
+// Whether there's an exit just if one of the paths takes it, and it sums them up.
+spec fn is_exit_of(frame: Frame, paths: [Path], exit: Flow?) -> Bool {
+  match exit {
+    some(flow) => sums_up(frame, paths, flow.bytes)
+    none => paths.is_empty()
+  }
+}
+
+// Whether the flows together have just the bytes that one of the paths leaves unset.
+spec fn are_flows_of(frame: Frame, paths: [Path], flows: [Flow]) -> Bool {
+  flows.is_empty() == paths.is_empty() and every byte: FrameByte {
+    frame.may_be_unset(paths, byte) == any flow in flows { flow.bytes.has(byte) }
+  }
+}
+
+spec fn Analysis.is_in_same_place(self, earlier: Analysis) -> Bool {
+  identical(@variables, earlier.variables)
+    and (@current_call is none) == (earlier.current_call is none)
+}
+
 // `starts` are the paths that enter the block. In a call, this returns the flow of those that
 // return from inside its branches, if any do.
 fn Analysis.run(edit self, block: Block, edit unset: Flow, starts: ProofOnly<List<Path>>) -> Flow? {
   spec frame = Frame { variables: old @variables }
   spec size = block.statements.size
   proved require sums_up(frame, starts, unset.bytes)
-  claim identical(@variables, old @variables) and unset.follows(old unset)
-  claim block.returns or sums_up(frame, paths_past(block, size, starts), unset.bytes)
+  claim @is_in_same_place(old self) and unset.follows(old unset)
+  claim if block.reaches_end() {
+    sums_up(frame, paths_past(block, size, starts), unset.bytes)
+  } else {
+    paths_past(block, size, starts).is_empty()
+  }
+
+  claim if result is some(exit) { exit.follows(old unset) }
+  claim @current_call is none or is_exit_of(frame, paths_returning(block, size, starts), result)
   claim every sent: SentByte {
     reports(@leaks, sent)
       == (reports(old @leaks, sent) or frame.leaks_within(block, size, starts, sent))
@@ -86,14 +116,25 @@ fn Analysis.run(edit self, block: Block, edit unset: Flow, starts: ProofOnly<Lis
   // as much as the statements since the last one.
   var exit: Flow? = none, gap = Mask.empty()
   for done, statement in block.statements {
-    invariant (done == size and block.returns)
+    invariant (done == size and not block.reaches_end())
       or sums_up(frame, paths_past(block, done, starts), unset.bytes)
+    invariant @current_call is none or is_exit_of(frame, paths_returning(block, done, starts), exit)
+    invariant unset.follows(old unset)
+    invariant if exit is some(flow) { flow.follows(old unset) }
+    invariant if exit is some(flow) {
+      every byte: FrameByte {
+        if unset.bytes.has(byte) { gap.has(byte) or flow.bytes.has(byte) }
+      }
+    }
 
     spec before = paths_past(block, done, starts)
+    spec entering = unset
     if edit exit is some(returned) {
       var inside = unset.fork()
       if @step(statement, edit inside, proof_only(before)) is some(another) {
+        spec earlier = returned
         returned.add(another.bytes.intersection(gap.union(another.touched)))
+        proof returned.follows_through(earlier, old unset)
         gap = another.touched
       }
 
@@ -101,6 +142,7 @@ fn Analysis.run(edit self, block: Block, edit unset: Flow, starts: ProofOnly<Lis
       unset.resume(inside)
     } else if @step(statement, edit unset, proof_only(before)) is some(first) {
       gap = first.touched.union(unset.touched)
+      proof first.follows_through(entering, old unset)
       exit = first
     }
   }
@@ -116,9 +158,12 @@ fn Analysis.step(
 ) -> Flow? {
   spec frame = Frame { variables: old @variables }
   proved require sums_up(frame, starts, unset.bytes)
-  claim identical(@variables, old @variables) and unset.follows(old unset)
+  claim @is_in_same_place(old self) and unset.follows(old unset)
   claim statement.action.always_returns()
     or sums_up(frame, paths_after(statement.action, starts), unset.bytes)
+  claim if result is some(exit) { exit.follows(old unset) }
+  claim @current_call is none
+    or is_exit_of(frame, paths_returning_in(statement.action, starts), result)
   claim every sent: SentByte {
     reports(@leaks, sent) == (reports(old @leaks, sent) or frame.leaks_at(statement, starts, sent))
   }
@@ -161,6 +206,20 @@ fn Analysis.call(
   edit unset: Flow,
   starts: ProofOnly<List<Path>>,
 ) {
+  spec frame = Frame { variables: old @variables }
+  spec size = body.statements.size
+  proved require sums_up(frame, starts, unset.bytes)
+  claim @is_in_same_place(old self) and unset.follows(old unset)
+  claim sums_up(
+    frame,
+    paths_past(body, size, starts) + paths_returning(body, size, starts),
+    unset.bytes,
+  )
+  claim every sent: SentByte {
+    reports(@leaks, sent)
+      == (reports(old @leaks, sent) or frame.leaks_within(body, size, starts, sent))
+  }
+
   (before, outer_arm, outer) = (@last_event, @arm_event, @current_call.take())
   id = @history.add_call(Call { source, outer: outer?.id })
   @current_call = OpenCall { id, written_from: writes.written_from_branches(body) }
@@ -198,7 +257,7 @@ fn Analysis.record(edit self, source: Span, take kind: EventKind) {
 }
 
 fn Analysis.send(edit self, source: Span, sent: Place, view: View, unset: Flow) {
-  claim identical(@variables, old @variables)
+  claim @is_in_same_place(old self)
   claim every one: SentByte {
     reports(@leaks, one)
       == (reports(old @leaks, one)
@@ -228,9 +287,12 @@ fn Analysis.branch(
 ) -> Flow? {
   spec frame = Frame { variables: old @variables }
   proved require sums_up(frame, starts, unset.bytes)
-  claim identical(@variables, old @variables) and unset.follows(old unset)
+  claim @is_in_same_place(old self) and unset.follows(old unset)
   claim (every arm in arms { arm.body.returns })
     or sums_up(frame, paths_by_arms(arms, arms.size, starts), unset.bytes)
+  claim if result is some(exit) { exit.follows(old unset) }
+  claim @current_call is none
+    or is_exit_of(frame, paths_returning_by_arms(arms, arms.size, starts), result)
   claim every sent: SentByte {
     reports(@leaks, sent)
       == (reports(old @leaks, sent) or any arm in arms {
@@ -243,13 +305,10 @@ fn Analysis.branch(
   var flows = List<Flow>(), ends = List<ArmEnd>(), written = Mask.empty()
   var exits = List<Flow>(), first_way_past: EventId? = none
   for done, arm in arms {
-    spec continuing = paths_by_arms(arms, done, starts)
-
-    invariant flows.is_empty() == continuing.is_empty()
+    invariant are_flows_of(frame, paths_by_arms(arms, done, starts), flows)
     invariant flows.is_empty() == every i in 0..done { arms[i].body.returns }
-    invariant every byte: FrameByte {
-      frame.may_be_unset(continuing, byte) == any flow in flows { flow.bytes.has(byte) }
-    }
+    invariant @current_call is none
+      or are_flows_of(frame, paths_returning_by_arms(arms, done, starts), exits)
 
     var inside = unset.fork()
     @record(arm.header, :entered(arm.choice))

@@ -6,7 +6,10 @@
 // copy, to the declarations that they come from.
 import ./flow { Flow }
 import ./mask { FrameByte, Mask }
-import ./paths { Frame, Path, SentByte, paths_after, paths_by_arms, paths_past }
+import ./paths {
+  Frame, Path, SentByte, paths_after, paths_by_arms, paths_past, paths_returning,
+  paths_returning_by_arms, paths_returning_in,
+}
 import ./program { Arm, Block, Place, Program, Statement, Variable }
 import ./span { Span, covers }
 
@@ -29,10 +32,33 @@ data Exit { bytes: Mask, missing: Mask }
 
 fn Exit.new(take bytes: Mask) -> Exit { Exit { bytes, missing: Mask.empty() } }
 
+spec fn Exit.goes_with(self, needed: Flow) -> Bool {
+  every byte: FrameByte {
+    if @bytes.has(byte) {
+      needed.bytes.has(byte) or needed.touched.has(byte) or @missing.has(byte)
+    }
+  }
+}
+
 // Returns the exit that goes with a fork of this flow.
 fn Exit.for_fork(self, needed: Flow) -> Exit {
+  proved require @goes_with(needed)
+  claim identical(result.bytes, @bytes) and result.goes_with(needed.fork())
+
   doubtful = @missing.union(@bytes.intersection(needed.touched))
   Exit { bytes: @bytes, missing: doubtful.difference(needed.bytes) }
+}
+
+// Adds the bytes of a flow that has come back from this exit.
+fn Exit.add_returned(self, edit needed: Flow, returned: Flow) {
+  proved require @goes_with(needed) and returned.follows(Flow.new(@bytes))
+  claim needed.follows(old needed)
+  claim every byte: FrameByte {
+    needed.bytes.has(byte) == ((old needed).bytes.has(byte) or returned.bytes.has(byte))
+  }
+
+  missing = @for_fork(needed).missing
+  needed.add(returned.bytes.intersection(returned.touched.union(missing)))
 }
 
 // Whether each byte that's cleared is its own variable's, and can't hold a value when it's
@@ -68,7 +94,16 @@ pub fn propose(program: Program, routines: [Size], max_stores: StoreLimit) -> Li
     wants: List.filled(program.variables.size, none),
   }
 
-  for index in routines {
+  for done, index in routines {
+    invariant identical(planner.variables, program.variables)
+    invariant every frame: Frame {
+      if planner.is_met_by(frame) {
+        every i in 0..done {
+          every sent: SentByte { not frame.leaks(program.routines[routines[i]].body, sent) }
+        }
+      }
+    }
+
     var needed = Flow.new()
     planner.run_backward(
       program.routines[index].body,
@@ -82,6 +117,14 @@ pub fn propose(program: Program, routines: [Size], max_stores: StoreLimit) -> Li
 }
 
 pub fn propose_for_all(program: Program, max_stores: StoreLimit) -> List<Clearing> {
+  claim every routine in program.routines {
+    every sent: SentByte {
+      not Frame { variables: program.variables, clearings: result }.leaks(routine.body, sent)
+    }
+  }
+
+  claim wipe_nothing(result, program.variables)
+
   propose(program, List.filled_by(program.routines.size, index => index), max_stores)
 }
 
@@ -108,6 +151,14 @@ fn Planner.clearings(self, max_stores: StoreLimit) -> List<Clearing> {
 
   var clearings = List<Clearing>()
   for index, variable in @variables {
+    invariant every i in 0..index {
+      every byte: FrameByte {
+        if @is_wanted(i, byte) and @variables[i].starts_unset(byte) {
+          any clearing in clearings { clearing.variable == i and covers(clearing.stores, byte) }
+        }
+      }
+    }
+
     want = @wants[index] else continue
     stores = stores_for(variable, want.bytes, max_stores)
     if not stores.is_empty() {
@@ -132,7 +183,7 @@ spec fn Planner.extends(self, earlier: Planner) -> Bool {
 }
 
 // `starts` are the paths that enter the block. If they set the bytes that are then `needed`, the
-// block sends no unset byte, and sets those that were needed after it.
+// block sends no unset byte, and sets those that were needed after it or at its `exit`.
 fn Planner.run_backward(
   edit self,
   block: Block,
@@ -141,19 +192,26 @@ fn Planner.run_backward(
   starts: ProofOnly<List<Path>>,
 ) {
   spec size = block.statements.size
+  proved require exit.goes_with(needed)
   claim @extends(old self) and needed.follows(old needed)
   claim every frame: Frame {
     if @is_met_by(frame) and are_set(frame, starts, needed.bytes) {
       are_set(frame, paths_past(block, size, starts), (old needed).bytes)
+        and are_set(frame, paths_returning(block, size, starts), exit.bytes)
         and every sent: SentByte { not frame.leaks_within(block, size, starts, sent) }
     }
   }
 
   var latest_exit = exit.for_fork(needed)
   for left, statement in reverse block.statements {
+    invariant identical(latest_exit.bytes, exit.bytes) and latest_exit.goes_with(needed)
+    invariant not block.may_return or exit.bytes.is_empty() or latest_exit.goes_with(needed.fork())
     invariant every frame: Frame {
       if @is_met_by(frame) and are_set(frame, paths_past(block, left, starts), needed.bytes) {
         are_set(frame, paths_past(block, size, starts), (old needed).bytes)
+          and (if are_set(frame, paths_returning(block, left, starts), exit.bytes) {
+            are_set(frame, paths_returning(block, size, starts), exit.bytes)
+          })
           and every sent: SentByte {
             if frame.leaks_within(block, size, starts, sent) {
               frame.leaks_within(block, left, starts, sent)
@@ -183,10 +241,12 @@ fn Planner.undo(
   exit: Exit,
   starts: ProofOnly<List<Path>>,
 ) {
+  proved require exit.goes_with(needed)
   claim @extends(old self) and needed.follows(old needed)
   claim every frame: Frame {
     if @is_met_by(frame) and are_set(frame, starts, needed.bytes) {
       are_set(frame, paths_after(statement.action, starts), (old needed).bytes)
+        and are_set(frame, paths_returning_in(statement.action, starts), exit.bytes)
         and every sent: SentByte { not frame.leaks_at(statement, starts, sent) }
     }
   } by {
@@ -205,6 +265,16 @@ fn Planner.undo(
 }
 
 fn Planner.call(edit self, body: Block, edit needed: Flow, starts: ProofOnly<List<Path>>) {
+  spec size = body.statements.size
+  claim @extends(old self) and needed.follows(old needed)
+  claim every frame: Frame {
+    if @is_met_by(frame) and are_set(frame, starts, needed.bytes) {
+      are_set(frame, paths_past(body, size, starts), (old needed).bytes)
+        and are_set(frame, paths_returning(body, size, starts), (old needed).bytes)
+        and every sent: SentByte { not frame.leaks_within(body, size, starts, sent) }
+    }
+  }
+
   var inside = needed.fork()
   @run_backward(body, edit inside, Exit.new(needed.bytes), starts)
   needed.resume(inside)
@@ -236,10 +306,12 @@ fn Planner.branch(
   exit: Exit,
   starts: ProofOnly<List<Path>>,
 ) {
+  proved require exit.goes_with(needed)
   claim @extends(old self) and needed.follows(old needed)
   claim every frame: Frame {
     if @is_met_by(frame) and are_set(frame, starts, needed.bytes) {
       are_set(frame, paths_by_arms(arms, arms.size, starts), (old needed).bytes)
+        and are_set(frame, paths_returning_by_arms(arms, arms.size, starts), exit.bytes)
         and every arm in arms {
           every sent: SentByte {
             not frame.leaks_within(arm.body, arm.body.statements.size, starts, sent)
@@ -255,11 +327,13 @@ fn Planner.branch(
       if @is_met_by(frame)
           and (every flow in returning { are_set(frame, starts, flow.bytes) })
           and (every flow in flows { are_set(frame, starts, flow.bytes) }) {
-        are_set(frame, paths_by_arms(arms, done, starts), needed.bytes) and every i in 0..done {
-          every sent: SentByte {
-            not frame.leaks_within(arms[i].body, arms[i].body.statements.size, starts, sent)
+        are_set(frame, paths_by_arms(arms, done, starts), needed.bytes)
+          and are_set(frame, paths_returning_by_arms(arms, done, starts), exit.bytes)
+          and every i in 0..done {
+            every sent: SentByte {
+              not frame.leaks_within(arms[i].body, arms[i].body.statements.size, starts, sent)
+            }
           }
-        }
       }
     }
 
@@ -274,16 +348,11 @@ fn Planner.branch(
     }
   }
 
-  if flows.is_empty() {
-    for flow in returning { needed.remove_all(flow.touched) }
-  } else {
-    needed.join(flows)
-  }
-
-  missing = exit.for_fork(needed).missing
-  for flow in returning {
-    needed.add(flow.bytes.intersection(flow.touched.union(missing)))
-  }
+  if not flows.is_empty() { needed.join(flows) }
+  if returning.is_empty() { return }
+  returned = Flow.new(exit.bytes).joined(returning)
+  if flows.is_empty() { needed.remove_all(returned.touched) }
+  exit.add_returned(edit needed, returned)
 }
 
 fn undo_assign(edit needed: Flow, to: Span, operands: [Place]) {

@@ -14,6 +14,11 @@ pub spec fn Flow.follows(self, earlier: Flow) -> Bool {
   }
 }
 
+pub proof fn Flow.follows_through(self, middle: Flow, first: Flow) {
+  require @follows(middle), middle.follows(first)
+  claim @follows(first)
+}
+
 pub fn Flow.new(take bytes: Mask = Mask.empty()) -> Flow { Flow { bytes, touched: Mask.empty() } }
 
 // Returns the flow that enters one arm of a branch.
@@ -95,9 +100,15 @@ pub fn Flow.join(edit self, arms: [Flow]) {
   @touched = @touched.union(touched)
 }
 
+// Returns what `join` would make of this flow.
 pub fn Flow.joined(self, arms: [Flow]) -> Flow {
   require not arms.is_empty()
   proved require every arm in arms { arm.follows(@fork()) }
+  claim every byte: FrameByte {
+    result.bytes.has(byte) == any arm in arms { arm.bytes.has(byte) }
+  }
+
+  claim result.follows(self)
 
   var flow = copy self
   flow.join(arms)

@@ -6,7 +6,7 @@ import ./mask { FrameByte }
 import ./program { Action, Arm, Block, Place, Routine, Statement, Variable }
 import ./span { Span, covers }
 
-// The actions that one run has taken so far. None of them is a branch.
+// The actions that one run has taken so far. None of them is a branch or a call.
 pub spec type Path = start | then(Path, Action)
 
 // The variables of a file, and any stores that are added just after their declarations.
@@ -59,16 +59,41 @@ pub spec fn paths_past(block: Block, count: Int, starts: [Path]) -> [Path] {
 pub spec fn paths_after(action: Action, before: [Path]) -> [Path] {
   match action {
     :branch(arms) => paths_by_arms(arms, arms.size, before)
+    :inlined(body, _) => paths_past(body, body.statements.size, before)
+      + paths_returning(body, body.statements.size, before)
     else => before.map(path => Path.then(path, action))
   }
 }
 
 // Returns the paths that go on after one of the first `count` arms.
 pub spec fn paths_by_arms(arms: [Arm], count: Int, before: [Path]) -> [Path] {
+  claim if every arm in arms { arm.body.returns } { result.is_empty() }
+
   if not 0 < count <= arms.size { return [] }
   body = arms[count - 1].body
   earlier = paths_by_arms(arms, count - 1, before)
   if body.returns { earlier } else { earlier + paths_past(body, body.statements.size, before) }
+}
+
+// Returns the paths that return from inside one of a block's first `count` statements.
+pub spec fn paths_returning(block: Block, count: Int, starts: [Path]) -> [Path] {
+  if not 0 < count <= block.statements.size { return [] }
+  paths_returning(block, count - 1, starts)
+    + paths_returning_in(block.statements[count - 1].action, paths_past(block, count - 1, starts))
+}
+
+pub spec fn paths_returning_in(action: Action, before: [Path]) -> [Path] {
+  :branch(arms) = action else return []
+  paths_returning_by_arms(arms, arms.size, before)
+}
+
+// Returns the paths that return from one of the first `count` arms, or from inside it.
+pub spec fn paths_returning_by_arms(arms: [Arm], count: Int, before: [Path]) -> [Path] {
+  if not 0 < count <= arms.size { return [] }
+  body = arms[count - 1].body
+  earlier = paths_returning_by_arms(arms, count - 1, before)
+    + paths_returning(body, body.statements.size, before)
+  if body.returns { earlier + paths_past(body, body.statements.size, before) } else { earlier }
 }
 
 // Whether the byte is sent unset by one of a block's first `count` statements.
@@ -93,6 +118,7 @@ pub spec fn Frame.leaks_at(self, statement: Statement, before: [Path], sent: Sen
     :branch(arms) => any arm in arms {
       @leaks_within(arm.body, arm.body.statements.size, before, sent)
     }
+    :inlined(body, _) => @leaks_within(body, body.statements.size, before, sent)
     else => false
   }
 }
