@@ -275,7 +275,7 @@ fn Parser.read_action(edit self, first: Name) -> Action {
 
 // Returns the routine that's called, if a statement that begins with this name is a call.
 fn Parser.callee(edit self, first: Name) -> Size? {
-  if @input.peek() != '(' or first.text == "bytes" { return none }
+  if first.text is "bytes" | "send" | "clear" or @input.peek() != '(' { return none }
   try @scope.routines.get(first.text)
 }
 
