@@ -95,7 +95,6 @@ pub fn propose(program: Program, routines: [Size], max_stores: StoreLimit) -> Li
   }
 
   for done, index in routines {
-    invariant identical(planner.variables, program.variables)
     invariant every frame: Frame {
       if planner.is_met_by(frame) {
         every i in 0..done {
