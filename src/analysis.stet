@@ -238,7 +238,10 @@ fn Analysis.call(
     exits.push(inside)
   }
 
+  // An exit needn't have touched a byte that only a later return sets, but a branch around the call
+  // has to know of it, so that paths show the way past.
   unset.join(exits)
+  unset.touch(written)
 
   // With no early return, the call's events just stay on the path.
   if ends.is_empty() { return }

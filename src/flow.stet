@@ -33,6 +33,12 @@ pub fn Flow.resume(edit self, take fork: Flow) {
   @bytes = fork.bytes
 }
 
+pub fn Flow.touch(edit self, more: Mask) {
+  claim identical(@bytes, old @bytes) and @follows(old self)
+
+  @touched = @touched.union(more)
+}
+
 pub fn Flow.add(edit self, added: Mask) {
   claim every byte: FrameByte {
     @bytes.has(byte) == ((old @bytes).has(byte) or added.has(byte))

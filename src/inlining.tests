@@ -269,3 +269,13 @@ test "a branch whose arms all return is no way out by itself" {
   expect path_through([both]) == ""
   expect path_through(["if (g()) \{", both, "}", "n = 3;"]) == ""
 }
+
+test "a path shows the way around a call whose second early return sets its bytes" {
+  expect paths([
+    "routine fill(u8 &n) \{ if (a()) \{ return; }",
+    "  if (b()) \{ n = 1; return; } }",
+    "routine f() \{ u8 a;",
+    "  if (c()) \{ fill(a); }",
+    "  send(a); }",
+  ]) == ["3 unset, 4 takes, 4 calls, 1 takes, 5 sent"]
+}
