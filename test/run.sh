@@ -90,3 +90,54 @@ expect_summary huge.pad "1 send may leak, and 3 stores"
   repeat 256 '}'
 } > deep.pad
 expect_summary deep.pad "1 send may leak, and 1 store"
+
+# Prints routines r1 to rN, with each # in their body replaced by the name of the one before.
+chain() {
+  awk -v count="$1" -v body="$2" 'BEGIN {
+    for (i = 1; i <= count; i++) {
+      line = body
+      gsub("#", "r" (i - 1), line)
+      print "routine r" i "(Pair &p) { " line " }"
+    }
+  }'
+}
+
+# The calls are nested as deeply as they may be.
+{
+  echo "$pair routine r0(Pair &p) { send(p); }"
+  chain 255 'if (g()) { return; } #(p);'
+  echo "routine f() { Pair p; r255(p); }"
+} > nested.pad
+expect_summary nested.pad "1 send may leak, and 1 store"
+
+# The calls add as many statements as they may, and the store mustn't count as more.
+large() {
+  echo "$pair routine fill(Pair &p) { Pair spare; p = spare;"
+  repeat 998 'p.tag = #;'
+  echo "} routine f() { Pair p;"
+  repeat "$1" 'fill(p); send(p);'
+  echo "}"
+}
+large 1001 > large.pad
+expect_summary large.pad "1,001 sends may leak, and 1 store"
+large 1002 > large.pad
+expect_exit 2 large.pad
+
+# Each level doubles the chains of calls.
+doubling() {
+  echo "$pair routine r0(Pair &p) { send(p); }"
+  chain "$1" '#(p); #(p);'
+  echo "routine f(Pair p) { r$1(p); }"
+}
+doubling 16 > doubling.pad
+expect_summary doubling.pad "65,536 sends may leak, and 1 store"
+doubling 100 > doubling.pad
+expect_exit 2 doubling.pad
+
+# The send's path has to skip each of the early returns.
+{
+  echo "struct Row { u8 a; u32 b; u8 c; } routine fill(Row &rows[50000], u8 &n) { n = 1;"
+  repeat 50000 'if (g()) { return; } rows[#].a = 1; rows[#].b = 2;'
+  echo "n = rows[0].c; } routine f() { Row rows[50000]; u8 n; fill(rows, n); send(n); }"
+} > returns.pad
+expect_summary returns.pad "1 send may leak, and 1 store"
