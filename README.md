@@ -60,32 +60,67 @@ A file has records and routines, with C's comments. A record is declared before 
       send(frame);
     }
 
-The numbers are `u8` to `u64`, `i8` to `i64`, `f32`, `f64`, `char` and `bool`, with C's operators apart from `?:`, `++`, `--`, `sizeof` and the comma. An assignment, a `send` or a `clear` is a statement of its own. Each is aligned to its size, up to `--max-align`. Both sides of a copy have the same size, indexes are literal numbers, and each arm has braces. There are no loops, pointers, casts or bit-fields.
+The numbers are `u8` to `u64`, `i8` to `i64`, `f32`, `f64`, `char` and `bool`, with C's operators apart from `?:`, `++`, `--`, `sizeof` and the comma. Each is aligned to its size, up to `--max-align`. An assignment, a `send`, a `clear` or a call of a routine is a statement of its own. Both sides of a copy have the same size, indexes are literal numbers, and each arm has braces. There are no loops, pointers, casts or bit-fields.
+
+## Calls
+A routine can call one that's defined above it. A plain parameter is a new variable, which is given its argument as if by `=`. One that's marked `&` is the caller's own bytes, so its argument is a place of the same size, of any type. Such arguments may overlap.
+
+    routine read_load(u32 &grams) {
+      if (sensor_is_down()) {
+        return;
+      }
+      grams = weigh_car();
+    }
+    routine report() {
+      u32 load;
+      read_load(load);
+      send(load);
+    }
+
+Here the path is:
+
+    line 8: unset from `u32 load`
+    line 9: calls `read_load(load)`
+    line 2: takes `if (sensor_is_down())`
+    line 10: sent
+
+A send is reported once for each chain of calls by which it leaks. A helper's local variable gets one set of stores for all of its calls, and those are listed last.
+
+**A routine that's called is checked only through its calls in the file. Its callers outside the file aren't covered,** and may pass it bytes that leak. A routine that's never called, or only after a `return`, is checked on its own, as if it had no `&`.
+
+The calls are written out before the analysis, so a file is refused with exit code 2 if that would:
+- add over a million statements. A routine's first call only moves its statements, and each other call adds them again. A `return` isn't counted, and nor is a `clear` just after a declaration, so `--fix` never takes a file over the limit.
+- add over four million calls and plain arguments, which are counted apart from the other statements.
+- nest calls and blocks over 256 deep inside a routine's body.
+- give one chain of calls over 2^56 bytes of variables, counting every parameter.
 
 ## What's proved
-These hold for every routine, from the point where its text has been read into statements and spans of bytes, and for every run that doesn't panic or run out of memory. [src/paths.stet](src/paths.stet) defines a path, and what's unset on one.
-- **The right bytes are found.** A byte of a send is found if some path sends it unset, and only then. A copied byte is unset exactly if its source was, even where the two overlap, and a number is unset exactly if it's computed from an unset byte.
-- **The verdict is right.** A text that's checked exits with 1 if one of its routines can send an unset byte, and with 0 if none can, unless it has a mistake or output was lost. It exits with 3 only if writing the output failed. Reading the options and the file, and choosing between the report and `--fix`, are only tested.
+These hold for every routine, from the point where its text has been read into statements and spans of bytes and its calls have been written out, and for every run that doesn't panic or run out of memory. [src/paths.stet](src/paths.stet) defines a path, and what's unset on one.
+- **The right bytes are found.** A byte of a send is found if some path sends it unset, and only then, through every call and early return. Which chain of calls it's reported for is only tested. A copied byte is unset exactly if its source was, even where the two overlap, and a number is unset exactly if it's computed from an unset byte.
+- **The verdict is right.** A text that's checked exits with 1 if one of the routines that are checked on their own can send an unset byte, itself or in a call, and with 0 if none can, unless it has a mistake or output was lost. It exits with 3 only if writing the output failed. Reading the options and the file, and choosing between the report and `--fix`, are only tested.
 - **No byte is dropped on the way to its name.** The bytes that a send's paths are for are just those that were found, and the labels for some bytes cover just those. Whether a path is true, a label's words and the printing are only tested.
-- **The stores are enough.** If they run just after their variables' declarations, no path sends an unset byte.
-- **The stores wipe nothing there.** Each clears only bytes of its own variable that start unset. In a parameter, none of them is part of a number in any field, or in any member of a union. No other store can reach the code that writes the report or the fixed source.
+- **The stores are enough.** If they run just after their variables' declarations, no path sends an unset byte. That goes for every call of a helper, with its one set of stores.
+- **The stores wipe nothing there.** Each clears only bytes of its own variable that start unset. In a parameter, none of them is part of a number in any field, or in any member of a union. That a called routine's parameters get none is only tested. No other store can reach the code that writes the report or the fixed source.
 - **A parameter's padding** is just the bytes that no field sets, at any depth.
 - **Layouts follow C's usual rules.** A struct's field is at the first aligned offset after the one before, and a union's members are at its start. A record is aligned as its strictest field is, or to 1 if it's packed, and is padded to a multiple of that. An array's size is its item's times its count. That a compiler agrees, and that a record which fits isn't refused, are only tested.
 
 ## What's checked on every run
-Before any store is printed, the source with the stores added is read again. Each routine has to have the same statements as before, and just the planned stores, with the planned bytes, straight after their variable's declaration or the last parameter's. It's then analyzed again, and must have no leak. Otherwise the program stops with a panic. It's proved that this check isn't skipped, but the check itself is only tested.
+Before any store is printed, the source with the stores added is read again. With its calls written out, each routine has to have the same statements as before, and just the planned stores, with the planned bytes, straight after their variable's declaration or the last parameter's. It's then analyzed again, and must have no leak. Otherwise the program stops with a panic. It's proved that this check isn't skipped, but the check itself is only tested.
 
 ## What's only tested
-A plain model makes up records, parameters, routines and a `--max-align`, and runs every path. What the program prints is compared with it:
+A plain model makes up records, parameters, routines that call each other and a `--max-align`, and runs every path. It makes each call as a machine would. What the program prints is compared with it:
 - Reading the input: that each statement and place means what it should, which assignments are copies, and which parameters are refused.
-- Each path that's shown can be taken, and leaves its bytes unset, from the origins that it names.
-- Each leaking byte is printed once, and its label is true of it.
+- Writing out calls: that each leaks just the bytes that its body would, and which routines are checked on their own.
+- Each path that's shown can be taken, and leaves its bytes unset, from the origins that it names. It lists just the calls that it has a step in.
+- Each leaking byte is printed once for each chain of calls, in order, and its label is true of it.
 - The report and `--fix` give the same stores on the same lines, and there they wipe no value on any path.
 - Without merging, no byte is cleared that couldn't leak.
 
-Other tests cover merging into at most `--max-stores` stores of the fewest bytes, that comments end where C's do, which names can be called, the messages, and damaged or very large input. Layouts are compared with a C compiler's on 800 made-up records.
+Other tests cover merging into at most `--max-stores` stores of the fewest bytes, that comments end where C's do, which names can be called, the limits on calls, that a path leaves out the early returns that can't change its bytes, the messages, and damaged or very large input. Layouts are compared with a C compiler's on 800 made-up records.
 
 ## Speed
 A mask has one bit for each byte, and stores a stretch of equal words once, so a huge buffer costs little more than a small one. A 20 MB file of 100,000 leaking routines takes 2 to 3 s and 380 MB. One routine with 50,000 variables, branches and leaking sends takes 2 to 3 s and 630 MB.
+
+A call costs about as much as its statements would in its place. Near the limits, four million empty calls take 2 s and 700 MB, and a million leaking sends that are each 20 calls deep take 7 s and 2.2 GB. A long statement still counts as one, so 500,000 calls of a sum of 100 variables take 9 s and 3.2 GB.
 
 Padding that repeats isn't always stored once. A parameter takes time or memory for each padded record in it, even if none is sent: about 9 s and 880 MB for an array of 100 million, and 9 s for a million that are nested in structs. Reporting on an array of a million takes about 2 s and 310 MB. Each copy of such a value can cost as much again, so 5,000 copies of an array of 5,000, each in a branch, take 1 s and 250 MB.
