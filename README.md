@@ -92,7 +92,7 @@ The calls are written out before the analysis, so a file is refused with exit co
 - add over a million statements. A routine's first call only moves its statements, and each other call adds them again. A `return` isn't counted, and nor is a `clear` just after a declaration, so `--fix` never takes a file over the limit.
 - add over four million calls and plain arguments, which are counted apart from the other statements.
 - nest calls and blocks over 256 deep inside a routine's body.
-- give one chain of calls over 2^56 bytes of variables, counting every parameter.
+- give one chain of calls over 2^56 bytes of variables, not counting the `&` parameters of the routines that are called.
 
 ## What's proved
 These hold for every routine, from the point where its text has been read into statements and spans of bytes and its calls have been written out, and for every run that doesn't panic or run out of memory. [src/paths.stet](src/paths.stet) defines a path, and what's unset on one.
@@ -121,6 +121,6 @@ Other tests cover merging into at most `--max-stores` stores of the fewest bytes
 ## Speed
 A mask has one bit for each byte, and stores a stretch of equal words once, so a huge buffer costs little more than a small one. A 20 MB file of 100,000 leaking routines takes 2 to 3 s and 380 MB. One routine with 50,000 variables, branches and leaking sends takes 2 to 3 s and 630 MB.
 
-A call costs about as much as its statements would in its place. Near the limits, four million empty calls take 2 s and 700 MB, and a million leaking sends that are each 20 calls deep take 7 s and 2.2 GB. A long statement still counts as one, so 500,000 calls of a sum of 100 variables take 9 s and 3.2 GB.
+A call costs about as much as its statements would in its place. Near the limits, four million empty calls take 2 s and 700 MB, and a million leaking sends that are each 20 calls deep take 7 s and 2.2 GB. A long statement still counts as one, so 500,000 calls of a sum of 100 variables take 9 s and 3.2 GB, and a `clear` that isn't counted costs as much as any other statement.
 
 Padding that repeats isn't always stored once. A parameter takes time or memory for each padded record in it, even if none is sent: about 9 s and 880 MB for an array of 100 million, and 9 s for a million that are nested in structs. Reporting on an array of a million takes about 2 s and 310 MB. Each copy of such a value can cost as much again, so 5,000 copies of an array of 5,000, each in a branch, take 1 s and 250 MB.

@@ -1,5 +1,6 @@
 // Keeps track of what each routine calls, as the file is read, and refuses a file whose calls would
 // be too much to write out.
+import ./program { Variable }
 import ./span { Span }
 
 const max_nesting = 256
@@ -16,12 +17,15 @@ fn Bulk.add(edit self, more: Bulk) {
 
 // What a call needs to know about a routine.
 //
-// `parameters` has the indexes of their variables. `frame` has the bytes of all of its variables,
-// which are above those of every routine that it calls. Nothing calls itself, so no two calls that
-// are under way share a byte, and all the calls of a routine can use the same ones.
+// `parameters` and `locals` have the indexes of their variables. `frame` has the bytes that a call
+// of it takes for its plain parameters and then its locals, which are above those of every routine
+// that it calls. Nothing calls itself, so no two calls that are under way share a byte, and all the
+// calls of a routine can use the same ones.
 pub type Outline {
   pub readonly parameters: Span,
+  pub readonly locals: Span = Span.sized(0, 0),
   pub readonly frame: Span = Span.sized(0, 0),
+  pub readonly locals_shift: Int = 0,  // How far a call moves its locals from where they were read.
   pub readonly is_called: Bool = false,
   bulk: Bulk = Bulk {},  // The size of its body, with its calls written out.
   nesting: Int = 0,      // How deeply calls and blocks nest inside its body.
@@ -70,9 +74,15 @@ pub fn Calls.add_call(edit self, index: Size, plain_arguments: Int, nesting: Int
   caller.frame = Span.sized(max(caller.frame.start, callee.frame.end), 0)
 }
 
-// Returns the start of the routine's frame, whose variables take `size` bytes.
-pub fn Calls.end_routine(edit self, size: Size) -> Size {
-  edit frame = @current().frame
-  frame.end = Size.of(frame.start + size) else fail Limit.frame
-  frame.start
+// `variables` ends with the routine's. Returns whether there's room for its shared parameters too,
+// which need bytes of their own if it isn't called.
+pub fn Calls.end_routine(edit self, variables: [Variable]) -> Bool {
+  edit outline = @current()
+  outline.locals = Span { start: outline.parameters.end, end: variables.size }
+  own = variables[outline.parameters.start..]
+  size = own.last()?.span.end else 0
+  shared = own.sum(variable => if variable.is_shared { variable.layout.size } else { 0 })
+  outline.locals_shift = outline.frame.start - shared
+  outline.frame.end = Size.of(size + outline.locals_shift) else fail Limit.frame
+  Size.of(outline.frame.start + size) is not none
 }

@@ -113,5 +113,5 @@ test "a byte that each way out of a helper sets isn't cleared" {
     routine f() \{ u8 a[2]; h(a); send(a); }
     """
   [clearing] = propose_for_all(parse.read_program(text, 8), 3) else panic("only a is a local")
-  expect clearing.stores == [Span.sized(3, 1)]
+  expect clearing.stores == [Span.sized(1, 1)]
 }

@@ -7,14 +7,14 @@ import ./writes
 // `bodies` has those of the called routines, as they were read.
 pub data Inliner { variables: [Variable], outlines: [Outline], bodies: read Map<Size, Block> }
 
-// Where one run of a routine keeps its bytes. As it's read, its spans count from `frame_start`.
-// `shared` has the argument of each of its `parameters` that's shared with a caller.
-data Site { frame_start: Size, parameters: [Variable] = [], shared: List<Place?> = [] }
+// Where one run of a routine keeps its bytes. Its spans count from 0 as it's read. Those in one of
+// the `parameters` stand for the same bytes of its item in `bound`, and the rest move by `shift`.
+data Site { shift: Int, parameters: [Variable] = [], bound: List<Place> = [] }
 
 // Returns the body of a routine that's checked on its own.
 pub fn Inliner.write_out(self, routine: Size, body: Block) -> Block {
   @add_all(Block.new(), body.statements, body.returns, Site {
-    frame_start: @outlines[routine].frame.start,
+    shift: @outlines[routine].frame.start,
   })
 }
 
@@ -57,39 +57,35 @@ fn Inliner.action(self, statement: Statement, site: Site) -> Action {
 fn Inliner.call(self, source: Span, callee: Size, arguments: [Argument], caller: Site) -> Block {
   outline = @outlines[callee]
   parameters = @variables[outline.parameters.start..outline.parameters.end]
-  var passing = Block.new(), shared = List<Place?>()
+  var passing = Block.new(), bound = List<Place>(), free = outline.frame.start
   for index, argument in arguments {
     match argument {
-      :shared(place) => shared.push(caller.place(place))
+      :shared(place) => bound.push(caller.place(place))
       :plain(input) => {
-        passing.add(source, caller.input(input).stored_in(parameters[index].span))
-        shared.push(none)
+        span = Span.sized(free, parameters[index].layout.size)
+        free = span.end
+        passing.add(source, caller.input(input).stored_in(span))
+        bound.push(Place { variable: outline.parameters.start + index, span })
       }
     }
   }
 
   body = @bodies.get(callee) else panic("a routine is kept before its callers are written out")
-  site = Site { frame_start: outline.frame.start, parameters, shared }
+  site = Site { shift: outline.locals_shift, parameters, bound }
   @add_all(passing, body.statements[parameters.size..], body.returns, site)
 }
 
-// Returns the caller's bytes that a span stands for, if it's in a shared parameter.
-fn Site.in_caller(self, span: Span) -> Place? {
-  start = @frame_start + span.start
-  index = @parameters.partition_point(parameter => parameter.span.end <= start)
-  if index == @parameters.size { return none }
-
-  argument = try @shared[index]
-  offset = start - @parameters[index].span.start
-  Place { ..argument, span: Span.sized(argument.span.start + offset, span.size()) }
+// Returns the bytes that a span stands for, if it's in a parameter.
+fn Site.in_parameter(self, span: Span) -> Place? {
+  index = @parameters.partition_point(parameter => parameter.span.end <= span.start)
+  whole = try @bound.get(index)
+  Place { ..whole, span: span.moved_by(whole.span.start - @parameters[index].span.start) }
 }
 
-fn Site.span(self, span: Span) -> Span {
-  @in_caller(span)?.span else Span.sized(@frame_start + span.start, span.size())
-}
+fn Site.span(self, span: Span) -> Span { @in_parameter(span)?.span else span.moved_by(@shift) }
 
 fn Site.place(self, place: Place) -> Place {
-  @in_caller(place.span) else Place { ..place, span: @span(place.span) }
+  @in_parameter(place.span) else Place { ..place, span: place.span.moved_by(@shift) }
 }
 
 fn Site.places(self, places: [Place]) -> List<Place> { places.map(place => @place(place)) }

@@ -1,6 +1,6 @@
 // Reads a source file: declarations of records, and the routines that use them.
 import scan { ParseError }
-import ./calls { Calls }
+import ./calls { Calls, Limit }
 import ./expressions { Scope, TypedPlace }
 import ./inlining { Inliner }
 import ./layout { Alignment, Layout }
@@ -15,17 +15,20 @@ pub type Parser {
   pub readonly scope: Scope = Scope {},
   calls: Calls = Calls.new(),
   helpers: Map<Size, Block> = Map(),  // The bodies of the called routines, as they were read.
-  loose_unions: List<LooseUnion> = [],
+  needs_call: List<NeedsCall> = [],
 }
 
-// A parameter that holds a union that some member doesn't fill.
-data LooseUnion { routine: Size, at: Size }
+// Something that's a mistake unless its routine is called.
+data NeedsCall { routine: Size, at: Size, message: Text }
+
+const loose_union: Text = "a parameter can't hold a union that some member doesn't fill, since "
+  + "clearing its tail might wipe a value. Pass the member instead"
 
 // Fails with a `scan.ParseError` at the first mistake.
 pub fn read_program(text: Str, max_alignment: Alignment) -> Program {
   var parser = Parser.new(text, max_alignment), routines = List<Routine>()
   while parser.next_routine() is some(routine) { routines.push(routine) }
-  parser.check_loose_unions()
+  parser.check_uncalled()
   for index, edit routine in routines {
     routine.is_called = parser.calls.outlines[index].is_called
     parser.write_out(index, edit routine)
@@ -34,15 +37,13 @@ pub fn read_program(text: Str, max_alignment: Alignment) -> Program {
   Program { variables: take parser.scope.variables, routines }
 }
 
-// Only a call can say which of such a parameter's bytes are set.
-fn Parser.check_loose_unions(self) {
-  for loose in @loose_unions {
-    if @calls.outlines[loose.routine].is_called { continue }
-    fail @input.error_at(
-      loose.at,
-      "a parameter can't hold a union that some member doesn't fill, since clearing its tail "
-        + "might wipe a value. Pass the member instead",
-    )
+fn Parser.refuse_unless_called(edit self, at: Size, message: Str) {
+  @needs_call.push(NeedsCall { routine: @scope.routines.size - 1, at, message })
+}
+
+fn Parser.check_uncalled(self) {
+  for need in @needs_call {
+    if not @calls.outlines[need.routine].is_called { fail @input.error_at(need.at, need.message) }
   }
 }
 
@@ -50,12 +51,25 @@ pub fn Parser.new(text: Str, max_alignment: Alignment) -> Parser {
   Parser { input: Tokens.new(text), types: Types.new(max_alignment) }
 }
 
-// Writes out a routine's calls, or takes its body for its callers if it `is_called`. Each routine
-// above it has to have been passed to this already.
+// Places a routine's variables, and writes out its calls, or takes its body for its callers if it
+// `is_called`. Each routine above it has to have been passed to this already.
 pub fn Parser.write_out(edit self, index: Size, edit routine: Routine) {
+  outline = @calls.outlines[index]
+
+  // A called routine's parameters stay as they were read, since each call says where they are.
+  (first, shift) = if routine.is_called {
+    (outline.locals.start, outline.locals_shift)
+  } else {
+    (outline.parameters.start, outline.frame.start)
+  }
+
+  for edit variable in @scope.variables[first..outline.locals.end] {
+    variable.span = variable.span.moved_by(shift)
+  }
+
   if routine.is_called {
     @helpers[index] = replace(edit routine.body, Block.new())
-  } else if @calls.outlines[index].has_calls() {
+  } else if outline.has_calls() {
     inliner = Inliner { variables: @scope.variables, outlines: @calls.outlines, bodies: @helpers }
     routine.body = inliner.write_out(index, routine.body)
   }
@@ -83,17 +97,11 @@ fn Parser.read_routine(edit self, name: Name) -> Routine {
   @calls.begin_routine(Span { start: first, end: @scope.variables.size })
   body_start = @input.start() + 1
   body = @read_block(0, parameters)
-
-  // Where the variables go depends on what the routine calls.
-  edit variables = @scope.variables[first..]
-  frame_start = @calls.end_routine(variables.last()?.span.end else 0) catch limit {
+  has_room = @calls.end_routine(@scope.variables) catch limit {
     fail @input.error_at(name.at, limit.message)
   }
 
-  for edit variable in variables {
-    variable.span = Span.sized(frame_start + variable.span.start, variable.span.size())
-  }
-
+  if not has_room { @refuse_unless_called(name.at, Limit.frame.message) }
   Routine { name: name.text, body, body_start }
 }
 
@@ -107,7 +115,7 @@ fn Parser.read_parameters(edit self) -> Block {
     is_shared = @input.eat("&")
     declaration = @types.read_declaration(edit @input, type_name)
     if declaration.layout.slack is :depends_on_member {
-      @loose_unions.push(LooseUnion { routine: @scope.routines.size - 1, at: type_name.at })
+      @refuse_unless_called(type_name.at, loose_union)
     }
 
     index = @declare(declaration, is_parameter: true, is_shared)

@@ -227,7 +227,7 @@ test "a shared parameter is its argument's bytes, through any number of calls" {
     routine outer(u32 &word) \{ inner(1, bytes(word, 1, 2)); }
     routine f() \{ u8 frame[9]; outer(bytes(frame, 5, 4)); }
     """
-  expect outcome(text) == "\n\ndeclare 3; [[0+1 = f[]; 14+1 = 0+1; send 13+2]]"
+  expect outcome(text) == "\n\ndeclare 3; [[0+1 = f[]; 8+1 = 0+1; send 7+2]]"
 }
 
 test "a shared parameter needs a place of its size, and only a parameter can be shared" {
@@ -238,4 +238,14 @@ test "a shared parameter needs a place of its size, and only a parameter can be 
   expect outcome("{start}h(k); }") == "2:3: this has 4 bytes, and its target has 2"
   expect outcome("{start}u16 &b = n; }") == "2:5: expected a name"
   expect outcome("struct S \{ u8 &a; }") == "1:15: expected a name"
+}
+
+test "a shared parameter takes no bytes of its own, unless its routine isn't called" {
+  helpers = "routine inner(u8 &a[0x80000000000000]) \{ u8 n; send(a); }\n"
+    + "routine outer(u8 &a[0x100000000000000]) \{ inner(bytes(a, 0, 0x80000000000000)); }"
+  expect outcome(helpers)
+    == "2:9: the variables of this routine and its calls take more than 2^56 bytes"
+
+  caller = "routine f() \{ u8 a[0x100000000000000]; outer(a); }"
+  expect outcome("{helpers.replace("u8 n;", "")} {caller}") == "\n\ndeclare 2; [[send 0+{1 << 55}]]"
 }

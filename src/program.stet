@@ -43,8 +43,8 @@ pub fn Variable.initially_unset(self) -> Mask {
 // Some bytes of the variable with this index. The span is in the frame.
 pub data Place { variable: Size, span: Span }
 
-// The variable that a statement names, and where in the frame that starts. For a shared parameter,
-// that's the start of its argument.
+// The variable that a statement names, and where in the frame that starts. That's its own span's
+// start, unless it's a parameter of a call.
 pub data View { variable: Size, start: Size }
 
 // A block has only the statements that can be reached. `returns` is true if no path leaves by its

@@ -9,6 +9,8 @@ pub fn Span.has(self, byte: Int) -> Bool { @start <= byte < @end }
 
 pub fn Span.counted_from(self, origin: Size) -> Span { Span.sized(@start - origin, @size()) }
 
+pub fn Span.moved_by(self, distance: Int) -> Span { Span.sized(@start + distance, @size()) }
+
 pub fn Span.overlaps(self, other: Span) -> Bool { max(@start, other.start) < min(@end, other.end) }
 
 // Returns the shortest span that holds both.
