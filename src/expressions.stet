@@ -72,6 +72,9 @@ fn eat_operator(edit input: Tokens) -> Bool {
 }
 
 fn eat_one_of(edit input: Tokens, choices: [Text]) -> Bool {
+  first = input.peek() else return false
+  if not choices.any(choice => choice[0] == first) { return false }
+
   // C never reads one of these as two signs.
   at = input.start()
   for step in ["++", "--"] {
