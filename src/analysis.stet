@@ -184,6 +184,7 @@ fn Analysis.step(
 
       proof frame.after_assign(starts, to, operands)
     }
+    :clear(to) => unset.remove(to)
     :transfer(to, from) => {
       if transfer(edit unset, to, from.span) { @record(source, :copied(to, from)) }
       proof frame.after_transfer(starts, to, from)

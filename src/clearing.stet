@@ -255,6 +255,7 @@ fn Planner.undo(
   match statement.action {
     :declare(index) => @declare(statement.source, index, edit needed)
     :assign(to, operands) => undo_assign(edit needed, to, operands)
+    :clear(to) => undo_assign(edit needed, to, [])
     :transfer(to, from) => undo_transfer(edit needed, to, from.span)
     :send(sent, _) => needed.add(Mask.of(sent.span))
     :branch(arms) => @branch(arms, edit needed, exit, starts)

@@ -57,7 +57,7 @@ fn Plan.is_followed(self, original: Block, patched: Block) -> Bool {
     }
 
     for store in owed {
-      if rest.is_empty() or rest[0].action != :assign(store, []) { return false }
+      if rest.is_empty() or rest[0].action != :clear(store) { return false }
       rest = rest[1..]
     }
 

@@ -35,6 +35,7 @@ fn Inliner.action(self, statement: Statement, site: Site) -> Action {
   match statement.action {
     :declare(variable) => :declare(variable)
     :assign(to, operands) => :assign(site.span(to), site.places(operands))
+    :clear(to) => :clear(site.span(to))
     :transfer(to, from) => :transfer(site.span(to), site.place(from))
     :send(sent, view) => {
       place = site.place(sent)

@@ -258,7 +258,7 @@ fn Parser.read_action(edit self, first: Name) -> Action {
     })
   }
 
-  if first.text == "clear" { return :assign(@read_argument().place.span, []) }
+  if first.text == "clear" { return :clear(@read_argument().place.span) }
   if first.text is "while" | "for" | "do" | "switch" | "goto"
       and not @scope.visible.has(first.text) {
     fail @input.error_at(first.at, "`{first.text}` isn't supported")

@@ -7,6 +7,7 @@ fn block_text(block: Block) -> Text {
   var parts = block.statements.map(statement => match statement.action {
     :declare(variable) => "declare {variable}"
     :assign(to, operands) => "{bytes_text(to)} = f{operands.map(place => place.span.start)}"
+    :clear(to) => "clear {bytes_text(to)}"
     :transfer(to, from) => "{bytes_text(to)} = {bytes_text(from.span)}"
     :send(place, _) => "send {bytes_text(place.span)}"
     :branch(arms) => "({arms.map(arm => block_text(arm.body)).join(" | ")})"
@@ -30,7 +31,7 @@ fn body(text: Str) -> Text {
 
 test "each kind of statement is read" {
   expect body("R r; r.a = 1; r.b |= r.a; clear(bytes(r, 1, 3)); R s = r; send(s);")
-    == "declare 0; 0+1 = f[]; 4+4 = f[4, 0]; 1+3 = f[]; declare 1; 8+8 = 0+8; send 8+8"
+    == "declare 0; 0+1 = f[]; 4+4 = f[4, 0]; clear 1+3; declare 1; 8+8 = 0+8; send 8+8"
   expect outcome("routine f(u8 a, u16 b[2]) \{ send(b); } routine g() \{}")
     == "declare 0; declare 1; send 1+4\n"
 }

@@ -32,6 +32,7 @@ pub spec fn Frame.is_unset(self, path: Path, byte: Int) -> Bool {
     :assign(to, operands) if to.start <= byte < to.end => any operand in operands {
       any input in operand.span.start..operand.span.end { @is_unset(before, input) }
     }
+    :clear(to) if to.start <= byte < to.end => false
     :transfer(to, from) if to.start <= byte < to.end =>
       @is_unset(before, byte - to.start + from.span.start)
     else => @is_unset(before, byte)

@@ -83,6 +83,7 @@ pub data Statement { source: Span, action: Action }
 pub type Action =
   | declare(variable: Size)
   | assign(to: Span, operands: List<Place>)  // Stores a number that's computed from the operands.
+  | clear(Span)                              // Stores zeros.
   | transfer(to: Span, from: Place)          // Copies each byte as it is, as memmove does.
   | send(Place, View)
   | branch(List<Arm>)  // Exactly one arm runs. An `if` with no `else` ends with an empty one.

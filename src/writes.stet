@@ -21,7 +21,7 @@ fn walk_back(block: Block, after: Mask, edit found: Map<Size, Mask>) -> Mask {
   for statement in reverse block.statements {
     var here = Mask.empty()
     match statement.action {
-      :assign(to, _) | :transfer(to, _) => here = Mask.of(to)
+      :assign(to, _) | :clear(to) | :transfer(to, _) => here = Mask.of(to)
       :inlined(_, by_call) => here = by_call
       :branch(arms) => for arm in arms { here = here.union(walk_back(arm.body, later, edit found)) }
       :declare(_) | :send(_, _) => continue
