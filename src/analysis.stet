@@ -192,6 +192,7 @@ fn Analysis.step(
     :send(sent, view) => @send(source, sent, view, unset)
     :branch(arms) => return @branch(source, arms, edit unset, starts)
     :inlined(body, written) => @call(source, body, written, edit unset, starts)
+    :receive(_) => {}
     :call(_, _) => panic("calls are written out before the analysis")
   }
 

@@ -23,6 +23,7 @@ fn Bulk.add(edit self, more: Bulk) {
 // calls of a routine can use the same ones.
 pub type Outline {
   pub readonly parameters: Span,
+  pub readonly is_public: Bool,
   pub readonly locals: Span = Span.sized(0, 0),
   pub readonly frame: Span = Span.sized(0, 0),
   pub readonly locals_shift: Int = 0,  // How far a call moves its locals from where they were read.
@@ -45,7 +46,9 @@ pub table Limit | message: Str {
 
 pub fn Calls.new() -> Calls { Calls {} }
 
-pub fn Calls.begin_routine(edit self, parameters: Span) { @outlines.push(Outline { parameters }) }
+pub fn Calls.begin_routine(edit self, parameters: Span, is_public: Bool) {
+  @outlines.push(Outline { parameters, is_public })
+}
 
 fn Calls.current(self) -> edit Outline { @outlines[@outlines.size - 1] }
 
@@ -75,7 +78,7 @@ pub fn Calls.add_call(edit self, index: Size, plain_arguments: Int, nesting: Int
 }
 
 // `variables` ends with the routine's. Returns whether there's room for its shared parameters too,
-// which need bytes of their own if it isn't called.
+// which need bytes of their own if it's checked on its own.
 pub fn Calls.end_routine(edit self, variables: [Variable]) -> Bool {
   edit outline = @current()
   outline.locals = Span { start: outline.parameters.end, end: variables.size }

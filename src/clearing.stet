@@ -260,6 +260,7 @@ fn Planner.undo(
     :send(sent, _) => needed.add(Mask.of(sent.span))
     :branch(arms) => @branch(arms, edit needed, exit, starts)
     :inlined(body, _) => @call(body, edit needed, starts)
+    :receive(_) => {}
     :call(_, _) => panic("calls are written out before stores are planned")
   }
 }

@@ -4,7 +4,7 @@ import ./analysis
 import ./clearing { Clearing }
 import ./layout { Alignment }
 import ./parse { Parser }
-import ./program { Action, Block, Program, Variable }
+import ./program { Action, Block, Place, Program, Variable }
 import ./span { Span }
 
 pub table Flaw | message: Str {
@@ -46,13 +46,16 @@ fn Plan.is_followed(self, original: Block, patched: Block) -> Bool {
   for index, statement in original.statements {
     if rest.is_empty() or not @is_same(statement.action, rest[0].action) { return false }
     rest = rest[1..]
-    if statement.action is :declare(variable) and @stores.get(variable) is some(stores) {
-      owed.extend(stores)
+    if @introduced(statement.action) is some(place)
+        and @stores.get(place.variable) is some(stores) {
+      shift = place.span.start - @variables[place.variable].span.start
+      for store in stores { owed.push(store.moved_by(shift)) }
     }
 
     // The stores for all of the parameters follow the last of them.
-    if original.statements.get(index + 1)?.action is some(:declare(next))
-        and @variables[next].is_parameter {
+    if original.statements.get(index + 1) is some(next)
+        and @introduced(next.action) is some(place)
+        and @variables[place.variable].is_parameter {
       continue
     }
 
@@ -65,6 +68,15 @@ fn Plan.is_followed(self, original: Block, patched: Block) -> Bool {
   }
 
   rest.is_empty() and patched.returns == original.returns
+}
+
+// Returns the variable whose stores follow this action, and where it is there.
+fn Plan.introduced(self, action: Action) -> Place? {
+  match action {
+    :declare(variable) => Place { variable, span: @variables[variable].span }
+    :receive(parameter) => parameter
+    else => none
+  }
 }
 
 fn Plan.is_same(self, original: Action, patched: Action) -> Bool {

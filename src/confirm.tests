@@ -65,3 +65,14 @@ test "a helper's stores are checked in its calls" {
   expect flaw(original, original) == :misplaced
   expect flaw(original, original.replace("send(a);", "send(a); clear(a);")) == :misplaced
 }
+
+test "a public routine's stores are checked on its own and in its calls" {
+  original = "public routine h(R &x, u8 n, R y) \{ send(x); send(y); }"
+    + " routine f(R r) \{ clear(r); h(r, 1, r); }"
+  stores = "clear(bytes(x, 1, 1)); clear(bytes(y, 1, 1));"
+  fixed = original.replace("send(x);", "{stores} send(x);")
+  expect flaw(original, fixed) is none
+  expect flaw(original, original) == :misplaced
+  expect flaw(original, fixed.replace("public ", "")) == :misplaced
+  expect flaw(original, original.replace("send(x);", "send(x); {stores}")) == :misplaced
+}

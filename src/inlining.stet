@@ -8,14 +8,32 @@ import ./writes
 pub data Inliner { variables: [Variable], outlines: [Outline], bodies: read Map<Size, Block> }
 
 // Where one run of a routine keeps its bytes. Its spans count from 0 as it's read. Those in one of
-// the `parameters` stand for the same bytes of its item in `bound`, and the rest move by `shift`.
-data Site { shift: Int, parameters: [Variable] = [], bound: List<Place> = [] }
+// the `parameters` stand for the same bytes of its place, and the rest move by `shift`.
+data Site { shift: Int, parameters: List<Binding> = [] }
+data Binding { as_read: Span, place: Place }
 
-// Returns the body of a routine that's checked on its own.
+// Returns the body of a routine that isn't called.
 pub fn Inliner.write_out(self, routine: Size, body: Block) -> Block {
   @add_all(Block.new(), body.statements, body.returns, Site {
     shift: @outlines[routine].frame.start,
   })
+}
+
+// Returns the body for a called routine's own check. Its locals are where its calls have them, so
+// one set of stores serves them all.
+pub fn Inliner.write_out_public(self, routine: Size) -> Block {
+  outline = @outlines[routine]
+  var site = Site { shift: outline.locals_shift }
+  for variable in outline.parameters.start..outline.parameters.end {
+    site.bind(Place { variable, span: @variables[variable].span })
+  }
+
+  body = @body(routine)
+  @add_all(Block.new(), body.statements, body.returns, site)
+}
+
+fn Inliner.body(self, routine: Size) -> read Block {
+  @bodies.get(routine) else panic("a called routine is kept before it's written out")
 }
 
 fn Inliner.add_all(
@@ -50,37 +68,50 @@ fn Inliner.action(self, statement: Statement, site: Site) -> Action {
       body = @call(statement.source, callee, arguments, site)
       :inlined(body, writes.written_by(body))
     }
-    :inlined(_, _) => panic("a body is kept as it was read")
+    :inlined(_, _) | :receive(_) => panic("a body is kept as it was read")
   }
 }
 
-// A plain parameter is assigned in place of being declared, so no store is proposed for it.
+// A plain parameter is assigned in place of being declared, so a call proposes no store for it.
 fn Inliner.call(self, source: Span, callee: Size, arguments: [Argument], caller: Site) -> Block {
   outline = @outlines[callee]
   parameters = @variables[outline.parameters.start..outline.parameters.end]
-  var passing = Block.new(), bound = List<Place>(), free = outline.frame.start
+  var passing = Block.new(), site = Site { shift: outline.locals_shift }, free = outline.frame.start
   for index, argument in arguments {
     match argument {
-      :shared(place) => bound.push(caller.place(place))
+      :shared(place) => site.bind(caller.place(place))
       :plain(input) => {
         span = Span.sized(free, parameters[index].layout.size)
         free = span.end
         passing.add(source, caller.input(input).stored_in(span))
-        bound.push(Place { variable: outline.parameters.start + index, span })
+        site.bind(Place { variable: outline.parameters.start + index, span })
       }
     }
   }
 
-  body = @bodies.get(callee) else panic("a routine is kept before its callers are written out")
-  site = Site { shift: outline.locals_shift, parameters, bound }
+  // Only a parameter that has padding can get a store.
+  for index, parameter in parameters {
+    if outline.is_public and parameter.layout.slack is :padding {
+      span = site.parameters[index].place.span
+      passing.add(source, :receive(Place { variable: outline.parameters.start + index, span }))
+    }
+  }
+
+  body = @body(callee)
   @add_all(passing, body.statements[parameters.size..], body.returns, site)
+}
+
+// Says where the next parameter is.
+fn Site.bind(edit self, place: Place) {
+  start = @parameters.last()?.as_read.end else 0
+  @parameters.push(Binding { as_read: Span.sized(start, place.span.size()), place })
 }
 
 // Returns the bytes that a span stands for, if it's in a parameter.
 fn Site.in_parameter(self, span: Span) -> Place? {
-  index = @parameters.partition_point(parameter => parameter.span.end <= span.start)
-  whole = try @bound.get(index)
-  Place { ..whole, span: span.moved_by(whole.span.start - @parameters[index].span.start) }
+  index = @parameters.partition_point(parameter => parameter.as_read.end <= span.start)
+  Binding { as_read, place } = try @parameters.get(index)
+  Place { ..place, span: span.moved_by(place.span.start - as_read.start) }
 }
 
 fn Site.span(self, span: Span) -> Span { @in_parameter(span)?.span else span.moved_by(@shift) }

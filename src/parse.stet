@@ -1,6 +1,6 @@
 // Reads a source file: declarations of records, and the routines that use them.
 import scan { ParseError }
-import ./calls { Calls, Limit }
+import ./calls { Calls, Limit, Outline }
 import ./expressions { Scope, TypedPlace }
 import ./inlining { Inliner }
 import ./layout { Alignment, Layout }
@@ -15,11 +15,11 @@ pub type Parser {
   pub readonly scope: Scope = Scope {},
   calls: Calls = Calls.new(),
   helpers: Map<Size, Block> = Map(),  // The bodies of the called routines, as they were read.
-  needs_call: List<NeedsCall> = [],
+  obstacles: List<Obstacle> = [],
 }
 
-// Something that's a mistake unless its routine is called.
-data NeedsCall { routine: Size, at: Size, message: Text }
+// Something that's a mistake if its routine is checked on its own.
+data Obstacle { routine: Size, at: Size, message: Text }
 
 const loose_union: Text = "a parameter can't hold a union that some member doesn't fill, since "
   + "clearing its tail might wipe a value. Pass the member instead"
@@ -28,7 +28,7 @@ const loose_union: Text = "a parameter can't hold a union that some member doesn
 pub fn read_program(text: Str, max_alignment: Alignment) -> Program {
   var parser = Parser.new(text, max_alignment), routines = List<Routine>()
   while parser.next_routine() is some(routine) { routines.push(routine) }
-  parser.check_uncalled()
+  parser.check_obstacles()
   for index, edit routine in routines {
     routine.is_called = parser.calls.outlines[index].is_called
     parser.write_out(index, edit routine)
@@ -37,13 +37,16 @@ pub fn read_program(text: Str, max_alignment: Alignment) -> Program {
   Program { variables: take parser.scope.variables, routines }
 }
 
-fn Parser.refuse_unless_called(edit self, at: Size, message: Str) {
-  @needs_call.push(NeedsCall { routine: @scope.routines.size - 1, at, message })
+fn Parser.refuse_own_check(edit self, at: Size, message: Str) {
+  @obstacles.push(Obstacle { routine: @scope.routines.size - 1, at, message })
 }
 
-fn Parser.check_uncalled(self) {
-  for need in @needs_call {
-    if not @calls.outlines[need.routine].is_called { fail @input.error_at(need.at, need.message) }
+fn Parser.check_obstacles(self) {
+  for obstacle in @obstacles {
+    outline = @calls.outlines[obstacle.routine]
+    if outline.is_public or not outline.is_called {
+      fail @input.error_at(obstacle.at, obstacle.message)
+    }
   }
 }
 
@@ -51,12 +54,13 @@ pub fn Parser.new(text: Str, max_alignment: Alignment) -> Parser {
   Parser { input: Tokens.new(text), types: Types.new(max_alignment) }
 }
 
-// Places a routine's variables, and writes out its calls, or takes its body for its callers if it
-// `is_called`. Each routine above it has to have been passed to this already.
+// Places a routine's variables, keeps its body for its callers if it `is_called`, and writes out
+// its calls if it's checked on its own. Each routine above it has to have been passed to this
+// already.
 pub fn Parser.write_out(edit self, index: Size, edit routine: Routine) {
   outline = @calls.outlines[index]
 
-  // A called routine's parameters stay as they were read, since each call says where they are.
+  // Each call says where a called routine's parameters are.
   (first, shift) = if routine.is_called {
     (outline.locals.start, outline.locals_shift)
   } else {
@@ -67,11 +71,30 @@ pub fn Parser.write_out(edit self, index: Size, edit routine: Routine) {
     variable.span = variable.span.moved_by(shift)
   }
 
-  if routine.is_called {
-    @helpers[index] = replace(edit routine.body, Block.new())
-  } else if outline.has_calls() {
-    inliner = Inliner { variables: @scope.variables, outlines: @calls.outlines, bodies: @helpers }
-    routine.body = inliner.write_out(index, routine.body)
+  if not routine.is_called {
+    if outline.has_calls() { routine.body = @inliner().write_out(index, routine.body) }
+    return
+  }
+
+  @helpers[index] = replace(edit routine.body, Block.new())
+  if routine.is_public {
+    place_parameters(edit @scope.variables, outline)
+    routine.body = @inliner().write_out_public(index)
+  }
+}
+
+fn Parser.inliner(self) -> Inliner {
+  Inliner { variables: @scope.variables, outlines: @calls.outlines, bodies: @helpers }
+}
+
+// A called routine's own check has its plain parameters where a call would, and its shared ones
+// where a caller's variables would be.
+fn place_parameters(edit variables: [Variable], outline: Outline) {
+  var plain = outline.frame.start, shared = outline.frame.end
+  for edit parameter in variables[outline.parameters.start..outline.parameters.end] {
+    edit free = if parameter.is_shared { shared } else { plain }
+    parameter.span = Span.sized(free, parameter.layout.size)
+    free = parameter.span.end
   }
 }
 
@@ -82,27 +105,36 @@ pub fn Parser.next_routine(edit self) -> Routine? {
     if not @types.read_record(edit @input) { break }
   }
 
-  if not @input.eat_keyword("routine") { fail @input.expected("`struct`, `union` or `routine`") }
+  start = @input.start()
+  is_public = @input.eat_keyword("public")
+  if not @input.eat_keyword("routine") {
+    if is_public {
+      fail @input.error_at(start, "`public` can only mark a routine")
+    }
+
+    fail @input.expected("`struct`, `union` or `routine`")
+  }
+
   name = records.read_new_name(edit @input)
   @scope.begin_routine(@input, name)
-  @read_routine(name) catch TooDeep(_) {
+  @read_routine(name, is_public) catch TooDeep(_) {
     at = @input.start()
     fail @input.error_at(at, "this is nested too deeply")
   }
 }
 
-fn Parser.read_routine(edit self, name: Name) -> Routine {
+fn Parser.read_routine(edit self, name: Name, is_public: Bool) -> Routine {
   first = @scope.variables.size
   parameters = @read_parameters()
-  @calls.begin_routine(Span { start: first, end: @scope.variables.size })
+  @calls.begin_routine(Span { start: first, end: @scope.variables.size }, is_public)
   body_start = @input.start() + 1
   body = @read_block(0, parameters)
   has_room = @calls.end_routine(@scope.variables) catch limit {
     fail @input.error_at(name.at, limit.message)
   }
 
-  if not has_room { @refuse_unless_called(name.at, Limit.frame.message) }
-  Routine { name: name.text, body, body_start }
+  if not has_room { @refuse_own_check(name.at, Limit.frame.message) }
+  Routine { name: name.text, body, body_start, is_public }
 }
 
 // Returns a block that declares them.
@@ -115,7 +147,7 @@ fn Parser.read_parameters(edit self) -> Block {
     is_shared = @input.eat("&")
     declaration = @types.read_declaration(edit @input, type_name)
     if declaration.layout.slack is :depends_on_member {
-      @refuse_unless_called(type_name.at, loose_union)
+      @refuse_own_check(type_name.at, loose_union)
     }
 
     index = @declare(declaration, is_parameter: true, is_shared)

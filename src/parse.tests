@@ -12,6 +12,7 @@ fn block_text(block: Block) -> Text {
     :send(place, _) => "send {bytes_text(place.span)}"
     :branch(arms) => "({arms.map(arm => block_text(arm.body)).join(" | ")})"
     :inlined(inner, _) => "[{block_text(inner)}]"
+    :receive(parameter) => "receive {parameter.variable} at {bytes_text(parameter.span)}"
     :call(_, _) => panic("a call wasn't written out")
   })
 
@@ -249,4 +250,45 @@ test "a shared parameter takes no bytes of its own, unless its routine isn't cal
 
   caller = "routine f() \{ u8 a[0x100000000000000]; outer(a); }"
   expect outcome("{helpers.replace("u8 n;", "")} {caller}") == "\n\ndeclare 2; [[send 0+{1 << 55}]]"
+}
+
+test "`public` marks a routine, and anywhere else it's a name" {
+  expect outcome(
+    "public {each("union U \{ u8 a; }", "packed struct", "public routine f() \{}", "")}"
+  ) == "1:1: `public` can only mark a routine"
+  expect outcome("publicroutine f() \{}") == "1:1: expected `struct`, `union` or `routine`"
+  expect body("public u8 a;") == "2:1: no type `public` is declared above"
+  expect body("u8 public = 1; public = 2;") == "declare 0; 0+1 = f[]; 0+1 = f[]"
+  expect body("u8 a = public();") == "declare 0; 0+1 = f[]"
+  expect outcome("struct public \{ u8 public; } public routine public(public p) \{ public q; }")
+    == "declare 0; declare 1"
+  expect outcome("public routine public() \{} routine f() \{ public(); }") == "\n[]"
+}
+
+test "a public routine's own check has its locals where its calls do" {
+  text = """
+    struct R \{ u8 a; u16 b; }
+    routine inner() \{ u8 spare; }
+    public routine h(R &r, u16 n) \{ u8 k = n; inner(); send(r); }
+    routine f() \{ u8 frame[9]; h(bytes(frame, 5, 4), 1); }
+    """
+  common = "declare 3; 3+1 = f[1]; [declare 0]"
+  expect outcome(text).lines() == [
+    "",
+    "declare 1; declare 2; {common}; send 4+4",
+    "declare 4; [1+2 = f[]; receive 1 at 9+4; {common}; send 9+4]",
+  ]
+}
+
+test "a public routine's shared parameters need bytes in its own check, and not in a call" {
+  huge = "a[0x100000000000000]"
+  expect outcome("public routine h(u8 &{huge}) \{} routine f() \{ u8 {huge}; h(a); }")
+    == "declare 0\ndeclare 1; []"
+
+  half = "[0x80000000000000]"
+  text = "routine inner() \{ u8 n; }\nroutine h(u8 &a{half}, u8 &b{half}) \{ inner(); }"
+    + " routine f() \{ u8 a{half}; h(a, a); }"
+  expect outcome(text) == "\n\ndeclare 3; [[declare 0]]"
+  expect outcome(text.replace("routine h", "public routine h"))
+    == "2:16: the variables of this routine and its calls take more than 2^56 bytes"
 }

@@ -10,8 +10,15 @@ import ./span { Span }
 pub data Program { variables: List<Variable>, routines: List<Routine> }
 
 // `body_start` is the offset in the file that's just past the routine's opening brace. A routine
-// that's called has an empty body, since its statements are written out in its callers.
-pub data Routine { name: Text, body: Block, body_start: Size, is_called: Bool = false }
+// that's called has its statements written out in its callers, and an empty body unless it's
+// public.
+pub data Routine {
+  name: Text,
+  body: Block,
+  body_start: Size,
+  is_public: Bool,
+  is_called: Bool = false,
+}
 
 // `routine` is the index of the one that declares it. A parameter that `is_shared` is marked `&`.
 pub data Variable {
@@ -88,6 +95,8 @@ pub type Action =
   | send(Place, View)
   | branch(List<Arm>)  // Exactly one arm runs. An `if` with no `else` ends with an empty one.
   | call(callee: Size, arguments: List<Argument>)  // A call as it's read.
+  // Says which bytes a public routine's parameter has in this call, since its stores run here too.
+  | receive(parameter: Place)
   // A call that's written out. A `return` in the block ends just the block.
   | inlined(Block, written: Mask)
 

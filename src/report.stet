@@ -8,12 +8,12 @@ import ./program { Program, Variable }
 import ./source { Source }
 import ./span { Span }
 
-// Each routine has its own section of the text. Those of called routines come last, and only
-// have stores.
+// Each routine has its own section of the text, but the stores of called routines come last.
 pub type Report {
   source: read Source,
   program: read Program,
   sections: List<Text>,
+  last_stores: Text = "",
   sends: Int = 0,
   stores: Int = 0,
 }
@@ -84,6 +84,7 @@ fn add_labels(edit text: Text, indent: Str, variable: Variable, bytes: Mask) {
   }
 }
 
+// The clearings have to be added in the order of the source.
 pub fn Report.add_clearing(edit self, proposed: Clearing) {
   proved require proposed.wipes_nothing(@program.variables)
 
@@ -98,17 +99,18 @@ pub fn Report.add_clearing(edit self, proposed: Clearing) {
 
   for store in proposed.stores { text.add("  {clearing.store_text(variable, store)}\n") }
   text.add("\n")
-  append(edit @sections[variable.routine], text)
+  if @program.routines[variable.routine].is_called {
+    append(edit @last_stores, text)
+  } else {
+    append(edit @sections[variable.routine], text)
+  }
 }
 
 pub fn Report.finish(take self) -> Text {
   if @sends == 0 { return "Every byte that's sent is set.\n" }
   var text = ""
-  for is_called in [false, true] {
-    for index, routine in @program.routines {
-      if routine.is_called == is_called { append(edit text, replace(edit @sections[index], "")) }
-    }
-  }
+  for edit section in @sections { append(edit text, replace(edit section, "")) }
+  append(edit text, replace(edit @last_stores, ""))
 
   sends = @sends.with_noun("send", "sends")
   text + "{sends} may leak, and {@stores.with_noun("store", "stores")} would stop that.\n"

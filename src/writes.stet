@@ -24,7 +24,7 @@ fn walk_back(block: Block, after: Mask, edit found: Map<Size, Mask>) -> Mask {
       :assign(to, _) | :clear(to) | :transfer(to, _) => here = Mask.of(to)
       :inlined(_, by_call) => here = by_call
       :branch(arms) => for arm in arms { here = here.union(walk_back(arm.body, later, edit found)) }
-      :declare(_) | :send(_, _) => continue
+      :declare(_) | :receive(_) | :send(_, _) => continue
       :call(_, _) => panic("a helper's own calls are written out first")
     }
 
