@@ -65,7 +65,8 @@ pub fn Calls.add_call(edit self, index: Size, plain_arguments: Int, nesting: Int
   if deepest > max_nesting { fail Limit.nesting }
 
   // Writing out a routine's first call only moves its statements, and each other call copies them.
-  if callee.is_called { @added.add(callee.bulk) }
+  // A public routine's own check counts as its first.
+  if callee.is_called or callee.is_public { @added.add(callee.bulk) }
   if @added.statements > max_added.statements { fail Limit.statements }
   if @added.calls > max_added.calls { fail Limit.calls }
 

@@ -58,3 +58,29 @@ test "calls that double at each level are refused early, even if they do nothing
   expect refusal(chain("", 200, "#(n); #(n);"))
     == "22: writing out the calls would add more than four million calls and plain arguments"
 }
+
+// Marks the first routine.
+fn marked(lines: [Text]) -> List<Text> { ["public {lines[0]}"] + lines[1..] }
+
+test "a public routine's own check counts as one more call" {
+  thousand = "n = 1;".repeat(1000)
+  expect refusal(marked(chain(thousand, 1, "#(n);".repeat(1000)))) is none
+  expect refusal(marked(chain(thousand, 1, "#(n);".repeat(1001)))) == "2: {too_many}"
+  expect refusal(marked(chain("", 256, "#(n);"))) is none
+
+  // Writing out r19 adds over half a million statements, so there's no room to copy it.
+  doubling = chain("n = 1;", 19, "#(n); #(n);")
+  expect refusal(doubling + ["public routine top(u8 n) \{ r19(n); }"]) is none
+  expect refusal(doubling + ["routine top(u8 n) \{ r19(n); }", "routine f() \{ top(1); }"]) is none
+  expect refusal(doubling + ["public routine top(u8 n) \{ r19(n); }", "routine f() \{ top(1); }"])
+    == "22: {too_many}"
+}
+
+test "the stores for a public routine's parameters aren't counted" {
+  (stores, calls) = ("clear(n); clear(n);", "#(n);".repeat(1000))
+  expect refusal(marked(chain(stores + "n = 1;".repeat(1000), 1, calls))) is none
+  expect refusal(marked(chain("n = 1;".repeat(1000) + stores, 1, calls))) == "2: {too_many}"
+
+  // Any other called routine's parameters get none, so a `clear` there is counted.
+  expect refusal(chain(stores + "n = 1;".repeat(1000), 1, calls)) == "2: {too_many}"
+}

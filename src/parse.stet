@@ -128,7 +128,8 @@ fn Parser.read_routine(edit self, name: Name, is_public: Bool) -> Routine {
   parameters = @read_parameters()
   @calls.begin_routine(Span { start: first, end: @scope.variables.size }, is_public)
   body_start = @input.start() + 1
-  body = @read_block(0, parameters)
+  start_gets_stores = is_public and not parameters.statements.is_empty()
+  body = @read_block(0, parameters, start_gets_stores)
   has_room = @calls.end_routine(@scope.variables) catch limit {
     fail @input.error_at(name.at, limit.message)
   }
@@ -197,11 +198,16 @@ fn Parser.declare(
 
 // Reads the statements between a pair of braces, and adds them to `start`. `nesting` is the number
 // of arms that they're in, or none if they come after a `return`.
-fn Parser.read_block(edit self, nesting: Int?, take start: Block = Block.new()) -> Block {
+fn Parser.read_block(
+  edit self,
+  nesting: Int?,
+  take start: Block = Block.new(),
+  start_gets_stores: Bool = false,
+) -> Block {
   max_depth 256
 
   var block = start, declared = List<Size>()
-  var follows_declaration = false
+  var follows_declaration = start_gets_stores
   if nesting is some(arms) { @calls.add_block(arms) }
   @input.need("\{")
   while not @input.eat("}") {
