@@ -1,5 +1,6 @@
 // The whole job, from a source text to what's printed. Both ways of doing it fail with a
-// `scan.ParseError` if the source has a mistake.
+// `scan.ParseError` if the source has a mistake, or a `public` mark that can't be honored.
+import scan
 import ./analysis
 import ./clearing { Clearing, StoreLimit }
 import ./confirm
@@ -10,6 +11,7 @@ import ./paths
 import ./program { Program }
 import ./report { Report }
 import ./source { Source }
+import ./wipes
 
 pub data Settings { max_alignment: Alignment, max_stores: StoreLimit }
 
@@ -65,7 +67,13 @@ fn with_stores(text: Str, program: Program, plan: [Clearing], max_alignment: Ali
   proved require clearing.wipe_nothing(plan, program.variables)
 
   // This holds because it's checked on every call.
-  claim confirm.find_flaw(result, program, plan, max_alignment) is none
+  claim if succeeds {
+    confirm.find_flaw(result, program, plan, max_alignment) is none
+  }
+
+  if program.calls_public_routine() and wipes.find(program, plan) is some(wipe) {
+    fail scan.new(text).error_at(wipe.source.start, wipe.message(program))
+  }
 
   var patch = Patch.new(text)
   for proposed in plan { patch.add(program, proposed) }

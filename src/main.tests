@@ -442,3 +442,33 @@ test "a mark that can't be honored exits with 2" with scenarios {
       == CommandResult { exit_code: 2, stderr: "<stdin>:1:1: `public` can only mark a routine\n" }
   })
 }
+
+test "a public routine's store may clear what a caller has cleared, but not what it has set"
+    with scenarios {
+  input = """
+    struct Trip \{ u8 from_floor; u8 to_floor; u32 milliseconds; };
+    public routine transmit(Trip &out) \{
+      send(out);
+    }
+    routine report() \{
+      u64 word = read_trip();
+      transmit(word);
+    }
+
+    """
+  refused = CommandResult {
+    exit_code: 2,
+    stderr: "<stdin>:7:3: `transmit` can't be public, since clearing bytes 2-3 of `out` for its "
+      + "outside callers would wipe a value that this call passes when `report` runs\n",
+  }
+
+  cleared = input.replace("read_trip();", "read_trip(); clear(bytes(word, 2, 2));")
+  fixed = cleared.replace("  send(out);", "  clear(bytes(out, 2, 2));\n  send(out);")
+  with_tool(() => {
+    expect run_command("-", input: input) == refused
+    expect run_command("--fix -", input: input) == refused
+    expect run_command("--fix -", input: cleared) == CommandResult { stdout: fixed }
+    expect run_command("-", input: fixed)
+      == CommandResult { stdout: "Every byte that's sent is set.\n" }
+  })
+}

@@ -9,6 +9,10 @@ import ./span { Span }
 // The variables are numbered across the whole file, in the order of their declarations.
 pub data Program { variables: List<Variable>, routines: List<Routine> }
 
+pub fn Program.calls_public_routine(self) -> Bool {
+  @routines.any(routine => routine.is_public and routine.is_called)
+}
+
 // `body_start` is the offset in the file that's just past the routine's opening brace. A routine
 // that's called has its statements written out in its callers, and an empty body unless it's
 // public.
