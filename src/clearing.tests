@@ -78,18 +78,11 @@ fn stores_of(sample: Sample, max_stores: StoreLimit) -> List<Store> {
 
 test "with no merging, just the bytes that can leak are cleared" (seed: Int) {
   sample = Sample.new(seed, each(1, 2, 4))
-  var leaked = Set<Byte>()
-  for sent in sample.run() {
-    for (_, cell) in sent.bytes {
-      if cell is :unset(origins) { leaked.extend(origins) }
-    }
-  }
-
   cleared = stores_of(sample, 1000).flat_map(store => {
     List.filled_by(store.size, i => Byte { variable: store.variable, offset: store.offset + i })
   })
 
-  expect Set.of(cleared) == leaked
+  expect Set.of(cleared) == sample.leaked_origins()
 }
 
 test "with the stores, no path sends an unset byte or loses a value" (seed: Int, extra: Bool) {

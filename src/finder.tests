@@ -109,8 +109,8 @@ fn return_to(sample: Sample, line: Int, edit calls: List<Int>) {
     _ = calls.pop()
   }
 
-  // A step in a helper comes after its call.
-  expect not calls.is_empty() or not sample.is_called(sample.routine_at(line))
+  // A step in a helper comes after its call, unless it's in a public one's own check.
+  expect not calls.is_empty() or sample.is_checked_on_its_own(sample.routine_at(line))
 }
 
 fn read_findings(sample: Sample, report: Str) -> List<Finding> {

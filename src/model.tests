@@ -8,8 +8,8 @@ import ./model_types { Number, Type, Types }
 // A byte of a variable.
 pub data Byte { variable: Text, offset: Int }
 
-// A set byte has a value that stands for how it was made. An unset one has the bytes, never set,
-// that it was made from.
+// A set byte has a value that stands for how it was made, which is 0 just if it was cleared. An
+// unset one has the bytes, never set, that it was made from.
 pub type Cell = set(u64) | unset(List<Byte>)
 
 // `number` is none unless the range is a whole number.
@@ -18,11 +18,13 @@ data Range { text: Text, variable: Text, offset: Int, size: Int, number: Number?
 type Step =
   | declare(Text, List<Cell>)
   | assign(Range, List<Range>)
+  | clear(Range)
   | transfer(Range, Range)
   | send(Range)
   | branch(List<Way>)
   | stop
   | share(parameter: Text, Range)
+  | receive(parameter: Range)
   | call(List<Line>)
 
 data Line { number: Int, steps: List<Step> }
@@ -32,10 +34,11 @@ data Way { line: Int, body: List<Line> }
 
 data Parameter { name: Text, kind: Type, is_shared: Bool }
 
-// `header` declares the parameters, for when it isn't called. `callees` are the routines that it
-// can reach a call of, and `branches` includes theirs.
+// `header` declares the parameters, for when it's checked on its own. `callees` are the routines
+// that it can reach a call of, and `branches` includes theirs.
 data Routine {
   header: Line,
+  is_public: Bool,
   parameters: List<Parameter>,
   body: List<Line>,
   callees: List<Size>,
@@ -53,7 +56,9 @@ type Maker {
   rng: Rng,
   types: Types,
   lines: List<Text>,
-  is_dense: Bool,  // Whether every variable is a u16, so that most statements meet on some byte.
+  // Whether the variables are small and of one size, so that most statements meet on some byte.
+  is_dense: Bool,
+  has_marks: Bool,  // Whether some routines may be public.
   variables: List<(Text, Type)> = [],
   declarations: Map<Text, (Int, Type)> = Map(),  // Each variable has its line and its type.
   branches: Int = 0,
@@ -61,14 +66,16 @@ type Maker {
   calls: Map<Int, Size> = Map(),  // Each line that has a call has the index of its routine.
 }
 
-// Each of the routines may call those above it.
-pub fn Sample.new(seed: Int, routine_count: Int = 1) -> Sample {
+// Each of the routines may call those above it. The program has to accept the sample, unless it
+// `may_wipe`.
+pub fn Sample.new(seed: Int, routine_count: Int = 1, may_wipe: Bool = false) -> Sample {
   var rng = random.new(seed)
   max_alignment = [1, 2, 4, 8, 8][rng.below(5)]
   types = Types.new(edit rng, max_alignment)
   is_dense = routine_count > 1 and rng.below(2) == 0
+  has_marks = may_wipe or rng.below(2) == 0
   loop {
-    var maker = Maker { rng, types, lines: types.records, is_dense }
+    var maker = Maker { rng, types, lines: types.records, is_dense, has_marks }
     for index in 0..routine_count { maker.routine(is_last: index == routine_count - 1) }
     sample = Sample {
       text: maker.lines.join("\n"),
@@ -77,11 +84,18 @@ pub fn Sample.new(seed: Int, routine_count: Int = 1) -> Sample {
       routines: maker.routines,
     }
 
-    // Only a routine that's called may have a loose union in a parameter.
-    parameters = sample.checked().flat_map(routine => routine.parameters)
-    if not parameters.any(parameter => parameter.kind.has_loose_union) { return sample }
+    // A routine that's checked on its own can't have a loose union in a parameter.
+    if not sample.checked().any(routine => have_loose_union(routine.parameters))
+        and (may_wipe or sample.wiping_calls().is_empty()) {
+      return sample
+    }
+
     rng = maker.rng
   }
+}
+
+fn have_loose_union(parameters: [Parameter]) -> Bool {
+  parameters.any(parameter => parameter.kind.has_loose_union)
 }
 
 // Returns the index of the routine that a line is in.
@@ -93,9 +107,13 @@ pub fn Sample.is_called(self, index: Size) -> Bool {
   @routines.any(routine => routine.callees.has(index))
 }
 
+pub fn Sample.is_checked_on_its_own(self, index: Size) -> Bool {
+  @routines[index].is_public or not @is_called(index)
+}
+
 // Returns the routines that are checked on their own.
 fn Sample.checked(self) -> List<Routine> {
-  @routines.filter(routine => not @is_called(@routine_at(routine.header.number)))
+  @routines.filter(routine => @is_checked_on_its_own(@routine_at(routine.header.number)))
 }
 
 // Whether a variable or a parameter is declared on this line.
@@ -112,23 +130,35 @@ fn Maker.write(edit self, take line: Text) -> Int {
 }
 
 fn Maker.pick_type(edit self) -> Type {
-  if @is_dense { @types.number(:u16) } else { @types.pick(edit @rng) }
+  if not @is_dense { return @types.pick(edit @rng) }
+  if not @has_marks { return @types.number(:u16) }
+  if @rng.below(2) == 0 { @pair() } else { @types.number(:u32) }
+}
+
+// This has four bytes, and one of them is padding.
+fn Maker.pair(self) -> Type { @types.all[0] }
+
+// Only padding can give a public routine's parameter a store, so it often has some.
+fn Maker.pick_parameter_type(edit self, is_public: Bool) -> Type {
+  if is_public and @rng.below(2) == 0 { @pair() } else { @pick_type() }
 }
 
 fn Maker.routine(edit self, is_last: Bool) {
   @variables.clear()
   @branches = 0
+  is_public = @has_marks and @rng.below(2) == 0
   var parameters = List<Parameter>(), steps = List<Step>()
   for index in 0..@rng.below(4) + Int(not is_last) {
-    (name, kind) = ("given{index}_{@routines.size}", @pick_type())
-    if kind.has_loose_union and is_last { continue }
+    (name, kind) = ("given{index}_{@routines.size}", @pick_parameter_type(is_public))
+    if kind.has_loose_union and (is_last or is_public) { continue }
     parameters.push(Parameter { name, kind, is_shared: @rng.below(3) > 0 })
     steps.push(@declare(name, kind, is_parameter: true))
   }
 
   texts =
     parameters.map(one => one.kind.declare(if one.is_shared { "&{one.name}" } else { one.name }))
-  header = Line { number: @write("routine r{@routines.size}({texts.join(", ")}) \{"), steps }
+  mark = if is_public { "public " } else { "" }
+  header = Line { number: @write("{mark}routine r{@routines.size}({texts.join(", ")}) \{"), steps }
   body = if is_last and @is_dense {
     @caller()
   } else {
@@ -139,7 +169,7 @@ fn Maker.routine(edit self, is_last: Bool) {
 
   var callees = List<Size>()
   _ = @find_callees(body, edit callees)
-  @routines.push(Routine { header, parameters, body, callees, branches: @branches })
+  @routines.push(Routine { header, is_public, parameters, body, callees, branches: @branches })
 }
 
 // Returns a body that sends all that its calls leave behind.
@@ -220,9 +250,10 @@ fn Maker.call(edit self) -> Line? {
   callee = @routines[index]
   if @branches + callee.branches > 5 { return none }
 
-  var arguments = List<Text>(), steps = List<Step>()
+  var arguments = List<Text>(), steps = List<Step>(), received = List<Step>()
   for parameter in callee.parameters {
     whole = parts_of(parameter.name, parameter.kind)[0]
+    received.push(:receive(whole))
     if parameter.is_shared {
       passed = try @range_of_size(whole.size)
       arguments.push(passed.text)
@@ -237,7 +268,8 @@ fn Maker.call(edit self) -> Line? {
   @branches += callee.branches
   number = @write("r{index}({arguments.join(", ")});")
   @calls[number] = index
-  Line { number, steps: steps + [:call(callee.body)] }
+  header = Line { number: callee.header.number, steps: received }
+  Line { number, steps: steps + [:call([header] + callee.body)] }
 }
 
 fn Maker.range_of_size(edit self, size: Int) -> Range? {
@@ -280,7 +312,7 @@ fn Maker.simple_step(edit self, roll: Int) -> (Text, Step) {
     }
     14 | 15 => {
       to = @range()
-      ("clear({to.text});", :assign(to, []))
+      ("clear({to.text});", :clear(to))
     }
     16..=19 => {
       first = @range()
@@ -399,6 +431,8 @@ pub data Store { after_line: Int, variable: Text, offset: Int, size: Int }
 data Run {
   memory: Map<Text, List<Cell>>,
   stores: [Store],
+  // This clears each unset byte as it's declared, and lists what's passed in place of what's sent.
+  watches_calls: Bool,
   ways: List<Position> = [],
   calls: List<Int> = [],
   shared: Map<Text, Range> = Map(),  // Each parameter that's marked `&` has its latest argument.
@@ -406,10 +440,14 @@ data Run {
 }
 
 // Returns what every path sends. The test fails if one of the stores wipes a value on any path.
-pub fn Sample.run(self, stores: [Store] = []) -> List<Sent> {
+pub fn Sample.run(self, stores: [Store] = [], watches_calls: Bool = false) -> List<Sent> {
   var sent = List<Sent>()
   for routine in @checked() {
-    _ = run_block([routine.header] + routine.body, [Run { memory: Map(), stores }], edit sent)
+    _ = run_block(
+      [routine.header] + routine.body,
+      [Run { memory: Map(), stores, watches_calls }],
+      edit sent,
+    )
   }
 
   sent
@@ -427,10 +465,35 @@ pub fn Sample.leaks(self) -> Set<(Position, Byte)> {
   leaks
 }
 
-fn Run.clear_after(edit self, line: Int) {
-  for store in @stores.filter(store => store.after_line == line) {
+// Returns the bytes, never set, that some path sends.
+pub fn Sample.leaked_origins(self) -> Set<Byte> {
+  var leaked = Set<Byte>()
+  for sent in @run() {
+    for (_, cell) in sent.bytes {
+      if cell is :unset(origins) { leaked.extend(origins) }
+    }
+  }
+
+  leaked
+}
+
+// Returns, in order, the chains of calls that pass a value in a byte which a public routine has to
+// clear for its outside callers.
+pub fn Sample.wiping_calls(self) -> List<Position> {
+  if not @routines.any(routine => routine.is_public) { return [] }
+  cleared = @leaked_origins()
+  @run(watches_calls: true)
+    .filter(passed => passed.bytes.any(((byte, cell)) => cleared.has(byte) and cell != :set(0)))
+    .map(passed => copy passed.at[..passed.at.size - 1])
+    .sorted()
+}
+
+// In a call, a parameter's store may find its bytes cleared already.
+fn Run.clear_after(edit self, line: Line) {
+  is_in_argument = line.steps.any(step => step is :receive(_))
+  for store in @stores.filter(store => store.after_line == line.number) {
     range = bytes(store.variable, store.offset, store.size)
-    expect @load(range).all(cell => cell is :unset(_))
+    expect @load(range).all(cell => cell is :unset(_) or (is_in_argument and cell == :set(0)))
     @store(range, List.filled(store.size, Cell.set(0)))
   }
 }
@@ -446,7 +509,7 @@ fn run_block(body: [Line], take runs: List<Run>, edit sent: List<Sent>) -> List<
     }
 
     for edit run in live {
-      if not run.is_returning { run.clear_after(line.number) }
+      if not run.is_returning { run.clear_after(line) }
     }
   }
 
@@ -457,13 +520,15 @@ fn run_step(line: Int, step: Step, take before: Run, edit sent: List<Sent>) -> L
   var run = before
   if run.is_returning { return [run] }
   match step {
-    :declare(variable, cells) => run.memory[variable] = cells
+    :declare(variable, cells) => run.memory[variable] =
+      cells.map(cell => if run.watches_calls and cell is :unset(_) { Cell.set(0) } else { cell })
     :assign(to, operands) => {
       cell = computed(line, operands.flat_map(operand => run.load(operand)))
       run.store(to, List.filled(to.size, cell))
     }
+    :clear(to) => run.store(to, List.filled(to.size, Cell.set(0)))
     :transfer(to, from) => run.store(to, run.load(from))
-    :send(range) => {
+    :send(range) | :receive(range) => if run.watches_calls == (step is :receive(_)) {
       cells = run.load(range)
       bytes = List.filled_by(
         range.size,
@@ -539,4 +604,15 @@ test "samples of several routines often leak in and through their calls" {
   expect samples.count(sample => sample.leaks().any(((at, _)) => at.size > 2)) >= 5
   expect samples.count(sample => sample.run().any(sent => sent.ways.any(way => way.size > 1))) >= 20
   expect samples.any(sample => sample.checked().size > 1)
+}
+
+test "samples often have stores in a called public routine, and some of those would wipe a value" {
+  samples = List.filled_by(200, seed => Sample.new(seed, 4, may_wipe: true))
+  with_stores = samples.filter(sample => sample.leaked_origins().keys().any(byte => {
+    (line, _) = sample.declarations.get(byte.variable) else panic("it was declared")
+    byte.variable.starts_with("given") and sample.is_called(sample.routine_at(line))
+  }))
+
+  wiping = with_stores.count(sample => not sample.wiping_calls().is_empty())
+  expect wiping >= 10 and with_stores.size - wiping >= 10
 }

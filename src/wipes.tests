@@ -1,18 +1,21 @@
 import ./finder { Settings }
+import ./layout { Alignment }
+import ./model { Sample }
 import ./source { Source }
 
 const records = "struct Pair \{ u8 tag; u16 value; } struct Trip \{ u8 from; u8 to; u32 time; }"
 
 // Returns why a file is refused, which has to be the same with `--fix` and without.
-fn refusal(lines: [Text]) -> Text? {
-  text = "{records} {lines.join("\n")}"
-  (source, settings) = (Source.new("in", text), Settings { max_alignment: 8, max_stores: 3 })
+fn refusal_of(text: Str, max_alignment: Alignment = 8) -> Text? {
+  (source, settings) = (Source.new("in", text), Settings { max_alignment, max_stores: 3 })
   var by_check: Text? = none, by_fix: Text? = none
   _ = finder.check(source, settings) catch e { by_check = "{e.line}: {e.message}" }
   _ = finder.fix(source, settings) catch e { by_fix = "{e.line}: {e.message}" }
   expect by_check == by_fix
   by_check
 }
+
+fn refusal(lines: [Text]) -> Text? { refusal_of("{records} {lines.join("\n")}") }
 
 // Whether the file is refused if a caller with this body passes `word` for a Pair.
 fn wipes(body: Str) -> Bool {
@@ -74,4 +77,10 @@ test "the first call that would lose a value is named, through any helpers" {
   ])
     == "2: `tell` can't be public, since clearing bytes 2-3 of `t` for its outside callers would "
       + "wipe a value that this call passes when `outer` runs"
+}
+
+test "a file is refused just at the first call in which the model would lose a value" (seed: Int) {
+  sample = Sample.new(seed, each(2, 3, 4), may_wipe: true)
+  line = refusal_of(sample.text, sample.max_alignment).map(message => copy message.cut(':').0)
+  expect line == sample.wiping_calls().first().map(chain => "{chain[chain.size - 1]}")
 }
