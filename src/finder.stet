@@ -19,11 +19,16 @@ pub data Outcome { output: Text, has_leaks: Bool }
 
 // Reports the leaks, and the stores that would stop them.
 pub fn check(source: Source, settings: Settings) -> Outcome {
-  // Any file that can be read gets a verdict, which is right for all of its routines.
+  // Any file that can be read gets a verdict, which is right for all of its routines, unless its
+  // stores would wipe a value in a call of a public routine.
   claim if parse.read_program(source.text, settings.max_alignment) returns program {
-    succeeds
-      and result.has_leaks
-        == any routine in program.routines { paths.has_leak(program.variables, routine) }
+    if succeeds {
+      result.has_leaks
+          == any routine in program.routines { paths.has_leak(program.variables, routine) }
+        and every clearing.propose(_, _, _) returned plan { not cannot_honor_marks(program, plan) }
+    } else {
+      any clearing.propose(_, _, _) returned plan { cannot_honor_marks(program, plan) }
+    }
   }
 
   // No store is proposed until the text that has it has been checked.
@@ -49,8 +54,9 @@ pub fn check(source: Source, settings: Settings) -> Outcome {
 
 // Returns the source with those stores added.
 pub fn fix(source: Source, settings: Settings) -> Outcome {
-  claim if parse.read_program(source.text, settings.max_alignment) returns _ {
-    succeeds and not result.has_leaks
+  claim if parse.read_program(source.text, settings.max_alignment) returns program {
+    fails == cannot_honor_marks(program, clearing.propose_for_all(program, settings.max_stores))
+      and if succeeds { not result.has_leaks }
   }
 
   claim if succeeds {
@@ -63,8 +69,15 @@ pub fn fix(source: Source, settings: Settings) -> Outcome {
   Outcome { output, has_leaks: false }
 }
 
+spec fn cannot_honor_marks(program: Program, plan: [Clearing]) -> Bool {
+  (any routine in program.routines { routine.is_public and routine.is_called })
+    and paths.has_wipe(program, plan)
+}
+
 fn with_stores(text: Str, program: Program, plan: [Clearing], max_alignment: Alignment) -> Text {
   proved require clearing.wipe_nothing(plan, program.variables)
+
+  claim fails == cannot_honor_marks(program, plan)
 
   // This holds because it's checked on every call.
   claim if succeeds {

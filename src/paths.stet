@@ -3,7 +3,7 @@
 // it.
 import ./clearing { Clearing }
 import ./mask { FrameByte }
-import ./program { Action, Arm, Block, Place, Routine, Statement, Variable }
+import ./program { Action, Arm, Block, Place, Program, Routine, Statement, Variable }
 import ./span { Span, covers }
 
 // The actions that one run has taken so far. None of them is a branch or a call.
@@ -124,6 +124,57 @@ pub spec fn Frame.leaks_at(self, statement: Statement, before: [Path], sent: Sen
   }
 }
 
+// Whether some path makes a call in which a store for a public routine's parameter clears a value.
+pub spec fn has_wipe(program: Program, clearings: [Clearing]) -> Bool {
+  frame = Frame { variables: program.variables, clearings }
+  any routine in program.routines {
+    frame.wipes_within(routine.body, routine.body.statements.size, [:start])
+  }
+}
+
+// Whether the byte is part of a number that was assigned or that came from outside, or a copy of
+// one.
+pub spec fn Frame.holds_value(self, path: Path, byte: Int) -> Bool {
+  :then(before, action) = path else return false
+  match action {
+    :declare(index) if @declares(index, byte) => not @variables[index].starts_unset(byte)
+    :assign(to, _) if to.start <= byte < to.end => true
+    :clear(to) if to.start <= byte < to.end => false
+    :transfer(to, from) if to.start <= byte < to.end =>
+      @holds_value(before, byte - to.start + from.span.start)
+    else => @holds_value(before, byte)
+  }
+}
+
+pub spec fn Frame.may_hold_value(self, paths: [Path], byte: Int) -> Bool {
+  any path in paths { @holds_value(path, byte) }
+}
+
+// Whether a value is wiped by one of a block's first `count` statements.
+pub spec fn Frame.wipes_within(self, block: Block, count: Int, starts: [Path]) -> Bool {
+  if not 0 < count <= block.statements.size { return false }
+  @wipes_within(block, count - 1, starts)
+    or @wipes_at(block.statements[count - 1].action, paths_past(block, count - 1, starts))
+}
+
+pub spec fn Frame.wipes_at(self, action: Action, before: [Path]) -> Bool {
+  match action {
+    :receive(parameter) => any byte: FrameByte {
+      @clears_in_call(parameter, byte) and @may_hold_value(before, byte)
+    }
+    :branch(arms) => any arm in arms { @wipes_within(arm.body, arm.body.statements.size, before) }
+    :inlined(body, _) => @wipes_within(body, body.statements.size, before)
+    else => false
+  }
+}
+
+// Whether a parameter's stores clear this byte, in a call that has the parameter at this place.
+pub spec fn Frame.clears_in_call(self, parameter: Place, byte: Int) -> Bool {
+  @variables.get(parameter.variable) is some(variable)
+    and parameter.span.has(byte)
+    and @clears(parameter.variable, byte - parameter.span.start + variable.span.start)
+}
+
 // These say what one action does to all of the paths that reach it, so that a mask can stand for
 // them.
 pub proof fn Frame.after_declare(self, before: [Path], index: Size) {
@@ -157,5 +208,20 @@ pub proof fn Frame.after_transfer(self, before: [Path], to: Span, from: Place) {
   claim every byte: FrameByte {
     @may_be_unset(paths_after(:transfer(to, from), before), byte)
       == @may_be_unset(before, if to.has(byte) { byte - to.start + from.span.start } else { byte })
+  }
+}
+
+pub proof fn Frame.values_after(self, before: [Path], action: Action) {
+  require action is not :branch(_) | :inlined(_, _)
+  claim every byte: FrameByte {
+    @may_hold_value(paths_after(action, before), byte) == match action {
+      :declare(index) if @declares(index, byte) =>
+        not before.is_empty() and not @variables[index].starts_unset(byte)
+      :assign(to, _) if to.has(byte) => not before.is_empty()
+      :clear(to) if to.has(byte) => false
+      :transfer(to, from) if to.has(byte) =>
+        @may_hold_value(before, byte - to.start + from.span.start)
+      else => @may_hold_value(before, byte)
+    }
   }
 }
