@@ -262,10 +262,6 @@ fn Search.branch(
 
   var flows = List<Flow>(), exits = List<Flow>()
   for done, arm in arms {
-    invariant @continues(old self, any i in 0..done {
-      frame.wipes_within(arms[i].body, arms[i].body.statements.size, starts)
-    })
-
     invariant are_flows_of(frame, paths_by_arms(arms, done, starts), flows)
     invariant flows.is_empty() == every i in 0..done { arms[i].body.returns }
     invariant are_flows_of(frame, paths_returning_by_arms(arms, done, starts), exits)
