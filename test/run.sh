@@ -141,3 +141,29 @@ expect_exit 2 doubling.pad
   echo "n = rows[0].c; } routine f() { Row rows[50000]; u8 n; fill(rows, n); send(n); }"
 } > returns.pad
 expect_summary returns.pad "1 send may leak, and 1 store"
+
+# A public routine's own check counts as a call, and its parameter's store mustn't count as more.
+large_public() {
+  echo "$pair public routine tell(Pair &p) { send(p);"
+  repeat 999 'p.tag = #;'
+  echo "} routine f() { Pair p;"
+  repeat "$1" 'tell(p);'
+  echo "}"
+}
+large_public 1000 > public.pad
+expect_summary public.pad "1,001 sends may leak, and 2 stores"
+large_public 1001 > public.pad
+expect_exit 2 public.pad
+
+# A value that's set before the last of many early returns is in the way of a store.
+returns_public() {
+  echo "$pair public routine tell(Pair &p) { send(p); }"
+  echo "struct Row { u8 a; u32 b; u8 c; } routine fill(Row &rows[50000]) {"
+  repeat 50000 'if (g()) { return; } rows[#].a = 1; rows[#].b = 2;'
+  echo "} routine f() { Row rows[50000]; clear(rows); fill(rows); tell(bytes(rows[49999], $1, 4)); }"
+}
+returns_public 0 > public.pad
+expect_summary public.pad "1 send may leak, and 1 store"
+returns_public 4 > public.pad
+expect_exit 2 public.pad
+grep -q "would wipe a value" err
