@@ -86,21 +86,35 @@ Here the path is:
 
 A send is reported once for each chain of calls by which it leaks. A helper's local variable gets one set of stores for all of its calls, and those are listed last.
 
-**A routine that's called is checked only through its calls in the file. Its callers outside the file aren't covered,** and may pass it bytes that leak. A routine that's never called, or only after a `return`, is checked on its own, as if it had no `&`.
+**A routine that's called is checked only through its calls in the file. Its callers outside the file aren't covered,** and may pass it bytes that leak, unless you [mark it `public`](#public-routines). A routine that's never called, or only after a `return`, is checked on its own, as if it had no `&`.
 
 The calls are written out before the analysis, so a file is refused with exit code 2 if that would:
-- add over a million statements. A routine's first call only moves its statements, and each other call adds them again. A `return` isn't counted, and nor is a `clear` just after a declaration, so `--fix` never takes a file over the limit.
+- add over a million statements. A routine's first call only moves its statements, and each other call adds them again. If it's `public`, its own check counts as one more call. A `return` isn't counted, and nor is a `clear` just after a declaration or a `public` routine's parameters, so `--fix` never takes a file over the limit.
 - add over four million calls and plain arguments, which are counted apart from the other statements.
 - nest calls and blocks over 256 deep inside a routine's body.
 - give one chain of calls over 2^56 bytes of variables, not counting the `&` parameters of the routines that are called.
 
+## Public routines
+Mark a routine that's also called from outside the file:
+
+    public routine transmit(Trip &out) { send(out); }
+
+It's then checked on its own, just as an uncalled one is, and also through each of its calls. Its own leaks are reported where it stands in the file. Its parameters get stores for their padding, and its callers still get theirs. If it's called, its stores are listed last. If it isn't, the mark changes nothing.
+
+Its own check takes each parameter's fields to be set, and no two arguments to overlap. An outside caller that leaves a field unset, or keeps a value in the padding, has to be checked in the same file.
+
+The file is refused with exit code 2 if the mark can't be honored:
+- A parameter holds a union that some member doesn't fill, or there's no room for the parameters in 2^56 bytes.
+- A store for a parameter would wipe a value that one of the file's calls passes, such as a `u64` that's passed for a `Trip`. A parameter's stores run in every call. If those bytes don't matter, `clear` them before the call. Any number that was assigned counts as a value, even 0, and the zeros of a `clear` don't.
+
 ## What's proved
 These hold for every routine, from the point where its text has been read into statements and spans of bytes and its calls have been written out, and for every run that doesn't panic or run out of memory. [src/paths.stet](src/paths.stet) defines a path, and what's unset on one.
 - **The right bytes are found.** A byte of a send is found if some path sends it unset, and only then, through every call and early return. Which chain of calls it's reported for is only tested. A copied byte is unset exactly if its source was, even where the two overlap, and a number is unset exactly if it's computed from an unset byte.
-- **The verdict is right.** A text that's checked exits with 1 if one of the routines that are checked on their own can send an unset byte, itself or in a call, and with 0 if none can, unless it has a mistake or output was lost. It exits with 3 only if writing the output failed. Reading the options and the file, and choosing between the report and `--fix`, are only tested.
+- **The verdict is right.** A text that's checked exits with 1 if one of the routines that are checked on their own can send an unset byte, itself or in a call, and with 0 if none can, unless it has a mistake, a store would wipe a value in a call of a `public` routine, or output was lost. That those routines are the uncalled and the `public` ones is only tested. It exits with 3 only if writing the output failed. Reading the options and the file, and choosing between the report and `--fix`, are only tested.
 - **No byte is dropped on the way to its name.** The bytes that a send's paths are for are just those that were found, and the labels for some bytes cover just those. Whether a path is true, a label's words and the printing are only tested.
 - **The stores are enough.** If they run just after their variables' declarations, no path sends an unset byte. That goes for every call of a helper, with its one set of stores.
-- **The stores wipe nothing there.** Each clears only bytes of its own variable that start unset. In a parameter, none of them is part of a number in any field, or in any member of a union. That a called routine's parameters get none is only tested. No other store can reach the code that writes the report or the fixed source.
+- **The stores wipe nothing there.** Each clears only bytes of its own variable that start unset. In a parameter, none of them is part of a number in any field, or in any member of a union. That a called routine's parameters get none, unless it's `public`, is only tested. No other store can reach the code that writes the report or the fixed source.
+- **Nor do they wipe a value in a call of a `public` routine.** A file that calls one is refused if some path passes a value in a byte that a parameter's store clears, and no other file is refused for that. Which bytes each call passes is part of writing it out, and is only tested, as is the call that the message names.
 - **A parameter's padding** is just the bytes that no field sets, at any depth.
 - **Layouts follow C's usual rules.** A struct's field is at the first aligned offset after the one before, and a union's members are at its start. A record is aligned as its strictest field is, or to 1 if it's packed, and is padded to a multiple of that. An array's size is its item's times its count. That a compiler agrees, and that a record which fits isn't refused, are only tested.
 
@@ -108,12 +122,13 @@ These hold for every routine, from the point where its text has been read into s
 Before any store is printed, the source with the stores added is read again. With its calls written out, each routine has to have the same statements as before, and just the planned stores, with the planned bytes, straight after their variable's declaration or the last parameter's. It's then analyzed again, and must have no leak. Otherwise the program stops with a panic. It's proved that this check isn't skipped, but the check itself is only tested.
 
 ## What's only tested
-A plain model makes up records, parameters, routines that call each other and a `--max-align`, and runs every path. It makes each call as a machine would. What the program prints is compared with it:
+A plain model makes up records, parameters, routines that call each other, `public` marks and a `--max-align`, and runs every path. It makes each call as a machine would. What the program prints is compared with it:
 - Reading the input: that each statement and place means what it should, which assignments are copies, and which parameters are refused.
 - Writing out calls: that each leaks just the bytes that its body would, and which routines are checked on their own.
 - Each path that's shown can be taken, and leaves its bytes unset, from the origins that it names. It lists just the calls that it has a step in.
 - Each leaking byte is printed once for each chain of calls, in order, and its label is true of it.
 - The report and `--fix` give the same stores on the same lines, and there they wipe no value on any path.
+- A file is refused just if a `public` routine's store would wipe a value, at the first call where it would.
 - Without merging, no byte is cleared that couldn't leak.
 
 Other tests cover merging into at most `--max-stores` stores of the fewest bytes, that comments end where C's do, which names can be called, the limits on calls, that a path leaves out the early returns that can't change its bytes, the messages, and damaged or very large input. Layouts are compared with a C compiler's on 800 made-up records.
@@ -122,5 +137,7 @@ Other tests cover merging into at most `--max-stores` stores of the fewest bytes
 A mask has one bit for each byte, and stores a stretch of equal words once, so a huge buffer costs little more than a small one. A 20 MB file of 100,000 leaking routines takes 2 to 3 s and 380 MB. One routine with 50,000 variables, branches and leaking sends takes 2 to 3 s and 630 MB.
 
 A call costs about as much as its statements would in its place. Near the limits, four million empty calls take 2 s and 700 MB, and a million leaking sends that are each 20 calls deep take 7 s and 2.2 GB. A long statement still counts as one, so 500,000 calls of a sum of 100 variables take 9 s and 3.2 GB, and a `clear` that isn't counted costs as much as any other statement.
+
+A file that calls a `public` routine and leaks takes one more pass. A million leaking calls of one take 8 s and 2 GB. Each of its parameters that has padding costs about as much as a statement in each call, and isn't counted either.
 
 Padding that repeats isn't always stored once. A parameter takes time or memory for each padded record in it, even if none is sent: about 9 s and 880 MB for an array of 100 million, and 9 s for a million that are nested in structs. Reporting on an array of a million takes about 2 s and 310 MB. Each copy of such a value can cost as much again, so 5,000 copies of an array of 5,000, each in a branch, take 1 s and 250 MB.
