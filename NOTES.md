@@ -2,6 +2,7 @@
 
 ## Open questions about the spec
 - **What if a `public` routine's store would wipe a value that a caller in the file passes?** A parameter's stores run in every call, and an argument may have a value where the parameter has padding. Rules 4 and 5 can't then both hold, so we take it that the mark can't be honored, and refuse the file, with or without `--fix`. The alternative is to report the leaks and propose no store for those bytes.
+- **Does rule 8 cover an outside caller that leaves a field unset, or passes `&` arguments that overlap?** We say no, since a `public` routine is to be checked just as an uncalled one is. Covering unset fields would report every parameter that's sent.
 
 ## Rules that must always hold
 1. If some path sends a byte that was never set, I'm told about that byte. I'm told about no other.

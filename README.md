@@ -101,7 +101,7 @@ Mark a routine that's also called from outside the file:
 
 It's then checked on its own, just as an uncalled one is, and also through each of its calls. Its own leaks are reported where it stands in the file. Its parameters get stores for their padding, and its callers still get theirs. If it's called, its stores are listed last. If it isn't, the mark changes nothing.
 
-Its own check takes each parameter's fields to be set, and no two arguments to overlap. An outside caller that leaves a field unset, or keeps a value in the padding, has to be checked in the same file.
+Its own check takes each parameter's fields to be set, and no two arguments to overlap. So an outside caller isn't covered if it leaves a field unset, passes arguments that overlap, or keeps a value in the padding.
 
 The file is refused with exit code 2 if the mark can't be honored:
 - A parameter holds a union that some member doesn't fill, or there's no room for the parameters in 2^56 bytes.
