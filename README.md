@@ -108,13 +108,16 @@ The file is refused with exit code 2 if the mark can't be honored:
 - A store for a parameter would wipe a value that one of the file's calls passes, such as a `u64` that's passed for a `Trip`. A parameter's stores run in every call. If those bytes don't matter, `clear` them before the call. Any number that was assigned counts as a value, even 0, and the zeros of a `clear` don't.
 
 ## What's proved
-These hold for every routine, from the point where its text has been read into statements and spans of bytes and its calls have been written out, and for every run that doesn't panic or run out of memory. [src/paths.stet](src/paths.stet) defines a path, and what's unset on one.
-- **The right bytes are found.** A byte of a send is found if some path sends it unset, and only then, through every call and early return. Which chain of calls it's reported for is only tested. A copied byte is unset exactly if its source was, even where the two overlap, and a number is unset exactly if it's computed from an unset byte.
-- **The verdict is right.** A text that's checked exits with 1 if one of the routines that are checked on their own can send an unset byte, itself or in a call, and with 0 if none can, unless it has a mistake, a store would wipe a value in a call of a `public` routine, or output was lost. That those routines are the uncalled and the `public` ones is only tested. It exits with 3 only if writing the output failed. Reading the options and the file, and choosing between the report and `--fix`, are only tested.
-- **No byte is dropped on the way to its name.** The bytes that a send's paths are for are just those that were found, and the labels for some bytes cover just those. Whether a path is true, a label's words and the printing are only tested.
-- **The stores are enough.** If they run just after their variables' declarations, no path sends an unset byte. That goes for every call of a helper, with its one set of stores.
-- **The stores wipe nothing there.** Each clears only bytes of its own variable that start unset. In a parameter, none of them is part of a number in any field, or in any member of a union. That a called routine's parameters get none, unless it's `public`, is only tested. No other store can reach the code that writes the report or the fixed source.
-- **Nor do they wipe a value in a call of a `public` routine.** A file that calls one is refused if some path passes a value in a byte that a parameter's store clears, and no other file is refused for that. Which bytes each call passes is part of writing it out, and is only tested, as is the call that the message names.
+The proofs begin once the text has been read and its calls have been written out, and end before anything is printed. Those steps are [only tested](#whats-only-tested). The proofs hold for every run that doesn't panic or run out of memory.
+
+They're about paths, which [src/paths.stet](src/paths.stet) defines. A path begins in a routine that's checked on its own, and takes that routine's parameters to have every field set and not to overlap. Nothing is proved about an outside caller that does otherwise. Conditions aren't evaluated, so every way through the branches is a path, even one that could never run. Only `send` counts as sending, so an unset argument of an outside function isn't a leak.
+
+- **The right bytes are found.** A byte of a send is found if some path sends it unset, and only then, through every call and early return. A copied byte is unset exactly if its source was, even where the two overlap, and a number is unset exactly if it's computed from an unset byte. Which chain of calls a leak is reported for is only tested.
+- **The verdict is right.** Unless the file is refused or output is lost, a check exits with 1 if some path sends an unset byte, and with 0 if none does. It exits with 3 only if writing the output failed. It's only tested that the uncalled and the `public` routines are the ones checked on their own, that a refused file exits with 2, and that the options and the file are read correctly.
+- **No byte is dropped on the way to its name.** Each byte that's found is given a path and a label, and no other byte is. That the path and the label are true of it is only tested.
+- **The stores are enough.** If they run just after their variables' declarations, no path sends an unset byte in the routines that they were planned for. That goes for every call of a helper, with its one set of stores. That no leaking routine was left out of the plan is checked on every run.
+- **The stores wipe nothing where a variable is declared.** Each store that's proposed clears only bytes of its own variable that start unset. In a parameter, those are only padding. That a called routine's parameters get no stores, unless it's `public`, is only tested.
+- **Nor do they wipe a value in this file's calls of a `public` routine.** The file is refused if some path passes a value in a byte that a parameter's store clears, and no other file is refused for that. Which call the message names is only tested. **Calls from other files aren't checked:** if one passes a value in the padding of a `&` parameter, that parameter's store wipes it, whether or not the routine is `public`.
 - **A parameter's padding** is just the bytes that no field sets, at any depth.
 - **Layouts follow C's usual rules.** A struct's field is at the first aligned offset after the one before, and a union's members are at its start. A record is aligned as its strictest field is, or to 1 if it's packed, and is padded to a multiple of that. An array's size is its item's times its count. That a compiler agrees, and that a record which fits isn't refused, are only tested.
 
