@@ -39,3 +39,42 @@ These look deliberate, but could hurt a user. I ran each one. `Trip` is `struct 
 - **The refusal for a wipe catches common code, and hides the file's other leaks.** With `public routine tx(Trip &t) { send(t); }` and `union U { Trip t; u64 raw; }`, the caller `U u; u.raw = 0; u.t.a = 1; tx(u.t);` exits with 2 and reports nothing else, though the store would put zeros over zeros. So does a caller that reuses a union after sending another member of it.
 - **An unset argument of an outside function isn't reported.** `routine f() { u32 s; u8 ok = uart_write(s); }` passes. NOTES.md says so.
 - **An empty input passes.** So README.md's `stalepad --fix FILE | stalepad -` prints "Every byte that's sent is set." and exits with 0 when FILE is refused, though the refusal is on standard error.
+
+## 2027-01-08, a second look at the same code
+I found two more bugs, and again neither is a wrong verdict or a wrong store. The code hasn't changed since the review above.
+
+### What I tried
+- 20,000 made-up files, against a model of my own, with every `--max-align`, packed records, unions and arrays of arrays. The leaking bytes agreed, each of 92,000 labels was true of its bytes, and merged stores cleared the fewest bytes that `--max-stores` allows.
+- The same files with comments, tabs, form feeds, LF and CR LF between any two tokens. Only the line numbers changed, and `--fix` added just the report's stores. With a token or two damaged, none panicked.
+- The 10,000 of them that couldn't have a mark, against the program as it was before `public`. The report and `--fix` were the same, byte for byte.
+- Two files at once, repeated options, a folder, a pipe, a name that isn't UTF-8, and closed input and output.
+- Large bodies in place and then moved into a helper, and wide records, unions and lists of parameters.
+
+### Bugs
+**1. Moving a long body into a helper can turn a second into minutes.** It needs no `public` mark. This file has 3 MB, and is far inside every limit:
+
+    struct Row { u8 a; u32 b; char name[61]; };
+    routine fill(Row &rows[50000]) {
+      if (g()) { rows[0].b = 1; } else { rows[0].b = 2; }  // And so on, up to rows[49999].
+    }
+    routine f() { Row rows[50000]; fill(rows); send(rows); }
+
+- The right answer is one leak and three stores, in about a second. With the body written in place of the call, the program gives it in 0.7 s. README.md says that "a call costs about as much as its statements would in its place", and that a routine with 50,000 branches takes 2 to 3 s.
+- The program gave that answer after 132 s.
+- One early return does it too. Let `fill` begin with `if (busy()) { return; }`, and then have `rows[N].a = 1; rows[N].b = 2; clear(rows[N].name);` for each row. With 65,536 rows that took 294 s, against 1.4 s without the return, and 0.7 s with the same lines in `f`. With 20,000 rows it took 14 s, and so did `--fix`, and the program from before `public`.
+- It takes a body of the size that a generator would write. With 20,000 rows of 12 bytes, each kind took under 2 s.
+
+**2. A carriage return and a form feed on the line after a declaration cause a panic.** This is minor, since few files have such a line.
+
+    printf 'routine f() {\n u8 x;\n\r\f\n send(x);\n}\n' | stalepad -
+
+- The right answer is that byte 0 of `x` leaks, with exit code 1, as it is without the `\r`. The program accepts that line when `x` is set. A refusal with exit code 2 would also fit NOTES.md.
+- The program printed no report, and exited with 101 and `stopped: Panic at src/finder.stet:96`. So did `--fix`.
+
+### More gaps for the owner to decide
+These look deliberate, but could hurt a user. I ran each one. `Trip` is as above.
+- **A union's tail can carry an earlier value out.** With `union D { u8 code; u32 grams; }`, the routine `D d; d.grams = secret(); d.code = 1; send(d);` passes, and sends three bytes of the secret. NOTES.md says so, and README.md doesn't. SPEC.md's worry is "leftovers from earlier work" in "unused union tails".
+- **A store that's been added is never checked for wipes again.** Once `--fix` has put `clear(bytes(t, 2, 2))` in `public routine tx(Trip &t)`, a new caller in the same file can do `u.raw = g(); tx(u.t); send(u.raw);` on a `union U { Trip t; u64 raw; }`. That passes, and two bytes of `raw` are zeroed. Had the caller been written first, the file would have been refused.
+- **Forgetting `--max-align` gives a store that wipes a field.** For `struct S { u32 a; u64 b; }; routine f(S s) { send(s); }`, `--fix` adds `clear(bytes(s, 4, 4))`. On a target that aligns to 4, that's half of `s.b`. A file can't state its target, and neither the report nor the fixed file says which was assumed.
+- **A union parameter is refused even if its members are all as large as it is.** With `union U { Trip out; Trip back; }`, `routine f(U u) { send(u.out.ms); }` exits with 2, which hides the file's other leaks. The message speaks of a tail, and this union has none. README.md doesn't say that a member with padding "doesn't fill" its union.
+- **A sent byte can depend on an unset one through a branch.** `u32 s; u8 o; if (s == 1) { o = 1; } else { o = 0; } send(o);` passes, though `o = s == 1;` would leak. NOTES.md says so.
