@@ -1,8 +1,7 @@
 # Notes
 
 ## Open questions about the spec
-- **What if a `public` routine's store would wipe a value that a caller in the file passes?** A parameter's stores run in every call, and an argument may have a value where the parameter has padding. Rules 4 and 5 can't then both hold, so we take it that the mark can't be honored, and refuse the file, with or without `--fix`. The alternative is to report the leaks and propose no store for those bytes.
-- **Does rule 8 cover an outside caller that leaves a field unset, or passes `&` arguments that overlap?** We say no, since a `public` routine is to be checked just as an uncalled one is. Covering unset fields would report every parameter that's sent.
+None.
 
 ## Rules that must always hold
 1. If some path sends a byte that was never set, I'm told about that byte. I'm told about no other.
@@ -12,7 +11,7 @@
 5. A proposed store never wipes a value that my program set, in a caller or in a helper.
 6. Every field is where my C compiler would put it, so the bytes that are named are the right ones.
 7. Moving statements into a helper hides no leak and invents none: a call leaks just the bytes that its body would, written out in its place.
-8. If a `public` routine can send an unset byte when it's called from outside, I'm told, whether or not my file calls it.
+8. If a `public` routine can send an unset byte when it's called from outside, I'm told, whether or not my file calls it. That doesn't cover an outside caller that leaves a field unset, or passes arguments that overlap.
 
 ## Other rules
 - The input is a small language that looks like C, and records are laid out as a C compiler would lay them out.
@@ -21,7 +20,7 @@
 - A routine that's never called, or only in code after a `return`, is checked on its own, as if it had no `&`. Its parameters' fields are taken to be set, and their padding not to be. One that holds a union that some member doesn't fill is refused. A parameter's size has no limit of its own.
 - A `public` routine is checked on its own in just that way, and also through each of its calls. If nothing calls it, the mark changes nothing. `public` can only mark a routine, and is still allowed as a name.
 - Any other routine is checked only through its calls, with the bytes that each passes, so its parameters may hold any union.
-- A file is refused, at the call, if on some path a store for a `public` routine's parameter would clear a value that the call passes. A value is any number that was assigned, even 0 or one that's computed from an unset byte, a field that came from outside, or a copy of either. The zeros of a `clear` aren't one, so a caller that has its stores already is accepted.
+- A file is refused at the call, with or without `--fix`, if on some path a store for a `public` routine's parameter would clear a value that the call passes. A value is any number that was assigned, even 0 or one that's computed from an unset byte, a field that came from outside, or a copy of either. The zeros of a `clear` aren't one, so a caller that has its stores already is accepted.
 - A call is a statement, of a routine that's defined above, with one argument for each parameter. `return` goes back to the caller, and each call has fresh local variables. `bytes(` always begins a place, so a routine of that name can't be called.
 - A plain parameter is a new variable, given its argument by the rules of `=`. One marked `&` is the caller's own bytes, and its argument has to be a place of the same size, of any type. Such arguments may overlap.
 - A send is reported and counted once for each chain of calls by which it leaks, with the chain's first routine, in the order of the calls written out. A `public` routine's own check is reported where the routine stands in the file. The heading, offsets and names are those of the routine that holds the send. Bytes that came to it as an argument are also named where they start.
