@@ -472,3 +472,27 @@ test "a public routine's store may clear what a caller has cleared, but not what
       == CommandResult { stdout: "Every byte that's sent is set.\n" }
   })
 }
+
+test "a file with no routine is refused, unless it has another mistake" with scenarios {
+  command = each("-", "--fix -")
+  (input, message) = each(
+    ("", "1:1: the file has no routine to check"),
+    (
+      "// Only records.\nstruct Pair \{ u8 tag; u16 value; };\n",
+      "3:1: the file has no routine to check",
+    ),
+    ("/* routine f() \{} */", "1:21: the file has no routine to check"),
+    ("struct Pair \{ u8 tag; u8 tag; };", "1:26: `tag` is already a field"),
+  )
+  with_tool(() => {
+    expect run_command(command, input: input)
+      == CommandResult { exit_code: 2, stderr: "<stdin>:{message}\n" }
+  })
+}
+
+test "a routine that sends nothing passes" with scenarios {
+  with_tool(() => {
+    expect run_command("-", input: "routine idle() \{\n  u8 spare;\n}\n")
+      == CommandResult { stdout: "Every byte that's sent is set.\n" }
+  })
+}
