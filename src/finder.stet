@@ -31,6 +31,11 @@ pub fn check(source: Source, settings: Settings) -> Outcome {
     }
   }
 
+  // There's no verdict unless something was checked.
+  claim if succeeds {
+    any parse.read_program(_, _) returned program { not program.routines.is_empty() }
+  }
+
   // No store is proposed until the text that has it has been checked.
   claim if succeeds and result.has_leaks { with_stores returned _ }
 
@@ -57,6 +62,10 @@ pub fn fix(source: Source, settings: Settings) -> Outcome {
   claim if parse.read_program(source.text, settings.max_alignment) returns program {
     fails == cannot_honor_marks(program, clearing.propose_for_all(program, settings.max_stores))
       and if succeeds { not result.has_leaks }
+  }
+
+  claim if succeeds {
+    any parse.read_program(_, _) returned program { not program.routines.is_empty() }
   }
 
   claim if succeeds {
