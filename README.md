@@ -40,7 +40,7 @@ The file `-` is standard input, so this prints `Every byte that's sent is set.`:
 It exits with 0 if nothing leaks or after `--fix`, 1 if something may leak, 2 if the options or the file can't be used, and 3 if output was lost. A closed pipe ends it with 141, a panic or `--help` that can't be written with 101, and running out of memory with 102.
 
 ## The input
-A file has records and routines, with C's comments. A record is declared before it's used.
+A file has records and routines, with C's comments. A record is declared before it's used. A file that has no routine is refused, so the pipe above fails if its first command does.
 
     struct Pair { u8 tag; u16 value; };
     union Either { Pair pairs[2]; f64 level; };
@@ -113,7 +113,7 @@ The proofs begin once the text has been read and its calls have been written out
 They're about paths, which [src/paths.stet](src/paths.stet) defines. A path begins in a routine that's checked on its own, and takes that routine's parameters to have every field set and not to overlap. Nothing is proved about an outside caller that does otherwise. Conditions aren't evaluated, so every way through the branches is a path, even one that could never run. Only `send` counts as sending, so an unset argument of an outside function isn't a leak.
 
 - **The right bytes are found.** A byte of a send is found if some path sends it unset, and only then, through every call and early return. A copied byte is unset exactly if its source was, even where the two overlap, and a number is unset exactly if it's computed from an unset byte. Which chain of calls a leak is reported for is only tested.
-- **The verdict is right.** Unless the file is refused or output is lost, a check exits with 1 if some path sends an unset byte, and with 0 if none does. It exits with 3 only if writing the output failed. It's only tested that the uncalled and the `public` routines are the ones checked on their own, that a refused file exits with 2, and that the options and the file are read correctly.
+- **The verdict is right.** Unless the file is refused or output is lost, a check exits with 1 if some path sends an unset byte, and with 0 if none does. A file that has no routine never gets a verdict or a fix. It exits with 3 only if writing the output failed. It's only tested that the uncalled and the `public` routines are the ones checked on their own, that a refused file exits with 2, and that the options and the file are read correctly.
 - **No byte is dropped on the way to its name.** Each byte that's found is given a path and a label, and no other byte is. That the path and the label are true of it is only tested.
 - **The stores are enough.** If they run just after their variables' declarations, no path sends an unset byte in the routines that they were planned for. That goes for every call of a helper, with its one set of stores. That no leaking routine was left out of the plan is checked on every run.
 - **The stores wipe nothing where a variable is declared.** Each store that's proposed clears only bytes of its own variable that start unset. In a parameter, those are only padding. That a called routine's parameters get no stores, unless it's `public`, is only tested.

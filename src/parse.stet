@@ -26,8 +26,14 @@ const loose_union: Text = "a parameter can't hold a union that some member doesn
 
 // Fails with a `scan.ParseError` at the first mistake.
 pub fn read_program(text: Str, max_alignment: Alignment) -> Program {
+  claim if succeeds { not result.routines.is_empty() }
+
   var parser = Parser.new(text, max_alignment), routines = List<Routine>()
   while parser.next_routine() is some(routine) { routines.push(routine) }
+  if routines.is_empty() {
+    fail parser.input.error_at(text.size, "the file has no routine to check")
+  }
+
   parser.check_obstacles()
   for index, edit routine in routines {
     routine.is_called = parser.calls.outlines[index].is_called
