@@ -1,5 +1,7 @@
 // These tests hold what's printed against the model. They read nothing else that the program made.
+import random
 import ./model { Byte, Position, Sample, Store }
+import ./model_types { Type, Types, is_within }
 
 fn settings_for(sample: Sample, max_stores: StoreLimit = 3) -> Settings {
   Settings { max_alignment: sample.max_alignment, max_stores }
@@ -68,13 +70,14 @@ fn read_label(line: Str) -> Label {
   Label { start: number(first), end: number(last else first) + 1, text: inside(line, ": ", "\n") }
 }
 
-// Returns a label's variable, once its words have been found true of its bytes.
-fn checked_variable(sample: Sample, label: Label) -> Text {
-  words = label.text.words().list()
-  path = words[words.size - 1]
-  variable = path.cut('.').0.cut('[').0
-  kind = sample.type_of(variable)
-  part = kind.part(path.trim_prefix(variable))
+fn Label.path(self) -> Str { @text.cut_last(' ').1 else @text }
+
+fn Label.variable(self) -> Str { @path().cut('.').0.cut('[').0 }
+
+// Fails unless the label's words are true of its bytes. `kind` is its variable's type.
+fn check_label(label: Label, kind: Type) {
+  (words, variable) = (label.text.words().list(), label.variable())
+  part = kind.part(label.path().trim_prefix(variable))
   (start, end) = (part.offset, part.offset + part.size)
   outer = part.selector.cut_last('.').0
   match words[..words.size - 1] {
@@ -90,8 +93,33 @@ fn checked_variable(sample: Sample, label: Label) -> Text {
     ["padding", "at", "the", "end", "of"] => expect kind.is_gap(part.selector, label.start, end)
     else => panic("`{label.text}` isn't a label")
   }
+}
 
-  variable
+test "bytes that are sent as a union's member are named within it" (seed: Int) {
+  var rng = random.new(seed)
+  types = Types.new(edit rng, 8)
+  for kind in types.all {
+    for part in kind.parts {
+      member = kind.members_in(part.selector).last() else continue
+      (place, offset) = ("v{part.selector}", rng.below(part.size))
+      sent = [place, "bytes({place}, {offset}, {1 + rng.below(part.size - offset)})"][rng.below(2)]
+      body = "clear(bytes(v, {rng.below(kind.size())}, 1)); send({sent});"
+      helper = "routine h({kind.declare(["v", "&v"][rng.below(2)])}) \{ {body} }"
+      routines = [
+        "routine f() \{ u8 first; {kind.declare("v")}; {body} }",
+        "{helper} routine f() \{ u8 raw[{kind.size()}]; h(raw); }",
+      ][rng.below(2)]
+
+      text = "{types.records.join("\n")} {routines}"
+      report = check(Source.new("in", text), Settings { max_alignment: 8, max_stores: 3 }).output
+      for line in report.lines().filter(line => line.starts_with("  byte")) {
+        label = read_label(line)
+        check_label(label, kind)
+        expect is_within(label.path(), "v{member.selector}")
+        if label.end - label.start == member.size { expect label.path() == "v{member.selector}" }
+      }
+    }
+  }
 }
 
 // Some bytes that the report lists, with the path that it shows for them.
@@ -119,7 +147,8 @@ fn read_findings(sample: Sample, report: Str) -> List<Finding> {
   for line in report.lines() {
     if line.trim().starts_with("byte") {
       label = read_label(line)
-      variable = checked_variable(sample, label)
+      variable = label.variable()
+      check_label(label, sample.type_of(variable))
       edit bytes = if line.starts_with("  byte") { finding.bytes } else { finding.origins }
       for offset in label.start..label.end { bytes.push(Byte { variable, offset }) }
     } else if line.starts_with("    line ") {

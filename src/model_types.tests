@@ -20,7 +20,7 @@ pub table Number | size: Int | is_integer: Bool {
 }
 
 // A value, or a field or an item of it at any depth. `number` is none for a record or an array.
-pub data Part { selector: Text, offset: Int, size: Int, number: Number? }
+pub data Part { selector: Text, offset: Int, size: Int, number: Number?, is_union: Bool = false }
 
 pub data Type {
   name: Text,
@@ -37,6 +37,19 @@ pub fn Type.declare(self, variable: Str) -> Text { "{@name} {variable}{@dimensio
 
 pub fn Type.part(self, selector: Str) -> Part {
   @parts.first_where(part => part.selector == selector) else panic("there's no part `{selector}`")
+}
+
+// Returns the unions' members that a selector names, from the outside in.
+pub fn Type.members_in(self, selector: Str) -> List<Part> {
+  @parts.filter(part => {
+    (outer, some(field)) = part.selector.cut_last('.') else return false
+    is_within(selector, part.selector) and not field.has('[') and @part(outer).is_union
+  })
+}
+
+// Whether the first names the second, or a field or an item of it at any depth.
+pub fn is_within(inner: Str, outer: Str) -> Bool {
+  inner.strip_prefix(outer) is some(rest) and rest.get(0) is none | some('.' | '[')
 }
 
 // Whether these bytes are in the record with this selector, and in none of its fields.
@@ -156,7 +169,7 @@ fn Types.add(
   record = Type {
     name,
     alignment,
-    parts: [whole(is_filled.size)] + parts,
+    parts: [Part { ..whole(is_filled.size), is_union: form is :union }] + parts,
     is_filled,
     has_loose_union,
   }
