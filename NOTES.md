@@ -12,6 +12,7 @@ None.
 6. Every field is where my C compiler would put it, so the bytes that are named are the right ones.
 7. Moving statements into a helper hides no leak and invents none: a call leaks just the bytes that its body would, written out in its place.
 8. If a `public` routine can send an unset byte when it's called from outside, I'm told, whether or not my file calls it. That doesn't cover an outside caller that leaves a field unset, or passes arguments that overlap.
+9. Bytes that I send as a union's member are never named as another member's.
 
 ## Other rules
 - The input is a small language that looks like C, and records are laid out as a C compiler would lay them out.
@@ -32,7 +33,8 @@ None.
 - A store goes just after its variable's declaration, or at the top of the routine for a parameter. A leak through a copy or an argument is cleared in the original, so a called routine's parameters get no stores, except those that its own check needs if it's `public`. Its callers still get theirs.
 - A helper's local variable gets one set of stores for all of its calls and any check of its own, merged as `--max-stores` says. Stores in called routines, `public` or not, are listed last, in file order.
 - A parameter's stores are never merged across its fields, so there may be more of them than `--max-stores`.
-- A union's byte is named as the tail of a member that ends there, or else as some member's padding, or else as part of the first member that holds it. That may not be the member that the routine used.
+- Where a sent place names a union's member, at any depth or inside `bytes(…)`, its bytes are named from the innermost such member, as if that were a variable.
+- Any other byte of a union, even under "unset from", is named as the tail of a member that ends there, or else as some member's padding, or else as part of the first member that holds it. That may not be the member that the routine used.
 - Code after a `return` has to be valid, but isn't analyzed.
 - A variable lasts to the end of its block. It can't hide another, or be used in its own initial value.
 - A size, an offset or an index is decimal or hexadecimal. One with a leading 0 is refused, since C would read it as octal.

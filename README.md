@@ -27,6 +27,8 @@ prints this for [examples/elevator.pad](examples/elevator.pad):
 
 Offsets count from the start of the variable. A branch that a path doesn't list may go any way that reaches the send. Each byte is shown with one path, but the stores cover them all: here the `else` leaks bytes 10 and 11 too, by copying the padding of `last_trip`.
 
+If a send names a union's member, as `send(u.b)` does, its bytes are named within that member. Anywhere else the member is a guess, as it is in a union that's sent whole and under "unset from". **There, "padding" may be a field of another member that you forgot to set,** so look before you clear it.
+
 | Option | |
 |-|-|
 | `--fix` | Prints the source with the stores added, in place of the report. The file isn't changed. |
@@ -130,6 +132,7 @@ A plain model makes up records, parameters, routines that call each other, `publ
 - Writing out calls: that each leaks just the bytes that its body would, and which routines are checked on their own.
 - Each path that's shown can be taken, and leaves its bytes unset, from the origins that it names. It lists just the calls that it has a step in.
 - Each leaking byte is printed once for each chain of calls, in order, and its label is true of it.
+- Bytes that are sent as a union's member are named within that member.
 - The report and `--fix` give the same stores on the same lines, and there they wipe no value on any path.
 - A file is refused just if a `public` routine's store would wipe a value, at the first call where it would.
 - Without merging, no byte is cleared that couldn't leak.

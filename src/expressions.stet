@@ -1,6 +1,6 @@
 // Reads places and expressions. Nothing is evaluated: all that matters is which bytes are read.
 import ./layout { Layout }
-import ./program { Place, Variable }
+import ./program { Members, Place, Variable }
 import ./span { Span }
 import ./tokens { Name, Tokens }
 
@@ -15,7 +15,7 @@ pub data Scope {
 // byte unseen.
 const only_outside = "and an expression can only call a function from outside"
 
-pub data TypedPlace { place: Place, layout: Layout }
+pub data TypedPlace { place: Place, layout: Layout, members: Members = [] }
 
 // An expression is either a place by itself, or a number that's computed from some places.
 pub type Value = stored(TypedPlace) | computed(List<Place>)
@@ -170,16 +170,20 @@ fn Scope.read_selectors(self, edit input: Tokens, name: Name) -> TypedPlace {
       field_name = input.name("a field").text
       (:struct(fields) | :union(fields)) =
         found.layout.kind else fail input.error_at(at, "only a struct or a union has fields")
-      field =
-        fields.named(field_name) else fail input.error_at(at, "there's no field `{field_name}`")
-      found = found.part(field.span.start, field.layout)
+      position = fields.index_of.get(field_name)
+        else fail input.error_at(at, "there's no field `{field_name}`")
+      field = fields.list[position]
+      (offset, shape) = (field.span.start, copy field.layout)
+      if found.layout.kind is :union(_) { found.members.push(position) }
+      found = found.part(offset, shape)
     } else if input.eat("[") {
       :array(item) = found.layout.kind else fail input.error_at(at, "only an array has items")
       position = input.count()
       count = found.layout.size / item.size
       if position >= count { fail input.error_at(at, "the last item is [{count - 1}]") }
       input.need("]")
-      found = found.part(position * item.size, item)
+      (offset, shape) = (position * item.size, copy item)
+      found = found.part(offset, shape)
     } else {
       return found
     }
@@ -209,7 +213,8 @@ pub fn Scope.whole(self, index: Size) -> TypedPlace {
   TypedPlace { place: Place { variable: index, span: variable.span }, layout: variable.layout }
 }
 
-fn TypedPlace.part(self, offset: Size, take shape: Layout) -> TypedPlace {
-  span = Span.sized(@place.span.start + offset, shape.size)
-  TypedPlace { place: Place { variable: @place.variable, span }, layout: shape }
+fn TypedPlace.part(take self, offset: Size, take shape: Layout) -> TypedPlace {
+  @place.span = Span.sized(@place.span.start + offset, shape.size)
+  @layout = shape
+  self
 }

@@ -306,8 +306,6 @@ fn indexed(take list: List<Field>) -> Fields {
   Fields { list, index_of }
 }
 
-pub fn Fields.named(self, name: Str) -> read Field? { @list[try @index_of.get(name)] }
-
 // Returns the bytes that belong to no field, in a value that starts at `start`.
 pub fn padding(layout: Layout, start: Size) -> Mask {
   require layout.slack is not :depends_on_member

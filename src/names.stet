@@ -14,8 +14,9 @@ spec fn is_labeled(labels: [Label], offset: Int) -> Bool {
   any label in labels { label.span.start <= offset < label.span.end }
 }
 
-// Names each of the bytes once, in order. They have to be in the variable's span of the frame.
-pub fn labels(variable: Variable, bytes: Mask) -> List<Label> {
+// Names each of the bytes once, in order. They have to be in the variable's span of the frame,
+// and in the unions' `members` that the source names.
+pub fn labels(variable: Variable, bytes: Mask, members: [Size] = []) -> List<Label> {
   claim every byte: FrameByte {
     is_labeled(result, byte - variable.span.start) == bytes.has(byte)
   }
@@ -30,13 +31,33 @@ pub fn labels(variable: Variable, bytes: Mask) -> List<Label> {
           == (covers(runs[..done], byte) or run.start <= byte < rest.start + variable.span.start)
       }
 
-      Prefix { size, text } = name_prefix(variable.layout, variable.name, rest)
+      Prefix { size, text } = name_in_members(members, variable.layout, variable.name, rest)
       found.push(Label { span: Span.sized(rest.start, size), text })
       rest = Span { start: rest.start + size, end: rest.end }
     }
   }
 
   found
+}
+
+// Goes down to the last of the members, and names the bytes from there.
+fn name_in_members(members: [Size], shape: Layout, path: Str, span: Span) -> Prefix {
+  if members.is_empty() { return name_prefix(shape, path, span) }
+
+  if shape.kind is :array(item) {
+    index = span.start / item.size
+    return name_in_members(members, item, "{path}[{index}]", span.counted_from(index * item.size))
+  }
+
+  (:struct(fields) | :union(fields)) = shape.kind else panic("a number has no members")
+  (index, rest) = if shape.kind is :union(_) {
+    (members[0], members[1..])
+  } else {
+    (field_at_or_before(fields.list, span.start), members)
+  }
+
+  field = fields.list[index]
+  name_in_members(rest, field.layout, "{path}.{field.name}", span.counted_from(field.span.start))
 }
 
 // `path` is what the source calls the value, and `span` is a part of it that isn't empty.
@@ -73,7 +94,8 @@ fn name_in_struct(fields: [Field], size: Size, path: Str, span: Span) -> Prefix 
   Prefix { size: min(span.end, next_start) - span.start, text: "padding after {path}.{field.name}" }
 }
 
-// A union's byte has a name in each member. This picks the likeliest reason for it to be unset.
+// A union's byte has a name in each member. Where the source names none, this picks the likeliest
+// reason for it to be unset.
 fn name_in_union(members: [Field], size: Size, path: Str, span: Span) -> Prefix {
   if span.end == size
       and members.first_where(member => member.span.end == span.start) is some(short) {

@@ -295,10 +295,11 @@ fn Parser.read_variable(edit self, edit block: Block, type_name: Name) -> Size {
 
 fn Parser.read_action(edit self, first: Name) -> Action {
   if first.text == "send" {
-    sent = @read_argument().place
+    TypedPlace { place: sent, members, .. } = @read_argument()
     return :send(sent, View {
       variable: sent.variable,
       start: @scope.variables[sent.variable].span.start,
+      members: Frozen.of(members),
     })
   }
 

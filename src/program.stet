@@ -56,7 +56,10 @@ pub data Place { variable: Size, span: Span }
 
 // The variable that a statement names, and where in the frame that starts. That's its own span's
 // start, unless it's a parameter of a call.
-pub data View { variable: Size, start: Size }
+pub data View { variable: Size, start: Size, members: Frozen<Members> }
+
+// The index of each union's member that a place names, from the outside in.
+pub type Members = List<Size>
 
 // A block has only the statements that can be reached. `returns` is true if no path leaves by its
 // end, and `may_return` if some path leaves by a `return`.

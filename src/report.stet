@@ -32,7 +32,7 @@ pub fn Report.add_leak(edit self, checked: Size, leak: Leak) {
   var text = @heading(leak.source, variable)
   text.add("`{@source.quote(leak.source)}` may send {count}\n")
   for cause in leak.causes {
-    add_labels(edit text, "  ", variable, cause.sent_bytes)
+    add_labels(edit text, "  ", variable, cause.sent_bytes, leak.view.members.value)
     @add_path(edit text, leak, cause)
     text.add("    line {line}: sent\n")
   }
@@ -74,8 +74,8 @@ fn Report.add_path(self, edit text: Text, leak: Leak, cause: Cause) {
   }
 }
 
-fn add_labels(edit text: Text, indent: Str, variable: Variable, bytes: Mask) {
-  for label in names.labels(variable, bytes) {
+fn add_labels(edit text: Text, indent: Str, variable: Variable, bytes: Mask, members: [Size] = []) {
+  for label in names.labels(variable, bytes, members) {
     if label.span.size() == 1 {
       text.add("{indent}byte {label.span.start}: {label.text}\n")
     } else {
