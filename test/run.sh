@@ -167,3 +167,18 @@ expect_summary public.pad "1 send may leak, and 1 store"
 returns_public 4 > public.pad
 expect_exit 2 public.pad
 grep -q "would wipe a value" err
+
+# Runs a check, and stops each program in it that takes 10 s of the processor's time.
+quickly() { (ulimit -t 10 && "$@"); }
+
+# Prints a helper that has one first line, and then a line for each row.
+long_helper() {
+  echo "struct Row { u8 a; u32 b; char name[61]; }; routine fill(Row &rows[$1]) { $2"
+  repeat "$1" "$3"
+  echo "} routine f() { Row rows[$1]; fill(rows); send(rows); }"
+}
+long_helper 50000 '' 'if (g()) { rows[#].b = 1; } else { rows[#].b = 2; }' > long_branches.pad
+quickly expect_summary long_branches.pad "1 send may leak, and 3 stores"
+long_helper 20000 'if (busy()) { return; }' 'rows[#].a = 1; rows[#].b = 2; clear(rows[#].name);' \
+  > long_return.pad
+quickly expect_summary long_return.pad "1 send may leak, and 1 store"
