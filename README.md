@@ -142,7 +142,9 @@ Other tests cover merging into at most `--max-stores` stores of the fewest bytes
 ## Speed
 A mask has one bit for each byte, and stores a stretch of equal words once, so a huge buffer costs little more than a small one. A 20 MB file of 100,000 leaking routines takes 2 to 3 s and 380 MB. One routine with 50,000 variables, branches and leaking sends takes 2 to 3 s and 630 MB.
 
-A call costs about as much as its statements would in its place. Near the limits, four million empty calls take 2 s and 700 MB, and a million leaking sends that are each 20 calls deep take 7 s and 2.2 GB. A long statement still counts as one, so 500,000 calls of a sum of 100 variables take 9 s and 3.2 GB, and a `clear` that isn't counted costs as much as any other statement.
+A call costs about as much as its statements would in its place, however long its body is. Near the limits, four million empty calls take 2 s and 700 MB, and a million leaking sends that are each 20 calls deep take 7 s and 2.2 GB. A long statement still counts as one, so 500,000 calls of a sum of 100 variables take 9 s and 3.2 GB, and a `clear` that isn't counted costs as much as any other statement.
+
+One shape of helper costs more. If each arm of an `else if` chain has a `return` in a branch of its own, each pays for the bytes that the rest of the helper sets, so 10,000 such arms before 10,000 assignments take 4 s.
 
 A file that calls a `public` routine and leaks takes one more pass. A million leaking calls of one take 8 s and 2 GB. Each of its parameters that has padding costs about as much as a statement in each call, and isn't counted either.
 

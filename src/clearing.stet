@@ -28,6 +28,7 @@ type Planner { variables: [Variable], wants: List<Want?> }
 
 // The bytes that are needed after a `return`. The flow that it's passed with has all of them too,
 // apart from those that are `missing` or that it has touched. So a `return` only has to add those.
+// Code that can't return has no use for an exit, so there it may be out of date.
 data Exit { bytes: Mask, missing: Mask }
 
 fn Exit.new(take bytes: Mask) -> Exit { Exit { bytes, missing: Mask.empty() } }
@@ -40,13 +41,14 @@ spec fn Exit.goes_with(self, needed: Flow) -> Bool {
   }
 }
 
-// Returns the exit that goes with a fork of this flow.
+// Returns the exit that goes with a fork of this flow. It only looks at the bytes that were
+// touched.
 fn Exit.for_fork(self, needed: Flow) -> Exit {
   proved require @goes_with(needed)
   claim identical(result.bytes, @bytes) and result.goes_with(needed.fork())
 
-  doubtful = @missing.union(@bytes.intersection(needed.touched))
-  Exit { bytes: @bytes, missing: doubtful.difference(needed.bytes) }
+  dropped = @bytes.intersection(needed.touched).difference(needed.bytes)
+  Exit { bytes: @bytes, missing: @missing.difference(needed.touched).union(dropped) }
 }
 
 // Adds the bytes of a flow that has come back from this exit.
@@ -191,7 +193,7 @@ fn Planner.run_backward(
   starts: ProofOnly<List<Path>>,
 ) {
   spec size = block.statements.size
-  proved require exit.goes_with(needed)
+  proved require if block.may_return { exit.goes_with(needed.fork()) }
   claim @extends(old self) and needed.follows(old needed)
   claim every frame: Frame {
     if @is_met_by(frame) and are_set(frame, starts, needed.bytes) {
@@ -201,12 +203,15 @@ fn Planner.run_backward(
     }
   }
 
-  var latest_exit = exit.for_fork(needed)
+  // `recent` is forked afresh for each statement that may return, so bringing the exit up to date
+  // only costs as much as the statements since the last one.
+  var latest_exit = exit, recent = needed.fork()
   for left, statement in reverse block.statements {
-    invariant identical(latest_exit.bytes, exit.bytes) and latest_exit.goes_with(needed)
-    invariant not block.may_return or exit.bytes.is_empty() or latest_exit.goes_with(needed.fork())
+    invariant identical(latest_exit.bytes, exit.bytes)
+    invariant if block.may_return { latest_exit.goes_with(recent) }
+    invariant needed.follows(old needed) and recent.follows(needed.fork())
     invariant every frame: Frame {
-      if @is_met_by(frame) and are_set(frame, paths_past(block, left, starts), needed.bytes) {
+      if @is_met_by(frame) and are_set(frame, paths_past(block, left, starts), recent.bytes) {
         are_set(frame, paths_past(block, size, starts), (old needed).bytes)
           and (if are_set(frame, paths_returning(block, left, starts), exit.bytes) {
             are_set(frame, paths_returning(block, size, starts), exit.bytes)
@@ -219,18 +224,16 @@ fn Planner.run_backward(
       }
     }
 
-    spec before = paths_past(block, left, starts)
-    if not block.may_return or exit.bytes.is_empty() {
-      @undo(statement, edit needed, latest_exit, proof_only(before))
-      continue
+    if statement.action.may_return() {
+      latest_exit = latest_exit.for_fork(recent)
+      needed.resume(recent)
+      recent = needed.fork()
     }
 
-    // With a fork, each early return only costs as much as the statements up to the next one.
-    var inside = needed.fork()
-    @undo(statement, edit inside, latest_exit, proof_only(before))
-    latest_exit = latest_exit.for_fork(inside)
-    needed.resume(inside)
+    @undo(statement, edit recent, latest_exit, proof_only(paths_past(block, left, starts)))
   }
+
+  needed.resume(recent)
 }
 
 fn Planner.undo(
@@ -240,7 +243,7 @@ fn Planner.undo(
   exit: Exit,
   starts: ProofOnly<List<Path>>,
 ) {
-  proved require exit.goes_with(needed)
+  proved require if statement.action.may_return() { exit.goes_with(needed.fork()) }
   claim @extends(old self) and needed.follows(old needed)
   claim every frame: Frame {
     if @is_met_by(frame) and are_set(frame, starts, needed.bytes) {
@@ -307,7 +310,7 @@ fn Planner.branch(
   exit: Exit,
   starts: ProofOnly<List<Path>>,
 ) {
-  proved require exit.goes_with(needed)
+  proved require if any arm in arms { arm.body.may_return } { exit.goes_with(needed.fork()) }
   claim @extends(old self) and needed.follows(old needed)
   claim every frame: Frame {
     if @is_met_by(frame) and are_set(frame, starts, needed.bytes) {
@@ -321,9 +324,9 @@ fn Planner.branch(
     }
   }
 
-  exit_in_arms = exit.for_fork(needed)
   var flows = List<Flow>(), returning = List<Flow>()
   for done, arm in arms {
+    invariant returning.is_empty() or exit.goes_with(needed.fork())
     invariant every frame: Frame {
       if @is_met_by(frame)
           and (every flow in returning { are_set(frame, starts, flow.bytes) })
@@ -344,7 +347,7 @@ fn Planner.branch(
       returning.push(inside)
     } else {
       var inside = needed.fork()
-      @run_backward(arm.body, edit inside, exit_in_arms, starts)
+      @run_backward(arm.body, edit inside, exit, starts)
       flows.push(inside)
     }
   }

@@ -72,12 +72,15 @@ pub type Block {
     if statement.action.always_returns() { index == @statements.size - 1 and @returns }
   }
 
+  claim @may_return
+    or (not @returns and every statement in @statements { not statement.action.may_return() })
+
 pub fn Block.new() -> Block { Block {} }
 
 pub fn Block.add(edit self, source: Span, take action: Action) {
   if @returns { return }
   @returns = action.always_returns()
-  @may_return = @may_return or action.may_return()
+  @may_return = @may_return or @returns or action.may_return()
   @statements.push(Statement { source, action })
 }
 
