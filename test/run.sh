@@ -182,3 +182,16 @@ quickly expect_summary long_branches.pad "1 send may leak, and 3 stores"
 long_helper 20000 'if (busy()) { return; }' 'rows[#].a = 1; rows[#].b = 2; clear(rows[#].name);' \
   > long_return.pad
 quickly expect_summary long_return.pad "1 send may leak, and 1 store"
+
+# Prints a public routine that needs 32,768 stores, any helpers, and a caller that repeats a line.
+many_stores() {
+  echo "struct Entry { u8 tag; u16 value; u8 flag; u32 time; };"
+  echo "struct Log { u32 count; Entry entries[16384]; };"
+  echo "public routine dump(Log &log) { send(log); } $3"
+  echo "routine report() { Log log; clear(log); $(repeat "$1" "$2") }"
+}
+many_stores 2000 'dump(log);' '' > stores.pad
+quickly expect_summary stores.pad "1 send may leak, and 32,768 stores"
+many_stores 20 'outer(log);' "routine inner(Log &log) { $(repeat 20 'dump(log);') }
+  routine outer(Log &log) { $(repeat 20 'inner(log);') }" > nested_stores.pad
+quickly expect_summary nested_stores.pad "1 send may leak, and 32,768 stores"
