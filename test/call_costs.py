@@ -21,9 +21,9 @@ def run(text, *options):
     return after.ru_utime + after.ru_stime - before.ru_utime - before.ru_stime, done.stdout
 
 
-def is_much_slower(text, plain):
+def is_much_slower(text, plain, *options):
     # A busy machine can spoil one measurement, so a slow one is taken again.
-    return all(run(text)[0] > MAX_RATIO * run(plain)[0] for _ in range(3))
+    return all(run(text, *options)[0] > MAX_RATIO * run(plain, *options)[0] for _ in range(3))
 
 
 ROWS = 8000
@@ -68,6 +68,42 @@ def slow_helpers():
             yield f"a helper of `{around}`, with `{statement}`"
 
 
-slow = list(slow_helpers())
+CALLS = 400
+LOG = """
+struct Entry { u8 tag; u16 value; u8 flag; u32 time; };
+struct Log { u32 count; Entry entries[16384]; };
+"""
+
+# Each of these needs 32,768 stores for a parameter if it's checked on its own.
+DUMPS = [
+    "routine dump(Log &log) { send(log); }",
+    "routine dump(Log log) { send(log); }",
+    "routine dump(Log &log) { if (g()) { return; } log.count = 1; send(log); }",
+]
+
+# Each pair is a helper, and a line that the caller repeats, whose index is #.
+CALLERS = [
+    ("", "dump(logs[0]);"),
+    ("", "logs[#].count = 1; dump(logs[#]);"),
+    ("", "if (g()) { dump(logs[#]); }"),
+    ("routine relay(Log &log) { dump(log); }", "relay(logs[#]);"),
+    ("routine relay(Log &log) { if (g()) { return; } dump(log); }", "relay(logs[#]);"),
+    ("routine fresh() { Log log; clear(log); dump(log); }", "fresh();"),
+]
+
+
+def slow_marks():
+    """Compares a public routine with an unmarked one and a twin of it that isn't called."""
+    for dump, (helper, line) in itertools.product(DUMPS, CALLERS):
+        calls = "\n".join(line.replace("#", str(n)) for n in range(CALLS))
+        rest = f"{dump} {helper} routine f() {{ Log logs[{CALLS}]; clear(logs); {calls} }}"
+        marked, twins = f"{LOG} public {rest}", f"{LOG} {dump.replace('dump', 'twin')} {rest}"
+        if (is_much_slower(marked, twins)
+                or is_much_slower(marked, twins, "--fix")
+                or is_much_slower(run(marked, "--fix")[1], run(twins, "--fix")[1])):
+            yield f"`public {dump}`, with `{helper}` and `{line}`"
+
+
+slow = [*slow_helpers(), *slow_marks()]
 if slow:
     sys.exit("\n".join([f"{len(slow)} files are too slow:"] + slow))
