@@ -45,6 +45,15 @@ pub fn Mask.of(span: Span) -> Mask {
   Mask { root: span_node(span, 0, word_count) }
 }
 
+// Returns the spans' bytes, counted from `origin`.
+pub fn Mask.pattern_of(spans: [Span], origin: Size) -> Mask {
+  claim every offset: FrameByte { result.has(offset) == covers(spans, origin + offset) }
+
+  var pattern = Mask.empty()
+  for span in spans { pattern = pattern.union(Mask.of(span.counted_from(origin))) }
+  pattern
+}
+
 pub fn Mask.is_empty(self) -> Bool {
   claim result == every byte: FrameByte { not @has(byte) }
 
@@ -92,9 +101,18 @@ pub fn Mask.moved(self, from: Span, to: Span) -> Mask {
     result.has(byte) == (to.has(byte) and @has(byte - to.start + from.start))
   }
 
-  distance = from.start - to.start
-  shift = Shift { words: distance.floor_div(64), bits: distance.floor_mod(64) }
-  Mask { root: shifted_node(@root, shift, to, 0, word_count) }
+  Mask { root: shifted_node(@root, Shift.new(from, to), to, 0, word_count) }
+}
+
+// Returns the bytes in `span` that the pattern has too, if it counts from the span's start. This
+// doesn't look inside a part of either where the other is empty.
+pub fn Mask.matching(self, span: Span, pattern: Mask) -> Mask {
+  claim every byte: FrameByte {
+    result.has(byte) == (@has(byte) and span.has(byte) and pattern.has(byte - span.start))
+  }
+
+  shift = Shift.new(Span.sized(0, span.size()), span)
+  Mask { root: matching_node(@root, pattern.root, shift, span, 0, word_count) }
 }
 
 // Returns the longest spans that the mask fills, in order.
@@ -260,6 +278,11 @@ fn share_a_bit(a: Node, b: Node) -> Bool {
 // How far above each bit of the result its source is.
 data Shift { words: Int, bits: Int } where -word_count <= words <= word_count, 0 <= bits < 64
 
+fn Shift.new(from: Span, to: Span) -> Shift {
+  distance = from.start - to.start
+  Shift { words: distance.floor_div(64), bits: distance.floor_mod(64) }
+}
+
 // Returns the 64 bits that start `bits` into a pair of words.
 fn funnel(lower: u64, upper: u64, bits: Int) -> u64 {
   require 0 <= bits < 64
@@ -317,6 +340,39 @@ fn shifted_node(source: Node, shift: Shift, to: Span, low: WordIndex, high: Word
 
   mid = middle(low, high)
   join(shifted_node(source, shift, to, low, mid), shifted_node(source, shift, to, mid, high))
+}
+
+fn matching_node(
+  node: Node,
+  source: Node,
+  shift: Shift,
+  to: Span,
+  low: WordIndex,
+  high: WordIndex,
+) -> Node {
+  proved require is_tidy(node, low, high)
+  claim every index in low..high {
+    word_of(result, low, high, index)
+      == word_of(node, low, high, index)
+        & (shifted_word(source, shift, index) & span_word(to, index))
+  }
+
+  claim is_tidy(result, low, high)
+
+  if node is :same(0) or to.end <= 64 * low or 64 * high <= to.start { return :same(0) }
+
+  :split(halves) =
+    node else return combine(:intersection, node, shifted_node(source, shift, to, low, high))
+  is_inside = to.start <= 64 * low and 64 * high <= to.end
+  if is_inside and is_all(source, 0, word_count, low + shift.words, high + shift.words, 0) {
+    return :same(0)
+  }
+
+  mid = middle(low, high)
+  join(
+    matching_node(halves.left, source, shift, to, low, mid),
+    matching_node(halves.right, source, shift, to, mid, high),
+  )
 }
 
 spec fn none_is_empty(runs: [Span]) -> Bool {

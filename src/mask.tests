@@ -47,6 +47,10 @@ test "a mask agrees with a list of Bools" (steps: List<Step>) {
     expect mask.is_empty() == not model.has(true)
     expect mask.overlaps(Mask.of(Span.sized(600, 200))) == model[600..800].has(true)
     expect mask.within(Span.sized(0, 700)).runs() == plain_runs(model[..700])
+    for start in [0, 64, 333] {
+      matches = List.filled_by(start + 900, at => at >= start and model[at] and model[at - start])
+      expect mask.matching(Span.sized(start, 900), mask).runs() == plain_runs(matches)
+    }
   }
 }
 

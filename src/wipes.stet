@@ -17,7 +17,7 @@ import ./span { Span, covers }
 // parameter, which count from its start.
 pub data Wipe { checked: Size, source: Span, parameter: Size, bytes: Mask }
 
-// `cleared` has the bytes of each variable's stores.
+// `cleared` has the bytes of each variable's stores, which count from its start.
 type Search {
   variables: [Variable],
   clearings: [Clearing],
@@ -25,13 +25,13 @@ type Search {
   checked: Size = 0,
   found: Wipe? = none,
 }
-  claim has_stores(@cleared, @clearings)
+  claim has_stores(@cleared, @variables, @clearings)
 
-spec fn has_stores(cleared: [Mask], clearings: [Clearing]) -> Bool {
-  every index, bytes in cleared {
-    every byte: FrameByte {
-      bytes.has(byte) == any clearing in clearings {
-        clearing.variable == index and covers(clearing.stores, byte)
+spec fn has_stores(cleared: [Mask], variables: [Variable], clearings: [Clearing]) -> Bool {
+  cleared.size == variables.size and every index, bytes in cleared {
+    every offset: FrameByte {
+      bytes.has(offset) == any clearing in clearings {
+        clearing.variable == index and covers(clearing.stores, variables[index].span.start + offset)
       }
     }
   }
@@ -76,7 +76,7 @@ pub fn find(program: Program, clearings: [Clearing]) -> Wipe? {
   var search = Search {
     variables: program.variables,
     clearings,
-    cleared: cleared_bytes(program.variables.size, clearings),
+    cleared: cleared_bytes(program.variables, clearings),
   }
 
   for index, routine in program.routines {
@@ -96,25 +96,18 @@ pub fn find(program: Program, clearings: [Clearing]) -> Wipe? {
   take search.found
 }
 
-fn cleared_bytes(count: Size, clearings: [Clearing]) -> List<Mask> {
-  claim has_stores(result, clearings)
+fn cleared_bytes(variables: [Variable], clearings: [Clearing]) -> List<Mask> {
+  claim has_stores(result, variables, clearings)
 
-  var cleared = List.filled(count, Mask.empty())
+  var cleared = List.filled(variables.size, Mask.empty())
   for done, clearing in clearings {
-    invariant has_stores(cleared, clearings[..done])
+    invariant has_stores(cleared, variables, clearings[..done])
 
-    cleared[clearing.variable] = cleared[clearing.variable].union(mask_of(clearing.stores))
+    stores = Mask.pattern_of(clearing.stores, variables[clearing.variable].span.start)
+    cleared[clearing.variable] = cleared[clearing.variable].union(stores)
   }
 
   cleared
-}
-
-fn mask_of(stores: [Span]) -> Mask {
-  claim every byte: FrameByte { result.has(byte) == covers(stores, byte) }
-
-  var bytes = Mask.empty()
-  for store in stores { bytes = bytes.union(Mask.of(store)) }
-  bytes
 }
 
 // `starts` are the paths that enter the block. This returns the flow of those that return from
@@ -219,10 +212,10 @@ fn Search.receive(edit self, source: Span, parameter: Place, values: Flow) {
     (old self).frame().clears_in_call(parameter, byte) and values.bytes.has(byte)
   })
 
-  own = @variables[parameter.variable].span
-  wiped = @cleared[parameter.variable].moved(own, parameter.span).intersection(values.bytes)
-  if wiped.is_empty() or @found is not none { return }
-  bytes = wiped.moved(parameter.span, Span.sized(0, own.size()))
+  if @found is not none { return }
+  wiped = values.bytes.matching(parameter.span, @cleared[parameter.variable])
+  if wiped.is_empty() { return }
+  bytes = wiped.moved(parameter.span, Span.sized(0, parameter.span.size()))
   @found = Wipe { checked: @checked, source, parameter: parameter.variable, bytes }
 }
 
