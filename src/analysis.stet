@@ -12,7 +12,7 @@ import ./paths {
 }
 import ./program { Arm, Block, Place, Routine, Statement, Variable, View }
 import ./span { Span }
-import ./writes
+import ./writes { Writes }
 
 // A send, at `source`, and the bytes of it that may be unset.
 pub type Leak {
@@ -26,8 +26,14 @@ pub type Leak {
   // The report lists the bytes of the causes, which are those and no others.
   claim every byte: FrameByte { history.explains(@causes, byte) == @bytes.has(byte) }
 
-// `ends` are the ways out of the call so far.
-data OpenCall { id: CallId, written_from: Map<Size, Mask>, ends: List<ArmEnd> = [] }
+// The keys are where statements start in the file.
+data OpenCall {
+  id: CallId,
+  may_return: Bool,
+  ends: List<ArmEnd> = [],               // The ways out of the call so far.
+  ends_before: Map<Size, Size> = Map(),  // The index of the end before each branch that may return.
+  written: Map<Size, Mask> = Map(),      // What each of its own calls writes, if it may return.
+}
 
 type Analysis {
   variables: [Variable],
@@ -191,7 +197,7 @@ fn Analysis.step(
     }
     :send(sent, view) => @send(source, sent, view, unset)
     :branch(arms) => return @branch(source, arms, edit unset, starts)
-    :inlined(body, written) => @call(source, body, written, edit unset, starts)
+    :inlined(body) => @call(source, body, edit unset, starts)
     :receive(_) => {}
     :call(_, _) => panic("calls are written out before the analysis")
   }
@@ -204,7 +210,6 @@ fn Analysis.call(
   edit self,
   source: Span,
   body: Block,
-  written: Mask,
   edit unset: Flow,
   starts: ProofOnly<List<Path>>,
 ) {
@@ -224,7 +229,7 @@ fn Analysis.call(
 
   (before, outer_arm, outer) = (@last_event, @arm_event, @current_call.take())
   id = @history.add_call(Call { source, outer: outer?.id })
-  @current_call = OpenCall { id, written_from: writes.written_from_branches(body) }
+  @current_call = OpenCall { id, may_return: body.may_return }
   var inside = unset.fork()
   var exits = List<Flow>()
   if @run(body, edit inside, starts) is some(exit) { exits.push(exit) }
@@ -232,23 +237,36 @@ fn Analysis.call(
   var ends = take finished.ends
   @arm_event = outer_arm
 
+  // With no early return, the call's events just stay on the path.
+  if exits.is_empty() and body.reaches_end() {
+    @note_written(source, inside.touched)
+    unset.resume(inside)
+    return
+  }
+
   if body.reaches_end() {
-    if not ends.is_empty() and @last_event is some(last) {
-      ends.push(ArmEnd { last, unset: inside.bytes })
-    }
+    if @last_event is some(last) { ends.push(ArmEnd { last, unset: inside.bytes }) }
 
     exits.push(inside)
+  }
+
+  written = Writes.of(body, finished.written)
+  for branch, index in finished.ends_before {
+    ends[index].written_later = written.from_branches.get(branch) else panic("it may return")
   }
 
   // An exit needn't have touched a byte that only a later return sets, but a branch around the call
   // has to know of it, so that paths show the way past.
   unset.join(exits)
-  unset.touch(written)
+  unset.touch(written.all)
+  @note_written(source, written.all)
 
-  // With no early return, the call's events just stay on the path.
-  if ends.is_empty() { return }
   @last_event = before
-  if unset.bytes.overlaps(written) { @record(source, :joined(written, ends)) }
+  if unset.bytes.overlaps(written.all) { @record(source, :joined(written.all, ends)) }
+}
+
+fn Analysis.note_written(edit self, source: Span, bytes: Mask) {
+  if edit @current_call is some(call) and call.may_return { call.written[source.start] = bytes }
 }
 
 fn Analysis.record(edit self, source: Span, take kind: EventKind) {
@@ -305,7 +323,7 @@ fn Analysis.branch(
       })
   }
 
-  @add_end_before(source, unset)
+  if arms.any(arm => arm.body.may_return) { @add_end_before(source, unset) }
   (before, outer_arm) = (@last_event, @arm_event)
   var flows = List<Flow>(), ends = List<ArmEnd>(), written = Mask.empty()
   var exits = List<Flow>(), first_way_past: EventId? = none
@@ -355,9 +373,9 @@ fn Analysis.branch(
 // no need to say which way the call ends.
 fn Analysis.add_end_before(edit self, branch: Span, unset: Flow) {
   edit call = @current_call else return
-  written_later = call.written_from.get(branch.start) else return
   last = @last_event else return
-  call.ends.push(ArmEnd { last, unset: unset.bytes, written_later })
+  call.ends_before[branch.start] = call.ends.size
+  call.ends.push(ArmEnd { last, unset: unset.bytes })
 }
 
 // Returns whether any of the variable's bytes starts unset.

@@ -262,7 +262,7 @@ fn Planner.undo(
     :transfer(to, from) => undo_transfer(edit needed, to, from.span)
     :send(sent, _) => needed.add(Mask.of(sent.span))
     :branch(arms) => @branch(arms, edit needed, exit, starts)
-    :inlined(body, _) => @call(body, edit needed, starts)
+    :inlined(body) => @call(body, edit needed, starts)
     :receive(_) => {}
     :call(_, _) => panic("calls are written out before stores are planned")
   }

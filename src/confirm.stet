@@ -80,7 +80,7 @@ fn Plan.introduced(self, action: Action) -> Place? {
 }
 
 fn Plan.is_same(self, original: Action, patched: Action) -> Bool {
-  if (original, patched) is (:inlined(body, _), :inlined(patched_body, _)) {
+  if (original, patched) is (:inlined(body), :inlined(patched_body)) {
     return @is_followed(body, patched_body)
   }
 

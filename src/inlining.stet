@@ -2,7 +2,6 @@
 import ./calls { Outline }
 import ./program { Action, Argument, Arm, Block, Input, Place, Statement, Variable, View }
 import ./span { Span }
-import ./writes
 
 // `bodies` has those of the called routines, as they were read.
 pub data Inliner { variables: [Variable], outlines: [Outline], bodies: read Map<Size, Block> }
@@ -64,11 +63,8 @@ fn Inliner.action(self, statement: Statement, site: Site) -> Action {
       header: arm.header,
       body: @add_all(Block.new(), arm.body.statements, arm.body.returns, site),
     }))
-    :call(callee, arguments) => {
-      body = @call(statement.source, callee, arguments, site)
-      :inlined(body, writes.written_by(body))
-    }
-    :inlined(_, _) | :receive(_) => panic("a body is kept as it was read")
+    :call(callee, arguments) => :inlined(@call(statement.source, callee, arguments, site))
+    :inlined(_) | :receive(_) => panic("a body is kept as it was read")
   }
 }
 

@@ -11,7 +11,7 @@ fn block_text(block: Block) -> Text {
     :transfer(to, from) => "{bytes_text(to)} = {bytes_text(from.span)}"
     :send(place, _) => "send {bytes_text(place.span)}"
     :branch(arms) => "({arms.map(arm => block_text(arm.body)).join(" | ")})"
-    :inlined(inner, _) => "[{block_text(inner)}]"
+    :inlined(inner) => "[{block_text(inner)}]"
     :receive(parameter) => "receive {parameter.variable} at {bytes_text(parameter.span)}"
     :call(_, _) => panic("a call wasn't written out")
   })

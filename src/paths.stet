@@ -60,7 +60,7 @@ pub spec fn paths_past(block: Block, count: Int, starts: [Path]) -> [Path] {
 pub spec fn paths_after(action: Action, before: [Path]) -> [Path] {
   match action {
     :branch(arms) => paths_by_arms(arms, arms.size, before)
-    :inlined(body, _) => paths_past(body, body.statements.size, before)
+    :inlined(body) => paths_past(body, body.statements.size, before)
       + paths_returning(body, body.statements.size, before)
     else => before.map(path => Path.then(path, action))
   }
@@ -119,7 +119,7 @@ pub spec fn Frame.leaks_at(self, statement: Statement, before: [Path], sent: Sen
     :branch(arms) => any arm in arms {
       @leaks_within(arm.body, arm.body.statements.size, before, sent)
     }
-    :inlined(body, _) => @leaks_within(body, body.statements.size, before, sent)
+    :inlined(body) => @leaks_within(body, body.statements.size, before, sent)
     else => false
   }
 }
@@ -163,7 +163,7 @@ pub spec fn Frame.wipes_at(self, action: Action, before: [Path]) -> Bool {
       @clears_in_call(parameter, byte) and @may_hold_value(before, byte)
     }
     :branch(arms) => any arm in arms { @wipes_within(arm.body, arm.body.statements.size, before) }
-    :inlined(body, _) => @wipes_within(body, body.statements.size, before)
+    :inlined(body) => @wipes_within(body, body.statements.size, before)
     else => false
   }
 }
@@ -212,7 +212,7 @@ pub proof fn Frame.after_transfer(self, before: [Path], to: Span, from: Place) {
 }
 
 pub proof fn Frame.values_after(self, before: [Path], action: Action) {
-  require action is not :branch(_) | :inlined(_, _)
+  require action is not :branch(_) | :inlined(_)
   claim every byte: FrameByte {
     @may_hold_value(paths_after(action, before), byte) == match action {
       :declare(index) if @declares(index, byte) =>

@@ -108,7 +108,7 @@ pub type Action =
   // Says which bytes a public routine's parameter has in this call, since its stores run here too.
   | receive(parameter: Place)
   // A call that's written out. A `return` in the block ends just the block.
-  | inlined(Block, written: Mask)
+  | inlined(Block)
 
 pub type Argument = plain(Input) | shared(Place)
 

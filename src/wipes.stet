@@ -196,7 +196,7 @@ fn Search.step(
     :send(_, _) => {}
     :branch(arms) => return @branch(arms, edit values, starts)
     :receive(parameter) => @receive(statement.source, parameter, values)
-    :inlined(body, _) => {
+    :inlined(body) => {
       @call(body, edit values, starts)
       return none
     }
