@@ -124,7 +124,7 @@ They're about paths, which [src/paths.stet](src/paths.stet) defines. A path begi
 - **Layouts follow C's usual rules.** A struct's field is at the first aligned offset after the one before, and a union's members are at its start. A record is aligned as its strictest field is, or to 1 if it's packed, and is padded to a multiple of that. An array's size is its item's times its count. That a compiler agrees, and that a record which fits isn't refused, are only tested.
 
 ## What's checked on every run
-Before any store is printed, the source with the stores added is read again. With its calls written out, each routine has to have the same statements as before, and just the planned stores, with the planned bytes, straight after their variable's declaration or the last parameter's. It's then analyzed again, and must have no leak. Otherwise the program stops with a panic. It's proved that this check isn't skipped, but the check itself is only tested.
+Before any store is printed, the source with the stores added is read again. With its calls written out, each routine has to have the same statements as before, apart from the `clear`s that come straight after their variable's declaration or the last parameter's. Those have to have gained just the planned bytes. It's then analyzed again, and must have no leak. Otherwise the program stops with a panic. It's proved that this check isn't skipped, but the check itself is only tested.
 
 ## What's only tested
 A plain model makes up records, parameters, routines that call each other, `public` marks and a `--max-align`, and runs every path. It makes each call as a machine would. What the program prints is compared with it:
@@ -142,10 +142,12 @@ Other tests cover merging into at most `--max-stores` stores of the fewest bytes
 ## Speed
 A mask has one bit for each byte, and stores a stretch of equal words once, so a huge buffer costs little more than a small one. A 20 MB file of 100,000 leaking routines takes 2 to 3 s and 380 MB. One routine with 50,000 variables, branches and leaking sends takes 2 to 3 s and 630 MB.
 
-A call costs about as much as its statements would in its place, however long its body is. Near the limits, four million empty calls take 2 s and 700 MB, and a million leaking sends that are each 20 calls deep take 7 s and 2.2 GB. A long statement still counts as one, so 500,000 calls of a sum of 100 variables take 9 s and 3.2 GB, and a `clear` that isn't counted costs as much as any other statement.
+A call costs about as much as its statements would in its place, however long its body is. Near the limits, four million empty calls take 2 s and 700 MB, and a million leaking sends that are each 20 calls deep take 7 s and 2.2 GB. A long statement still counts as one, so 500,000 calls of a sum of 100 variables take 9 s and 3.2 GB, and a `clear` that isn't counted can cost as much as any other statement.
 
 One shape of helper costs more. If each arm of an `else if` chain has a `return` in a branch of its own, each pays for the bytes that the rest of the helper sets, so 10,000 such arms before 10,000 assignments take 4 s.
 
 A file that calls a `public` routine and leaks takes one more pass. A million leaking calls of one take 8 s and 2 GB. Each of its parameters that has padding costs about as much as a statement in each call, and isn't counted either.
+
+All of a variable's stores are written out as one statement, so 2,000 calls of a routine that needs 32,768 of them take 0.1 s and 20 MB. Each such call can take up to 1 ms more if its argument's records are only partly set, or if stores are planned for a file that has those already.
 
 Padding that repeats isn't always stored once. A parameter takes time or memory for each padded record in it, even if none is sent: about 9 s and 880 MB for an array of 100 million, and 9 s for a million that are nested in structs. Reporting on an array of a million takes about 2 s and 310 MB. Each copy of such a value can cost as much again, so 5,000 copies of an array of 5,000, each in a branch, take 1 s and 250 MB.

@@ -32,7 +32,7 @@ data OpenCall {
   may_return: Bool,
   ends: List<ArmEnd> = [],               // The ways out of the call so far.
   ends_before: Map<Size, Size> = Map(),  // The index of the end before each branch that may return.
-  written: Map<Size, Mask> = Map(),      // What each of its own calls writes, if it may return.
+  written: Map<Size, Mask> = Map(),      // What its calls and stores write, if it may return.
 }
 
 type Analysis {
@@ -191,6 +191,11 @@ fn Analysis.step(
       proof frame.after_assign(starts, to, operands)
     }
     :clear(to) => unset.remove(to)
+    :clear_declared(place) => {
+      // A path can't depend on the clearing of a byte that was set already.
+      changed = unset.remove_matching(place.span, @variables[place.variable].cleared)
+      @note_written(source, changed)
+    }
     :transfer(to, from) => {
       if transfer(edit unset, to, from.span) { @record(source, :copied(to, from)) }
       proof frame.after_transfer(starts, to, from)

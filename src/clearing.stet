@@ -259,6 +259,8 @@ fn Planner.undo(
     :declare(index) => @declare(statement.source, index, edit needed)
     :assign(to, operands) => undo_assign(edit needed, to, operands)
     :clear(to) => undo_assign(edit needed, to, [])
+    :clear_declared(place) =>
+      _ = needed.remove_matching(place.span, @variables[place.variable].cleared)
     :transfer(to, from) => undo_transfer(edit needed, to, from.span)
     :send(sent, _) => needed.add(Mask.of(sent.span))
     :branch(arms) => @branch(arms, edit needed, exit, starts)

@@ -3,9 +3,9 @@
 import ./analysis
 import ./clearing { Clearing }
 import ./layout { Alignment }
+import ./mask { Mask }
 import ./parse { Parser }
-import ./program { Action, Block, Place, Program, Variable }
-import ./span { Span }
+import ./program { Action, Block, Program, Statement }
 
 pub table Flaw | message: Str {
   unreadable   | "the proposed stores can't be read"
@@ -19,17 +19,26 @@ pub fn find_flaw(
   clearings: [Clearing],
   max_alignment: Alignment,
 ) -> Flaw? {
-  stores = Map.of(clearings, clearing => (clearing.variable, clearing.stores))
-  plan = Plan { variables: program.variables, stores }
+  // A store is only among its variable's `cleared` bytes if nothing before it could set them.
+  var planned = program.variables.map(variable => variable.cleared)
+  for clearing in clearings {
+    added = Mask.pattern_of(clearing.stores, program.variables[clearing.variable].span.start)
+    planned[clearing.variable] = planned[clearing.variable].union(added)
+  }
 
   // Reading one routine at a time saves holding two copies of the whole file.
   var parser = Parser.new(fixed, max_alignment) catch _ { return :unreadable }
   for index, original in program.routines {
+    first_variable = parser.scope.variables.size
     next = parser.next_routine() catch _ { return :unreadable }
     var patched = next else return :misplaced
     patched.is_called = original.is_called
     parser.write_out(index, edit patched)
-    if not plan.is_followed(original.body, patched.body) { return :misplaced }
+    if not is_same_block(original.body, patched.body) { return :misplaced }
+    for variable in first_variable..parser.scope.variables.size {
+      if planned.get(variable) != parser.scope.variables[variable].cleared { return :misplaced }
+    }
+
     if not analysis.find_leaks(parser.scope.variables, patched).is_empty() { return :still_leaks }
   }
 
@@ -37,57 +46,32 @@ pub fn find_flaw(
   if extra is none { none } else { :misplaced }
 }
 
-type Plan { variables: [Variable], stores: Map<Size, List<Span>> }
-
-// Whether the block is the same but for these stores, and nothing runs between a variable's
-// declaration and its stores that could set it.
-fn Plan.is_followed(self, original: Block, patched: Block) -> Bool {
-  var rest = patched.statements[..], owed = List<Span>()
-  for index, statement in original.statements {
-    if rest.is_empty() or not @is_same(statement.action, rest[0].action) { return false }
-    rest = rest[1..]
-    if @introduced(statement.action) is some(place)
-        and @stores.get(place.variable) is some(stores) {
-      shift = place.span.start - @variables[place.variable].span.start
-      for store in stores { owed.push(store.moved_by(shift)) }
-    }
-
-    // The stores for all of the parameters follow the last of them.
-    if original.statements.get(index + 1) is some(next)
-        and @introduced(next.action) is some(place)
-        and @variables[place.variable].is_parameter {
-      continue
-    }
-
-    for store in owed {
-      if rest.is_empty() or rest[0].action != :clear(store) { return false }
-      rest = rest[1..]
-    }
-
-    owed.clear()
+// Whether the blocks are the same but for their variables' stores.
+fn is_same_block(original: Block, patched: Block) -> Bool {
+  var rest = past_stores(patched.statements)
+  for statement in original.statements {
+    if statement.action is :clear_declared(_) { continue }
+    if rest.is_empty() or not is_same(statement.action, rest[0].action) { return false }
+    rest = past_stores(rest[1..])
   }
 
   rest.is_empty() and patched.returns == original.returns
 }
 
-// Returns the variable whose stores follow this action, and where it is there.
-fn Plan.introduced(self, action: Action) -> Place? {
-  match action {
-    :declare(variable) => Place { variable, span: @variables[variable].span }
-    :receive(parameter) => parameter
-    else => none
-  }
+fn past_stores(statements: [Statement]) -> [Statement] {
+  start = statements.find_where(statement => statement.action is not :clear_declared(_))
+  statements[(start else statements.size)..]
 }
 
-fn Plan.is_same(self, original: Action, patched: Action) -> Bool {
+fn is_same(original: Action, patched: Action) -> Bool {
   if (original, patched) is (:inlined(body), :inlined(patched_body)) {
-    return @is_followed(body, patched_body)
+    return is_same_block(body, patched_body)
   }
 
   (:branch(arms), :branch(patched_arms)) = (original, patched) else return original == patched
   if arms.size != patched_arms.size { return false }
   for index, arm in arms {
-    if not @is_followed(arm.body, patched_arms[index].body) { return false }
+    if not is_same_block(arm.body, patched_arms[index].body) { return false }
   }
 
   true

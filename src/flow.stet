@@ -60,6 +60,20 @@ pub fn Flow.remove(edit self, span: Span) {
   @remove_all(Mask.of(span))
 }
 
+// Removes the bytes of a pattern that counts from the span's start, and returns those that it had.
+pub fn Flow.remove_matching(edit self, span: Span, pattern: Mask) -> Mask {
+  claim every byte: FrameByte {
+    @bytes.has(byte)
+      == ((old @bytes).has(byte) and not (span.has(byte) and pattern.has(byte - span.start)))
+  }
+
+  claim @follows(old self)
+
+  removed = @bytes.matching(span, pattern)
+  @remove_all(removed)
+  removed
+}
+
 pub fn Flow.remove_all(edit self, removed: Mask) {
   claim every byte: FrameByte {
     @bytes.has(byte) == ((old @bytes).has(byte) and not removed.has(byte))

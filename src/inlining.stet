@@ -53,6 +53,7 @@ fn Inliner.action(self, statement: Statement, site: Site) -> Action {
     :declare(variable) => :declare(variable)
     :assign(to, operands) => :assign(site.span(to), site.places(operands))
     :clear(to) => :clear(site.span(to))
+    :clear_declared(place) => :clear_declared(Place { ..place, span: site.span(place.span) })
     :transfer(to, from) => :transfer(site.span(to), site.place(from))
     :send(sent, view) => {
       place = site.place(sent)

@@ -279,3 +279,11 @@ test "a path shows the way around a call whose second early return sets its byte
     "  send(a); }",
   ]) == ["3 unset, 4 takes, 4 calls, 1 takes, 5 sent"]
 }
+
+test "a path shows the way around a call whose parameter's stores would clear its bytes" {
+  expect paths([
+    "routine wipe(u8 &pair[2]) \{ clear(pair[0]); {each("", "if (g()) \{ return; }")} }",
+    "routine fill(u16 &word) \{ if (g()) \{ return; } wipe(word); }",
+    "routine f() \{ u16 a; fill(a); send(a); }",
+  ]) == ["3 unset, 3 calls, 2 takes, 3 sent", "3 unset, 3 sent"]
+}

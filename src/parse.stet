@@ -4,7 +4,10 @@ import ./calls { Calls, Limit, Outline }
 import ./expressions { Scope, TypedPlace }
 import ./inlining { Inliner }
 import ./layout { Alignment, Layout }
-import ./program { Action, Argument, Arm, Block, Choice, Input, Program, Routine, Variable, View }
+import ./mask { Mask }
+import ./program {
+  Action, Argument, Arm, Block, Choice, Input, Place, Program, Routine, Variable, View,
+}
 import ./records { Declaration, Types }
 import ./span { Span }
 import ./tokens { Name, Tokens }
@@ -214,6 +217,9 @@ fn Parser.read_block(
 
   var block = start, declared = List<Size>()
   var follows_declaration = start_gets_stores
+
+  // Nothing but `clear`s has run since the variables from this index on were declared.
+  var first_fresh = @scope.variables.size - block.statements.size
   if nesting is some(arms) { @calls.add_block(arms) }
   @input.need("\{")
   while not @input.eat("}") {
@@ -222,6 +228,7 @@ fn Parser.read_block(
 
     // Stores go here. They aren't counted, so that adding them can't make a file too large.
     follows_declaration = follows_declaration and first.text == "clear"
+    if first.text != "clear" { first_fresh = @scope.variables.size }
     var count = 0
     if first.text == "return" {
       @input.need(";")
@@ -235,14 +242,19 @@ fn Parser.read_block(
       @input.need(";")
       block.add(@input.span_since(first.at), call)
     } else if @types.named(first.text) is not none {
-      declared.push(@read_variable(edit block, first))
+      (index, has_value) = @read_variable(edit block, first)
+      declared.push(index)
+      if has_value { first_fresh = index + 1 }
       follows_declaration = true
       count = 1
+    } else if first.text == "clear" {
+      @read_clear(edit block, first, first_fresh)
+      if not follows_declaration { count = 1 }
     } else {
       action = @read_action(first)
       @input.need(";")
       block.add(@input.span_since(first.at), action)
-      if not follows_declaration { count = 1 }
+      count = 1
     }
 
     if here is not none { @calls.add_statements(count) }
@@ -277,8 +289,9 @@ fn Parser.read_arms(edit self, start: Size, nesting: Int?) -> List<Arm> {
   }
 }
 
-// Reads a declaration and its initial value, if it has one, and returns the variable's index.
-fn Parser.read_variable(edit self, edit block: Block, type_name: Name) -> Size {
+// Reads a declaration and its initial value, if it has one, and returns the variable's index and
+// whether it has one.
+fn Parser.read_variable(edit self, edit block: Block, type_name: Name) -> (Size, Bool) {
   declaration = @types.read_declaration(edit @input, type_name)
   index = @declare(declaration, is_parameter: false)
   initializer = if @input.eat("=") { some(@read_assigned(@scope.whole(index))) } else { none }
@@ -289,8 +302,28 @@ fn Parser.read_variable(edit self, edit block: Block, type_name: Name) -> Size {
 
   source = @input.span_since(type_name.at)
   block.add(source, :declare(index))
-  if initializer is some(action) { block.add(source, action) }
-  index
+  action = initializer else return (index, false)
+  block.add(source, action)
+  (index, true)
+}
+
+// A variable may have thousands of stores, so they become one statement, which is cheap to write
+// out in each call. `first_fresh` is the index of the first variable whose stores could go here.
+fn Parser.read_clear(edit self, edit block: Block, keyword: Name, first_fresh: Int) {
+  place = @read_argument().place
+  @input.need(";")
+  source = @input.span_since(keyword.at)
+  if place.variable < first_fresh {
+    block.add(source, :clear(place.span))
+    return
+  }
+
+  edit variable = @scope.variables[place.variable]
+  if variable.cleared.is_empty() {
+    block.add(source, :clear_declared(Place { ..place, span: variable.span }))
+  }
+
+  variable.cleared = variable.cleared.union(Mask.of(place.span.counted_from(variable.span.start)))
 }
 
 fn Parser.read_action(edit self, first: Name) -> Action {
@@ -303,7 +336,6 @@ fn Parser.read_action(edit self, first: Name) -> Action {
     })
   }
 
-  if first.text == "clear" { return :clear(@read_argument().place.span) }
   if first.text is "while" | "for" | "do" | "switch" | "goto"
       and not @scope.visible.has(first.text) {
     fail @input.error_at(first.at, "`{first.text}` isn't supported")

@@ -8,6 +8,7 @@ fn block_text(block: Block) -> Text {
     :declare(variable) => "declare {variable}"
     :assign(to, operands) => "{bytes_text(to)} = f{operands.map(place => place.span.start)}"
     :clear(to) => "clear {bytes_text(to)}"
+    :clear_declared(place) => "stores of {place.variable} at {bytes_text(place.span)}"
     :transfer(to, from) => "{bytes_text(to)} = {bytes_text(from.span)}"
     :send(place, _) => "send {bytes_text(place.span)}"
     :branch(arms) => "({arms.map(arm => block_text(arm.body)).join(" | ")})"
@@ -291,4 +292,19 @@ test "a public routine's shared parameters need bytes in its own check, and not 
   expect outcome(text) == "\n\ndeclare 3; [[declare 0]]"
   expect outcome(text.replace("routine h", "public routine h"))
     == "2:16: the variables of this routine and its calls take more than 2^56 bytes"
+}
+
+test "the clears straight after a variable's declaration are one statement" {
+  expect body("R r; clear(r.b); clear(r.a); r.a = 1; clear(r.a);")
+    == "declare 0; stores of 0 at 0+8; 0+1 = f[]; clear 0+1"
+  expect body("R r; R s; clear(r); clear(s); R t = s; clear(t);")
+    == "declare 0; declare 1; clear 0+8; stores of 1 at 8+8; declare 2; 16+8 = 8+8; clear 16+8"
+  expect body("R r; if (1) \{ clear(r); } clear(r);") == "declare 0; (clear 0+8 | ); clear 0+8"
+
+  text = """
+    routine h(u8 &a[4], u8 b) \{ clear(a[3]); clear(b); clear(a[1]); }
+    routine f() \{ u8 frame[9]; h(bytes(frame, 5, 4), 1); }
+    """
+  expect outcome(text) == "\ndeclare 2; [0+1 = f[]; stores of 0 at 6+4; stores of 1 at 0+1]"
+  expect read_program(text, 8).variables[0].cleared.runs() == [Span.sized(1, 1), Span.sized(3, 1)]
 }

@@ -33,6 +33,7 @@ pub spec fn Frame.is_unset(self, path: Path, byte: Int) -> Bool {
       any input in operand.span.start..operand.span.end { @is_unset(before, input) }
     }
     :clear(to) if to.start <= byte < to.end => false
+    :clear_declared(place) if @clears_declared(place, byte) => false
     :transfer(to, from) if to.start <= byte < to.end =>
       @is_unset(before, byte - to.start + from.span.start)
     else => @is_unset(before, byte)
@@ -41,6 +42,13 @@ pub spec fn Frame.is_unset(self, path: Path, byte: Int) -> Bool {
 
 spec fn Frame.declares(self, index: Size, byte: Int) -> Bool {
   index < @variables.size and @variables[index].span.start <= byte < @variables[index].span.end
+}
+
+// Whether the stores that a variable already has clear this byte, if it's at this place.
+pub spec fn Frame.clears_declared(self, place: Place, byte: Int) -> Bool {
+  @variables.get(place.variable) is some(variable)
+    and place.span.start <= byte < place.span.end
+    and variable.cleared.has(byte - place.span.start)
 }
 
 pub spec fn Frame.clears(self, index: Size, byte: Int) -> Bool {
@@ -140,6 +148,7 @@ pub spec fn Frame.holds_value(self, path: Path, byte: Int) -> Bool {
     :declare(index) if @declares(index, byte) => not @variables[index].starts_unset(byte)
     :assign(to, _) if to.start <= byte < to.end => true
     :clear(to) if to.start <= byte < to.end => false
+    :clear_declared(place) if @clears_declared(place, byte) => false
     :transfer(to, from) if to.start <= byte < to.end =>
       @holds_value(before, byte - to.start + from.span.start)
     else => @holds_value(before, byte)
@@ -219,6 +228,7 @@ pub proof fn Frame.values_after(self, before: [Path], action: Action) {
         not before.is_empty() and not @variables[index].starts_unset(byte)
       :assign(to, _) if to.has(byte) => not before.is_empty()
       :clear(to) if to.has(byte) => false
+      :clear_declared(place) if @clears_declared(place, byte) => false
       :transfer(to, from) if to.has(byte) =>
         @may_hold_value(before, byte - to.start + from.span.start)
       else => @may_hold_value(before, byte)

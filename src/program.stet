@@ -25,6 +25,8 @@ pub data Routine {
 }
 
 // `routine` is the index of the one that declares it. A parameter that `is_shared` is marked `&`.
+// `cleared` has the bytes of the `clear`s that come straight after its declaration, or the last
+// parameter's, and counts from its start.
 pub data Variable {
   name: Text,
   routine: Size,
@@ -32,6 +34,7 @@ pub data Variable {
   span: Span,
   is_parameter: Bool,
   is_shared: Bool = false,
+  cleared: Mask = Mask.empty(),
 } where span.size() == layout.size
 
 // A parameter's fields were set by the caller, but not its padding.
@@ -105,6 +108,9 @@ pub type Action =
   | send(Place, View)
   | branch(List<Arm>)  // Exactly one arm runs. An `if` with no `else` ends with an empty one.
   | call(callee: Size, arguments: List<Argument>)  // A call as it's read.
+  // Stores zeros in a variable's `cleared` bytes, however many statements that took. The place is
+  // all of the variable.
+  | clear_declared(Place)
   // Says which bytes a public routine's parameter has in this call, since its stores run here too.
   | receive(parameter: Place)
   // A call that's written out. A `return` in the block ends just the block.

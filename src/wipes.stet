@@ -188,6 +188,8 @@ fn Search.step(
     }
     :assign(to, _) => values.add(Mask.of(to))
     :clear(to) => values.remove(to)
+    :clear_declared(place) =>
+      _ = values.remove_matching(place.span, @variables[place.variable].cleared)
     :transfer(to, from) => {
       copied = values.bytes.moved(from.span, to)
       values.remove(to)

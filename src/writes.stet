@@ -6,7 +6,7 @@ import ./program { Block }
 // until the call ends. The key is where the branch starts in the file.
 pub data Writes { all: Mask, from_branches: Map<Size, Mask> }
 
-// `noted` has the bytes that the body's own calls write, by where they start in the file.
+// `noted` has the bytes that the body's calls and stores write, by where they start in the file.
 pub fn Writes.of(body: Block, noted: Map<Size, Mask>) -> Writes {
   var from_branches = Map<Size, Mask>()
   all = walk_back(body, Mask.empty(), noted, edit from_branches)
@@ -25,7 +25,8 @@ fn walk_back(
     var here = Mask.empty()
     match statement.action {
       :assign(to, _) | :clear(to) | :transfer(to, _) => here = Mask.of(to)
-      :inlined(_) => here = noted.get(statement.source.start) else panic("each statement has run")
+      :inlined(_) | :clear_declared(_) =>
+        here = noted.get(statement.source.start) else panic("each statement has run")
       :branch(arms) => for arm in arms {
         here = here.union(walk_back(arm.body, later, noted, edit found))
       }
