@@ -217,3 +217,26 @@ test "each printed path can be taken, and leaves its bytes unset" (seed: Int) {
     }
   }
 }
+
+// Returns each text of up to `count` pieces of white space and comment.
+fn gaps(count: Int) -> List<Text> {
+  if count == 0 { return [""] }
+  pieces = [" ", "\t", "\n", "\r", "\u{c}", "//\n", "//\r\n", "/*\n*/"]
+  [""] + gaps(count - 1).flat_map(start => pieces.map(piece => start + piece))
+}
+
+test "whatever blanks are where a store goes, a file that can be read is reported and fixed" {
+  settings = Settings { max_alignment: 8, max_stores: 3 }
+  routine = each("routine f() \{ Pair p;#send(p); }", "routine f(Pair p) \{#send(p); }")
+  for gap in gaps(4) {
+    text = "struct Pair \{ u8 tag; u16 value; } {routine.replace("#", gap)}"
+    report = check(Source.new("in", text), settings) catch e {
+      expect e.message == "a carriage return can't end a line by itself"
+      continue
+    }
+
+    expect report.output.ends_with("1 send may leak, and 1 store would stop that.\n")
+    fixed = fix(Source.new("in", text), settings).output
+    expect not check(Source.new("in", fixed), settings).has_leaks
+  }
+}
