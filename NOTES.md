@@ -13,6 +13,7 @@ None.
 7. Moving statements into a helper hides no leak and invents none: a call leaks just the bytes that its body would, written out in its place.
 8. If a `public` routine can send an unset byte when it's called from outside, I'm told, whether or not my file calls it. That doesn't cover an outside caller that leaves a field unset, or passes arguments that overlap.
 9. Bytes that I send as a union's member are never named as another member's.
+10. A file that can be read gets a report or a refusal, never a panic.
 
 ## Other rules
 - The input is a small language that looks like C, and records are laid out as a C compiler would lay them out.

@@ -137,7 +137,7 @@ A plain model makes up records, parameters, routines that call each other, `publ
 - A file is refused just if a `public` routine's store would wipe a value, at the first call where it would.
 - Without merging, no byte is cleared that couldn't leak.
 
-Other tests cover merging into at most `--max-stores` stores of the fewest bytes, that comments end where C's do, which names can be called, the limits on calls, that a path leaves out the early returns that can't change its bytes, the messages, and damaged or very large input. Layouts are compared with a C compiler's on 800 made-up records.
+Other tests cover merging into at most `--max-stores` stores of the fewest bytes, that comments end where C's do, that a store can be added among any blanks and comments, which names can be called, the limits on calls, the time that they take, that a path leaves out the early returns that can't change its bytes, the messages, and damaged or very large input. Layouts are compared with a C compiler's on 800 made-up records.
 
 ## Speed
 A mask has one bit for each byte, and stores a stretch of equal words once, so a huge buffer costs little more than a small one. A 20 MB file of 100,000 leaking routines takes 2 to 3 s and 380 MB. One routine with 50,000 variables, branches and leaking sends takes 2 to 3 s and 630 MB.

@@ -36,6 +36,7 @@ fn insertion_point(text: Str, offset: Size) -> (Size, Text) {
   line_feed = offset + text[offset..].find_or_end('\n')
   line_end = if text[line_feed - 1] == '\r' { line_feed - 1 } else { line_feed }
   gap = text[line_feed..text.skip(line_feed, whitespace)]
-  indent = gap.cut_last('\n').1 else panic("the routine's closing brace is on a later line")
+  next_line = gap.cut_last('\n').1 else panic("the routine's closing brace is on a later line")
+  indent = next_line[..next_line.skip(0, blanks)]
   (line_end, "{text[line_end..=line_feed]}{indent}")
 }
