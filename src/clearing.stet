@@ -224,7 +224,7 @@ fn Planner.run_backward(
       }
     }
 
-    if statement.action.may_return() {
+    if statement.action.may_return() and not exit.bytes.is_empty() {
       latest_exit = latest_exit.for_fork(recent)
       needed.resume(recent)
       recent = needed.fork()

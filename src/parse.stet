@@ -332,7 +332,7 @@ fn Parser.read_action(edit self, first: Name) -> Action {
     return :send(sent, View {
       variable: sent.variable,
       start: @scope.variables[sent.variable].span.start,
-      members: Frozen.of(members),
+      members: if members.is_empty() { none } else { Frozen.of(members) },
     })
   }
 

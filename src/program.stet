@@ -58,8 +58,8 @@ pub fn Variable.initially_unset(self) -> Mask {
 pub data Place { variable: Size, span: Span }
 
 // The variable that a statement names, and where in the frame that starts. That's its own span's
-// start, unless it's a parameter of a call.
-pub data View { variable: Size, start: Size, members: Frozen<Members> }
+// start, unless it's a parameter of a call. `members` is none if it names none.
+pub data View { variable: Size, start: Size, members: Frozen<Members>? }
 
 // The index of each union's member that a place names, from the outside in.
 pub type Members = List<Size>

@@ -31,8 +31,9 @@ pub fn Report.add_leak(edit self, checked: Size, leak: Leak) {
   @sends += 1
   var text = @heading(leak.source, variable)
   text.add("`{@source.quote(leak.source)}` may send {count}\n")
+  members = leak.view.members?.value else []
   for cause in leak.causes {
-    add_labels(edit text, "  ", variable, cause.sent_bytes, leak.view.members.value)
+    add_labels(edit text, "  ", variable, cause.sent_bytes, members)
     @add_path(edit text, leak, cause)
     text.add("    line {line}: sent\n")
   }
