@@ -209,7 +209,6 @@ fn Planner.run_backward(
   for left, statement in reverse block.statements {
     invariant identical(latest_exit.bytes, exit.bytes)
     invariant if block.may_return { latest_exit.goes_with(recent) }
-    invariant needed.follows(old needed) and recent.follows(needed.fork())
     invariant every frame: Frame {
       if @is_met_by(frame) and are_set(frame, paths_past(block, left, starts), recent.bytes) {
         are_set(frame, paths_past(block, size, starts), (old needed).bytes)
@@ -251,8 +250,6 @@ fn Planner.undo(
         and are_set(frame, paths_returning_in(statement.action, starts), exit.bytes)
         and every sent: SentByte { not frame.leaks_at(statement, starts, sent) }
     }
-  } by {
-    if statement.action is :transfer(to, from) { frame.after_transfer(starts, to, from) }
   }
 
   match statement.action {
