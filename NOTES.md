@@ -23,7 +23,8 @@ None.
 - A `public` routine is checked on its own in just that way, and also through each of its calls. If nothing calls it, the mark changes nothing. `public` can only mark a routine, and is still allowed as a name.
 - Any other routine is checked only through its calls, with the bytes that each passes, so its parameters may hold any union.
 - A file is refused at the call, with or without `--fix`, if on some path a store for a `public` routine's parameter would clear a value that the call passes. A value is any number that was assigned, even 0 or one that's computed from an unset byte, a field that came from outside, or a copy of either. The zeros of a `clear` aren't one, so a caller that has its stores already is accepted.
-- A call is a statement, of a routine that's defined above, with one argument for each parameter. `return` goes back to the caller, and each call has fresh local variables. `bytes(` always begins a place, so a routine of that name can't be called.
+- A call is a statement, of a routine that's defined above, with one argument for each parameter. `return` goes back to the caller, and each call has fresh local variables.
+- `bytes(` begins a place, so a routine of that name can't be called. If a record has that name, a statement that begins with `bytes` is a declaration, so `bytes(x, 0, 1) = n;` is refused.
 - A plain parameter is a new variable, given its argument by the rules of `=`. One marked `&` is the caller's own bytes, and its argument has to be a place of the same size, of any type. Such arguments may overlap.
 - A send is reported and counted once for each chain of calls by which it leaks, with the chain's first routine, in the order of the calls written out. A `public` routine's own check is reported where the routine stands in the file. The heading, offsets and names are those of the routine that holds the send. Bytes that came to it as an argument are also named where they start.
 - A path lists a call just before its first step inside that call, the send included, and lists no other. Passing an argument isn't a step. It shows each choice in a helper that the leak depends on, such as taking or skipping an early return, even one that only decides whether the send is reached. The chain's first routine doesn't show the returns that it skips.
