@@ -1,4 +1,6 @@
 import scan
+import server/scenarios { CommandResult, run_command }
+import ./main { with_tool }
 import ./model { Byte, Sample, Store }
 import ./parse
 
@@ -107,4 +109,40 @@ test "a byte that each way out of a helper sets isn't cleared" {
     """
   [clearing] = propose_for_all(parse.read_program(text, 8), 3) else panic("only a is a local")
   expect clearing.stores == [Span.sized(1, 1)]
+}
+
+test "--fix clears for the calls that can be reached, and for a routine that has none"
+    with scenarios {
+  input = """
+    struct Trip \{ u8 from_floor; u8 to_floor; u32 milliseconds; };
+    union Detail \{ u8 fault_code; Trip trip; };
+    struct Status \{ u8 floor; Detail detail; };
+    routine retired(Trip &t) \{
+      send(t);
+    }
+    routine add_fault(Detail &d) \{
+      d.fault_code = read_fault();
+    }
+    routine finish(Status s) \{
+      add_fault(s.detail);
+      send(s);
+    }
+    routine report(u8 floor, Trip last) \{
+      Status status;
+      status.floor = floor;
+      finish(status);
+      return;
+      retired(last);
+    }
+
+    """
+  fixed = input
+    .replace("  send(t);", "  clear(bytes(t, 2, 2));\n  send(t);")
+    .replace(
+      "  Status status;\n",
+      "  Status status;\n  clear(bytes(status, 1, 3));\n  clear(bytes(status, 5, 7));\n",
+    )
+  with_tool(() => {
+    expect run_command("--fix -", input: input) == CommandResult { stdout: fixed }
+  })
 }

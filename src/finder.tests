@@ -240,3 +240,17 @@ test "whatever blanks are where a store goes, a file that can be read is reporte
     expect not check(Source.new("in", fixed), settings).has_leaks
   }
 }
+
+// Changes one byte of a valid input, or cuts it off there.
+test "damaged input is refused or analyzed, and doesn't crash" (seed: Int, at: u16, byte: Ascii?) {
+  sample = Sample.new(seed, each(1, 4))
+  var bytes = copy sample.text.bytes
+  index = Int(at) % bytes.size
+  if byte is some(replacement) { bytes[index] = replacement } else { bytes.truncate(index) }
+  text = bytes.utf8() else panic("the sample is ASCII")
+  settings = Settings { max_alignment: sample.max_alignment, max_stores: 3 }
+  _ = check(Source.new("in", text), settings) catch e {
+    expect e.offset <= text.size
+    return
+  }
+}

@@ -1,3 +1,5 @@
+import server/scenarios { CommandResult, run_command }
+import ./main { with_tool }
 import ./parse
 
 const source = """
@@ -55,4 +57,114 @@ test "every byte gets exactly one label" {
       expect next == end
     }
   }
+}
+
+test "the bytes of a union's member are named within it" with scenarios {
+  input = """
+    struct A \{ u8 x; u32 y; };
+    struct B \{ u16 p; u16 q; u32 z; };
+    union U \{ A a; B b; };
+    routine f() \{
+      U u;
+      u.b.p = 1;
+      send(u.b);
+    }
+
+    """
+  expected = """
+    <stdin>:7: in f, `send(u.b)` may send 6 unset bytes
+      bytes 2-3: u.b.q
+      bytes 4-7: u.b.z
+        line 5: unset from `U u`
+        line 7: sent
+
+    <stdin>:5: in f, add just after `U u`:
+      clear(bytes(u, 2, 6));
+
+    1 send may leak, and 1 store would stop that.
+
+    """
+  with_tool(() => {
+    expect run_command("-", input: input) == CommandResult { exit_code: 1, stdout: expected }
+  })
+}
+
+test "a member is named at any depth, and inside `bytes`" with scenarios {
+  input = """
+    struct A \{ u8 x; u32 y; };
+    struct B \{ u16 p; u16 q; u32 z; };
+    union U \{ A a; B b; };
+    struct Box \{ u8 kind; U slots[2]; };
+    routine f() \{
+      Box box;
+      box.slots[1].b.p = 1;
+      send(bytes(box.slots[1].b, 0, 4));
+      send(box.slots[0].b);
+    }
+
+    """
+  expected = """
+    <stdin>:8: in f, `send(bytes(box.slots[1].b, 0, 4))` may send 2 unset bytes
+      bytes 14-15: box.slots[1].b.q
+        line 6: unset from `Box box`
+        line 8: sent
+
+    <stdin>:9: in f, `send(box.slots[0].b)` may send 8 unset bytes
+      bytes 4-11: all of box.slots[0].b
+        line 6: unset from `Box box`
+        line 9: sent
+
+    <stdin>:6: in f, add just after `Box box`:
+      clear(bytes(box, 4, 8));
+      clear(bytes(box, 14, 2));
+
+    2 sends may leak, and 2 stores would stop that.
+
+    """
+  with_tool(() => {
+    expect run_command("-", input: input) == CommandResult { exit_code: 1, stdout: expected }
+  })
+}
+
+test "the member is still a guess in a whole union, and where the bytes start" with scenarios {
+  input = """
+    struct A \{ u8 x; u32 y; };
+    struct B \{ u16 p; u16 q; u32 z; };
+    union U \{ A a; B b; };
+    routine show(U &v) \{
+      send(v.b.q);
+      send(v);
+    }
+    routine f() \{
+      U u;
+      u.b.p = 1;
+      u.b.z = 2;
+      show(u);
+    }
+
+    """
+  expected = """
+    <stdin>:5: in show, `send(v.b.q)` may send 2 unset bytes
+      bytes 2-3: v.b.q
+        line 9: unset from `U u`, as
+          bytes 2-3: padding after u.a.x
+        line 12: calls `show(u)`
+        line 5: sent
+
+    <stdin>:6: in show, `send(v)` may send 2 unset bytes
+      bytes 2-3: padding after v.a.x
+        line 9: unset from `U u`, as
+          bytes 2-3: padding after u.a.x
+        line 12: calls `show(u)`
+        line 6: sent
+
+    <stdin>:9: in f, add just after `U u`:
+      clear(bytes(u, 2, 2));
+
+    2 sends may leak, and 1 store would stop that.
+
+    """
+  with_tool(() => {
+    expect run_command("-", input: input) == CommandResult { exit_code: 1, stdout: expected }
+  })
 }

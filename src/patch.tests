@@ -1,5 +1,7 @@
+import server/scenarios { CommandResult, run_command }
 import ./analysis
 import ./layout { Alignment }
+import ./main { with_tool }
 import ./model { Sample }
 import ./parse
 
@@ -48,4 +50,43 @@ test "a patched routine has no leak, and has only gained stores" (seed: Int, ext
   }
 
   expect next == lines.size
+}
+
+test "a line of a carriage return and a form feed is blank" with scenarios {
+  local = """
+    <stdin>:4: in f, `send(x)` may send 1 unset byte
+      byte 0: x
+        line 2: unset from `u8 x`
+        line 4: sent
+
+    <stdin>:2: in f, add just after `u8 x`:
+      clear(x);
+
+    1 send may leak, and 1 store would stop that.
+
+    """
+  parameter = """
+    <stdin>:4: in show, `send(p)` may send 1 unset byte
+      byte 1: padding after p.tag
+        line 2: unset from `Pair p`
+        line 4: sent
+
+    <stdin>:2: in show, add at the top of the routine:
+      clear(bytes(p, 1, 1));
+
+    1 send may leak, and 1 store would stop that.
+
+    """
+  (input, expected) = each(
+    ("routine f() \{\n u8 x;\n\r\u{c}\n send(x);\n}\n", local),
+    (
+      "struct Pair \{ u8 tag; u16 value; };\nroutine show(Pair p) \{\n\r\u{c}\n  send(p);\n}\n",
+      parameter,
+    ),
+  )
+  with_tool(() => {
+    expect run_command("-", input: input) == CommandResult { exit_code: 1, stdout: expected }
+    expect run_command("-", input: run_command("--fix -", input: input).stdout)
+      == CommandResult { stdout: "Every byte that's sent is set.\n" }
+  })
 }

@@ -1,5 +1,7 @@
+import server/scenarios { CommandResult, run_command }
 import ./finder { Settings }
 import ./layout { Alignment }
+import ./main { with_tool }
 import ./model { Sample }
 import ./source { Source }
 
@@ -83,4 +85,34 @@ test "a file is refused just at the first call in which the model would lose a v
   sample = Sample.new(seed, each(2, 3, 4), may_wipe: true)
   line = refusal_of(sample.text, sample.max_alignment).map(message => copy message.cut(':').0)
   expect line == sample.wiping_calls().first().map(chain => "{chain[chain.size - 1]}")
+}
+
+test "a public routine's store may clear what a caller has cleared, but not what it has set"
+    with scenarios {
+  input = """
+    struct Trip \{ u8 from_floor; u8 to_floor; u32 milliseconds; };
+    public routine transmit(Trip &out) \{
+      send(out);
+    }
+    routine report() \{
+      u64 word = read_trip();
+      transmit(word);
+    }
+
+    """
+  refused = CommandResult {
+    exit_code: 2,
+    stderr: "<stdin>:7:3: `transmit` can't be public, since clearing bytes 2-3 of `out` for its "
+      + "outside callers would wipe a value that this call passes when `report` runs\n",
+  }
+
+  cleared = input.replace("read_trip();", "read_trip(); clear(bytes(word, 2, 2));")
+  fixed = cleared.replace("  send(out);", "  clear(bytes(out, 2, 2));\n  send(out);")
+  with_tool(() => {
+    expect run_command("-", input: input) == refused
+    expect run_command("--fix -", input: input) == refused
+    expect run_command("--fix -", input: cleared) == CommandResult { stdout: fixed }
+    expect run_command("-", input: fixed)
+      == CommandResult { stdout: "Every byte that's sent is set.\n" }
+  })
 }
