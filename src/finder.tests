@@ -1,11 +1,8 @@
 // These tests hold what's printed against the model. They read nothing else that the program made.
 import random
+import ./helpers { check_text, fix_text, texts_of }
 import ./model { Byte, Position, Sample, Store }
 import ./model_types { Type, Types, is_within }
-
-fn settings_for(sample: Sample, max_stores: StoreLimit = 3) -> Settings {
-  Settings { max_alignment: sample.max_alignment, max_stores }
-}
 
 fn number(text: Str?) -> Int { text?.to_int() else panic("a number was printed here") }
 
@@ -29,7 +26,7 @@ fn read_store(sample: Sample, after_line: Int, statement: Str) -> Store {
 fn reported_stores(sample: Sample, report: Str) -> List<Store> {
   var stores = List<Store>(), after_line = 0
   for line in report.lines() {
-    if line.starts_with("in:") { after_line = number(inside(line, ":", ":")) }
+    if line.starts_with("<stdin>:") { after_line = number(inside(line, ":", ":")) }
     if line.starts_with("  clear(") { stores.push(read_store(sample, after_line, line)) }
   }
 
@@ -54,9 +51,9 @@ fn added_stores(sample: Sample, fixed: Str) -> List<Store> {
 
 test "the printed stores stop each leak and wipe no value" (seed: Int) {
   sample = Sample.new(seed, each(1, 2, 4))
-  (source, settings) = (Source.new("in", sample.text), settings_for(sample, each(1, 3)))
-  stores = reported_stores(sample, check(source, settings).output)
-  added = added_stores(sample, fix(source, settings).output)
+  max_stores = each(1, 3)
+  stores = reported_stores(sample, check_text(sample.text, sample.max_alignment, max_stores).output)
+  added = added_stores(sample, fix_text(sample.text, sample.max_alignment, max_stores).output)
   expect added.sorted_by(store => sample.is_called(sample.routine_at(store.after_line))) == stores
 
   for sent in sample.run(stores) { expect sent.bytes.all(((_, cell)) => cell is :set(_)) }
@@ -111,7 +108,7 @@ test "bytes that are sent as a union's member are named within it" (seed: Int) {
       ][rng.below(2)]
 
       text = "{types.records.join("\n")} {routines}"
-      report = check(Source.new("in", text), Settings { max_alignment: 8, max_stores: 3 }).output
+      report = check_text(text).output
       for line in report.lines().filter(line => line.starts_with("  byte")) {
         label = read_label(line)
         check_label(label, kind)
@@ -174,7 +171,7 @@ fn read_findings(sample: Sample, report: Str) -> List<Finding> {
 
 test "the report names just the bytes that leak, each once and by its right name" (seed: Int) {
   sample = Sample.new(seed, each(1, 2, 4))
-  outcome = check(Source.new("in", sample.text), settings_for(sample))
+  outcome = check_text(sample.text, sample.max_alignment)
   named = read_findings(sample, outcome.output)
     .flat_map(finding => { finding.bytes.map(byte => (finding.send, byte)) })
 
@@ -188,14 +185,14 @@ test "the report names just the bytes that leak, each once and by its right name
   headings = outcome.output.lines().filter(line => line.contains("` may send "))
   expect headings.map(heading => copy heading.cut(',').0) == sends.map(send => {
     line = send[send.size - 1]
-    "in:{line}: in r{sample.routine_at(line)}"
+    "<stdin>:{line}: in r{sample.routine_at(line)}"
   })
 }
 
 test "each printed path can be taken, and leaves its bytes unset" (seed: Int) {
   sample = Sample.new(seed, each(1, 2, 4))
   all_sent = sample.run()
-  report = check(Source.new("in", sample.text), settings_for(sample)).output
+  report = check_text(sample.text, sample.max_alignment).output
   for finding in read_findings(sample, report) {
     runs = all_sent.filter(sent => {
       sent.at == finding.send and finding.ways.all(way => sent.ways.has(way))
@@ -218,26 +215,18 @@ test "each printed path can be taken, and leaves its bytes unset" (seed: Int) {
   }
 }
 
-// Returns each text of up to `count` pieces of white space and comment.
-fn gaps(count: Int) -> List<Text> {
-  if count == 0 { return [""] }
-  pieces = [" ", "\t", "\n", "\r", "\u{c}", "//\n", "//\r\n", "/*\n*/"]
-  [""] + gaps(count - 1).flat_map(start => pieces.map(piece => start + piece))
-}
-
 test "whatever blanks are where a store goes, a file that can be read is reported and fixed" {
-  settings = Settings { max_alignment: 8, max_stores: 3 }
   routine = each("routine f() \{ Pair p;#send(p); }", "routine f(Pair p) \{#send(p); }")
-  for gap in gaps(4) {
+  for gap in texts_of([" ", "\t", "\n", "\r", "\u{c}", "//\n", "//\r\n", "/*\n*/"], 4) {
     text = "struct Pair \{ u8 tag; u16 value; } {routine.replace("#", gap)}"
-    report = check(Source.new("in", text), settings) catch e {
+    report = check_text(text) catch e {
       expect e.message == "a carriage return can't end a line by itself"
       continue
     }
 
     expect report.output.ends_with("1 send may leak, and 1 store would stop that.\n")
-    fixed = fix(Source.new("in", text), settings).output
-    expect not check(Source.new("in", fixed), settings).has_leaks
+    fixed = fix_text(text).output
+    expect not check_text(fixed).has_leaks
   }
 }
 
@@ -248,8 +237,7 @@ test "damaged input is refused or analyzed, and doesn't crash" (seed: Int, at: u
   index = Int(at) % bytes.size
   if byte is some(replacement) { bytes[index] = replacement } else { bytes.truncate(index) }
   text = bytes.utf8() else panic("the sample is ASCII")
-  settings = Settings { max_alignment: sample.max_alignment, max_stores: 3 }
-  _ = check(Source.new("in", text), settings) catch e {
+  _ = check_text(text, sample.max_alignment) catch e {
     expect e.offset <= text.size
     return
   }

@@ -1,15 +1,10 @@
 // These tests read what's reported about calls.
-import ./finder { Settings }
-import ./source { Source }
-
-fn report(text: Str, max_stores: Int = 3) -> Text {
-  finder.check(Source.new("<stdin>", text), Settings { max_alignment: 8, max_stores }).output
-}
+import ./helpers { check_text }
 
 // Returns the steps of each path that's shown, as in "2 unset, 3 calls, 1 sent".
 fn paths(lines: [Text]) -> List<Text> {
   var found = List<Text>(), steps = List<Text>()
-  for line in report(lines.join("\n")).lines() {
+  for line in check_text(lines.join("\n")).output.lines() {
     step = line.strip_prefix("    line ") else continue
     steps.push(step.words().list()[..2].join(" ").replace(":", ""))
     if step.ends_with(": sent") { found.push(replace(edit steps, []).join(", ")) }
@@ -31,7 +26,7 @@ test "a send is reported once for each call by which it leaks" {
       show(fault);
     }
     """
-  expect report(text) == """
+  expect check_text(text).output == """
     <stdin>:2: in show, `send(code)` may send 2 unset bytes
       bytes 0-1: code
         line 6: unset from `u16 fault`, as
@@ -104,7 +99,7 @@ test "one helper fills a record, and another sends it" {
       transmit(trip);
     }
     """
-  expect report(text) == """
+  expect check_text(text).output == """
     <stdin>:8: in transmit, `send(out)` may send 2 unset bytes
       bytes 2-3: padding after out.to_floor
         line 11: unset from `Trip trip`, as
@@ -134,7 +129,7 @@ test "an early return leaves the rest of a helper undone" {
       send(load);
     }
     """
-  expect report(text) == """
+  expect check_text(text).output == """
     <stdin>:10: in report, `send(load)` may send 4 unset bytes
       bytes 0-3: load
         line 8: unset from `u32 load`
@@ -172,7 +167,7 @@ test "a helper's stores are merged across its callers" {
       send(bytes(b, 4, 8));
     }
     """
-  expect report(text, max_stores: 1) == """
+  expect check_text(text, max_stores: 1).output == """
     <stdin>:13: in head, `send(bytes(a, 0, 4))` may send 1 unset byte
       byte 1: padding after a.tag
         line 12: calls `make(a)`
@@ -210,7 +205,7 @@ test "arguments that overlap each see what's written through the other" {
       relay(bytes(frame, 0, 4), bytes(frame, 2, 4));
     }
     """
-  expect report(text) == """
+  expect check_text(text).output == """
     <stdin>:3: in relay, `send(b)` may send 2 unset bytes
       bytes 2-3: part of b
         line 7: unset from `u8 frame[6]`, as

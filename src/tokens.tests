@@ -1,3 +1,5 @@
+import ./helpers { texts_of }
+
 // Returns the code in a text, without comments or whitespace, or none if the text is refused.
 fn code_of(text: Str) -> Text? {
   _ = Tokens.new(text) catch _ { return none }
@@ -25,13 +27,6 @@ fn code_in_c(text: Str) -> Text {
   }
 
   code
-}
-
-// Returns each text of up to `count` pieces.
-fn texts_of(pieces: [Str], count: Int) -> List<Text> {
-  if count == 0 { return [""] }
-  longer = texts_of(pieces, count - 1).flat_map(start => pieces.map(piece => start + piece))
-  [""] + longer
 }
 
 test "the code between comments is what C would see, or else the text is refused" {

@@ -1,18 +1,16 @@
 import server/scenarios { CommandResult, run_command }
-import ./finder { Settings }
+import ./helpers { check_text, fix_text }
 import ./layout { Alignment }
 import ./main { with_tool }
 import ./model { Sample }
-import ./source { Source }
 
 const records = "struct Pair \{ u8 tag; u16 value; } struct Trip \{ u8 from; u8 to; u32 time; }"
 
 // Returns why a file is refused, which has to be the same with `--fix` and without.
 fn refusal_of(text: Str, max_alignment: Alignment = 8) -> Text? {
-  (source, settings) = (Source.new("in", text), Settings { max_alignment, max_stores: 3 })
   var by_check: Text? = none, by_fix: Text? = none
-  _ = finder.check(source, settings) catch e { by_check = "{e.line}: {e.message}" }
-  _ = finder.fix(source, settings) catch e { by_fix = "{e.line}: {e.message}" }
+  _ = check_text(text, max_alignment) catch e { by_check = "{e.line}: {e.message}" }
+  _ = fix_text(text, max_alignment) catch e { by_fix = "{e.line}: {e.message}" }
   expect by_check == by_fix
   by_check
 }
