@@ -1,5 +1,6 @@
 // These tests cover the steps of the paths that are shown.
 import server/scenarios { CommandResult, run_command }
+import ./helpers { check_text }
 import ./main { with_tool }
 
 test "a path follows bytes through copies, computations and arms" with scenarios {
@@ -47,4 +48,141 @@ test "a path follows bytes through copies, computations and arms" with scenarios
   with_tool(() => {
     expect run_command("-", input: input).stdout.starts_with(expected)
   })
+}
+
+// Returns the steps of each path that's shown, as in "2 unset, 3 calls, 1 sent".
+fn paths(lines: [Text]) -> List<Text> {
+  var found = List<Text>(), steps = List<Text>()
+  for line in check_text(lines.join("\n")).output.lines() {
+    step = line.strip_prefix("    line ") else continue
+    steps.push(step.words().list()[..2].join(" ").replace(":", ""))
+    if step.ends_with(": sent") { found.push(replace(edit steps, []).join(", ")) }
+  }
+
+  found
+}
+
+// The helper's lines are numbered from 1, and its caller is on the line after them.
+fn path_through(helper: [Text]) -> Text {
+  caller = "} routine f() \{ u8 a; u8 b; h(a, b); send(a); }"
+  lines = "routine h(u8 &n, u8 &other) \{ {helper.join("\n")}\n{caller}".lines()
+  paths(lines.map(line => copy line)).join("; ")
+}
+
+test "a path lists the calls that it has a step in, and no other" {
+  expect paths([
+    "routine idle(u8 n) \{ if (g()) \{ return; } n = 1; }",
+    "routine inner(u8 n) \{ send(n); }",
+    "routine outer(u8 n) \{",
+    "  idle(n);",
+    "  u8 twin = n;",
+    "  inner(twin + 1); }",
+    "routine f() \{ u8 a;",
+    "  idle(a);",
+    "  outer(a); }",
+  ]) == ["7 unset, 9 calls, 5 copied, 6 calls, 2 sent"]
+}
+
+test "a path shows the early returns that a helper skips on its way to a send" {
+  expect paths([
+    "routine tell(u8 n) \{",
+    "  if (a()) \{",
+    "    if (b()) \{ return; } }",
+    "  u8 spare;",
+    "  if (c()) \{ return; }",
+    "  send(n); send(spare); }",
+    "routine f() \{ u8 a; if (d()) \{ return; }",
+    "  tell(a);",
+    "  u8 b; send(b); }",
+  ])
+    == [
+      "7 unset, 8 calls, 2 takes, 3 skips, 5 skips, 6 sent",
+      "8 calls, 2 takes, 3 skips, 4 unset, 5 skips, 6 sent",
+      "9 unset, 9 sent",
+    ]
+}
+
+test "an early return leaves the rest of a helper undone" {
+  text = """
+    routine read_load(u32 &grams) \{
+      if (sensor_is_down()) \{
+        return;
+      }
+      grams = weigh_car();
+    }
+    routine report() \{
+      u32 load;
+      read_load(load);
+      send(load);
+    }
+    """
+  expect check_text(text).output == """
+    <stdin>:10: in report, `send(load)` may send 4 unset bytes
+      bytes 0-3: load
+        line 8: unset from `u32 load`
+        line 9: calls `read_load(load)`
+        line 2: takes `if (sensor_is_down())`
+        line 10: sent
+
+    <stdin>:8: in report, add just after `u32 load`:
+      clear(load);
+
+    1 send may leak, and 1 store would stop that.
+
+    """
+}
+
+test "a path skips an early return that would have set its bytes" {
+  expect paths([
+    "routine fill(u8 &n) \{",
+    "  if (a()) \{ n = 1; return; } }",
+    "routine f() \{ u8 a; fill(a);",
+    "  send(a); }",
+  ]) == ["3 unset, 3 calls, 2 skips, 4 sent"]
+}
+
+test "a path leaves out the early returns that can't change its bytes" {
+  stop = "if (g()) \{ return; }"
+  expect path_through([stop, "other = 1;"]) == "3 unset, 3 sent"
+  expect path_through(["n = other;", stop]) == "3 unset, 3 calls, 1 copied, 3 sent"
+  expect path_through([stop, "n = 1;"]) == "3 unset, 3 calls, 1 takes, 3 sent"
+  expect path_through(["if (g()) \{ n = 1; return; }", stop]) == "3 unset, 3 calls, 1 skips, 3 sent"
+  expect path_through(["if (g()) \{ n = other;", stop, "} else \{ n = 1; }"])
+    == "4 unset, 4 calls, 1 takes, 1 copied, 4 sent"
+  expect path_through(["if (g()) \{", stop, "return; }", "n = 1;"])
+    == "5 unset, 5 calls, 1 takes, 5 sent"
+  expect path_through(["n = 1;", stop, "u8 junk; n = junk;", stop])
+    == "5 calls, 2 skips, 3 unset, 3 copied, 5 sent"
+}
+
+test "an early return matters only to the bytes that a later call writes" {
+  expect paths([
+    "routine set_low(u8 &pair[2]) \{ pair[0] = 1; }",
+    "routine fill(u16 &word) \{ if (g()) \{ return; } set_low(word); }",
+    "routine f() \{ u16 a; fill(a); send(a); }",
+  ]) == ["3 unset, 3 calls, 2 takes, 3 sent", "3 unset, 3 sent"]
+}
+
+test "a branch whose arms all return is no way out by itself" {
+  both = "if (g()) \{ n = 1; return; } else \{ n = 2; return; }"
+  expect path_through([both]) == ""
+  expect path_through(["if (g()) \{", both, "}", "n = 3;"]) == ""
+}
+
+test "a path shows the way around a call whose second early return sets its bytes" {
+  expect paths([
+    "routine fill(u8 &n) \{ if (a()) \{ return; }",
+    "  if (b()) \{ n = 1; return; } }",
+    "routine f() \{ u8 a;",
+    "  if (c()) \{ fill(a); }",
+    "  send(a); }",
+  ]) == ["3 unset, 4 takes, 4 calls, 1 takes, 5 sent"]
+}
+
+test "a path shows the way around a call whose parameter's stores would clear its bytes" {
+  expect paths([
+    "routine wipe(u8 &pair[2]) \{ clear(pair[0]); {each("", "if (g()) \{ return; }")} }",
+    "routine fill(u16 &word) \{ if (g()) \{ return; } wipe(word); }",
+    "routine f() \{ u16 a; fill(a); send(a); }",
+  ]) == ["3 unset, 3 calls, 2 takes, 3 sent", "3 unset, 3 sent"]
 }

@@ -22,7 +22,7 @@ fn block_text(block: Block) -> Text {
 }
 
 // Returns what a file's routines were read as, or else the error.
-fn outcome(text: Str) -> Text {
+pub fn outcome(text: Str) -> Text {
   program = read_program(text, 8) catch e { return "{e.line}:{e.column}: {e.message}" }
   program.routines.map(routine => block_text(routine.body)).join("\n")
 }
@@ -171,26 +171,6 @@ test "a comment that C would end somewhere else is refused" {
   expect body("u8 a; /* *\\\n/ send(a); /* */") == "2:11: {joins}"
 }
 
-test "a call is written out, with the caller's variables above the helper's" {
-  helper = "routine h(u16 n, u8 m) \{ u8 k; send(n); return; }"
-  written_out = "0+2 = 4+2; 2+1 = f[4]; declare 2; send 0+2; return"
-  expect outcome("{helper} routine f() \{ i16 a; h(a, a); h(a, a); send(a); }")
-    == "\ndeclare 3; [{written_out}]; [{written_out}]; send 4+2"
-}
-
-test "a call after a `return` leaves its routine to be checked on its own" {
-  dead = each(
-    "return; h();",
-    "return; if (g()) \{ h(); }",
-    "if (g()) \{ return; h(); }",
-    "if (g()) \{ return; } else \{ return; } h();",
-  )
-  expect outcome("routine h() \{ u8 a; } routine f() \{ {dead} }").starts_with("declare 0\n")
-  expect outcome(
-    "routine h() \{ u8 a; } routine f() \{ if (g()) \{ return; u8 b; } else \{ h(); } }"
-  ) == "\n(return | [declare 0])"
-}
-
 fn calling(text: Str) -> Text {
   helpers = "routine none() \{} routine two(u8 a, R r) \{}"
   outcome("struct R \{ u8 a; u32 b; } {helpers} routine f(R r) \{\n{text} } routine later() \{}")
@@ -216,23 +196,6 @@ test "a routine can share its name with a type, but `bytes(` begins a place" {
     == "\ndeclare 0; 0+1 = 0+1"
 }
 
-test "only the variables of one chain of calls have to fit together" {
-  helper = "routine h() \{ u8 a[0x80000000000000]; }\n"
-  expect outcome("{helper}routine f() \{ u8 b[0x80000000000000]; h(); h(); }")
-    == "\ndeclare 1; [declare 0]; [declare 0]"
-  expect outcome("{helper}routine f() \{ u8 b[0x80000000000001]; h(); }")
-    == "2:9: the variables of this routine and its calls take more than 2^56 bytes"
-}
-
-test "a shared parameter is its argument's bytes, through any number of calls" {
-  text = """
-    routine inner(u8 n, u8 &pair[2]) \{ pair[1] = n; send(pair); }
-    routine outer(u32 &word) \{ inner(1, bytes(word, 1, 2)); }
-    routine f() \{ u8 frame[9]; outer(bytes(frame, 5, 4)); }
-    """
-  expect outcome(text) == "\n\ndeclare 3; [[0+1 = f[]; 8+1 = 0+1; send 7+2]]"
-}
-
 test "a shared parameter needs a place of its size, and only a parameter can be shared" {
   start = "routine h(u16 &a) \{} routine f(u16 n, u8 m, u32 k) \{\n"
   expect outcome("{start}h({each("1", "n + 0", "-n", "g(n)")}); }")
@@ -241,16 +204,6 @@ test "a shared parameter needs a place of its size, and only a parameter can be 
   expect outcome("{start}h(k); }") == "2:3: this has 4 bytes, and its target has 2"
   expect outcome("{start}u16 &b = n; }") == "2:5: expected a name"
   expect outcome("struct S \{ u8 &a; }") == "1:15: expected a name"
-}
-
-test "a shared parameter takes no bytes of its own, unless its routine isn't called" {
-  helpers = "routine inner(u8 &a[0x80000000000000]) \{ u8 n; send(a); }\n"
-    + "routine outer(u8 &a[0x100000000000000]) \{ inner(bytes(a, 0, 0x80000000000000)); }"
-  expect outcome(helpers)
-    == "2:9: the variables of this routine and its calls take more than 2^56 bytes"
-
-  caller = "routine f() \{ u8 a[0x100000000000000]; outer(a); }"
-  expect outcome("{helpers.replace("u8 n;", "")} {caller}") == "\n\ndeclare 2; [[send 0+{1 << 55}]]"
 }
 
 test "`public` marks a routine, and anywhere else it's a name" {
@@ -264,34 +217,6 @@ test "`public` marks a routine, and anywhere else it's a name" {
   expect outcome("struct public \{ u8 public; } public routine public(public p) \{ public q; }")
     == "declare 0; declare 1"
   expect outcome("public routine public() \{} routine f() \{ public(); }") == "\n[]"
-}
-
-test "a public routine's own check has its locals where its calls do" {
-  text = """
-    struct R \{ u8 a; u16 b; }
-    routine inner() \{ u8 spare; }
-    public routine h(R &r, u16 n) \{ u8 k = n; inner(); send(r); }
-    routine f() \{ u8 frame[9]; h(bytes(frame, 5, 4), 1); }
-    """
-  common = "declare 3; 3+1 = f[1]; [declare 0]"
-  expect outcome(text).lines() == [
-    "",
-    "declare 1; declare 2; {common}; send 4+4",
-    "declare 4; [1+2 = f[]; receive 1 at 9+4; {common}; send 9+4]",
-  ]
-}
-
-test "a public routine's shared parameters need bytes in its own check, and not in a call" {
-  huge = "a[0x100000000000000]"
-  expect outcome("public routine h(u8 &{huge}) \{} routine f() \{ u8 {huge}; h(a); }")
-    == "declare 0\ndeclare 1; []"
-
-  half = "[0x80000000000000]"
-  text = "routine inner() \{ u8 n; }\nroutine h(u8 &a{half}, u8 &b{half}) \{ inner(); }"
-    + " routine f() \{ u8 a{half}; h(a, a); }"
-  expect outcome(text) == "\n\ndeclare 3; [[declare 0]]"
-  expect outcome(text.replace("routine h", "public routine h"))
-    == "2:16: the variables of this routine and its calls take more than 2^56 bytes"
 }
 
 test "the clears straight after a variable's declaration are one statement" {
