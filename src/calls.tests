@@ -1,3 +1,5 @@
+import server/scenarios { CommandResult, run_command }
+import ./main { with_tool }
 import ./parse { Parser }
 
 // Reads a file without writing out its calls, and returns its error if it has one.
@@ -83,4 +85,12 @@ test "the stores for a public routine's parameters aren't counted" {
 
   // Any other called routine's parameters get none, so a `clear` there is counted.
   expect refusal(chain(stores + "n = 1;".repeat(1000), 1, calls)) == "2: {too_many}"
+}
+
+test "the call that goes over a limit is named, and the command exits with 2" with scenarios {
+  input = chain("clear(n);", 20, "#(n); #(n);").join("\n") + "\n"
+  with_tool(() => {
+    expect run_command("-", input: input)
+      == CommandResult { exit_code: 2, stderr: "<stdin>:21:30: {too_many}\n" }
+  })
 }

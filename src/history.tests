@@ -1,5 +1,5 @@
 // These tests cover the steps of the paths that are shown.
-import server/scenarios { CommandResult, run_command }
+import server/scenarios { CommandResult, run_command, write_file }
 import ./helpers { check_text }
 import ./main { with_tool }
 
@@ -185,4 +185,93 @@ test "a path shows the way around a call whose parameter's stores would clear it
     "routine fill(u16 &word) \{ if (g()) \{ return; } wipe(word); }",
     "routine f() \{ u16 a; fill(a); send(a); }",
   ]) == ["3 unset, 3 calls, 2 takes, 3 sent", "3 unset, 3 sent"]
+}
+
+test "a path skips a whole chain of conditions on its way to a computed byte" with scenarios {
+  input = """
+    union Detail \{ u8 code; u32 grams; };
+    routine report() \{
+      u8 floor;
+      Detail d;
+      if (at_top()) \{
+        floor = 9;
+      } else if (at_bottom()) \{
+        floor = 0;
+      }
+      d.code = floor + 1;
+      send(d);
+    }
+
+    """
+  expected = """
+    car.pad:11: in report, `send(d)` may send 4 unset bytes
+      byte 0: d.code
+        line 3: unset from `u8 floor`, as
+          byte 0: floor
+        line 5: skips `if (at_top())` and each `else if`
+        line 10: used by `d.code = floor + 1`
+        line 11: sent
+      bytes 1-3: union tail after d.code
+        line 4: unset from `Detail d`
+        line 11: sent
+
+    car.pad:3: in report, add just after `u8 floor`:
+      clear(floor);
+
+    car.pad:4: in report, add just after `Detail d`:
+      clear(bytes(d, 1, 3));
+
+    1 send may leak, and 2 stores would stop that.
+
+    """
+  with_tool(() => {
+    write_file("car.pad", input)
+    expect run_command("car.pad") == CommandResult { exit_code: 1, stdout: expected }
+  })
+}
+
+test "each byte's path takes the early return that leaves it unset" with scenarios {
+  input = """
+    struct Load \{ u16 car; u16 limit; };
+    routine fill(Load &load) \{
+      if (is_parked()) \{
+        load.car = 0;
+        return;
+      }
+      load.limit = 630;
+      if (sensor_is_down()) \{
+        return;
+      }
+      load.car = weigh_car();
+    }
+    routine report() \{
+      Load now;
+      fill(now);
+      send(now);
+    }
+
+    """
+  expected = """
+    <stdin>:16: in report, `send(now)` may send 4 unset bytes
+      bytes 0-1: now.car
+        line 14: unset from `Load now`
+        line 15: calls `fill(now)`
+        line 3: skips `if (is_parked())`
+        line 8: takes `if (sensor_is_down())`
+        line 16: sent
+      bytes 2-3: now.limit
+        line 14: unset from `Load now`
+        line 15: calls `fill(now)`
+        line 3: takes `if (is_parked())`
+        line 16: sent
+
+    <stdin>:14: in report, add just after `Load now`:
+      clear(now);
+
+    1 send may leak, and 1 store would stop that.
+
+    """
+  with_tool(() => {
+    expect run_command("-", input: input) == CommandResult { exit_code: 1, stdout: expected }
+  })
 }

@@ -124,3 +124,32 @@ test "a call that can't be written out exits with 2" with scenarios {
     }
   })
 }
+
+test "a parameter's stores follow --max-align, and aren't merged by --max-stores" with scenarios {
+  input = """
+    packed struct Header \{ u8 kind; u32 size; };
+    struct Sample \{ Header head; u64 time; u8 level; };
+    routine log(Sample s) \{
+      send(s);
+    }
+
+    """
+  expected = """
+    <stdin>:4: in log, `send(s)` may send 6 unset bytes
+      bytes 5-7: padding after s.head
+      bytes 17-19: padding after s.level
+        line 3: unset from `Sample s`
+        line 4: sent
+
+    <stdin>:3: in log, add at the top of the routine:
+      clear(bytes(s, 5, 3));
+      clear(bytes(s, 17, 3));
+
+    1 send may leak, and 2 stores would stop that.
+
+    """
+  with_tool(() => {
+    expect run_command("--max-align 4 --max-stores 1 -", input: input)
+      == CommandResult { exit_code: 1, stdout: expected }
+  })
+}

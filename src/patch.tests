@@ -90,3 +90,40 @@ test "a line of a carriage return and a form feed is blank" with scenarios {
       == CommandResult { stdout: "Every byte that's sent is set.\n" }
   })
 }
+
+test "stores are added before the clears that a file already has" with scenarios {
+  input = """
+    struct Entry \{ u8 tag; u16 value; u8 flag; u32 time; };
+    routine log(Entry given) \{
+      clear(bytes(given, 1, 1));
+      Entry twin = given;
+      clear(bytes(twin, 5, 1));
+      u8 frame[4];
+      clear(frame[1]);
+      clear(bytes(twin, 6, 1));
+      send(twin);
+      send(frame);
+    }
+
+    """
+  expected = """
+    struct Entry \{ u8 tag; u16 value; u8 flag; u32 time; };
+    routine log(Entry given) \{
+      clear(bytes(given, 7, 1));
+      clear(bytes(given, 1, 1));
+      Entry twin = given;
+      clear(bytes(twin, 5, 1));
+      u8 frame[4];
+      clear(bytes(frame, 0, 1));
+      clear(bytes(frame, 2, 2));
+      clear(frame[1]);
+      clear(bytes(twin, 6, 1));
+      send(twin);
+      send(frame);
+    }
+
+    """
+  with_tool(() => {
+    expect run_command("--fix -", input: input) == CommandResult { stdout: expected }
+  })
+}

@@ -211,3 +211,47 @@ test "a mark that can't be honored exits with 2" with scenarios {
       == CommandResult { exit_code: 2, stderr: "<stdin>:1:1: `public` can only mark a routine\n" }
   })
 }
+
+test "each padded parameter gets its stores, whether it's shared or plain" with scenarios {
+  input = """
+    struct Pair \{ u8 tag; u16 value; };
+    public routine tell(u8 kind, Pair &p, Pair q) \{
+      u8 frame[9];
+      frame[0] = kind;
+      bytes(frame, 1, 4) = p;
+      bytes(frame, 5, 4) = q;
+      send(frame);
+    }
+    routine report() \{
+      u32 word = read_pair();
+      clear(bytes(word, 1, 1));
+      tell(1, word, word);
+    }
+
+    """
+  expected = """
+    <stdin>:7: in tell, `send(frame)` may send 2 unset bytes
+      byte 2: frame[2]
+        line 2: unset from `Pair &p`, as
+          byte 1: padding after p.tag
+        line 5: copied by `bytes(frame, 1, 4) = p`
+        line 7: sent
+      byte 6: frame[6]
+        line 2: unset from `Pair q`, as
+          byte 1: padding after q.tag
+        line 6: copied by `bytes(frame, 5, 4) = q`
+        line 7: sent
+
+    <stdin>:2: in tell, add at the top of the routine:
+      clear(bytes(p, 1, 1));
+
+    <stdin>:2: in tell, add at the top of the routine:
+      clear(bytes(q, 1, 1));
+
+    1 send may leak, and 2 stores would stop that.
+
+    """
+  with_tool(() => {
+    expect run_command("-", input: input) == CommandResult { exit_code: 1, stdout: expected }
+  })
+}

@@ -114,3 +114,31 @@ test "a public routine's store may clear what a caller has cleared, but not what
       == CommandResult { stdout: "Every byte that's sent is set.\n" }
   })
 }
+
+test "a value that an early return leaves in place is refused" with scenarios {
+  input = """
+    struct Trip \{ u8 from_floor; u8 to_floor; u32 milliseconds; };
+    public routine transmit(Trip &out) \{
+      send(out);
+    }
+    routine reset(u64 &word) \{
+      if (is_busy()) \{
+        return;
+      }
+      clear(word);
+    }
+    routine report() \{
+      u64 word = read_trip();
+      reset(word);
+      transmit(word);
+    }
+
+    """
+  with_tool(() => {
+    expect run_command("-", input: input) == CommandResult {
+      exit_code: 2,
+      stderr: "<stdin>:14:3: `transmit` can't be public, since clearing bytes 2-3 of `out` for "
+        + "its outside callers would wipe a value that this call passes when `report` runs\n",
+    }
+  })
+}
