@@ -50,6 +50,7 @@ test "calls can add a million statements to the file, and no more" {
 test "the stores after a declaration aren't counted" {
   calls = "#(n);".repeat(1001)
   expect refusal(chain("u16 a; clear(a); clear(a);" + "n = 1;".repeat(999), 1, calls)) is none
+  expect refusal(chain("u16 a = 1; clear(a); clear(n);" + "n = 1;".repeat(999), 1, calls)) is none
   expect refusal(chain("u16 a; n = 1; clear(a);" + "n = 1;".repeat(998), 1, calls))
     == "2: {too_many}"
 }

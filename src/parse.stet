@@ -10,6 +10,7 @@ import ./program {
 }
 import ./records { Declaration, Types }
 import ./span { Span }
+import ./statements { Lead, StatementKind }
 import ./tokens { Name, Tokens }
 
 pub type Parser {
@@ -137,8 +138,7 @@ fn Parser.read_routine(edit self, name: Name, is_public: Bool) -> Routine {
   parameters = @read_parameters()
   @calls.begin_routine(Span { start: first, end: @scope.variables.size }, is_public)
   body_start = @input.start() + 1
-  start_gets_stores = is_public and not parameters.statements.is_empty()
-  body = @read_block(0, parameters, start_gets_stores)
+  body = @read_block(0, parameters, :parameters(is_public))
   has_room = @calls.end_routine(@scope.variables) catch limit {
     fail @input.error_at(name.at, limit.message)
   }
@@ -211,57 +211,56 @@ fn Parser.read_block(
   edit self,
   nesting: Int?,
   take start: Block = Block.new(),
-  start_gets_stores: Bool = false,
+  first_lead: Lead = :other,
 ) -> Block {
   max_depth 256
 
-  var block = start, declared = List<Size>()
-  var follows_declaration = start_gets_stores
-
-  // Nothing but `clear`s has run since the variables from this index on were declared.
-  var first_fresh = @scope.variables.size - block.statements.size
+  var block = start, lead = first_lead, declared = List<Size>()
   if nesting is some(arms) { @calls.add_block(arms) }
   @input.need("\{")
   while not @input.eat("}") {
     here = if block.returns { none } else { nesting }
-    first = @input.name("a statement or `}`")
-
-    // Stores go here. They aren't counted, so that adding them can't make a file too large.
-    follows_declaration = follows_declaration and first.text == "clear"
-    if first.text != "clear" { first_fresh = @scope.variables.size }
-    var count = 0
-    if first.text == "return" {
-      @input.need(";")
-      block.add_return()
-    } else if first.text == "if" {
-      arms = @read_arms(first.at, here.map(outer => outer + 1))
-      count = arms.size - 1
-      block.add(arms[0].header, :branch(arms))
-    } else if @callee(first) is some(callee) {
-      call = @read_call(first, callee, here)
-      @input.need(";")
-      block.add(@input.span_since(first.at), call)
-    } else if @types.named(first.text) is not none {
-      (index, has_value) = @read_variable(edit block, first)
-      declared.push(index)
-      if has_value { first_fresh = index + 1 }
-      follows_declaration = true
-      count = 1
-    } else if first.text == "clear" {
-      @read_clear(edit block, first, first_fresh)
-      if not follows_declaration { count = 1 }
-    } else {
-      action = @read_action(first)
-      @input.need(";")
-      block.add(@input.span_since(first.at), action)
-      count = 1
-    }
-
-    if here is not none { @calls.add_statements(count) }
+    kind = @read_statement(edit block, here, lead)
+    if here is not none { @calls.add_statements(kind.count(lead)) }
+    if kind is :declaration(variable, _) { declared.push(variable) }
+    lead = lead.past(kind)
   }
 
   for index in declared { @scope.hide(index) }
   block
+}
+
+fn Parser.read_statement(edit self, edit block: Block, nesting: Int?, lead: Lead) -> StatementKind {
+  first = @input.name("a statement or `}`")
+  if first.text == "return" {
+    @input.need(";")
+    block.add_return()
+    :exit
+  } else if first.text == "if" {
+    arms = @read_arms(first.at, nesting.map(outer => outer + 1))
+    conditions = arms.size - 1
+    block.add(arms[0].header, :branch(arms))
+    :branch(conditions)
+  } else if first.text == "clear" {
+    @read_clear(edit block, first, lead)
+    :clear
+  } else if @callee(first) is some(callee) {
+    call = @read_call(first, callee, nesting)
+    block.add(@end_statement(first), call)
+    :call
+  } else if @types.named(first.text) is not none {
+    @read_variable(edit block, first)
+  } else {
+    action = @read_action(first)
+    block.add(@end_statement(first), action)
+    :simple
+  }
+}
+
+// Reads the semicolon, and returns where the whole statement is.
+fn Parser.end_statement(edit self, first: Name) -> Span {
+  @input.need(";")
+  @input.span_since(first.at)
 }
 
 // Reads a whole chain of `else if`, after its first `if`, so that a long one isn't a deep one.
@@ -289,31 +288,28 @@ fn Parser.read_arms(edit self, start: Size, nesting: Int?) -> List<Arm> {
   }
 }
 
-// Reads a declaration and its initial value, if it has one, and returns the variable's index and
-// whether it has one.
-fn Parser.read_variable(edit self, edit block: Block, type_name: Name) -> (Size, Bool) {
+// Reads a declaration and its initial value, if it has one.
+fn Parser.read_variable(edit self, edit block: Block, type_name: Name) -> StatementKind {
   declaration = @types.read_declaration(edit @input, type_name)
   index = @declare(declaration, is_parameter: false)
   initializer = if @input.eat("=") { some(@read_assigned(@scope.whole(index))) } else { none }
-  @input.need(";")
+  source = @end_statement(type_name)
 
   // A variable can't be used in its own initial value, since no store could come before that.
   @scope.show(index)
 
-  source = @input.span_since(type_name.at)
   block.add(source, :declare(index))
-  action = initializer else return (index, false)
+  action = initializer else return :declaration(index, has_value: false)
   block.add(source, action)
-  (index, true)
+  :declaration(index, has_value: true)
 }
 
 // A variable may have thousands of stores, so they become one statement, which is cheap to write
-// out in each call. `first_fresh` is the index of the first variable whose stores could go here.
-fn Parser.read_clear(edit self, edit block: Block, keyword: Name, first_fresh: Int) {
+// out in each call.
+fn Parser.read_clear(edit self, edit block: Block, keyword: Name, lead: Lead) {
   place = @read_argument().place
-  @input.need(";")
-  source = @input.span_since(keyword.at)
-  if place.variable < first_fresh {
+  source = @end_statement(keyword)
+  if not lead.takes_stores_of(place.variable) {
     block.add(source, :clear(place.span))
     return
   }
@@ -360,7 +356,7 @@ fn Parser.read_action(edit self, first: Name) -> Action {
 
 // Returns the routine that's called, if a statement that begins with this name is a call.
 fn Parser.callee(edit self, first: Name) -> Size? {
-  if first.text is "bytes" | "send" | "clear" or @input.peek() != '(' { return none }
+  if first.text is "bytes" | "send" or @input.peek() != '(' { return none }
   try @scope.routines.get(first.text)
 }
 
