@@ -1,7 +1,5 @@
 // Keeps track of what each routine calls, as the file is read, and refuses a file whose calls would
 // be too much to write out.
-import ./program { Variable }
-import ./span { Span }
 
 const max_nesting = 256
 const max_added = Bulk { statements: 1_000_000, calls: 4_000_000 }
@@ -15,30 +13,18 @@ fn Bulk.add(edit self, more: Bulk) {
   @calls += more.calls
 }
 
-// What a call needs to know about a routine.
-//
-// `parameters` and `locals` have the indexes of their variables. `frame` has the bytes that a call
-// of it takes for its plain parameters and then its locals, which are above those of every routine
-// that it calls. Nothing calls itself, so no two calls that are under way share a byte, and all the
-// calls of a routine can use the same ones.
-pub type Outline {
-  pub readonly parameters: Span,
-  pub readonly is_public: Bool,
-  pub readonly locals: Span = Span.sized(0, 0),
-  pub readonly frame: Span = Span.sized(0, 0),
-  pub readonly locals_shift: Int = 0,  // How far a call moves its locals from where they were read.
-  pub readonly is_called: Bool = false,
+// What the limits need to know about a routine.
+data Outline {
+  is_written_out: Bool,  // Whether a call, or a public routine's own check, has it yet.
+  is_called: Bool = false,
   bulk: Bulk = Bulk {},  // The size of its body, with its calls written out.
   nesting: Int = 0,      // How deeply calls and blocks nest inside its body.
 }
 
-pub fn Outline.has_calls(self) -> Bool { @bulk.calls > 0 }
-
 // The last outline is that of the routine that's being read.
-pub type Calls { pub readonly outlines: List<Outline> = [], added: Bulk = Bulk {} }
+pub type Calls { outlines: List<Outline> = [], added: Bulk = Bulk {} }
 
 pub table Limit | message: Str {
-  frame         | "the variables of this routine and its calls take more than 2^56 bytes"
   nesting       | "calls and blocks are nested more than 256 deep"
   statements    | "writing out the calls would add more than a million statements"
   calls         | "writing out the calls would add more than four million calls and plain arguments"
@@ -46,8 +32,12 @@ pub table Limit | message: Str {
 
 pub fn Calls.new() -> Calls { Calls {} }
 
-pub fn Calls.begin_routine(edit self, parameters: Span, is_public: Bool) {
-  @outlines.push(Outline { parameters, is_public })
+pub fn Calls.is_called(self, routine: Size) -> Bool { @outlines[routine].is_called }
+
+pub fn Calls.has_calls(self, routine: Size) -> Bool { @outlines[routine].bulk.calls > 0 }
+
+pub fn Calls.begin_routine(edit self, is_public: Bool) {
+  @outlines.push(Outline { is_written_out: is_public })
 }
 
 fn Calls.current(self) -> edit Outline { @outlines[@outlines.size - 1] }
@@ -64,29 +54,15 @@ pub fn Calls.add_call(edit self, index: Size, plain_arguments: Int, nesting: Int
   deepest = nesting + 1 + callee.nesting
   if deepest > max_nesting { fail Limit.nesting }
 
-  // Writing out a routine's first call only moves its statements, and each other call copies them.
-  // A public routine's own check counts as its first.
-  if callee.is_called or callee.is_public { @added.add(callee.bulk) }
+  // Writing out a routine only moves its statements the first time, and after that copies them.
+  if callee.is_written_out { @added.add(callee.bulk) }
   if @added.statements > max_added.statements { fail Limit.statements }
   if @added.calls > max_added.calls { fail Limit.calls }
 
+  @outlines[index].is_written_out = true
   @outlines[index].is_called = true
   @add_block(deepest)
   edit caller = @current()
   caller.bulk.add(callee.bulk)
   caller.bulk.calls += 1 + plain_arguments
-  caller.frame = Span.sized(max(caller.frame.start, callee.frame.end), 0)
-}
-
-// `variables` ends with the routine's. Returns whether there's room for its shared parameters too,
-// which need bytes of their own if it's checked on its own.
-pub fn Calls.end_routine(edit self, variables: [Variable]) -> Bool {
-  edit outline = @current()
-  outline.locals = Span { start: outline.parameters.end, end: variables.size }
-  own = variables[outline.parameters.start..]
-  size = own.last()?.span.end else 0
-  shared = own.sum(variable => if variable.is_shared { variable.layout.size } else { 0 })
-  outline.locals_shift = outline.frame.start - shared
-  outline.frame.end = Size.of(size + outline.locals_shift) else fail Limit.frame
-  Size.of(outline.frame.start + size) is not none
 }

@@ -2,6 +2,7 @@
 // and this ties them to the text of each store and to its place in the file.
 import ./analysis
 import ./clearing { Clearing }
+import ./inlining { Helpers }
 import ./layout { Alignment }
 import ./mask { Mask }
 import ./parse { Parser }
@@ -26,20 +27,21 @@ pub fn find_flaw(
     planned[clearing.variable] = planned[clearing.variable].union(added)
   }
 
-  // Reading one routine at a time saves holding two copies of the whole file.
+  // Reading one routine at a time saves holding two copies of the whole file. Its callers haven't
+  // been read by then, so the original says whether it has any.
   var parser = Parser.new(fixed, max_alignment) catch _ { return :unreadable }
-  for index, original in program.routines {
-    first_variable = parser.scope.variables.size
+  var helpers = Helpers.new()
+  for original in program.routines {
+    first_variable = parser.placer.variables.size
     next = parser.next_routine() catch _ { return :unreadable }
-    var patched = next else return :misplaced
-    patched.is_called = original.is_called
-    parser.write_out(index, edit patched)
+    definition = next else return :misplaced
+    patched = inlining.write_out(definition, original.is_called, edit helpers, edit parser.placer)
     if not is_same_block(original.body, patched.body) { return :misplaced }
-    for variable in first_variable..parser.scope.variables.size {
-      if planned.get(variable) != parser.scope.variables[variable].cleared { return :misplaced }
+    for variable in first_variable..parser.placer.variables.size {
+      if planned.get(variable) != parser.placer.variables[variable].cleared { return :misplaced }
     }
 
-    if not analysis.find_leaks(parser.scope.variables, patched).is_empty() { return :still_leaks }
+    if not analysis.find_leaks(parser.placer.variables, patched).is_empty() { return :still_leaks }
   }
 
   extra = parser.next_routine() catch _ { return :unreadable }

@@ -1,11 +1,13 @@
 // Reads places and expressions. Nothing is evaluated: all that matters is which bytes are read.
 import ./layout { Layout }
-import ./program { Members, Place, Variable }
+import ./placing { Declared }
+import ./program { Members, Place }
 import ./span { Span }
 import ./tokens { Name, Tokens }
 
 pub data Scope {
-  variables: List<Variable> = [],     // All of the file's variables so far.
+  variables: List<Declared> = [],     // The routine's variables so far.
+  first_index: Size = 0,              // The index of its first one among all of the file's.
   visible: Map<Text, Size> = Map(),   // The indexes of those that can be named here.
   routines: Map<Text, Size> = Map(),  // The indexes of the file's routines so far.
   called: Set<Text> = Set(),          // The functions from outside that they call.
@@ -190,7 +192,8 @@ fn Scope.read_selectors(self, edit input: Tokens, name: Name) -> TypedPlace {
   }
 }
 
-pub fn Scope.begin_routine(edit self, input: Tokens, name: Name) {
+pub fn Scope.begin_routine(edit self, input: Tokens, name: Name, first_index: Size) {
+  @first_index = first_index
   @visible = Map()
   if @routines.has(name.text) {
     fail input.error_at(name.at, "`{name.text}` is already a routine")
@@ -204,13 +207,21 @@ pub fn Scope.begin_routine(edit self, input: Tokens, name: Name) {
   @routines[name.text] = index
 }
 
-pub fn Scope.show(edit self, index: Size) { @visible[@variables[index].name] = index }
+// Returns the variable's index. It isn't visible yet.
+pub fn Scope.add(edit self, take variable: Declared) -> Size {
+  @variables.push(variable)
+  @first_index + @variables.size - 1
+}
 
-pub fn Scope.hide(edit self, index: Size) { _ = @visible.swap_remove(@variables[index].name) }
+pub fn Scope.variable(self, index: Size) -> edit Declared { @variables[index - @first_index] }
+
+pub fn Scope.show(edit self, index: Size) { @visible[@variable(index).name] = index }
+
+pub fn Scope.hide(edit self, index: Size) { _ = @visible.swap_remove(@variable(index).name) }
 
 pub fn Scope.whole(self, index: Size) -> TypedPlace {
-  variable = @variables[index]
-  TypedPlace { place: Place { variable: index, span: variable.span }, layout: variable.layout }
+  variable = @variable(index)
+  TypedPlace { place: Place { variable: index, span: variable.as_read }, layout: variable.layout }
 }
 
 fn TypedPlace.part(take self, offset: Size, take shape: Layout) -> TypedPlace {

@@ -8,11 +8,10 @@ fn outcome(text: Str) -> Text {
     Tokens.new("struct P \{ u8 a; u16 b; } struct R \{ u32 n; P grid[2][3]; u8 bytes; }")
   while types.read_record(edit records) {}
   shape = types.named("R") else panic("R was just read")
-  variable = Variable {
+  variable = Declared {
     name: "r",
-    routine: 0,
     layout: shape,
-    span: Span.sized(100, 32),
+    as_read: Span.sized(100, 32),
     is_parameter: false,
   }
 

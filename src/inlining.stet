@@ -1,38 +1,68 @@
 // Writes out calls, so that the analysis sees a helper's statements wherever they run.
-import ./calls { Outline }
-import ./program { Action, Argument, Arm, Block, Input, Place, Statement, Variable, View }
+import ./placing { Placer }
+import ./program { Action, Argument, Arm, Block, Input, Place, Routine, Statement, View }
 import ./span { Span }
 
-// `bodies` has those of the called routines, as they were read.
-pub data Inliner { variables: [Variable], outlines: [Outline], bodies: read Map<Size, Block> }
+// The routine with this `index`, as it was read. Its body begins by declaring its parameters, and
+// its spans are those that its variables had `as_read`.
+pub data Definition {
+  index: Size,
+  name: Text,
+  is_public: Bool,
+  body: Block,
+  body_start: Size,
+  has_calls: Bool,
+}
+
+// The routines so far that are called, by their indexes.
+pub type Helpers { by_index: Map<Size, Helper> = Map() }
+data Helper { body: Block, is_public: Bool }
+
+data Inliner { placer: read Placer, helpers: read Helpers }
 
 // Where one run of a routine keeps its bytes. Its spans count from 0 as it's read. Those in one of
 // the `parameters` stand for the same bytes of its place, and the rest move by `shift`.
 data Site { shift: Int, parameters: List<Binding> = [] }
 data Binding { as_read: Span, place: Place }
 
-// Returns the body of a routine that isn't called.
-pub fn Inliner.write_out(self, routine: Size, body: Block) -> Block {
-  @add_all(Block.new(), body.statements, body.returns, Site {
-    shift: @outlines[routine].frame.start,
-  })
-}
+pub fn Helpers.new() -> Helpers { Helpers {} }
 
-// Returns the body for a called routine's own check. Its locals are where its calls have them, so
-// one set of stores serves them all.
-pub fn Inliner.write_out_public(self, routine: Size) -> Block {
-  outline = @outlines[routine]
-  var site = Site { shift: outline.locals_shift }
-  for variable in outline.parameters.start..outline.parameters.end {
-    site.bind(Place { variable, span: @variables[variable].span })
+// Writes out a routine's calls if it's checked on its own, and keeps it for its callers if it
+// `is_called`. Each routine above it has to have been passed to this already.
+pub fn write_out(
+  take definition: Definition,
+  is_called: Bool,
+  edit helpers: Helpers,
+  edit placer: Placer,
+) -> Routine {
+  Definition { index, name, is_public, body, body_start, has_calls } = take definition
+  if not is_called and not has_calls {
+    placer.use_order_as_read(index)
+    return Routine { name, body, body_start, is_public, is_called }
   }
 
-  body = @body(routine)
+  own_check = if is_public or not is_called {
+    Inliner { placer, helpers }.own_check(index, body)
+  } else {
+    Block.new()
+  }
+
+  if is_called { helpers.by_index[index] = Helper { body, is_public } }
+  Routine { name, body: own_check, body_start, is_public, is_called }
+}
+
+fn Inliner.own_check(self, routine: Size, body: Block) -> Block {
+  placement = @placer.placements[routine]
+  var site = Site { shift: placement.locals_shift }
+  for parameter in placement.parameters.start..placement.parameters.end {
+    site.bind(@place_of(parameter))
+  }
+
   @add_all(Block.new(), body.statements, body.returns, site)
 }
 
-fn Inliner.body(self, routine: Size) -> read Block {
-  @bodies.get(routine) else panic("a called routine is kept before it's written out")
+fn Inliner.place_of(self, variable: Size) -> Place {
+  Place { variable, span: @placer.variables[variable].span }
 }
 
 fn Inliner.add_all(
@@ -71,31 +101,30 @@ fn Inliner.action(self, statement: Statement, site: Site) -> Action {
 
 // A plain parameter is assigned in place of being declared, so a call proposes no store for it.
 fn Inliner.call(self, source: Span, callee: Size, arguments: [Argument], caller: Site) -> Block {
-  outline = @outlines[callee]
-  parameters = @variables[outline.parameters.start..outline.parameters.end]
-  var passing = Block.new(), site = Site { shift: outline.locals_shift }, free = outline.frame.start
+  Helper { body, is_public } =
+    @helpers.by_index.get(callee) else panic("a called routine is above its callers")
+  placement = @placer.placements[callee]
+  first = placement.parameters.start
+  var passing = Block.new(), site = Site { shift: placement.locals_shift }
   for index, argument in arguments {
     match argument {
       :shared(place) => site.bind(caller.place(place))
       :plain(input) => {
-        span = Span.sized(free, parameters[index].layout.size)
-        free = span.end
-        passing.add(source, caller.input(input).stored_in(span))
-        site.bind(Place { variable: outline.parameters.start + index, span })
+        parameter = @place_of(first + index)
+        passing.add(source, caller.input(input).stored_in(parameter.span))
+        site.bind(parameter)
       }
     }
   }
 
   // Only a parameter that has padding can get a store.
-  for index, parameter in parameters {
-    if outline.is_public and parameter.layout.slack is :padding {
-      span = site.parameters[index].place.span
-      passing.add(source, :receive(Place { variable: outline.parameters.start + index, span }))
+  for index, binding in site.parameters {
+    if is_public and @placer.variables[first + index].layout.slack is :padding {
+      passing.add(source, :receive(Place { variable: first + index, span: binding.place.span }))
     }
   }
 
-  body = @body(callee)
-  @add_all(passing, body.statements[parameters.size..], body.returns, site)
+  @add_all(passing, body.statements[arguments.size..], body.returns, site)
 }
 
 // Says where the next parameter is.

@@ -1,13 +1,12 @@
 // Reads a source file: declarations of records, and the routines that use them.
 import scan { ParseError }
-import ./calls { Calls, Limit, Outline }
+import ./calls { Calls }
 import ./expressions { Scope, TypedPlace }
-import ./inlining { Inliner }
+import ./inlining { Definition, Helpers }
 import ./layout { Alignment, Layout }
 import ./mask { Mask }
-import ./program {
-  Action, Argument, Arm, Block, Choice, Input, Place, Program, Routine, Variable, View,
-}
+import ./placing { Declared, Placer }
+import ./program { Action, Argument, Arm, Block, Choice, Input, Place, Program, Routine, View }
 import ./records { Declaration, Types }
 import ./span { Span }
 import ./statements { Lead, StatementKind }
@@ -16,9 +15,9 @@ import ./tokens { Name, Tokens }
 pub type Parser {
   input: Tokens,
   types: Types,
-  pub readonly scope: Scope = Scope {},
+  scope: Scope = Scope {},
   calls: Calls = Calls.new(),
-  helpers: Map<Size, Block> = Map(),  // The bodies of the called routines, as they were read.
+  pub placer: Placer = Placer.new(),
   obstacles: List<Obstacle> = [],
 }
 
@@ -28,33 +27,36 @@ data Obstacle { routine: Size, at: Size, message: Text }
 const loose_union: Text = "a parameter can't hold a union that some member doesn't fill, since "
   + "clearing its tail might wipe a value. Pass the member instead"
 
+const too_large: Text = "the variables of this routine and its calls take more than 2^56 bytes"
+
 // Fails with a `scan.ParseError` at the first mistake.
 pub fn read_program(text: Str, max_alignment: Alignment) -> Program {
   claim if succeeds { not result.routines.is_empty() }
 
-  var parser = Parser.new(text, max_alignment), routines = List<Routine>()
-  while parser.next_routine() is some(routine) { routines.push(routine) }
-  if routines.is_empty() {
+  var parser = Parser.new(text, max_alignment), definitions = List<Definition>()
+  while parser.next_routine() is some(definition) { definitions.push(definition) }
+  if definitions.is_empty() {
     fail parser.input.error_at(text.size, "the file has no routine to check")
   }
 
-  parser.check_obstacles()
-  for index, edit routine in routines {
-    routine.is_called = parser.calls.outlines[index].is_called
-    parser.write_out(index, edit routine)
+  parser.check_obstacles(definitions)
+  var helpers = Helpers.new(), routines = List<Routine>()
+  routines.reserve(definitions.size)
+  for index, definition in take definitions {
+    is_called = parser.calls.is_called(index)
+    routines.push(inlining.write_out(definition, is_called, edit helpers, edit parser.placer))
   }
 
-  Program { variables: take parser.scope.variables, routines }
+  Program { variables: parser.placer.finish(), routines }
 }
 
 fn Parser.refuse_own_check(edit self, at: Size, message: Str) {
   @obstacles.push(Obstacle { routine: @scope.routines.size - 1, at, message })
 }
 
-fn Parser.check_obstacles(self) {
+fn Parser.check_obstacles(self, definitions: [Definition]) {
   for obstacle in @obstacles {
-    outline = @calls.outlines[obstacle.routine]
-    if outline.is_public or not outline.is_called {
+    if definitions[obstacle.routine].is_public or not @calls.is_called(obstacle.routine) {
       fail @input.error_at(obstacle.at, obstacle.message)
     }
   }
@@ -64,52 +66,8 @@ pub fn Parser.new(text: Str, max_alignment: Alignment) -> Parser {
   Parser { input: Tokens.new(text), types: Types.new(max_alignment) }
 }
 
-// Places a routine's variables, keeps its body for its callers if it `is_called`, and writes out
-// its calls if it's checked on its own. Each routine above it has to have been passed to this
-// already.
-pub fn Parser.write_out(edit self, index: Size, edit routine: Routine) {
-  outline = @calls.outlines[index]
-
-  // Each call says where a called routine's parameters are.
-  (first, shift) = if routine.is_called {
-    (outline.locals.start, outline.locals_shift)
-  } else {
-    (outline.parameters.start, outline.frame.start)
-  }
-
-  for edit variable in @scope.variables[first..outline.locals.end] {
-    variable.span = variable.span.moved_by(shift)
-  }
-
-  if not routine.is_called {
-    if outline.has_calls() { routine.body = @inliner().write_out(index, routine.body) }
-    return
-  }
-
-  @helpers[index] = replace(edit routine.body, Block.new())
-  if routine.is_public {
-    place_parameters(edit @scope.variables, outline)
-    routine.body = @inliner().write_out_public(index)
-  }
-}
-
-fn Parser.inliner(self) -> Inliner {
-  Inliner { variables: @scope.variables, outlines: @calls.outlines, bodies: @helpers }
-}
-
-// A called routine's own check has its plain parameters where a call would, and its shared ones
-// where a caller's variables would be.
-fn place_parameters(edit variables: [Variable], outline: Outline) {
-  var plain = outline.frame.start, shared = outline.frame.end
-  for edit parameter in variables[outline.parameters.start..outline.parameters.end] {
-    edit free = if parameter.is_shared { shared } else { plain }
-    parameter.span = Span.sized(free, parameter.layout.size)
-    free = parameter.span.end
-  }
-}
-
 // Reads a routine and the records before it. Returns none at the end of the file.
-pub fn Parser.next_routine(edit self) -> Routine? {
+pub fn Parser.next_routine(edit self) -> Definition? {
   loop {
     if @input.peek() is none { return none }
     if not @types.read_record(edit @input) { break }
@@ -126,25 +84,27 @@ pub fn Parser.next_routine(edit self) -> Routine? {
   }
 
   name = records.read_new_name(edit @input)
-  @scope.begin_routine(@input, name)
+  @scope.begin_routine(@input, name, first_index: @placer.variables.size)
   @read_routine(name, is_public) catch TooDeep(_) {
     at = @input.start()
     fail @input.error_at(at, "this is nested too deeply")
   }
 }
 
-fn Parser.read_routine(edit self, name: Name, is_public: Bool) -> Routine {
-  first = @scope.variables.size
+fn Parser.read_routine(edit self, name: Name, is_public: Bool) -> Definition {
   parameters = @read_parameters()
-  @calls.begin_routine(Span { start: first, end: @scope.variables.size }, is_public)
+  @calls.begin_routine(is_public)
   body_start = @input.start() + 1
   body = @read_block(0, parameters, :parameters(is_public))
-  has_room = @calls.end_routine(@scope.variables) catch limit {
-    fail @input.error_at(name.at, limit.message)
+  match @placer.add_routine(edit @scope.variables) {
+    :fits => {}
+    :fits_in_calls => @refuse_own_check(name.at, too_large)
+    :too_large => fail @input.error_at(name.at, too_large)
   }
 
-  if not has_room { @refuse_own_check(name.at, Limit.frame.message) }
-  Routine { name: name.text, body, body_start, is_public }
+  index = @scope.routines.size - 1
+  has_calls = @calls.has_calls(index)
+  Definition { index, name: name.text, is_public, body, body_start, has_calls }
 }
 
 // Returns a block that declares them.
@@ -170,7 +130,7 @@ fn Parser.read_parameters(edit self) -> Block {
   block
 }
 
-// Gives a new variable its span of the frame, and returns its index. It isn't visible yet.
+// Returns the new variable's index. It isn't visible yet.
 fn Parser.declare(
   edit self,
   declaration: Declaration,
@@ -182,27 +142,11 @@ fn Parser.declare(
     fail @input.error_at(name.at, "`{name.text}` is already declared")
   }
 
-  routine = @scope.routines.size - 1
-  start = if @scope.variables.last() is some(last) and last.routine == routine {
-    last.span.end
-  } else {
-    0
-  }
-
+  start = @scope.variables.last()?.as_read.end else 0
   end = Size.of(start + shape.size)
     else fail @input.error_at(name.at, "the routine's variables take more than 2^56 bytes")
-  index = @scope.variables.size
-  span = Span { start, end }
-  @scope.variables.push(Variable {
-    name: name.text,
-    routine,
-    layout: shape,
-    span,
-    is_parameter,
-    is_shared,
-  })
-
-  index
+  as_read = Span { start, end }
+  @scope.add(Declared { name: name.text, layout: shape, as_read, is_parameter, is_shared })
 }
 
 // Reads the statements between a pair of braces, and adds them to `start`. `nesting` is the number
@@ -314,12 +258,13 @@ fn Parser.read_clear(edit self, edit block: Block, keyword: Name, lead: Lead) {
     return
   }
 
-  edit variable = @scope.variables[place.variable]
+  edit variable = @scope.variable(place.variable)
   if variable.cleared.is_empty() {
-    block.add(source, :clear_declared(Place { ..place, span: variable.span }))
+    block.add(source, :clear_declared(Place { ..place, span: variable.as_read }))
   }
 
-  variable.cleared = variable.cleared.union(Mask.of(place.span.counted_from(variable.span.start)))
+  store = place.span.counted_from(variable.as_read.start)
+  variable.cleared = variable.cleared.union(Mask.of(store))
 }
 
 fn Parser.read_action(edit self, first: Name) -> Action {
@@ -327,7 +272,7 @@ fn Parser.read_action(edit self, first: Name) -> Action {
     TypedPlace { place: sent, members, .. } = @read_argument()
     return :send(sent, View {
       variable: sent.variable,
-      start: @scope.variables[sent.variable].span.start,
+      start: @scope.variable(sent.variable).as_read.start,
       members: if members.is_empty() { none } else { Frozen.of(members) },
     })
   }
@@ -365,7 +310,7 @@ fn Parser.read_call(edit self, name: Name, callee: Size, nesting: Int?) -> Actio
     fail @input.error_at(name.at, "a routine can't call itself")
   }
 
-  parameters = @calls.outlines[callee].parameters
+  parameters = @placer.placements[callee].parameters
   var arguments = List<Argument>()
   @input.need("(")
   for parameter in parameters.start..parameters.end {
@@ -383,6 +328,8 @@ fn Parser.read_call(edit self, name: Name, callee: Size, nesting: Int?) -> Actio
     @calls.add_call(callee, arguments.count(argument => argument is :plain(_)), arms) catch limit {
       fail @input.error_at(name.at, limit.message)
     }
+
+    @placer.add_call(callee)
   }
 
   :call(callee, arguments)
@@ -390,8 +337,8 @@ fn Parser.read_call(edit self, name: Name, callee: Size, nesting: Int?) -> Actio
 
 // Reads the argument for the parameter with this index.
 fn Parser.read_passed(edit self, parameter: Size) -> Argument {
-  shape = @scope.variables[parameter].layout
-  if not @scope.variables[parameter].is_shared { return :plain(@read_input(shape)) }
+  shape = @placer.variables[parameter].layout
+  if not @placer.variables[parameter].is_shared { return :plain(@read_input(shape)) }
 
   at = @input.start()
   :stored(passed) = @scope.read_value(edit @input)

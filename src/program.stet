@@ -16,15 +16,11 @@ pub fn Program.calls_public_routine(self) -> Bool {
 // `body_start` is the offset in the file that's just past the routine's opening brace. A routine
 // that's called has its statements written out in its callers, and an empty body unless it's
 // public.
-pub data Routine {
-  name: Text,
-  body: Block,
-  body_start: Size,
-  is_public: Bool,
-  is_called: Bool = false,
-}
+pub data Routine { name: Text, body: Block, body_start: Size, is_public: Bool, is_called: Bool }
 
-// `routine` is the index of the one that declares it. A parameter that `is_shared` is marked `&`.
+// `routine` is the index of the one that declares it, and `span` is in the frame. A parameter that
+// `is_shared` is marked `&`, and in a call it has its argument's bytes instead.
+//
 // `cleared` has the bytes of the `clear`s that come straight after its declaration, or the last
 // parameter's, and counts from its start.
 pub data Variable {
@@ -33,8 +29,8 @@ pub data Variable {
   layout: Layout,
   span: Span,
   is_parameter: Bool,
-  is_shared: Bool = false,
-  cleared: Mask = Mask.empty(),
+  is_shared: Bool,
+  cleared: Mask,
 } where span.size() == layout.size
 
 // A parameter's fields were set by the caller, but not its padding.
@@ -58,7 +54,7 @@ pub fn Variable.initially_unset(self) -> Mask {
 pub data Place { variable: Size, span: Span }
 
 // The variable that a statement names, and where in the frame that starts. That's its own span's
-// start, unless it's a parameter of a call. `members` is none if it names none.
+// start, unless it's a shared parameter in a call. `members` is none if it names none.
 pub data View { variable: Size, start: Size, members: Frozen<Members>? }
 
 // The index of each union's member that a place names, from the outside in.
