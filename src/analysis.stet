@@ -4,7 +4,7 @@
 // bytes only through "or", so joining masks loses nothing: a byte is in the mask exactly when some
 // path leaves it unset. Conditions aren't evaluated, so every path counts.
 import ./flow { Flow }
-import ./history { ArmEnd, Call, CallId, Cause, Event, EventId, EventKind, History, OneByte }
+import ./history { Cause, OneByte }
 import ./mask { FrameByte, Mask }
 import ./paths {
   Frame, Path, SentByte, paths_after, paths_by_arms, paths_past, paths_returning,
@@ -12,7 +12,7 @@ import ./paths {
 }
 import ./program { Arm, Block, Place, Routine, Statement, Variable, View }
 import ./span { Span }
-import ./writes { Writes }
+import ./trail { Trail }
 
 // A send, at `source`, and the bytes of it that may be unset.
 pub type Leak {
@@ -26,21 +26,10 @@ pub type Leak {
   // The report lists the bytes of the causes, which are those and no others.
   claim every byte: FrameByte { history.explains(@causes, byte) == @bytes.has(byte) }
 
-// The keys are where statements start in the file.
-data OpenCall {
-  id: CallId,
-  may_return: Bool,
-  ends: List<ArmEnd> = [],               // The ways out of the call so far.
-  ends_before: Map<Size, Size> = Map(),  // The index of the end before each branch that may return.
-  written: Map<Size, Mask> = Map(),      // What its calls and stores write, if it may return.
-}
-
 type Analysis {
   variables: [Variable],
-  history: History = History.new(),
-  last_event: EventId? = none,
-  arm_event: EventId? = none,
-  current_call: OpenCall? = none,
+  trail: Trail = Trail.new(),
+  is_in_call: Bool = false,
   leaks: List<Leak> = [],
 }
 
@@ -94,8 +83,7 @@ spec fn are_flows_of(frame: Frame, paths: [Path], flows: [Flow]) -> Bool {
 }
 
 spec fn Analysis.is_in_same_place(self, earlier: Analysis) -> Bool {
-  identical(@variables, earlier.variables)
-    and (@current_call is none) == (earlier.current_call is none)
+  identical(@variables, earlier.variables) and @is_in_call == earlier.is_in_call
 }
 
 // `starts` are the paths that enter the block. In a call, this returns the flow of those that
@@ -112,7 +100,7 @@ fn Analysis.run(edit self, block: Block, edit unset: Flow, starts: ProofOnly<Lis
   }
 
   claim if result is some(exit) { exit.follows(old unset) }
-  claim @current_call is none or is_exit_of(frame, paths_returning(block, size, starts), result)
+  claim not @is_in_call or is_exit_of(frame, paths_returning(block, size, starts), result)
   claim every sent: SentByte {
     reports(@leaks, sent)
       == (reports(old @leaks, sent) or frame.leaks_within(block, size, starts, sent))
@@ -124,7 +112,7 @@ fn Analysis.run(edit self, block: Block, edit unset: Flow, starts: ProofOnly<Lis
   for done, statement in block.statements {
     invariant (done == size and not block.reaches_end())
       or sums_up(frame, paths_past(block, done, starts), unset.bytes)
-    invariant @current_call is none or is_exit_of(frame, paths_returning(block, done, starts), exit)
+    invariant not @is_in_call or is_exit_of(frame, paths_returning(block, done, starts), exit)
     invariant unset.follows(old unset)
     invariant if exit is some(flow) { flow.follows(old unset) }
     invariant if exit is some(flow) {
@@ -168,8 +156,7 @@ fn Analysis.step(
   claim statement.action.always_returns()
     or sums_up(frame, paths_after(statement.action, starts), unset.bytes)
   claim if result is some(exit) { exit.follows(old unset) }
-  claim @current_call is none
-    or is_exit_of(frame, paths_returning_in(statement.action, starts), result)
+  claim not @is_in_call or is_exit_of(frame, paths_returning_in(statement.action, starts), result)
   claim every sent: SentByte {
     reports(@leaks, sent) == (reports(old @leaks, sent) or frame.leaks_at(statement, starts, sent))
   }
@@ -178,14 +165,14 @@ fn Analysis.step(
   match statement.action {
     :declare(index) => {
       if declare(edit unset, @variables[index]) {
-        @record(source, :declared(Place { variable: index, span: @variables[index].span }))
+        @trail.record(source, :declared(Place { variable: index, span: @variables[index].span }))
       }
 
       proof frame.after_declare(starts, index)
     }
     :assign(to, operands) => {
       if assign(edit unset, to, operands) is some(unset_byte) {
-        @record(source, :computed(to, unset_byte))
+        @trail.record(source, :computed(to, unset_byte))
       }
 
       proof frame.after_assign(starts, to, operands)
@@ -194,10 +181,10 @@ fn Analysis.step(
     :clear_declared(place) => {
       // A path can't depend on the clearing of a byte that was set already.
       changed = unset.remove_matching(place.span, @variables[place.variable].cleared)
-      @note_written(source, changed)
+      @trail.note_written(source, changed)
     }
     :transfer(to, from) => {
-      if transfer(edit unset, to, from.span) { @record(source, :copied(to, from)) }
+      if transfer(edit unset, to, from.span) { @trail.record(source, :copied(to, from)) }
       proof frame.after_transfer(starts, to, from)
     }
     :send(sent, view) => @send(source, sent, view, unset)
@@ -232,56 +219,18 @@ fn Analysis.call(
       == (reports(old @leaks, sent) or frame.leaks_within(body, size, starts, sent))
   }
 
-  (before, outer_arm, outer) = (@last_event, @arm_event, @current_call.take())
-  id = @history.add_call(Call { source, outer: outer?.id })
-  @current_call = OpenCall { id, may_return: body.may_return }
+  @trail.begin_call(source, body)
+  was_in_call = replace(edit @is_in_call, true)
   var inside = unset.fork()
-  var exits = List<Flow>()
-  if @run(body, edit inside, starts) is some(exit) { exits.push(exit) }
-  finished = replace(edit @current_call, outer) else panic("the call was open")
-  var ends = take finished.ends
-  @arm_event = outer_arm
-
-  // With no early return, the call's events just stay on the path.
-  if exits.is_empty() and body.reaches_end() {
-    @note_written(source, inside.touched)
-    unset.resume(inside)
-    return
+  exit = @run(body, edit inside, starts)
+  @is_in_call = was_in_call
+  match exit {
+    none => unset.resume(inside)
+    some(early) if body.reaches_end() => unset.join([early, inside])
+    some(early) => unset.resume(early)
   }
 
-  if body.reaches_end() {
-    if @last_event is some(last) { ends.push(ArmEnd { last, unset: inside.bytes }) }
-
-    exits.push(inside)
-  }
-
-  written = Writes.of(body, finished.written)
-  for branch, index in finished.ends_before {
-    ends[index].written_later = written.from_branches.get(branch) else panic("it may return")
-  }
-
-  // An exit needn't have touched a byte that only a later return sets, but a branch around the call
-  // has to know of it, so that paths show the way past.
-  unset.join(exits)
-  unset.touch(written.all)
-  @note_written(source, written.all)
-
-  @last_event = before
-  if unset.bytes.overlaps(written.all) { @record(source, :joined(written.all, ends)) }
-}
-
-fn Analysis.note_written(edit self, source: Span, bytes: Mask) {
-  if edit @current_call is some(call) and call.may_return { call.written[source.start] = bytes }
-}
-
-fn Analysis.record(edit self, source: Span, take kind: EventKind) {
-  @last_event = @history.add(Event {
-    previous: @last_event,
-    arm: @arm_event,
-    call: @current_call?.id,
-    source,
-    kind,
-  })
+  @trail.end_call(source, body, inside, edit unset)
 }
 
 fn Analysis.send(edit self, source: Span, sent: Place, view: View, unset: Flow) {
@@ -297,13 +246,7 @@ fn Analysis.send(edit self, source: Span, sent: Place, view: View, unset: Flow) 
 
   bytes = unset.bytes.within(sent.span)
   if bytes.is_empty() { return }
-  @leaks.push(Leak {
-    source,
-    sent,
-    view,
-    bytes,
-    causes: @history.explain(@last_event, @current_call?.id, sent, bytes),
-  })
+  @leaks.push(Leak { source, sent, view, bytes, causes: @trail.explain(sent, bytes) })
 }
 
 fn Analysis.branch(
@@ -319,7 +262,7 @@ fn Analysis.branch(
   claim (every arm in arms { arm.body.returns })
     or sums_up(frame, paths_by_arms(arms, arms.size, starts), unset.bytes)
   claim if result is some(exit) { exit.follows(old unset) }
-  claim @current_call is none
+  claim not @is_in_call
     or is_exit_of(frame, paths_returning_by_arms(arms, arms.size, starts), result)
   claim every sent: SentByte {
     reports(@leaks, sent)
@@ -328,59 +271,29 @@ fn Analysis.branch(
       })
   }
 
-  if arms.any(arm => arm.body.may_return) { @add_end_before(source, unset) }
-  (before, outer_arm) = (@last_event, @arm_event)
-  var flows = List<Flow>(), ends = List<ArmEnd>(), written = Mask.empty()
-  var exits = List<Flow>(), first_way_past: EventId? = none
+  @trail.begin_branch(source, arms, unset)
+  var flows = List<Flow>(), exits = List<Flow>()
   for done, arm in arms {
     invariant are_flows_of(frame, paths_by_arms(arms, done, starts), flows)
     invariant flows.is_empty() == every i in 0..done { arms[i].body.returns }
-    invariant @current_call is none
+    invariant not @is_in_call
       or are_flows_of(frame, paths_returning_by_arms(arms, done, starts), exits)
 
     var inside = unset.fork()
-    @record(arm.header, :entered(arm.choice))
-    @arm_event = @last_event
+    @trail.begin_arm(arm)
     if @run(arm.body, edit inside, starts) is some(exit) { exits.push(exit) }
-    last_arm = replace(edit @arm_event, outer_arm)
-    last = replace(edit @last_event, before) else panic("entering the arm was recorded")
-    end = ArmEnd { last, unset: inside.bytes }
-    if arm.body.returns {
-      if arm.body.reaches_end() and edit @current_call is some(call) {
-        call.ends.push(end)
-        exits.push(inside)
-      }
-
-      continue
+    @trail.end_arm(arm, inside)
+    if not arm.body.returns {
+      flows.push(inside)
+    } else if @is_in_call and arm.body.reaches_end() {
+      exits.push(inside)
     }
-
-    first_way_past = first_way_past else last_arm
-    ends.push(end)
-    written = written.union(inside.touched)
-    flows.push(inside)
   }
 
   exit = if exits.is_empty() { none } else { some(unset.joined(exits)) }
-  if flows.is_empty() { return exit }
-  unset.join(flows)
-  if exit is not none {
-    // Whatever the helper does next depends on this choice, so every path shows it.
-    @record(source, :joined(Mask.full(), ends))
-    @arm_event = first_way_past
-  } else if unset.bytes.overlaps(written) {
-    @record(source, :joined(written, ends))
-  }
-
+  if not flows.is_empty() { unset.join(flows) }
+  @trail.end_branch(source, unset)
   exit
-}
-
-// If a branch may return from a call, and nothing from there on writes a byte, the byte's path has
-// no need to say which way the call ends.
-fn Analysis.add_end_before(edit self, branch: Span, unset: Flow) {
-  edit call = @current_call else return
-  last = @last_event else return
-  call.ends_before[branch.start] = call.ends.size
-  call.ends.push(ArmEnd { last, unset: unset.bytes })
 }
 
 // Returns whether any of the variable's bytes starts unset.

@@ -1,7 +1,7 @@
 // What the analysis saw happen to unset bytes, so that it can say how they reached a send.
 //
 // Each event links to the one before it on its path. Statements that only set bytes leave no event,
-// since an unset byte can't have come through one.
+// since an unset byte can't have come through one. trail.stet decides which events there are.
 import ./mask { FrameByte, Mask }
 import ./program { Choice, Place }
 import ./span { Span }
@@ -30,13 +30,13 @@ pub type EventKind =
   | computed(to: Span, unset_byte: OneByte)
   | entered(Choice)
   // `previous` is the last event before the branch or call.
-  | joined(written: Mask, ends: List<ArmEnd>)
+  | joined(written: Mask, ways: List<Way>)
 
 pub type OneByte = Place where it.span.size() == 1
 
-// A way to the end of a branch or a call, which leaves `unset` bytes as they are after `last`. It's
-// no way for those that may be `written_later`.
-pub data ArmEnd { last: EventId, unset: Mask, written_later: Mask = Mask.empty() }
+// A way back from a join to the event `last`. It's open to the bytes that are `unset` just after
+// that event, apart from those that it's `closed_to`.
+pub data Way { last: EventId, unset: Mask, closed_to: Mask = Mask.empty() }
 
 // Some bytes of a send, and a path that leaves all of them unset. They come from `origin_bytes`
 // of the variable `origin`. A branch that isn't among the steps may go any way that reaches the
@@ -200,7 +200,7 @@ fn History.follow(self, take start: Trace, edit pending: List<Trace>) -> Cause? 
       :computed(to, unset_byte) => if trace.split_off(to) is some(part) {
         pending.push(part.before_computation(event.step(:computed), unset_byte))
       }
-      :joined(written, ends) => trace.split_among(written, ends, edit pending)
+      :joined(written, ways) => trace.split_among(written, ways, edit pending)
     }
   }
 
@@ -244,24 +244,24 @@ fn Trace.split_off(edit self, span: Span) -> Trace? {
   @take_part(bytes)
 }
 
-// Sends each byte that a branch writes back into the first arm that leaves it unset.
-fn Trace.split_among(edit self, written: Mask, ends: [ArmEnd], edit pending: List<Trace>) {
+// Sends each byte that a branch or a call writes back by the first way that's open to it.
+fn Trace.split_among(edit self, written: Mask, ways: [Way], edit pending: List<Trace>) {
   claim every byte: FrameByte {
     (@owes(byte) or is_owed(pending, byte)) == ((old self).owes(byte) or is_owed(old pending, byte))
   }
 
   var undecided = @bytes.intersection(written)
-  for end in ends {
+  for way in ways {
     invariant every byte: FrameByte {
       if undecided.has(byte) { @bytes.has(byte) }
     }
 
     if undecided.is_empty() { return }
-    bytes = undecided.intersection(end.unset).difference(end.written_later)
+    bytes = undecided.intersection(way.unset).difference(way.closed_to)
     if bytes.is_empty() { continue }
     undecided = undecided.difference(bytes)
     var part = @take_part(bytes)
-    part.next = end.last
+    part.next = way.last
     pending.push(part)
   }
 }

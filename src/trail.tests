@@ -1,4 +1,4 @@
-// These tests cover the steps of the paths that are shown.
+// These tests cover which steps a path shows.
 import server/scenarios { CommandResult, run_command, write_file }
 import ./helpers { check_text }
 import ./main { with_tool }
