@@ -184,6 +184,44 @@ pub spec fn Frame.clears_in_call(self, parameter: Place, byte: Int) -> Bool {
     and @clears(parameter.variable, byte - parameter.span.start + variable.span.start)
 }
 
+// What a forward pass asks of each path. Following its unset bytes finds leaks, and following its
+// values finds wipes.
+pub spec type Question = unset_bytes(Frame) | values(Frame)
+pub type Finding = leak(SentByte) | wipe
+
+// Whether the byte is one of those that are asked about, on some path.
+pub spec fn Question.marks(self, paths: [Path], byte: Int) -> Bool {
+  match self {
+    :unset_bytes(frame) => frame.may_be_unset(paths, byte)
+    :values(frame) => frame.may_hold_value(paths, byte)
+  }
+}
+
+pub spec fn Question.finds_within(
+  self,
+  block: Block,
+  count: Int,
+  starts: [Path],
+  finding: Finding,
+) -> Bool {
+  match self {
+    :unset_bytes(frame) => finding is :leak(sent) and frame.leaks_within(block, count, starts, sent)
+    :values(frame) => finding is :wipe and frame.wipes_within(block, count, starts)
+  }
+}
+
+pub spec fn Question.finds_at(
+  self,
+  statement: Statement,
+  before: [Path],
+  finding: Finding,
+) -> Bool {
+  match self {
+    :unset_bytes(frame) => finding is :leak(sent) and frame.leaks_at(statement, before, sent)
+    :values(frame) => finding is :wipe and frame.wipes_at(statement.action, before)
+  }
+}
+
 // These say what one action does to all of the paths that reach it, so that a mask can stand for
 // them.
 pub proof fn Frame.after_declare(self, before: [Path], index: Size) {

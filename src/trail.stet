@@ -10,6 +10,7 @@
 //
 // The routine that's being checked doesn't show the returns that it skips.
 import ./flow { Flow }
+import ./forward { Observer }
 import ./history { Call, CallId, Cause, Event, EventId, EventKind, History, Way }
 import ./mask { FrameByte, Mask }
 import ./program { Arm, Block, Place }
@@ -69,78 +70,77 @@ pub fn Trail.explain(self, sent: Place, bytes: Mask) -> List<Cause> {
   @history.explain(@here.last, @calls.last()?.id, sent, bytes)
 }
 
-pub fn Trail.begin_branch(edit self, source: Span, arms: [Arm], unset: Flow) {
-  may_leave_call = not @calls.is_empty() and arms.any(arm => arm.body.may_return)
-  if may_leave_call and @here.last is some(last) {
-    @add_ending(:before_branch(source.start, Way { last, unset: unset.bytes }))
+pub Trail is Observer {
+  fn begin_branch(edit self, source: Span, arms: [Arm], unset: Flow) {
+    may_leave_call = not @calls.is_empty() and arms.any(arm => arm.body.may_return)
+    if may_leave_call and @here.last is some(last) {
+      @add_ending(:before_branch(source.start, Way { last, unset: unset.bytes }))
+    }
+
+    @branches.push(OpenBranch { before: @here, may_leave_call })
   }
 
-  @branches.push(OpenBranch { before: @here, may_leave_call })
-}
-
-pub fn Trail.begin_arm(edit self, arm: Arm) {
-  @record(arm.header, :entered(arm.choice))
-  @here.arm = @here.last
-}
-
-pub fn Trail.end_arm(edit self, arm: Arm, inside: Flow) {
-  edit branch = @branches.last() else panic("an arm is in a branch")
-  end = replace(edit @here, branch.before)
-  way = Way { last: end.last else panic("entering the arm was recorded"), unset: inside.bytes }
-  if not arm.body.returns {
-    branch.ways.push(way)
-    branch.written = branch.written.union(inside.touched)
-    branch.first_arm = branch.first_arm else end.arm
-  } else if arm.body.reaches_end() {
-    @add_ending(:returned(way))
-  }
-}
-
-pub fn Trail.end_branch(edit self, source: Span, unset: Flow) {
-  OpenBranch { may_leave_call, ways, written, first_arm, .. } =
-    @branches.pop() else panic("the branch has begun")
-  if ways.is_empty() { return }
-  if may_leave_call {
-    // Whatever the helper does next depends on this choice, so every path shows it.
-    @record(source, :joined(Mask.full(), ways))
-    @here.arm = first_arm
-  } else if unset.bytes.overlaps(written) {
-    @record(source, :joined(written, ways))
-  }
-}
-
-pub fn Trail.begin_call(edit self, source: Span, body: Block) {
-  id = @history.add_call(Call { source, outer: @calls.last()?.id })
-  @calls.push(OpenCall { id, before: @here, may_return: body.may_return })
-}
-
-// `inside` is the flow at the end of the body, and `unset` is the caller's after the call.
-pub fn Trail.end_call(edit self, source: Span, body: Block, inside: Flow, edit unset: Flow) {
-  claim identical(unset.bytes, old unset.bytes) and unset.follows(old unset)
-
-  call = @calls.pop() else panic("the call has begun")
-  @here.arm = call.before.arm
-
-  // With no early return, the call's events just stay on the path.
-  if call.endings.is_empty() {
-    @note_written(source, inside.touched)
-    return
+  fn begin_arm(edit self, arm: Arm) {
+    @record(arm.header, :entered(arm.choice))
+    @here.arm = @here.last
   }
 
-  var written_later = Map<Size, Mask>()
-  written = find_writes(body, Mask.empty(), call.written, edit written_later)
-  var ways = call.endings.map(ending => ending.way(written_later))
-  if body.reaches_end() and @here.last is some(last) {
-    ways.push(Way { last, unset: inside.bytes })
+  fn end_arm(edit self, arm: Arm, inside: Flow) {
+    edit branch = @branches.last() else panic("an arm is in a branch")
+    end = replace(edit @here, branch.before)
+    way = Way { last: end.last else panic("entering the arm was recorded"), unset: inside.bytes }
+    if not arm.body.returns {
+      branch.ways.push(way)
+      branch.written = branch.written.union(inside.touched)
+      branch.first_arm = branch.first_arm else end.arm
+    } else if arm.body.reaches_end() {
+      @add_ending(:returned(way))
+    }
   }
 
-  // An exit needn't have touched a byte that only a later return sets, but a branch around the call
-  // has to know of it, so that paths show the way past.
-  unset.touch(written)
-  @note_written(source, written)
+  fn end_branch(edit self, source: Span, unset: Flow) {
+    OpenBranch { may_leave_call, ways, written, first_arm, .. } =
+      @branches.pop() else panic("the branch has begun")
+    if ways.is_empty() { return }
+    if may_leave_call {
+      // Whatever the helper does next depends on this choice, so every path shows it.
+      @record(source, :joined(Mask.full(), ways))
+      @here.arm = first_arm
+    } else if unset.bytes.overlaps(written) {
+      @record(source, :joined(written, ways))
+    }
+  }
 
-  @here = call.before
-  if unset.bytes.overlaps(written) { @record(source, :joined(written, ways)) }
+  fn begin_call(edit self, source: Span, body: Block) {
+    id = @history.add_call(Call { source, outer: @calls.last()?.id })
+    @calls.push(OpenCall { id, before: @here, may_return: body.may_return })
+  }
+
+  fn end_call(edit self, source: Span, body: Block, inside: Flow, edit unset: Flow) {
+    call = @calls.pop() else panic("the call has begun")
+    @here.arm = call.before.arm
+
+    // With no early return, the call's events just stay on the path.
+    if call.endings.is_empty() {
+      @note_written(source, inside.touched)
+      return
+    }
+
+    var written_later = Map<Size, Mask>()
+    written = find_writes(body, Mask.empty(), call.written, edit written_later)
+    var ways = call.endings.map(ending => ending.way(written_later))
+    if body.reaches_end() and @here.last is some(last) {
+      ways.push(Way { last, unset: inside.bytes })
+    }
+
+    // An exit needn't have touched a byte that only a later return sets, but a branch around the
+    // call has to know of it, so that paths show the way past.
+    unset.touch(written)
+    @note_written(source, written)
+
+    @here = call.before
+    if unset.bytes.overlaps(written) { @record(source, :joined(written, ways)) }
+  }
 }
 
 fn Trail.add_ending(edit self, take ending: Ending) {

@@ -5,12 +5,10 @@
 // hold one. The zeros of a `clear` don't count, since clearing them again changes nothing.
 import ./clearing { Clearing }
 import ./flow { Flow }
+import ./forward { Findings, NoObserver, Pass }
 import ./mask { FrameByte, Mask }
-import ./paths {
-  Frame, Path, paths_after, paths_by_arms, paths_past, paths_returning, paths_returning_by_arms,
-  paths_returning_in,
-}
-import ./program { Arm, Block, Place, Program, Statement, Variable }
+import ./paths { Finding, Frame, Path, Question }
+import ./program { Place, Program, Statement, Variable }
 import ./span { Span, covers }
 
 // When the routine `checked` runs, the call at `source` may pass values in these `bytes` of the
@@ -46,27 +44,6 @@ spec fn Search.continues(self, earlier: Search, has_wipe: Bool) -> Bool {
     and (@found is not none) == (earlier.found is not none or has_wipe)
 }
 
-// Whether some path gets here, and the mask has just the bytes in which one of them has a value.
-spec fn sums_up(frame: Frame, paths: [Path], values: Mask) -> Bool {
-  not paths.is_empty()
-    and every byte: FrameByte { values.has(byte) == frame.may_hold_value(paths, byte) }
-}
-
-// Whether there's an exit just if one of the paths takes it, and it sums them up.
-spec fn is_exit_of(frame: Frame, paths: [Path], exit: Flow?) -> Bool {
-  match exit {
-    some(flow) => sums_up(frame, paths, flow.bytes)
-    none => paths.is_empty()
-  }
-}
-
-// Whether the flows together have just the bytes in which one of the paths has a value.
-spec fn are_flows_of(frame: Frame, paths: [Path], flows: [Flow]) -> Bool {
-  flows.is_empty() == paths.is_empty() and every byte: FrameByte {
-    frame.may_hold_value(paths, byte) == any flow in flows { flow.bytes.has(byte) }
-  }
-}
-
 // Returns the first one.
 pub fn find(program: Program, clearings: [Clearing]) -> Wipe? {
   // One is found if some path would lose a value, and only then.
@@ -89,8 +66,8 @@ pub fn find(program: Program, clearings: [Clearing]) -> Wipe? {
     }
 
     search.checked = index
-    var values = Flow.new()
-    _ = search.run(routine.body, edit values, proof_only([:start]))
+    search = forward.walk(routine.body, search, NoObserver {})
+    prove search.has_found(:wipe) == (search.found is not none)
   }
 
   take search.found
@@ -110,103 +87,45 @@ fn cleared_bytes(variables: [Variable], clearings: [Clearing]) -> List<Mask> {
   cleared
 }
 
-// `starts` are the paths that enter the block. This returns the flow of those that return from
-// inside its branches, if any do.
-fn Search.run(edit self, block: Block, edit values: Flow, starts: ProofOnly<List<Path>>) -> Flow? {
-  spec frame = (old self).frame()
-  spec size = block.statements.size
-  proved require sums_up(frame, starts, values.bytes)
-  claim @continues(old self, frame.wipes_within(block, size, starts)) and values.follows(old values)
-  claim if block.reaches_end() {
-    sums_up(frame, paths_past(block, size, starts), values.bytes)
-  } else {
-    paths_past(block, size, starts).is_empty()
-  }
+Search is Findings {
+  spec fn question(self) -> Question { :values(@frame()) }
 
-  claim if result is some(exit) { exit.follows(old values) }
-  claim is_exit_of(frame, paths_returning(block, size, starts), result)
-
-  // Outside `gap`, the exit already has each value. So another early return only costs as much as
-  // the statements since the last one.
-  var exit: Flow? = none, gap = Mask.empty()
-  for done, statement in block.statements {
-    invariant @continues(old self, frame.wipes_within(block, done, starts))
-    invariant (done == size and not block.reaches_end())
-      or sums_up(frame, paths_past(block, done, starts), values.bytes)
-    invariant is_exit_of(frame, paths_returning(block, done, starts), exit)
-    invariant values.follows(old values)
-    invariant if exit is some(flow) { flow.follows(old values) }
-    invariant if exit is some(flow) {
-      every byte: FrameByte {
-        if values.bytes.has(byte) { gap.has(byte) or flow.bytes.has(byte) }
-      }
-    }
-
-    spec before = paths_past(block, done, starts)
-    spec entering = values
-    if edit exit is some(returned) {
-      var inside = values.fork()
-      if @step(statement, edit inside, proof_only(before)) is some(another) {
-        spec earlier = returned
-        returned.add(another.bytes.intersection(gap.union(another.touched)))
-        proof returned.follows_through(earlier, old values)
-        gap = another.touched
-      }
-
-      gap = gap.union(inside.touched)
-      values.resume(inside)
-    } else if @step(statement, edit values, proof_only(before)) is some(first) {
-      gap = first.touched.union(values.touched)
-      proof first.follows_through(entering, old values)
-      exit = first
-    }
-  }
-
-  exit
+  spec fn has_found(self, finding: Finding) -> Bool { finding is :wipe and @found is not none }
 }
 
-fn Search.step(
-  edit self,
-  statement: Statement,
-  edit values: Flow,
-  starts: ProofOnly<List<Path>>,
-) -> Flow? {
-  spec frame = (old self).frame()
-  proved require sums_up(frame, starts, values.bytes)
-  claim @continues(old self, frame.wipes_at(statement.action, starts))
-    and values.follows(old values)
-  claim statement.action.always_returns()
-    or sums_up(frame, paths_after(statement.action, starts), values.bytes)
-  claim if result is some(exit) { exit.follows(old values) }
-  claim is_exit_of(frame, paths_returning_in(statement.action, starts), result)
+Search is Pass {
+  Observer = NoObserver
 
-  match statement.action {
-    :declare(index) => {
-      variable = @variables[index]
-      values.remove(variable.span)
-      values.add(Mask.of(variable.span).difference(variable.initially_unset()))
+  fn apply(
+    edit self,
+    statement: Statement,
+    edit values: Flow,
+    edit _observer: NoObserver,
+    starts: ProofOnly<List<Path>>,
+  ) {
+    match statement.action {
+      :declare(index) => {
+        variable = @variables[index]
+        values.remove(variable.span)
+        values.add(Mask.of(variable.span).difference(variable.initially_unset()))
+      }
+      :assign(to, _) => values.add(Mask.of(to))
+      :clear(to) => values.remove(to)
+      :clear_declared(place) =>
+        _ = values.remove_matching(place.span, @variables[place.variable].cleared)
+      :transfer(to, from) => {
+        copied = values.bytes.moved(from.span, to)
+        values.remove(to)
+        values.add(copied)
+      }
+      :send(_, _) => {}
+      :receive(parameter) => @receive(statement.source, parameter, values)
+      :branch(_) | :inlined(_) => panic("the walk follows these")
+      :call(_, _) => panic("calls are written out before stores are planned")
     }
-    :assign(to, _) => values.add(Mask.of(to))
-    :clear(to) => values.remove(to)
-    :clear_declared(place) =>
-      _ = values.remove_matching(place.span, @variables[place.variable].cleared)
-    :transfer(to, from) => {
-      copied = values.bytes.moved(from.span, to)
-      values.remove(to)
-      values.add(copied)
-    }
-    :send(_, _) => {}
-    :branch(arms) => return @branch(arms, edit values, starts)
-    :receive(parameter) => @receive(statement.source, parameter, values)
-    :inlined(body) => {
-      @call(body, edit values, starts)
-      return none
-    }
-    :call(_, _) => panic("calls are written out before stores are planned")
+
+    proof @frame().values_after(starts, statement.action)
   }
-
-  proof frame.values_after(starts, statement.action)
-  none
 }
 
 fn Search.receive(edit self, source: Span, parameter: Place, values: Flow) {
@@ -219,60 +138,6 @@ fn Search.receive(edit self, source: Span, parameter: Place, values: Flow) {
   if wiped.is_empty() { return }
   bytes = wiped.moved(parameter.span, Span.sized(0, parameter.span.size()))
   @found = Wipe { checked: @checked, source, parameter: parameter.variable, bytes }
-}
-
-fn Search.call(edit self, body: Block, edit values: Flow, starts: ProofOnly<List<Path>>) {
-  spec frame = (old self).frame()
-  spec size = body.statements.size
-  proved require sums_up(frame, starts, values.bytes)
-  claim @continues(old self, frame.wipes_within(body, size, starts)) and values.follows(old values)
-  claim sums_up(
-    frame,
-    paths_past(body, size, starts) + paths_returning(body, size, starts),
-    values.bytes,
-  )
-
-  var inside = values.fork(), exits = List<Flow>()
-  if @run(body, edit inside, starts) is some(exit) { exits.push(exit) }
-  if body.reaches_end() { exits.push(inside) }
-  values.join(exits)
-}
-
-fn Search.branch(
-  edit self,
-  arms: [Arm],
-  edit values: Flow,
-  starts: ProofOnly<List<Path>>,
-) -> Flow? {
-  spec frame = (old self).frame()
-  proved require sums_up(frame, starts, values.bytes)
-  claim values.follows(old values) and @continues(old self, any arm in arms {
-    frame.wipes_within(arm.body, arm.body.statements.size, starts)
-  })
-
-  claim (every arm in arms { arm.body.returns })
-    or sums_up(frame, paths_by_arms(arms, arms.size, starts), values.bytes)
-  claim if result is some(exit) { exit.follows(old values) }
-  claim is_exit_of(frame, paths_returning_by_arms(arms, arms.size, starts), result)
-
-  var flows = List<Flow>(), exits = List<Flow>()
-  for done, arm in arms {
-    invariant are_flows_of(frame, paths_by_arms(arms, done, starts), flows)
-    invariant flows.is_empty() == every i in 0..done { arms[i].body.returns }
-    invariant are_flows_of(frame, paths_returning_by_arms(arms, done, starts), exits)
-
-    var inside = values.fork()
-    if @run(arm.body, edit inside, starts) is some(exit) { exits.push(exit) }
-    if not arm.body.returns {
-      flows.push(inside)
-    } else if arm.body.reaches_end() {
-      exits.push(inside)
-    }
-  }
-
-  exit = if exits.is_empty() { none } else { some(values.joined(exits)) }
-  if not flows.is_empty() { values.join(flows) }
-  exit
 }
 
 pub fn Wipe.message(self, program: Program) -> Text {
