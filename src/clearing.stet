@@ -73,8 +73,33 @@ pub spec fn Clearing.wipes_nothing(self, variables: [Variable]) -> Bool {
   }
 }
 
-pub spec fn wipe_nothing(clearings: [Clearing], variables: [Variable]) -> Bool {
+pub spec fn plan_wipes_nothing(clearings: [Clearing], variables: [Variable]) -> Bool {
   every clearing in clearings { clearing.wipes_nothing(variables) }
+}
+
+pub spec fn are_planned(planned: [Mask], variables: [Variable], clearings: [Clearing]) -> Bool {
+  planned.size == variables.size and every index, bytes in planned {
+    every offset: FrameByte {
+      bytes.has(offset) == any clearing in clearings {
+        clearing.variable == index and covers(clearing.stores, variables[index].span.start + offset)
+      }
+    }
+  }
+}
+
+// Returns the bytes of each variable's proposed stores, which count from its start.
+pub fn planned_bytes(variables: [Variable], clearings: [Clearing]) -> List<Mask> {
+  claim are_planned(result, variables, clearings)
+
+  var planned = List.filled(variables.size, Mask.empty())
+  for done, clearing in clearings {
+    invariant are_planned(planned, variables, clearings[..done])
+
+    stores = Mask.pattern_of(clearing.stores, variables[clearing.variable].span.start)
+    planned[clearing.variable] = planned[clearing.variable].union(stores)
+  }
+
+  planned
 }
 
 // Returns the clearings for the routines with these indexes, in the order of their declarations.
@@ -89,7 +114,7 @@ pub fn propose(program: Program, routines: [Size], max_stores: StoreLimit) -> Li
     }
   }
 
-  claim wipe_nothing(result, program.variables)
+  claim plan_wipes_nothing(result, program.variables)
 
   var planner = Planner {
     variables: program.variables,
@@ -124,7 +149,7 @@ pub fn propose_for_all(program: Program, max_stores: StoreLimit) -> List<Clearin
     }
   }
 
-  claim wipe_nothing(result, program.variables)
+  claim plan_wipes_nothing(result, program.variables)
 
   propose(program, List.filled_by(program.routines.size, index => index), max_stores)
 }
@@ -143,7 +168,7 @@ spec fn Planner.is_wanted(self, index: Size, byte: Int) -> Bool {
 }
 
 fn Planner.clearings(self, max_stores: StoreLimit) -> List<Clearing> {
-  claim wipe_nothing(result, @variables)
+  claim plan_wipes_nothing(result, @variables)
   claim every frame: Frame {
     if identical(frame.variables, @variables) and identical(frame.clearings, result) {
       @is_met_by(frame)

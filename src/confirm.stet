@@ -4,7 +4,6 @@ import ./analysis
 import ./clearing { Clearing }
 import ./inlining { Helpers }
 import ./layout { Alignment }
-import ./mask { Mask }
 import ./parse { Parser }
 import ./program { Action, Block, Program, Statement }
 
@@ -21,11 +20,8 @@ pub fn find_flaw(
   max_alignment: Alignment,
 ) -> Flaw? {
   // A store is only among its variable's `cleared` bytes if nothing before it could set them.
-  var planned = program.variables.map(variable => variable.cleared)
-  for clearing in clearings {
-    added = Mask.pattern_of(clearing.stores, program.variables[clearing.variable].span.start)
-    planned[clearing.variable] = planned[clearing.variable].union(added)
-  }
+  var expected = clearing.planned_bytes(program.variables, clearings)
+  for index, edit bytes in expected { bytes = bytes.union(program.variables[index].cleared) }
 
   // Reading one routine at a time saves holding two copies of the whole file. Its callers haven't
   // been read by then, so the original says whether it has any.
@@ -38,7 +34,7 @@ pub fn find_flaw(
     patched = inlining.write_out(definition, original.is_called, edit helpers, edit parser.placer)
     if not is_same_block(original.body, patched.body) { return :misplaced }
     for variable in first_variable..parser.placer.variables.size {
-      if planned.get(variable) != parser.placer.variables[variable].cleared { return :misplaced }
+      if expected.get(variable) != parser.placer.variables[variable].cleared { return :misplaced }
     }
 
     if not analysis.find_leaks(parser.placer.variables, patched).is_empty() { return :still_leaks }

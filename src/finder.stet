@@ -84,7 +84,7 @@ spec fn cannot_honor_marks(program: Program, plan: [Clearing]) -> Bool {
 }
 
 fn with_stores(text: Str, program: Program, plan: [Clearing], max_alignment: Alignment) -> Text {
-  proved require clearing.wipe_nothing(plan, program.variables)
+  proved require clearing.plan_wipes_nothing(plan, program.variables)
 
   claim fails == cannot_honor_marks(program, plan)
 

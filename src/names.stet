@@ -14,21 +14,24 @@ spec fn is_labeled(labels: [Label], offset: Int) -> Bool {
   any label in labels { label.span.start <= offset < label.span.end }
 }
 
-// Names each of the bytes once, in order. They have to be in the variable's span of the frame,
-// and in the unions' `members` that the source names.
-pub fn labels(variable: Variable, bytes: Mask, members: [Size] = []) -> List<Label> {
-  claim every byte: FrameByte {
-    is_labeled(result, byte - variable.span.start) == bytes.has(byte)
-  }
+// Returns words such as "byte 2" or "bytes 2-3".
+pub fn byte_range(span: Span) -> Text {
+  if span.size() == 1 { "byte {span.start}" } else { "bytes {span.start}-{span.end - 1}" }
+}
+
+// Names each of the bytes once, in order. They have to be in the variable, which begins at `start`
+// in the frame, and in the unions' `members` that the source names.
+pub fn labels(variable: Variable, start: Size, bytes: Mask, members: [Size] = []) -> List<Label> {
+  claim every byte: FrameByte { is_labeled(result, byte - start) == bytes.has(byte) }
 
   var found = List<Label>()
   runs = bytes.runs()
   for done, run in runs {
-    var rest = run.counted_from(variable.span.start)
+    var rest = run.counted_from(start)
     while rest.size() > 0 {
       invariant every byte: FrameByte {
-        is_labeled(found, byte - variable.span.start)
-          == (covers(runs[..done], byte) or run.start <= byte < rest.start + variable.span.start)
+        is_labeled(found, byte - start)
+          == (covers(runs[..done], byte) or run.start <= byte < rest.start + start)
       }
 
       Prefix { size, text } = name_in_members(members, variable.layout, variable.name, rest)

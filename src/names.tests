@@ -12,7 +12,8 @@ const source = """
 fn named(start: Size, end: Size) -> List<Text> {
   variable = parse.read_program(source, 8).variables[1]
   bytes = Mask.of(Span { start: variable.span.start + start, end: variable.span.start + end })
-  labels(variable, bytes).map(label => "{label.span.start}..{label.span.end} {label.text}")
+  labels(variable, variable.span.start, bytes)
+    .map(label => "{label.span.start}..{label.span.end} {label.text}")
 }
 
 test "fields and padding are named" {
@@ -49,7 +50,10 @@ test "every byte gets exactly one label" {
   for start in 0..32 {
     for end in start..=32 {
       var next = start
-      for label in labels(variable, Mask.of(Span { start: 1 + start, end: 1 + end })) {
+      for label in labels(variable, variable.span.start, Mask.of(Span {
+        start: 1 + start,
+        end: 1 + end,
+      })) {
         expect label.span.start == next
         next = label.span.end
       }

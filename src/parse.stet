@@ -251,7 +251,7 @@ fn Parser.read_variable(edit self, edit block: Block, type_name: Name) -> Statem
 // A variable may have thousands of stores, so they become one statement, which is cheap to write
 // out in each call.
 fn Parser.read_clear(edit self, edit block: Block, keyword: Name, lead: Lead) {
-  place = @read_argument().place
+  place = @read_place_in_parentheses().place
   source = @end_statement(keyword)
   if not lead.takes_stores_of(place.variable) {
     block.add(source, :clear(place.span))
@@ -269,7 +269,7 @@ fn Parser.read_clear(edit self, edit block: Block, keyword: Name, lead: Lead) {
 
 fn Parser.read_action(edit self, first: Name) -> Action {
   if first.text == "send" {
-    TypedPlace { place: sent, members, .. } = @read_argument()
+    TypedPlace { place: sent, members, .. } = @read_place_in_parentheses()
     return :send(sent, View {
       variable: sent.variable,
       start: @scope.variable(sent.variable).as_read.start,
@@ -316,7 +316,7 @@ fn Parser.read_call(edit self, name: Name, callee: Size, nesting: Int?) -> Actio
   for parameter in parameters.start..parameters.end {
     if @input.peek() == ')' { fail @miscounted(name, parameters.size()) }
     if not arguments.is_empty() { @input.need(",") }
-    arguments.push(@read_passed(parameter))
+    arguments.push(@read_argument(parameter))
   }
 
   if not @input.eat(")") {
@@ -336,7 +336,7 @@ fn Parser.read_call(edit self, name: Name, callee: Size, nesting: Int?) -> Actio
 }
 
 // Reads the argument for the parameter with this index.
-fn Parser.read_passed(edit self, parameter: Size) -> Argument {
+fn Parser.read_argument(edit self, parameter: Size) -> Argument {
   shape = @placer.variables[parameter].layout
   if not @placer.variables[parameter].is_shared { return :plain(@read_input(shape)) }
 
@@ -358,7 +358,7 @@ fn Parser.miscounted(self, callee: Name, count: Size) -> ParseError {
   @input.error_at(callee.at, "`{callee.text}` takes {count.with_noun("argument", "arguments")}")
 }
 
-fn Parser.read_argument(edit self) -> TypedPlace {
+fn Parser.read_place_in_parentheses(edit self) -> TypedPlace {
   @input.need("(")
   name = @input.name("a variable")
   place = @scope.read_place(edit @input, name)

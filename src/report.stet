@@ -2,8 +2,7 @@
 import ./analysis { Leak }
 import ./clearing { Clearing }
 import ./history { Cause }
-import ./mask { Mask }
-import ./names
+import ./names { Label }
 import ./program { Program, Variable }
 import ./source { Source }
 import ./span { Span }
@@ -24,8 +23,7 @@ pub fn Report.new(source: Source, program: Program) -> Report {
 
 // `checked` is the index of the routine that the leak was found in.
 pub fn Report.add_leak(edit self, checked: Size, leak: Leak) {
-  named = @program.variables[leak.view.variable]
-  variable = Variable { ..named, span: Span.sized(leak.view.start, named.layout.size) }
+  variable = @program.variables[leak.view.variable]
   line = @source.line_at(leak.source.start)
   count = leak.bytes.runs().sum(run => run.size()).with_noun("unset byte", "unset bytes")
   @sends += 1
@@ -33,7 +31,7 @@ pub fn Report.add_leak(edit self, checked: Size, leak: Leak) {
   text.add("`{@source.quote(leak.source)}` may send {count}\n")
   members = leak.view.members?.value else []
   for cause in leak.causes {
-    add_labels(edit text, "  ", variable, cause.sent_bytes, members)
+    add_labels(edit text, "  ", names.labels(variable, leak.view.start, cause.sent_bytes, members))
     @add_path(edit text, leak, cause)
     text.add("    line {line}: sent\n")
   }
@@ -62,7 +60,8 @@ fn Report.add_path(self, edit text: Text, leak: Leak, cause: Cause) {
     match step.kind {
       :declared if has_moved => {
         text.add("unset from `{code}`, as\n")
-        add_labels(edit text, "      ", @program.variables[cause.origin], cause.origin_bytes)
+        origin = @program.variables[cause.origin]
+        add_labels(edit text, "      ", names.labels(origin, origin.span.start, cause.origin_bytes))
       }
       :declared => text.add("unset from `{code}`\n")
       :copied => text.add("copied by `{code}`\n")
@@ -75,13 +74,9 @@ fn Report.add_path(self, edit text: Text, leak: Leak, cause: Cause) {
   }
 }
 
-fn add_labels(edit text: Text, indent: Str, variable: Variable, bytes: Mask, members: [Size] = []) {
-  for label in names.labels(variable, bytes, members) {
-    if label.span.size() == 1 {
-      text.add("{indent}byte {label.span.start}: {label.text}\n")
-    } else {
-      text.add("{indent}bytes {label.span.start}-{label.span.end - 1}: {label.text}\n")
-    }
+fn add_labels(edit text: Text, indent: Str, labels: [Label]) {
+  for label in labels {
+    text.add("{indent}{names.byte_range(label.span)}: {label.text}\n")
   }
 }
 

@@ -7,33 +7,24 @@ import ./clearing { Clearing }
 import ./flow { Flow }
 import ./forward { Findings, NoObserver, Pass }
 import ./mask { FrameByte, Mask }
+import ./names
 import ./paths { Finding, Frame, Path, Question }
 import ./program { Place, Program, Statement, Variable }
-import ./span { Span, covers }
+import ./span { Span }
 
 // When the routine `checked` runs, the call at `source` may pass values in these `bytes` of the
 // parameter, which count from its start.
 pub data Wipe { checked: Size, source: Span, parameter: Size, bytes: Mask }
 
-// `cleared` has the bytes of each variable's stores, which count from its start.
+// `planned` has the bytes of each variable's proposed stores, which count from its start.
 type Search {
   variables: [Variable],
   clearings: [Clearing],
-  cleared: List<Mask>,
+  planned: List<Mask>,
   checked: Size = 0,
   found: Wipe? = none,
 }
-  claim has_stores(@cleared, @variables, @clearings)
-
-spec fn has_stores(cleared: [Mask], variables: [Variable], clearings: [Clearing]) -> Bool {
-  cleared.size == variables.size and every index, bytes in cleared {
-    every offset: FrameByte {
-      bytes.has(offset) == any clearing in clearings {
-        clearing.variable == index and covers(clearing.stores, variables[index].span.start + offset)
-      }
-    }
-  }
-}
+  claim clearing.are_planned(@planned, @variables, @clearings)
 
 spec fn Search.frame(self) -> Frame { Frame { variables: @variables, clearings: @clearings } }
 
@@ -53,7 +44,7 @@ pub fn find(program: Program, clearings: [Clearing]) -> Wipe? {
   var search = Search {
     variables: program.variables,
     clearings,
-    cleared: cleared_bytes(program.variables, clearings),
+    planned: clearing.planned_bytes(program.variables, clearings),
   }
 
   for index, routine in program.routines {
@@ -71,20 +62,6 @@ pub fn find(program: Program, clearings: [Clearing]) -> Wipe? {
   }
 
   take search.found
-}
-
-fn cleared_bytes(variables: [Variable], clearings: [Clearing]) -> List<Mask> {
-  claim has_stores(result, variables, clearings)
-
-  var cleared = List.filled(variables.size, Mask.empty())
-  for done, clearing in clearings {
-    invariant has_stores(cleared, variables, clearings[..done])
-
-    stores = Mask.pattern_of(clearing.stores, variables[clearing.variable].span.start)
-    cleared[clearing.variable] = cleared[clearing.variable].union(stores)
-  }
-
-  cleared
 }
 
 Search is Findings {
@@ -134,7 +111,7 @@ fn Search.receive(edit self, source: Span, parameter: Place, values: Flow) {
   })
 
   if @found is not none { return }
-  wiped = values.bytes.matching(parameter.span, @cleared[parameter.variable])
+  wiped = values.bytes.matching(parameter.span, @planned[parameter.variable])
   if wiped.is_empty() { return }
   bytes = wiped.moved(parameter.span, Span.sized(0, parameter.span.size()))
   @found = Wipe { checked: @checked, source, parameter: parameter.variable, bytes }
@@ -143,8 +120,7 @@ fn Search.receive(edit self, source: Span, parameter: Place, values: Flow) {
 pub fn Wipe.message(self, program: Program) -> Text {
   parameter = program.variables[@parameter]
   (callee, checked) = (program.routines[parameter.routine], program.routines[@checked])
-  run = @bytes.runs()[0]
-  bytes = if run.size() == 1 { "byte {run.start}" } else { "bytes {run.start}-{run.end - 1}" }
+  bytes = names.byte_range(@bytes.runs()[0])
   "`{callee.name}` can't be public, since clearing {bytes} of `{parameter.name}` for its outside "
     + "callers would wipe a value that this call passes when `{checked.name}` runs"
 }
