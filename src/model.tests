@@ -425,14 +425,18 @@ pub type Position = List<Int>
 // One run of one send. `ways` are the arms that led to it.
 pub data Sent { at: Position, bytes: List<(Byte, Cell)>, ways: List<Position> }
 
+// What one run of a chain of calls passes for one parameter.
+data Passed { calls: Position, bytes: List<(Byte, Cell)> }
+
+data Journal { sent: List<Sent> = [], passed: List<Passed> = [] }
+
 // A statement that's added after a line, and clears some bytes.
 pub data Store { after_line: Int, variable: Text, offset: Int, size: Int }
 
 data Run {
   memory: Map<Text, List<Cell>>,
   stores: [Store],
-  // This clears each unset byte as it's declared, and lists what's passed in place of what's sent.
-  watches_calls: Bool,
+  starts_cleared: Bool,  // Whether a byte that would start unset is cleared instead.
   ways: List<Position> = [],
   calls: List<Int> = [],
   shared: Map<Text, Range> = Map(),  // Each parameter that's marked `&` has its latest argument.
@@ -440,17 +444,22 @@ data Run {
 }
 
 // Returns what every path sends. The test fails if one of the stores wipes a value on any path.
-pub fn Sample.run(self, stores: [Store] = [], watches_calls: Bool = false) -> List<Sent> {
-  var sent = List<Sent>()
+pub fn Sample.run(self, stores: [Store] = []) -> List<Sent> {
+  @journal_of(Run { memory: Map(), stores, starts_cleared: false }).sent
+}
+
+// Returns what every path passes in its calls. A byte that holds no value is 0.
+fn Sample.passed(self) -> List<Passed> {
+  @journal_of(Run { memory: Map(), stores: [], starts_cleared: true }).passed
+}
+
+fn Sample.journal_of(self, start: Run) -> Journal {
+  var journal = Journal {}
   for routine in @checked() {
-    _ = run_block(
-      [routine.header] + routine.body,
-      [Run { memory: Map(), stores, watches_calls }],
-      edit sent,
-    )
+    _ = run_block([routine.header] + routine.body, [start], edit journal)
   }
 
-  sent
+  journal
 }
 
 // Returns each byte that some path sends unset, with the position of its send.
@@ -482,9 +491,9 @@ pub fn Sample.leaked_origins(self) -> Set<Byte> {
 pub fn Sample.wiping_calls(self) -> List<Position> {
   if not @routines.any(routine => routine.is_public) { return [] }
   cleared = @leaked_origins()
-  @run(watches_calls: true)
+  @passed()
     .filter(passed => passed.bytes.any(((byte, cell)) => cleared.has(byte) and cell != :set(0)))
-    .map(passed => copy passed.at[..passed.at.size - 1])
+    .map(passed => passed.calls)
     .sorted()
 }
 
@@ -499,12 +508,12 @@ fn Run.clear_after(edit self, line: Line) {
 }
 
 // Returns the runs that reach the block's end, or return on the way.
-fn run_block(body: [Line], take runs: List<Run>, edit sent: List<Sent>) -> List<Run> {
+fn run_block(body: [Line], take runs: List<Run>, edit journal: Journal) -> List<Run> {
   var live = runs
   for line in body {
     for step in line.steps {
       var next = List<Run>()
-      for run in take live { next.append(run_step(line.number, step, run, edit sent)) }
+      for run in take live { next.append(run_step(line.number, step, run, edit journal)) }
       live = next
     }
 
@@ -516,31 +525,26 @@ fn run_block(body: [Line], take runs: List<Run>, edit sent: List<Sent>) -> List<
   live
 }
 
-fn run_step(line: Int, step: Step, take before: Run, edit sent: List<Sent>) -> List<Run> {
+fn run_step(line: Int, step: Step, take before: Run, edit journal: Journal) -> List<Run> {
   var run = before
   if run.is_returning { return [run] }
   match step {
     :declare(variable, cells) => run.memory[variable] =
-      cells.map(cell => if run.watches_calls and cell is :unset(_) { Cell.set(0) } else { cell })
+      cells.map(cell => if run.starts_cleared and cell is :unset(_) { Cell.set(0) } else { cell })
     :assign(to, operands) => {
       cell = computed(line, operands.flat_map(operand => run.load(operand)))
       run.store(to, List.filled(to.size, cell))
     }
     :clear(to) => run.store(to, List.filled(to.size, Cell.set(0)))
     :transfer(to, from) => run.store(to, run.load(from))
-    :send(range) | :receive(range) => if run.watches_calls == (step is :receive(_)) {
-      cells = run.load(range)
-      bytes = List.filled_by(
-        range.size,
-        i => (Byte { variable: range.variable, offset: range.offset + i }, cells[i]),
-      )
-      sent.push(Sent { at: run.calls + [line], bytes, ways: run.ways })
-    }
+    :send(range) =>
+      journal.sent.push(Sent { at: run.calls + [line], bytes: run.contents(range), ways: run.ways })
+    :receive(range) => journal.passed.push(Passed { calls: run.calls, bytes: run.contents(range) })
     :branch(ways) => {
       var ends = List<Run>()
       for way in ways {
         entering = Run { ..run, ways: run.ways + [run.calls + [way.line]] }
-        ends.append(run_block(way.body, [entering], edit sent))
+        ends.append(run_block(way.body, [entering], edit journal))
       }
 
       return ends
@@ -548,7 +552,7 @@ fn run_step(line: Int, step: Step, take before: Run, edit sent: List<Sent>) -> L
     :stop => run.is_returning = true
     :share(parameter, argument) => run.shared[parameter] = run.resolve(argument)
     :call(body) => {
-      ends = run_block(body, [Run { ..run, calls: run.calls + [line] }], edit sent)
+      ends = run_block(body, [Run { ..run, calls: run.calls + [line] }], edit journal)
       return ends.map(end => Run { ..end, calls: run.calls, is_returning: false })
     }
   }
@@ -577,6 +581,14 @@ fn Run.load(self, named: Range) -> List<Cell> {
   range = @resolve(named)
   cells = @memory.get(range.variable) else panic("a variable is declared before it's used")
   copy cells[range.offset..range.offset + range.size]
+}
+
+fn Run.contents(self, range: Range) -> List<(Byte, Cell)> {
+  cells = @load(range)
+  List.filled_by(
+    range.size,
+    i => (Byte { variable: range.variable, offset: range.offset + i }, cells[i]),
+  )
 }
 
 fn Run.store(edit self, named: Range, stored: [Cell]) {
