@@ -1,51 +1,7 @@
 #!/bin/sh
-# Runs the built program, $PROGRAM, on small and large inputs. It starts in an empty folder.
+# Runs the built program on large files, and on files that are at its limits or just over them.
 set -eu
-
-# Runs the program, saves what it prints in the files out and err, and checks its exit code.
-expect_exit() {
-  expected_code=$1
-  shift
-  code=0
-  "$PROGRAM" "$@" > out 2> err || code=$?
-  if [ "$code" != "$expected_code" ]; then
-    echo "$*: expected exit code $expected_code, but got $code: $(cat err)"
-    exit 1
-  fi
-}
-
-# Checks a leaky file's summary, and that the file has no leak once it's fixed.
-expect_summary() {
-  expect_exit 1 "$1"
-  [ "$(tail -n 1 out)" = "$2 would stop that." ] || { echo "$1: $(tail -n 1 out)"; exit 1; }
-  expect_exit 0 --fix "$1"
-  mv out fixed.pad
-  expect_exit 0 - < fixed.pad
-}
-
-# Prints a line some number of times, with each # replaced by the line's index.
-repeat() {
-  awk -v count="$1" -v line="$2" 'BEGIN {
-    parts = split(line, part, "#")
-    for (i = 0; i < count; i++) {
-      for (p = 1; p < parts; p++) printf "%s%d", part[p], i
-      print part[parts]
-    }
-  }'
-}
-
-pair='struct Pair { u8 tag; u16 value; }'
-
-echo "$pair routine f(Pair p) { send(p); }" > small.pad
-expect_summary small.pad "1 send may leak, and 1 store"
-expect_exit 2 missing.pad
-expect_exit 0 --help
-
-if [ -w /dev/full ]; then
-  code=0
-  "$PROGRAM" small.pad > /dev/full 2> err || code=$?
-  [ "$code" = 3 ] || { echo "lost output gave exit code $code"; exit 1; }
-fi
+. "$(dirname "$0")/helpers.sh"
 
 {
   echo "$pair"
@@ -167,31 +123,3 @@ expect_summary public.pad "1 send may leak, and 1 store"
 returns_public 4 > public.pad
 expect_exit 2 public.pad
 grep -q "would wipe a value" err
-
-# Runs a check, and stops each program in it that takes 10 s of the processor's time.
-quickly() { (ulimit -t 10 && "$@"); }
-
-# Prints a helper that has one first line, and then a line for each row.
-long_helper() {
-  echo "struct Row { u8 a; u32 b; char name[61]; }; routine fill(Row &rows[$1]) { $2"
-  repeat "$1" "$3"
-  echo "} routine f() { Row rows[$1]; fill(rows); send(rows); }"
-}
-long_helper 50000 '' 'if (g()) { rows[#].b = 1; } else { rows[#].b = 2; }' > long_branches.pad
-quickly expect_summary long_branches.pad "1 send may leak, and 3 stores"
-long_helper 20000 'if (busy()) { return; }' 'rows[#].a = 1; rows[#].b = 2; clear(rows[#].name);' \
-  > long_return.pad
-quickly expect_summary long_return.pad "1 send may leak, and 1 store"
-
-# Prints a public routine that needs 32,768 stores, any helpers, and a caller that repeats a line.
-many_stores() {
-  echo "struct Entry { u8 tag; u16 value; u8 flag; u32 time; };"
-  echo "struct Log { u32 count; Entry entries[16384]; };"
-  echo "public routine dump(Log &log) { send(log); } $3"
-  echo "routine report() { Log log; clear(log); $(repeat "$1" "$2") }"
-}
-many_stores 2000 'dump(log);' '' > stores.pad
-quickly expect_summary stores.pad "1 send may leak, and 32,768 stores"
-many_stores 20 'outer(log);' "routine inner(Log &log) { $(repeat 20 'dump(log);') }
-  routine outer(Log &log) { $(repeat 20 'inner(log);') }" > nested_stores.pad
-quickly expect_summary nested_stores.pad "1 send may leak, and 32,768 stores"
