@@ -55,7 +55,11 @@ fn without_trailing_blanks(line: Str) -> Str {
 }
 
 // Returns the first byte of the next token, or none at the end of the text.
-pub fn Tokens.peek(edit self) -> u8? { @scanner.skip_to_token() }
+pub fn Tokens.peek(edit self) -> u8? {
+  // Most calls are at a token already, and this is much quicker than looking for a comment.
+  if @scanner.rest.get(0) is some(byte) and byte is '!'..='~' and byte != '/' { return byte }
+  @scanner.skip_to_token()
+}
 
 // Returns the offset of the next token.
 pub fn Tokens.start(edit self) -> Size {
