@@ -117,18 +117,19 @@ pub Trail is Observer {
   }
 
   fn end_call(edit self, source: Span, body: Block, inside: Flow, edit unset: Flow) {
-    call = @calls.pop() else panic("the call has begun")
-    @here.arm = call.before.arm
+    OpenCall { before, endings, written: noted, .. } = @calls.pop() else panic("the call has begun")
+    @here.arm = before.arm
 
     // With no early return, the call's events just stay on the path.
-    if call.endings.is_empty() {
+    if endings.is_empty() {
       @note_written(source, inside.touched)
       return
     }
 
     var written_later = Map<Size, Mask>()
-    written = find_writes(body, Mask.empty(), call.written, edit written_later)
-    var ways = call.endings.map(ending => ending.way(written_later))
+    written = find_writes(body, Mask.empty(), noted, edit written_later)
+    var ways = List<Way>()
+    for ending in take endings { ways.push(ending.way(written_later)) }
     if body.reaches_end() and @here.last is some(last) {
       ways.push(Way { last, unset: inside.bytes })
     }
@@ -138,7 +139,7 @@ pub Trail is Observer {
     unset.touch(written)
     @note_written(source, written)
 
-    @here = call.before
+    @here = before
     if unset.bytes.overlaps(written) { @record(source, :joined(written, ways)) }
   }
 }
@@ -147,8 +148,8 @@ fn Trail.add_ending(edit self, take ending: Ending) {
   if edit @calls.last() is some(call) { call.endings.push(ending) }
 }
 
-fn Ending.way(self, written_later: Map<Size, Mask>) -> Way {
-  match self {
+fn Ending.way(take self, written_later: Map<Size, Mask>) -> Way {
+  match take self {
     :returned(way) => way
     :before_branch(key, way) => Way {
       ..way,
