@@ -153,3 +153,18 @@ test "a parameter's stores follow --max-align, and aren't merged by --max-stores
       == CommandResult { exit_code: 1, stdout: expected }
   })
 }
+
+test "the files that README.md says a pass doesn't cover do pass" with scenarios {
+  records = "struct Pair \{ u8 tag; u16 value; } union Detail \{ u8 code; u32 grams; }"
+  routines = each(
+    "routine f() \{ Detail d; d.grams = secret(); d.code = 1; send(d); }",
+    "routine f() \{ u32 s; u8 ok = write(s); }",
+    "public routine make(Pair &out) \{ Pair p; p.tag = 1; out = p; }",
+    "routine f() \{ u32 s; u8 o; if (s == 1) \{ o = 1; } else \{ o = 0; } send(o); }",
+    "public routine tell(Pair &p) \{ clear(bytes(p, 1, 1)); send(p); } routine f(u32 n) \{ tell(n); }",
+  )
+  with_tool(() => {
+    expect run_command("-", input: "{records} {routines}")
+      == CommandResult { stdout: "Every byte that's sent is set.\n" }
+  })
+}
