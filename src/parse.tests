@@ -196,6 +196,12 @@ test "a routine can share its name with a type, but `bytes(` begins a place" {
     == "\ndeclare 0; 0+1 = 0+1"
 }
 
+test "a record named `bytes` makes a statement that begins with that a declaration" {
+  start = "struct bytes \{ u8 a; } routine f(u8 n) \{\n"
+  expect outcome("{start}bytes(n, 0, 1) = n; }") == "2:6: expected a name"
+  expect outcome("{start}n = bytes(n, 0, 1); }") == "declare 0; 0+1 = 0+1"
+}
+
 test "a shared parameter needs a place of its size, and only a parameter can be shared" {
   start = "routine h(u16 &a) \{} routine f(u16 n, u8 m, u32 k) \{\n"
   expect outcome("{start}h({each("1", "n + 0", "-n", "g(n)")}); }")
